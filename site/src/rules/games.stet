@@ -1,0 +1,120 @@
+// A recorded game, and how it looks from one player's side of the board.
+
+pub type Seat = first | second
+pub type Outcome = win | draw | loss
+
+// The moves are shared, since one game passes through many chambers.
+pub type Moves = Frozen<List<Text>>
+
+pub data Game {
+  line: Int,  // Where the game starts in the text that it was read from.
+  first: Text?,
+  second: Text?,
+  moves: Moves,
+  winner: Seat?,  // A draw has none.
+  // A record such as "e4 e5 win" says how its writer did, but not whether they moved first.
+  is_order_known: Bool = true,
+}
+
+// Whose games to look at. A player with no seat is followed whichever seat they took.
+pub type Side = player(name: Text, seat: Seat?) | anyone(Seat)
+
+// A game as one of its players lived it.
+pub data Play { line: Int, opponent: Text?, moves: Moves, outcome: Outcome }
+
+pub fn Seat.other(self) -> Seat {
+  if self == :first { :second } else { :first }
+}
+
+pub fn Game.player_in(self, seat: Seat) -> Text? {
+  if seat == :first { @first } else { @second }
+}
+
+// Returns none if this isn't one of the side's games.
+pub fn Game.seat_of(self, side: Side) -> Seat? {
+  match side {
+    :anyone(seat) => if @is_order_known { seat } else { none }
+    :player(name, some(seat)) => if @is_order_known and @player_in(seat) == name {
+      seat
+    } else {
+      none
+    }
+    :player(name, none) => if @first == name {
+      :first
+    } else if @second == name {
+      :second
+    } else {
+      none
+    }
+  }
+}
+
+pub fn Game.seen_from(self, seat: Seat) -> Play {
+  claim (result.outcome == :win) == (@winner == seat)
+  claim (result.outcome == :draw) == (@winner is none)
+  claim result.moves == @moves and result.line == @line
+
+  outcome: Outcome = match @winner {
+    none => :draw
+    some(winner) => if winner == seat { :win } else { :loss }
+  }
+
+  Play { line: @line, opponent: @player_in(seat.other()), moves: @moves, outcome }
+}
+
+pub fn Game.play_for(self, side: Side) -> Play? { @seen_from(try @seat_of(side)) }
+
+// Every result on the page comes through here.
+pub fn plays_for(games: [Game], side: Side) -> List<Play> {
+  claim result.size == games.count(game => game.seat_of(side) is not none)
+  claim every play in result {
+    any game in games { game.play_for(side) == play }
+  }
+
+  games.filter_map(game => game.play_for(side))
+}
+
+// A player is shown every game of theirs and nobody else's, and is credited with a win just when
+// the record names them as its winner.
+pub proof fn results_are_the_players_own(game: Game, name: Text) {
+  require game.first != game.second
+
+  spec play = game.play_for(:player(name, none))
+  spec has_won = (game.winner == :first and game.first == name)
+    or (game.winner == :second and game.second == name)
+  claim (play is not none) == (game.first == name or game.second == name)
+  claim (play?.outcome == :win) == has_won
+  claim if play is some(seen) { (seen.outcome == :draw) == (game.winner is none) }
+}
+
+// Choosing a seat leaves games out, but never changes a result.
+pub proof fn a_seat_only_narrows(game: Game, name: Text, seat: Seat) {
+  require game.first != game.second
+
+  spec play = game.play_for(:player(name, seat))
+  claim (play is not none) == (game.is_order_known and game.player_in(seat) == name)
+  claim if play is not none { play == game.play_for(:player(name, none)) }
+}
+
+// One side's win is always the other's loss.
+pub proof fn sides_mirror_each_other(game: Game) {
+  require game.is_order_known
+
+  spec first = game.play_for(:anyone(:first))?.outcome
+  spec second = game.play_for(:anyone(:second))?.outcome
+  claim (first == :win) == (game.winner == :first)
+  claim (first == :win) == (second == :loss) and (first == :loss) == (second == :win)
+  claim (first == :draw) == (second == :draw)
+}
+
+// Everyone who is named in the games, with how many they played, the busiest first.
+pub fn players(games: [Game]) -> List<(Text, Int)> {
+  var counts = Map<Text, Int>()
+  for game in games {
+    for seat in Seat.all {
+      if game.player_in(seat) is some(name) { counts.get_or_insert(name, 0) += 1 }
+    }
+  }
+
+  counts.map((name, count) => (name, count)).sorted_by(((_, count)) => -count)
+}
