@@ -18,7 +18,12 @@ pub fn Tally.games(self) -> Int { Int(@wins) + @draws + @losses }
 // A win is worth two of these and a draw one, which keeps every comparison in whole numbers.
 pub fn Tally.half_points(self) -> Int { 2 * Int(@wins) + @draws }
 
-// The share of the points that were taken, to the nearest percent. It's none with no games.
+// The share of the points that were taken, from 0 to 1. With no games, it's an even half.
+pub fn Tally.share(self) -> F64 {
+  if @games() == 0 { 0.5 } else { F64(@half_points()) / F64(2 * @games()) }
+}
+
+// The same to the nearest percent. It's none with no games.
 pub fn Tally.score(self) -> Int? {
   claim (result is none) == (@games() == 0)
 

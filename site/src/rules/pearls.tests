@@ -1,0 +1,67 @@
+import ./helpers { Sketch, sketched, trunk_of }
+
+const five_games = Standard { enough: 5, gap: 25 }
+
+fn found(branch: Branch, standard: Standard) -> List<Text> {
+  pearls_in(branch, standard)
+    .map(pearl => "{pearl.better.sequence.join(" ")} > {pearl.worse.move()}")
+}
+
+test "both moves need enough games, and exactly enough will do" {
+  expect found(trunk_of([("a", 5, 0, 0), ("b", 0, 0, 5)]), five_games) == ["a > b"]
+  expect found(trunk_of([("a", 4, 0, 0), ("b", 0, 0, 90)]), five_games).is_empty()
+  expect found(trunk_of([("a", 90, 0, 0), ("b", 0, 0, 4)]), five_games).is_empty()
+}
+
+test "the gap is measured before any rounding" {
+  // 75% against 50% is exactly 25 points. 74.6% is shown as 75%, but falls short.
+  expect found(trunk_of([("a", 6, 0, 2), ("b", 0, 5, 0)]), five_games) == ["a > b"]
+  expect found(trunk_of([("a", 97, 0, 33), ("b", 0, 5, 0)]), five_games).is_empty()
+}
+
+test "games that end at the fork aren't a move to compare" {
+  expect found(trunk_of([("a", 0, 0, 9), ("a b", 9, 0, 0)]), five_games).is_empty()
+}
+
+test "a fork's pearl is for its widest well-tested pair" {
+  rows = [("a", 5, 0, 5), ("b", 4, 0, 1), ("c", 1, 0, 4), ("d", 3, 0, 0)]
+  expect found(trunk_of(rows), five_games) == ["b > c"]
+}
+
+test "deep pearls are found, and the widest comes first" {
+  rows = [("a x y", 5, 0, 0), ("a x z", 0, 0, 5), ("b", 1, 0, 5)]
+  expect found(trunk_of(rows), five_games) == ["a x y > z", "a > b"]
+}
+
+// The plain way to find the forks that have a pearl, straight from the games.
+fn plain_forks(plays: [Play], standard: Standard) -> List<Text> {
+  var forks = Set<Text>()
+  for play in plays {
+    for depth in 0..play.moves.size {
+      var scores = List<F64>()
+      for move in ["a", "b", "c"] {
+        sequence = play.moves[..depth].list() + [Text(move)]
+        games = plays.filter(other => other.moves.starts_with(sequence))
+        points = games.sum(game => match game.outcome {
+          :win => 100.0
+          :draw => 50.0
+          :loss => 0.0
+        })
+
+        if games.size >= standard.enough { scores.push(points / F64(games.size)) }
+      }
+
+      if scores.any(high => scores.any(low => high - low > F64(standard.gap) - 0.000001)) {
+        forks.add(play.moves[..depth].join(" "))
+      }
+    }
+  }
+
+  forks.keys().sorted()
+}
+
+test "no pearl is missed" (sketches: List<Sketch>, gap: Gap) {
+  (trunk, standard) = (sketched(sketches), Standard { enough: 2, gap })
+  forks = pearls_in(trunk, standard).map(pearl => pearl.fork().join(" "))
+  expect forks.sorted() == plain_forks(trunk.plays, standard)
+}
