@@ -1,0 +1,49 @@
+// What both notations share: scores, move numbers, names, and the ways that a record can be wrong.
+import unicode
+import ../rules/games { Seat }
+
+pub table Mistake | advice: Str {
+  no_result       | "End it with a result: 1-0, 0-1, draw, win or loss."
+  unclear_names   | "Begin it with both names and a colon, as in “Ada vs Ben:”."
+  same_names      | "Its two players have the same name."
+  unclear_win     | "Say who won, as in “Ada won”, or 1-0 if the first player did."
+  starts_midway   | "Its moves aren't numbered from 1. Keep each game on one line."
+}
+
+pub table Score | winner: Seat? {
+  first_won     | :first
+  second_won    | :second
+  drawn         | none
+}
+
+pub table score_of(word: Str) -> Score? {
+  "1-0" or "1–0" => :first_won
+  "0-1" or "0–1" => :second_won
+  "1/2-1/2" or "½-½" or "½–½" or "0.5-0.5" or "1/2–1/2" => :drawn
+  else           => none
+}
+
+// Splits "12.Nf3" or "12..." into the number and what follows it. A move such as "3.4" is left
+// whole.
+pub fn cut_move_number(word: Str) -> (Int?, Str) {
+  (digits, after_digits) = unicode.split_prefix_where(word, c => c.is_digit())
+  (dots, rest) = unicode.split_prefix_where(after_digits, c => c is '.' | '…')
+  is_decimal = dots == "." and not rest.is_empty() and rest.bytes.all(byte => byte.is_digit())
+  if dots.is_empty() or is_decimal { return (none, word) }
+  number = digits.to_int() else return (none, word)
+  (number, rest)
+}
+
+pub fn is_same_name(one: Str, other: Str) -> Bool {
+  unicode.name_key(one) == unicode.name_key(other)
+}
+
+// Trims the text, and leaves one space between its words.
+pub fn tidy(text: Str) -> Text { unicode.words(text).map(word => Text(word)).join(" ") }
+
+expect cut_move_number("12.Nf3") == (some(12), "Nf3")
+expect cut_move_number("12...") == (some(12), "")
+expect cut_move_number("1.11-15") == (some(1), "11-15")
+expect cut_move_number("3.4") == (none, "3.4")
+expect cut_move_number("4") == (none, "4")
+expect cut_move_number("...") == (none, "...")
