@@ -2,26 +2,44 @@
 import unicode
 import ../rules/games { Game }
 import ./line { read_line }
+import ./pgn
 import ./words { Mistake }
 
 pub data Problem { key line: Int, mistake: Mistake }
 pub data Reading { games: List<Game> = [], problems: List<Problem> = [] }
 
 pub fn read_games(text: Str) -> Reading {
-  var reading = Reading {}
-  for index, raw in text.lines() {
-    line = unicode.trim_where(raw, is_padding)
-    if line.is_empty() or line.starts_with("#") { continue }
-    game = read_line(line, index + 1) catch mistake {
-      reading.problems.push(Problem { line: index + 1, mistake })
+  lines = text.lines().map(line => unicode.trim_where(line, is_padding))
+  var reading = Reading {}, at = 0
+  while at < lines.size {
+    number = at + 1
+    game = read_record(lines, edit at) catch mistake {
+      reading.problems.push(Problem { line: number, mistake })
       continue
     }
 
-    reading.games.push(game)
+    if game is some(found) { reading.games.push(found) }
   }
 
   unify_names(edit reading.games)
   reading
+}
+
+// Moves past the record that starts here, even if it's wrong. A blank line or a note has no game.
+fn read_record(lines: [Str], edit at: Int) -> Game? {
+  text = lines[at]
+  at += 1
+  if text.is_empty() or text.starts_with("#") { return none }
+  if not pgn.is_tag(text) { return read_line(text, at) }
+
+  var record = pgn.Record(at)
+  record.add_line(text)
+  while at < lines.size and not record.is_over and record.goes_on_with(lines[at]) {
+    record.add_line(lines[at])
+    at += 1
+  }
+
+  record.game()
 }
 
 // A file may begin with a byte order mark, and text from a web page may have no-break spaces.

@@ -78,3 +78,37 @@ test "no text makes a game with one player on both sides, or an empty move" (tex
     expect game.moves.all(move => not move.is_empty())
   }
 }
+
+fn lines(each_line: [Text]) -> Text { each_line.join("\n") }
+
+test "PGN is read without its comments, variations and opinions" {
+  text = lines([
+    `[Event "Club night"]`,
+    `[White "Lovelace, Ada"]`,
+    `[Black "Ben \"Rook\" Ito"]`,
+    "",
+    `1. e4!{best by test (so they say)}1... e5 $2 (1... c5 2. Nf3 (2. c3) {a`,
+    "",
+    `long) note} d6 1-0) 2.Nf3 ; or f4`,
+    `Nc6?! 0-1`,
+    "Ada vs Cy: d4 1-0",
+  ])
+
+  expect summary(text)
+    == [`Lovelace, Ada/Ben "Rook" Ito: e4|e5|Nf3|Nc6 > second`, "Ada/Cy: d4 > first"]
+  expect read_games(text).games.map(game => game.line) == [1, 9]
+}
+
+test "a PGN game that's unfinished doesn't spoil the next" {
+  ending = each("*", "", "\{ never closed", "( e5")
+  text = lines([`[White "Ada"]`, "1. e4 {ending}", `[White "?"]`, `[Black "Cy"]`, "1. d4 1/2-1/2"])
+  expect summary(text) == ["?/Cy: d4 > draw", "line 1: no_result"]
+  expect summary(lines([`[White "Ada"]`, "1. e4", "", "d4 1-0"]))
+    == ["?/?: d4 > first", "line 1: no_result"]
+}
+
+test "a PGN game from a set-up position, or against oneself, is left out" {
+  expect summary(lines([`[FEN "8/8/8/8/8/8/k7/7K w - - 0 1"]`, "1. Kg1 1/2-1/2"]))
+    == ["line 1: set_up"]
+  expect summary(lines([`[White "Ada"]`, `[Black "ada"]`, "1. e4 1-0"])) == ["line 1: same_names"]
+}

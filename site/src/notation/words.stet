@@ -8,6 +8,7 @@ pub table Mistake | advice: Str {
   same_names      | "Its two players have the same name."
   unclear_win     | "Say who won, as in “Ada won”, or 1-0 if the first player did."
   starts_midway   | "Its moves aren't numbered from 1. Keep each game on one line."
+  set_up          | "It starts from a position of its own, so it shares no beginning."
 }
 
 pub table Score | winner: Seat? {

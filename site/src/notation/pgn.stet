@@ -1,0 +1,93 @@
+// Reads a game in PGN, which chess sites export. It has tags such as [White "Ada"], and then its
+// moves, over as many lines as it likes.
+import unicode
+import ../rules/games { Game }
+import ./words { Mistake, Score, cut_move_number, is_same_name, score_of, tidy }
+
+const usual_chess_position = "rnbqkbnr/pppppppp/8/8/8/8/PPPPPPPP/RNBQKBNR w KQkq - 0 1"
+
+pub type Record {
+  pub readonly line: Int,
+  tags: Map<Text, Text> = Map(),
+  moves: List<Text> = [],
+  has_movetext: Bool = false,
+  is_in_comment: Bool = false,
+  variation_depth: Int = 0,
+  score: Score? = none,
+  pub readonly is_over: Bool = false,
+}
+
+pub fn Record.new(line: Int) -> Record { Record { line } }
+
+pub fn is_tag(text: Str) -> Bool { tag_in(text) is not none }
+
+fn tag_in(text: Str) -> (Str, Str)? {
+  inside = try (try text.strip_prefix("[")).strip_suffix("\"]")
+  (name, value) = inside.cut_text(" \"")
+  (name, try value)
+}
+
+// Whether this line is more of the record. A game that has no result stops at a blank line or at
+// the next game's tags, so that it can't swallow what follows.
+pub fn Record.goes_on_with(self, text: Str) -> Bool {
+  if tag_in(text) is some((name, _)) { return not @has_movetext and not @tags.has(name) }
+  not text.is_empty() or not @has_movetext or @is_in_comment
+}
+
+pub fn Record.add_line(edit self, text: Str) {
+  if tag_in(text) is some((name, value)) {
+    @tags[name] = value.replace("\\\"", "\"")
+  } else if not text.is_empty() {
+    @has_movetext = true
+    for word in unicode.words(@main_line(text)) { @add_word(word) }
+  }
+}
+
+// Leaves out the comments, and the variations that weren't played.
+fn Record.main_line(edit self, text: Str) -> Text {
+  var kept = ""
+  for c in text.chars {
+    if @is_in_comment {
+      @is_in_comment = c != '}'
+      continue
+    }
+
+    match c {
+      ';' => break
+      '{' => @is_in_comment = true
+      '(' => @variation_depth += 1
+      ')' => @variation_depth = max(@variation_depth - 1, 0)
+      else => if @variation_depth == 0 { kept.push_char(c) }
+    }
+
+    if c is '{' | '(' { kept.add(" ") }
+  }
+
+  kept
+}
+
+fn Record.add_word(edit self, word: Str) {
+  if @is_over { return }
+  @score = score_of(word)
+  @is_over = @score is not none or word == "*"
+
+  // "e4!" and "e4 $1" are both e4, with somebody's opinion of it.
+  (move, _) = unicode.split_suffix_where(cut_move_number(word).1, c => c is '!' | '?')
+  if not @is_over and not move.is_empty() and not move.starts_with("$") { @moves.push(move) }
+}
+
+pub fn Record.game(self) -> Game {
+  score = @score else fail Mistake.no_result
+  if @tags.has("FEN") and @tags.get("FEN") != usual_chess_position { fail Mistake.set_up }
+  (first, second) = (@player("White"), @player("Black"))
+  if first is some(one) and second is some(other) and is_same_name(one, other) {
+    fail Mistake.same_names
+  }
+
+  Game { line: @line, first, second, moves: Frozen.of(@moves), winner: score.winner }
+}
+
+fn Record.player(self, tag: Str) -> Text? {
+  name = tidy(try @tags.get(tag))
+  if name.is_empty() or name == "?" { none } else { name }
+}
