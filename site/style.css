@@ -6,6 +6,40 @@
   --deep: #0a1626;
   --ivory: #f3ead8;
   --gold: #e9c46a;
-  background: var(--deep);
+  --coral: oklab(0.66 0.16 0.085);
+  --sand: oklab(0.93 0.006 0.045);
+  --sea: oklab(0.69 -0.12 -0.035);
+  --line: #ffffff1f;
+  --radius: 10px;
+  --font-heading: "Iowan Old Style", "Palatino Linotype", Palatino, Georgia, serif;
 }
-.page, main { height: 100dvh }
+
+:root, .page {
+  --background: #0a1626;
+  --card: #101f33;
+  --popover: #14263d;
+  --muted: #1a2d46;
+  --muted-foreground: #a3b3c7;
+  --border: #28394f;
+}
+
+.page {
+  display: grid;
+  grid-template: auto minmax(0, 1fr) / minmax(0, 1fr) 26rem;
+  height: 100dvh;
+  min-height: 36rem;
+  background: radial-gradient(70% 80% at 36% 48%, #15334d, var(--deep) 75%);
+}
+
+.masthead { display: flex; flex-wrap: wrap; align-items: center; gap: 0.75rem; padding: 1rem 1.5rem 0.5rem }
+.masthead hgroup { flex: 1 1 auto }
+.masthead h1 { margin: 0; font-size: 1.75rem; font-weight: 500; color: var(--ivory) }
+.masthead p { margin: 0; color: var(--muted-foreground) }
+
+.stage {
+  grid-area: 2 / 1;
+  display: grid;
+  grid-template: auto minmax(0, 1fr) auto / minmax(0, 1fr);
+  gap: 0.25rem;
+  padding: 0.25rem 1.5rem 1rem;
+}

@@ -1,7 +1,17 @@
 import ./views/nautilus { Nautilus }
+import ./views/trail { Trail }
 
 view Page() {
   <div class="page dark">
-    <main><Nautilus/></main>
+    <header class="masthead">
+      <hgroup>
+        <h1>"The Shell of Openings"</h1>
+        <p>"Where your habits lead, and where your fortunes divide"</p>
+      </hgroup>
+    </header>
+    <main class="stage">
+      <Trail/>
+      <Nautilus/>
+    </main>
   </div>
 }

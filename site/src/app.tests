@@ -1,9 +1,39 @@
-import test_tabs { css, open_tab }
+import test_tabs { css, open_tab, wait }
+import ./helpers { trail, unfurl }
 
 with test_tabs
 
 test "the first screen shows a sample's shell" {
   tab = open_tab("/")
-  expect tab.attribute(css(".heart .chamber"), "aria-label")?.starts_with("Start: 202 games")
-    == true
+  expect tab.is_visible("Start: 202 games, 53%")
+  expect tab.is_disabled("Back one move")
+}
+
+test "a chamber unfurls into a new shell, and there are several ways back" {
+  tab = open_tab("/")
+  wait(1s)
+  unfurl(tab, "e4, c5: 39 games, 41%")
+  expect trail(tab) == "Start e4 c5"
+  unfurl(tab, "e4, c5, Nf3, d6, Bb5+: 3 games, 50%")
+  tab.reload()
+  expect trail(tab) == "Start e4 c5 Nf3 d6 Bb5+"
+  tab.click("Back one move")
+  expect trail(tab) == "Start e4 c5 Nf3 d6"
+  tab.back()
+  expect trail(tab) == "Start e4 c5 Nf3 d6 Bb5+"
+  tab.click(css(".trail button", text: "c5"))
+  wait(1s)
+  unfurl(tab, "Start: 202 games, 53%")
+  expect trail(tab) == "Start"
+}
+
+test "an address with moves that nobody played goes as far as it can" {
+  expect trail(open_tab("/?moves=e4%0Azz%0Ae5")) == "Start e4"
+}
+
+test "the keyboard unfurls a chamber too" {
+  tab = open_tab("/")
+  wait(1s)
+  tab.press_in("e4, c5: 39 games, 41%", "enter")
+  expect trail(tab) == "Start e4 c5"
 }

@@ -1,7 +1,18 @@
-// Where in the shell you are.
+// Where in the shell you are. The address keeps that, so Back and a reload both work.
+import router
 import ./library
 import ./rules/shell { grow }
 
 const rings = 6
 
-pub live shell = grow(library.trunk, [], rings)
+live wanted = (router.query("moves") else "").lines().map(move => Text(move))
+pub live shell = grow(library.trunk, @wanted, rings)
+
+pub fn go_to(sequence: [Text]) {
+  if sequence == @shell.heart.sequence and sequence == @wanted { return }
+  router.step("?moves={sequence.join("\n")}")
+}
+
+pub fn step_back() {
+  if @shell.trail.last() is some(parent) { go_to(copy parent.sequence) }
+}

@@ -15,6 +15,18 @@ pub fn camera_on(shell: Shell) -> Camera {
   }
 }
 
+// Everything is tucked into the mouth, ready to grow.
+pub fn Camera.furled(self) -> Camera { Camera { ..self, shift: 0.0, scale: 0.0 } }
+
+pub fn Camera.toward(self, goal: Camera, part: F64) -> Camera {
+  Camera {
+    shift: mix(@shift, goal.shift, part),
+    scale: mix(@scale, goal.scale, part),
+    depth: mix(@depth, goal.depth, part),
+    rings: mix(@rings, goal.rings, part),
+  }
+}
+
 pub fn Camera.cell(self, chamber: Chamber) -> Cell {
   ring = F64(chamber.sequence.size) - @depth
   Cell {

@@ -27,6 +27,8 @@ pub fn Chamber.move(self) -> Text { @sequence.last() else "Start" }
 // No move has a line break in it, so this tells any two chambers apart.
 pub fn Chamber.id(self) -> Text { @sequence.join("\n") }
 
+pub fn Shell.root(self) -> Chamber { @trail.first() else @heart }
+
 pub fn Shell.rings(self) -> Int {
   @chambers.map(chamber => chamber.sequence.size - @heart.sequence.size).max() else 1
 }

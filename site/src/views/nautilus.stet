@@ -1,35 +1,43 @@
 // The shell itself.
-import ../drawing/camera { Camera, camera_on, heart_cell, heart_cells }
+import ../drawing/camera { heart_cell, heart_cells }
 import ../drawing/labels
 import ../drawing/spiral { Cell, arc }
 import ../drawing/tint { tint_of }
 import ../journey
+import ../motion
 import ../rules/shell { Chamber }
 
 const whorl = Cell { from: 0.0, to: 1.0, inner: 0.0, outer: 1.0 }
 const rim = arc(0.0, 5.0, 1.0)
 
 pub view Nautilus() {
-  live camera = camera_on(journey.shell)
-
-  <svg class="nautilus" viewBox="-375 -465 960 790" role="group" aria-label="The shell">
+  <svg
+    class="nautilus"
+    class.moving={motion.is_moving}
+    viewBox="-375 -465 960 790"
+    role="group"
+    tabindex="-1"
+    aria-label="The shell"
+  >
     <Nacre/>
     <path class="body" d={whorl.outline()} fill="url(#nacre)"/>
     <Heart/>
     <g class="chambers">
-      for chamber in journey.shell.chambers key chamber.id() {
-        <ChamberShape chamber={chamber} cell={@camera.cell(chamber)}/>
-        if chamber.ended > 0 { <Ending cell={@camera.ending(chamber)}/> }
+      for chamber in motion.leaving + motion.shell.chambers key chamber.id() {
+        <ChamberShape chamber={chamber} cell={motion.camera.cell(chamber)}/>
+        if chamber.ended > 0 { <Ending cell={motion.camera.ending(chamber)}/> }
       }
     </g>
     <path class="sheen" d={whorl.outline()} fill="url(#sheen)"/>
     <path class="rim-shadow" d={rim}/>
     <path class="rim" d={rim}/>
-    <g class="names" aria-hidden="true">
-      for chamber in journey.shell.chambers key chamber.id() {
-        <Name chamber={chamber} cell={@camera.cell(chamber)}/>
-      }
-    </g>
+    if not motion.is_moving {
+      <g class="names" aria-hidden="true">
+        for chamber in motion.shell.chambers key chamber.id() {
+          <Name chamber={chamber} cell={motion.camera.cell(chamber)}/>
+        }
+      </g>
+    }
   </svg>
 }
 
@@ -55,7 +63,7 @@ view Nacre() {
 
 // The moves that all the shell's games share, winding inward to the start.
 view Heart() {
-  live shared = (journey.shell.trail + [journey.shell.heart]).reversed()
+  live shared = (motion.shell.trail + [motion.shell.heart]).reversed()
 
   <g class="heart">
     for steps_back in 0..heart_cells {
@@ -77,7 +85,15 @@ view ChamberShape(chamber: Chamber, cell: Cell) {
     class="chamber"
     d={cell.outline()}
     fill="oklab({tint.lightness} {tint.a} {tint.b})"
-    role="img"
+    role="button"
+    tabindex={if chamber.sequence.size == motion.shell.heart.sequence.size + 1 { 0 } else { -1 }}
+    on.click={journey.go_to(chamber.sequence)}
+    on.keydown={
+      if event.key is "Enter" | " " {
+        event.prevent_default()
+        journey.go_to(chamber.sequence)
+      }
+    }
     aria-label={describe(chamber)}
   />
 }
