@@ -31,10 +31,6 @@
   background: radial-gradient(70% 80% at 36% 48%, #15334d, var(--deep) 75%);
 }
 
-.masthead { display: flex; flex-wrap: wrap; align-items: center; gap: 0.75rem; padding: 1rem 1.5rem 0.5rem }
-.masthead hgroup { flex: 1 1 auto }
-.masthead h1 { margin: 0; font-size: 1.75rem; font-weight: 500; color: var(--ivory) }
-.masthead p { margin: 0; color: var(--muted-foreground) }
 
 .stage {
   grid-area: 2 / 1;
@@ -43,3 +39,16 @@
   gap: 0.25rem;
   padding: 0.25rem 1.5rem 1rem;
 }
+
+.panel {
+  grid-area: 1 / 2 / 3;
+  display: flex;
+  flex-direction: column;
+  gap: 1.25rem;
+  padding: 1.4rem 1.5rem;
+  overflow-y: auto;
+  border-left: 1px solid var(--line);
+  background: var(--card);
+}
+
+.panel > * { flex: none }

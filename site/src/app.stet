@@ -1,17 +1,17 @@
+import ./views/masthead { Masthead }
 import ./views/nautilus { Nautilus }
+import ./views/side_picker { SidePicker }
 import ./views/trail { Trail }
 
 view Page() {
   <div class="page dark">
-    <header class="masthead">
-      <hgroup>
-        <h1>"The Shell of Openings"</h1>
-        <p>"Where your habits lead, and where your fortunes divide"</p>
-      </hgroup>
-    </header>
+    <Masthead/>
     <main class="stage">
       <Trail/>
       <Nautilus/>
     </main>
+    <aside class="panel" aria-label="Details">
+      <SidePicker/>
+    </aside>
   </div>
 }

@@ -37,3 +37,15 @@ test "the keyboard unfurls a chamber too" {
   tab.press_in("e4, c5: 39 games, 41%", "enter")
   expect trail(tab) == "Start e4 c5"
 }
+
+test "the side is remembered, and another collection starts from its own regular" {
+  tab = open_tab("/?moves=e4")
+  tab.click("Moving second")
+  tab.reload()
+  expect tab.is_visible("Start: 85 games, 51%") and trail(tab) == "Start e4"
+  tab.type("Results for", "Anyone")
+  expect tab.is_disabled("Either way")
+  tab.type("Collection", "Sample: village game")
+  expect tab.is_visible("Start: 113 games, 50%") and trail(tab) == "Start"
+  expect tab.value("Results for") == "Noor"
+}

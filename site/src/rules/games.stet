@@ -1,4 +1,5 @@
 // A recorded game, and how it looks from one player's side of the board.
+import json { Json }
 
 pub type Seat = first | second
 pub type Outcome = win | draw | loss
@@ -19,11 +20,29 @@ pub data Game {
 // Whose games to look at. A player with no seat is followed whichever seat they took.
 pub type Side = player(name: Text, seat: Seat?) | anyone(Seat)
 
+Seat is Json
+Side is Json
+
 // A game as one of its players lived it.
 pub data Play { line: Int, opponent: Text?, moves: Moves, outcome: Outcome }
 
 pub fn Seat.other(self) -> Seat {
   if self == :first { :second } else { :first }
+}
+
+pub fn Side.player_name(self) -> Text? {
+  if self is :player(name, _) { name } else { none }
+}
+
+pub fn Side.seat(self) -> Seat? {
+  match self {
+    :player(_, seat) => seat
+    :anyone(seat) => seat
+  }
+}
+
+pub fn Side.has_games(self, games: [Game]) -> Bool {
+  games.any(game => game.seat_of(self) is not none)
 }
 
 pub fn Game.player_in(self, seat: Seat) -> Text? {
