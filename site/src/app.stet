@@ -1,10 +1,22 @@
+import widgets/dialog
+import widgets/toasts
+import ./editor
+import ./views/games_dialog { GamesDialog }
 import ./views/masthead { Masthead }
 import ./views/nautilus { Nautilus }
 import ./views/side_picker { SidePicker }
 import ./views/trail { Trail }
 
+fn offer_pasted_games(event: TextEvent) {
+  if editor.is_open or event.in_text_field { return }
+
+  // Otherwise the browser would paste it again, into the field that's about to have the focus.
+  event.prevent_default()
+  editor.open_with(event.text)
+}
+
 view Page() {
-  <div class="page dark">
+  <div class="page dark" on.paste={offer_pasted_games(event)}>
     <Masthead/>
     <main class="stage">
       <Trail/>
@@ -13,5 +25,8 @@ view Page() {
     <aside class="panel" aria-label="Details">
       <SidePicker/>
     </aside>
+    if editor.is_open { <GamesDialog/> }
+    <dialog.ConfirmDialog/>
+    <toasts.ToastList/>
   </div>
 }

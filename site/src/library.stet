@@ -41,4 +41,10 @@ pub live trunk = branches.trunk(plays_for(@reading.games, @side))
 
 pub fn open(collection: Collection) { @viewpoint.set(Viewpoint { collection, side: none }) }
 
+// Someone who adds to their games keeps the side that they were looking from.
+pub fn keep(text: Str) {
+  if @collection != :own { open(:own) }
+  @saved.set(text)
+}
+
 pub fn take_side(side: Side) { @viewpoint.set(Viewpoint { collection: @collection, side }) }

@@ -1,4 +1,6 @@
 // The title, and the choice of games.
+import icons { Icon }
+import ../editor
 import ../journey
 import ../library { Collection }
 
@@ -18,5 +20,9 @@ pub view Masthead() {
         <option value={collection.name}>{collection.title}</option>
       }
     </select>
+    <button class="primary" on.click={editor.open()}>
+      <Icon name={icons.clipboard_paste}/>
+      if library.own_text.is_blank() { "Paste your games" } else { "Edit my games" }
+    </button>
   </header>
 }

@@ -1,0 +1,106 @@
+// Your games while you're changing them. What's typed outlasts a dialog that's closed by accident.
+import extra/code_view { CodeField, Mark }
+import widgets/dialog
+import widgets/toasts
+import ./journey
+import ./library
+import ./notation/reading { Problem, read_games }
+
+const example = "Ada vs Ben: e4 e5 Nf3 Nc6 1-0\nBen vs Ada: d4 d5 c4 draw"
+
+pub var is_open = false
+pub var text = ""
+var began_as = ""
+
+pub live reading = read_games(@text)
+
+// An empty text can be saved too, which is how you remove your games.
+pub live can_save = if @text.is_blank() {
+  not library.own_text.is_blank()
+} else {
+  not @reading.games.is_empty()
+}
+
+pub fn open() {
+  if @text == @began_as { start_over() }
+  @is_open = true
+}
+
+// Games that are pasted anywhere on the page are offered for adding.
+pub fn open_with(pasted: Str) {
+  if pasted.is_blank() { return }
+  open()
+  append(pasted)
+}
+
+pub fn close() { @is_open = false }
+
+pub fn discard() {
+  start_over()
+  close()
+}
+
+fn start_over() {
+  @began_as = library.own_text
+  @text = library.own_text
+}
+
+// The blank line keeps an unfinished PGN game from running into what's added.
+fn append(more: Str) {
+  @text = if @text.is_blank() { more } else { "{@text.trim()}\n\n{more}" }
+}
+
+pub action add_file(file: File) {
+  queue if running
+
+  if await Files.read_text(file) is some(contents) {
+    append(contents)
+  } else {
+    toasts.show("{Files.name(file)} couldn't be read as UTF-8 text.", kind: :error)
+  }
+}
+
+pub action save() {
+  skip if running
+
+  if library.own_text != @began_as and not await may_replace_other_tab() { return }
+  (before, after) = (copy library.own_text, copy @text)
+  library.keep(after)
+  journey.go_to([])
+  @began_as = after
+  close()
+  if not after.starts_with(before.trim()) { offer_undo(before, after) }
+}
+
+fn may_replace_other_tab() -> Bool {
+  await dialog.confirm(
+    "Replace the games from another tab?",
+    detail: "Your games were changed there after you began this.",
+    accept: "Replace them",
+    is_destructive: true,
+  )
+}
+
+action offer_undo(before: Text, after: Text) {
+  overlap if running
+
+  news = if after.is_blank() { "Your games were removed." } else { "Your games were changed." }
+  if not await toasts.show_with_button(news, "Undo") { return }
+  if library.own_text == after {
+    library.keep(before)
+  } else {
+    toasts.show("That can't be undone, since your games have changed again.", kind: :warning)
+  }
+}
+
+// The field is here because only this file can change the text.
+pub view Field() {
+  live marks = marks_in(@text, @reading.problems)
+
+  <CodeField aria-label="Games" placeholder={example} autofocus value={edit @text} marks={@marks}/>
+}
+
+fn marks_in(text: Str, problems: [Problem]) -> List<Mark> {
+  lines = text.lines()
+  problems.map(problem => Mark { line: problem.line, start: 0, end: lines[problem.line - 1].size })
+}

@@ -1,0 +1,96 @@
+import test_tabs { css, open_tab, role, wait }
+import ./helpers { chambers, paste_games, trail }
+
+with test_tabs
+
+test "pasted games become the shell, and are there after a reload" {
+  tab = open_tab("/?moves=e4")
+  paste_games(tab, "e4 e5 win\ne4 loss\nd4 draw\ne4 c5 win")
+  tab.reload()
+  expect trail(tab) == "Start" and tab.value("Collection") == "own"
+  expect chambers(tab)
+    == ["e4: 3 games, 67%", "e4, c5: 1 game, 100%", "e4, e5: 1 game, 100%", "d4: 1 game, 50%"]
+}
+
+test "lines that can't be read are named, and are kept for mending" {
+  tab = open_tab("/")
+  tab.click("Paste your games")
+  expect tab.is_disabled("Grow the shell")
+  tab.type("Games", "e4 e5")
+  expect tab.is_disabled("Grow the shell")
+  tab.type("Games", "d4 1-0\n\ne4 e5")
+  expect tab.texts(css(".verdict p")) == ["1 game read, and 1 left out"]
+  expect tab.texts(css(".verdict li"))
+    == ["Line 3: End it with a result: 1-0, 0-1, draw, win or loss."]
+  tab.click("Grow the shell")
+  tab.click("Edit my games")
+  expect tab.value("Games") == "d4 1-0\n\ne4 e5"
+}
+
+test "Escape keeps what was typed, and Cancel doesn't" {
+  tab = open_tab("/")
+  tab.click("Paste your games")
+  tab.type("Games", "e4 1-0")
+  tab.press_in("Cancel", "escape")
+  expect not tab.is_visible(role(:dialog))
+  tab.click("Paste your games")
+  expect tab.value("Games") == "e4 1-0"
+  tab.click("Cancel")
+  tab.click("Paste your games")
+  expect tab.value("Games") == ""
+}
+
+test "a paste on the page, or a file, adds to your games" {
+  tab = open_tab("/")
+  paste_games(tab, "e4 1-0")
+  tab.paste(css(".nautilus"), "d4 0-1")
+  tab.add_file("club.pgn", "text/plain", "[Event \"x\"]\n\n1. c4 1-0".bytes)
+  tab.add_file("photo.jpg", "image/jpeg", [0xff, 0xd8])
+  tab.drop_files("Games", ["club.pgn", "photo.jpg"])
+  wait(1s)
+  expect tab.texts(css(".verdict p")) == ["3 games read"]
+  expect tab.is_visible("photo.jpg couldn't be read as UTF-8 text.")
+  tab.click("Download")
+  expect tab.downloads()[0].text() == tab.value("Games")
+}
+
+test "removing your games can be undone" {
+  tab = open_tab("/")
+  paste_games(tab, "e4 1-0")
+  tab.click("Edit my games")
+  tab.type("Games", "")
+  tab.click("Remove my games")
+  expect tab.value("Collection") == "chess"
+  tab.click("Undo")
+  wait(1s)
+  expect chambers(tab) == ["e4: 1 game, 100%"]
+}
+
+test "Undo doesn't erase games that were added since" {
+  tab = open_tab("/")
+  paste_games(tab, "e4 1-0")
+  paste_games(tab, "d4 1-0")
+  paste_games(tab, "d4 1-0\nd4 0-1")
+  tab.click("Undo")
+  expect chambers(tab) == ["d4: 2 games, 50%"]
+}
+
+test "saving over another tab's games asks first" {
+  (tab, other) = (open_tab("/"), open_tab("/"))
+  tab.click("Paste your games")
+  tab.type("Games", "e4 1-0")
+  paste_games(other, "d4 1-0")
+  tab.click("Grow the shell")
+  expect chambers(other) == ["d4: 1 game, 100%"]
+  tab.click("Replace them")
+  wait(1s)
+  expect chambers(other) == ["e4: 1 game, 100%"]
+}
+
+test "games that don't fit in the browser's storage are still shown" {
+  tab = open_tab("/")
+  tab.set_storage_full(true)
+  paste_games(tab, "e4 1-0")
+  expect chambers(tab) == ["e4: 1 game, 100%"]
+  expect tab.is_visible("Your changes couldn't be saved on this device.")
+}

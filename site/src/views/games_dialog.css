@@ -1,0 +1,10 @@
+.games-dialog { width: 48rem; max-width: calc(100vw - 1rem); --code-min-height: 12rem; --code-max-height: 36dvh }
+h2, p, dl, dd, ul { margin: 0 }
+.formats { display: grid; grid-template-columns: auto 1fr; gap: 0.3rem 1rem; align-items: baseline; font-size: 0.875rem }
+.formats dd { color: var(--muted-foreground) }
+.verdict ul { padding: 0; list-style: none; font-size: 0.875rem }
+footer { display: flex; flex-wrap: wrap; gap: 0.5rem }
+
+@media (max-width: 40rem) {
+  .formats { grid-template-columns: 1fr }
+}

@@ -1,0 +1,70 @@
+// Where you paste your games, and see which of them can't be read.
+import icons { Icon }
+import uploads
+import widgets/dialog
+import ../editor
+
+const problems_listed = 4
+
+pub view GamesDialog() {
+  <dialog.Dialog class="games-dialog" aria-label="My games" on.close={editor.close()}>
+    <uploads.DropZone class="stack" on.files={for file in value { editor.add_file(file) }}>
+      <h2>"My games"</h2>
+      <Formats/>
+      <editor.Field/>
+      <Verdict/>
+      <footer>
+        <uploads.FileButton
+          class="ghost"
+          accept=".txt,.pgn,.csv,text/plain"
+          on.files={for file in value { editor.add_file(file) }}
+        >
+          <Icon name={icons.file_plus}/>"Add a file"
+        </uploads.FileButton>
+        <button
+          class="ghost"
+          disabled={editor.text.is_blank()}
+          on.click={Files.download(Files.from_bytes("games.txt", "text/plain", editor.text.bytes))}
+        >
+          <Icon name={icons.download}/>"Download"
+        </button>
+        <button class="end" on.click={editor.discard()}>"Cancel"</button>
+        <button class="primary" disabled={not editor.can_save} on.click={editor.save()}>
+          if editor.text.is_blank() and editor.can_save {
+            "Remove my games"
+          } else {
+            "Grow the shell"
+          }
+        </button>
+      </footer>
+    </uploads.DropZone>
+  </dialog.Dialog>
+}
+
+view Formats() {
+  <p class="muted">
+    "Write a game on each line: its moves, by any names you like, and then its result. PGN works too. Your games stay in this browser."
+  </p>
+  <dl class="formats">
+    <dt><code>"Ada vs Ben: e4 e5 Nf3 1-0"</code></dt>
+    <dd>"Ada moved first, and won. Or end with 0-1, draw or “Ben won”."</dd>
+    <dt><code>"chop wood, fish, plow, loss"</code></dt>
+    <dd>"With no names, win, loss or draw is how you did."</dd>
+  </dl>
+}
+
+view Verdict() {
+  problems = editor.reading.problems
+
+  <div class="verdict">
+    <p role="status">
+      <strong>"{editor.reading.games.size.with_noun("game", "games")} read"</strong>
+      if not problems.is_empty() { <span class="danger">", and {problems.size} left out"</span> }
+    </p>
+    <ul>
+      for problem in problems.first_items(problems_listed) {
+        <li><b>"Line {problem.line}: "</b>{problem.mistake.advice}</li>
+      }
+    </ul>
+  </div>
+}
