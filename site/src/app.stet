@@ -4,6 +4,8 @@ import ./editor
 import ./views/games_dialog { GamesDialog }
 import ./views/masthead { Masthead }
 import ./views/nautilus { Nautilus }
+import ./views/next_moves { NextMoves }
+import ./views/summary { Summary }
 import ./views/side_picker { SidePicker }
 import ./views/trail { Trail }
 
@@ -24,6 +26,8 @@ view Page() {
     </main>
     <aside class="panel" aria-label="Details">
       <SidePicker/>
+      <Summary/>
+      <NextMoves/>
     </aside>
     if editor.is_open { <GamesDialog/> }
     <dialog.ConfirmDialog/>

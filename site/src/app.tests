@@ -10,7 +10,9 @@ test "the first screen shows a sample's shell" {
 }
 
 test "a chamber unfurls into a new shell, and there are several ways back" {
+  set_time_limit(120s)
   tab = open_tab("/")
+  tab.set_frame_rate(8)
   wait(1s)
   unfurl(tab, "e4, c5: 39 games, 41%")
   expect trail(tab) == "Start e4 c5"

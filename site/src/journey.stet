@@ -7,6 +7,7 @@ const rings = 6
 
 live wanted = (router.query("moves") else "").lines().map(move => Text(move))
 pub live shell = grow(library.trunk, @wanted, rings)
+pub live branch = library.trunk.follow(@wanted)
 
 pub fn go_to(sequence: [Text]) {
   if sequence == @shell.heart.sequence and sequence == @wanted { return }

@@ -1,16 +1,31 @@
 // The shell itself.
 import ../drawing/camera { heart_cell, heart_cells }
-import ../drawing/labels
 import ../drawing/spiral { Cell, arc }
-import ../drawing/tint { tint_of }
 import ../journey
 import ../motion
 import ../rules/shell { Chamber }
+import ../spotlight
+import ./chamber { ChamberShape, Ending, Name }
+import ./loupe { Loupe }
 
 const whorl = Cell { from: 0.0, to: 1.0, inner: 0.0, outer: 1.0 }
 const rim = arc(0.0, 5.0, 1.0)
 
 pub view Nautilus() {
+  var pointed: Chamber? = none
+  var pointer = (0.0, 0.0)
+
+  fn point_at(chamber: Chamber?) {
+    @pointed = chamber
+    if chamber is some(it) { spotlight.shine_on([it.sequence]) } else { spotlight.clear() }
+  }
+
+  task forget_on_arrival {
+    restart on journey.shell
+
+    @pointed = none
+  }
+
   <svg
     class="nautilus"
     class.moving={motion.is_moving}
@@ -18,13 +33,18 @@ pub view Nautilus() {
     role="group"
     tabindex="-1"
     aria-label="The shell"
+    on.pointermove={@pointer = (event.client_x, event.client_y)}
   >
     <Nacre/>
     <path class="body" d={whorl.outline()} fill="url(#nacre)"/>
-    <Heart/>
+    <Heart on.point={point_at(value)}/>
     <g class="chambers">
       for chamber in motion.leaving + motion.shell.chambers key chamber.id() {
-        <ChamberShape chamber={chamber} cell={motion.camera.cell(chamber)}/>
+        <ChamberShape
+          chamber={chamber}
+          cell={motion.camera.cell(chamber)}
+          on.point={point_at(value)}
+        />
         if chamber.ended > 0 { <Ending cell={motion.camera.ending(chamber)}/> }
       }
     </g>
@@ -39,6 +59,9 @@ pub view Nautilus() {
       </g>
     }
   </svg>
+  if @pointed is some(chamber) {
+    <Loupe chamber={chamber} x={@pointer.0} y={@pointer.1}/>
+  }
 }
 
 view Nacre() {
@@ -62,61 +85,18 @@ view Nacre() {
 }
 
 // The moves that all the shell's games share, winding inward to the start.
-view Heart() {
+view Heart(on.point: Chamber?) {
   live shared = (motion.shell.trail + [motion.shell.heart]).reversed()
 
   <g class="heart">
     for steps_back in 0..heart_cells {
       cell = heart_cell(steps_back)
       if @shared.get(steps_back) is some(chamber) {
-        <ChamberShape chamber={chamber} cell={cell}/>
+        <ChamberShape chamber={chamber} cell={cell} on.point={on.point(value)}/>
         <Name chamber={chamber} cell={cell}/>
       } else {
         <path class="unlived" d={cell.outline()} fill="url(#lining)"/>
       }
     }
   </g>
-}
-
-view ChamberShape(chamber: Chamber, cell: Cell) {
-  tint = tint_of(chamber.tally)
-
-  <path
-    class="chamber"
-    d={cell.outline()}
-    fill="oklab({tint.lightness} {tint.a} {tint.b})"
-    role="button"
-    tabindex={if chamber.sequence.size == motion.shell.heart.sequence.size + 1 { 0 } else { -1 }}
-    on.click={journey.go_to(chamber.sequence)}
-    on.keydown={
-      if event.key is "Enter" | " " {
-        event.prevent_default()
-        journey.go_to(chamber.sequence)
-      }
-    }
-    aria-label={describe(chamber)}
-  />
-}
-
-fn describe(chamber: Chamber) -> Text {
-  name = if chamber.sequence.is_empty() { "Start" } else { chamber.sequence.join(", ") }
-  "{name}: {chamber.tally.games().with_noun("game", "games")}, {chamber.tally.score() else 0}%"
-}
-
-// A lip closes off the part of a chamber whose games end there.
-view Ending(cell: Cell) {
-  if not cell.is_empty() {
-    <path class="ending" d={arc(cell.from, cell.to, cell.outer)}/>
-  }
-}
-
-view Name(chamber: Chamber, cell: Cell) {
-  label = labels.fit(chamber.move(), cell, 10.0) else return
-
-  <text
-    font-size={label.size.round_to(1)}
-    transform="translate({label.at.x.round_to(1)} {label.at.y.round_to(1)}) rotate({label.degrees.round()})"
-  >
-    {chamber.move()}
-  </text>
 }

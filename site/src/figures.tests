@@ -1,0 +1,67 @@
+// Reads back what the page says about a few games, against answers that were worked out by hand.
+import test_tabs { css, wait }
+import ./helpers { chambers, open_with, trail, unfurl }
+
+with test_tabs
+
+// Ada's results are: win, win, draw, loss, loss (as second), win (as second), and not her game.
+const club = """
+  Ada vs Ben: e4 e5 Nf3 1-0
+  Ada vs Cy: e4 e5 Nf3 1-0
+  Ada vs Ben: e4 e5 draw
+  Ada vs Ben: e4 0-1
+  Ben vs Ada: e4 c5 1-0
+  Cy vs Ada: d4 0-1
+  Cy vs Ben: c4 1-0
+  """
+
+test "each chamber counts its games from the chosen player's side" {
+  tab = open_with(club)
+  expect chambers(tab) == [
+    "e4: 5 games, 50%",
+    "e4, e5: 3 games, 83%",
+    "e4, e5, Nf3: 2 games, 100%",
+    "e4, c5: 1 game, 0%",
+    "d4: 1 game, 100%",
+  ]
+  tab.click("Moving second")
+  expect chambers(tab) == ["d4: 1 game, 100%", "e4: 1 game, 0%", "e4, c5: 1 game, 0%"]
+  tab.type("Results for", "Ben (5 games)")
+  expect chambers(tab)
+    == ["e4: 3 games, 50%", "e4, e5: 2 games, 25%", "e4, e5, Nf3: 1 game, 0%", "c4: 1 game, 0%"]
+  tab.type("Results for", "Anyone")
+  expect tab.texts(css(".summary .results")) == ["2 won, 1 drawn, 4 lost"]
+}
+
+test "the summary and the table follow the heart" {
+  tab = open_with(club)
+  expect tab.texts(css(".headline")) == ["58% of the points in 6 games"]
+  expect tab.texts(css(".habit > *")) == ["Habit leads to", "e4 › e5 › Nf3", "2 games 100%"]
+  tab.click(css("td button", text: "e4"))
+  expect tab.texts(css(".summary .results")) == ["2 won, 1 drawn, 2 lost · 1 ended here"]
+  expect tab.texts(css("tbody td")) == ["e5", "3", "", "83%", "c5", "1", "", "0%"]
+  expect tab.attribute(css("tbody tr:first-of-type .results-bar"), "aria-label")
+    == "2 won, 1 drawn, 0 lost"
+  tab.click(css(".habit"))
+  expect trail(tab) == "Start e4 e5 Nf3"
+  expect tab.is_visible("Every game here ends with this move.") and tab.count(css(".habit")) == 0
+}
+
+test "pointing at a chamber lights its line, and shows its figures" {
+  tab = open_with(club)
+  tab.hover("e4, e5: 3 games, 83%")
+  expect tab.texts(css(".loupe > b, .loupe > p"))
+    == ["e4 › e5", "3 games 83%", "2 won, 1 drawn, 0 lost · 1 ended here"]
+  expect tab.count(css(".chamber.dim")) == 2
+  tab.click("e4, e5: 3 games, 83%")
+  tab.hover(css("h1"))
+  expect tab.count(css(".loupe, .chamber.dim")) == 0
+}
+
+test "a heart that the new side never reached falls back to one that it did" {
+  tab = open_with(club)
+  unfurl(tab, "e4, e5, Nf3: 2 games, 100%")
+  tab.click("Moving second")
+  expect trail(tab) == "Start e4"
+  expect tab.texts(css(".headline")) == ["0% of the points in 1 game"]
+}

@@ -1,0 +1,68 @@
+// Every move that was played from the heart, including any that's too thin to draw.
+import fields
+import extra/data_table
+import ../journey
+import ../rules/tally { Tally }
+import ../spotlight
+import ./figures { ResultsBar, Score }
+
+data NextMove { move: Text, games: Int, score: F64, wins: Size, draws: Size, losses: Size }
+
+NextMove is fields.Fields
+
+fn NextMove.tally(self) -> Tally { Tally { wins: @wins, draws: @draws, losses: @losses } }
+
+fn next_move(move: Text, tally: Tally) -> NextMove {
+  NextMove {
+    move,
+    games: tally.games(),
+    score: tally.share(),
+    wins: tally.wins,
+    draws: tally.draws,
+    losses: tally.losses,
+  }
+}
+
+pub view NextMoves() {
+  live rows = journey.branch.children().map(child => next_move(child.last_move(), child.tally))
+  live columns = [
+    data_table.column("move", "Move"),
+    data_table.column("games", "Games", numeric: true),
+    data_table.column("results", "Results", sortable: false, has_data: false),
+    data_table.column("score", "Score", numeric: true),
+  ]
+  live table = data_table.table(@rows, row => row.move, @columns, default_sort: "-games")
+
+  <data_table.Table
+    table={@table}
+    label="Next moves"
+    cards={false}
+    empty="Every game here ends with this move."
+  >
+    view row(index, row) {
+      <data_table.TableRow
+        table={@table}
+        index={index}
+        row={row}
+        cell={MoveCell}
+        on.pointerenter={spotlight.shine_on([journey.branch.sequence + [row.record.move]])}
+        on.pointerleave={spotlight.clear()}
+      />
+    }
+  </data_table.Table>
+  if @table.page_count > 1 { <data_table.Footer table={@table}/> }
+}
+
+view MoveCell(row: NextMove, field: Text) {
+  match field {
+    "move" => <button
+      class="plain row-link"
+      on.click={journey.go_to(journey.branch.sequence + [row.move])}
+    >
+      <b>{row.move}</b>
+    </button>
+    "games" => "{row.games}"
+    "results" => <ResultsBar tally={row.tally()}/>
+    else => <Score tally={row.tally()}/>
+  }
+}
