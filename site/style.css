@@ -19,6 +19,8 @@
   --card: #101f33;
   --popover: #14263d;
   --muted: #1a2d46;
+  --secondary: #21374f;
+  --accent: #21374f;
   --muted-foreground: #a3b3c7;
   --border: #28394f;
 }
@@ -52,3 +54,9 @@
 }
 
 .panel > * { flex: none }
+.panel tr { --row-background: var(--card) }
+.panel tbody tr:hover { --row-background: var(--muted) }
+.panel th { background: var(--card) }
+
+.bead { width: 0.95rem; height: 0.95rem; border-radius: 50%; background: radial-gradient(circle at 36% 30%, white, #f6eef6 40%, #a9a3cb) }
+.bead.black { background: radial-gradient(circle at 36% 30%, #d5d9f2, #4d4a78 30%, #14142b); box-shadow: 0 0 0 1px #ffffff80 }

@@ -4,7 +4,8 @@ import ./editor
 import ./views/games_dialog { GamesDialog }
 import ./views/masthead { Masthead }
 import ./views/nautilus { Nautilus }
-import ./views/next_moves { NextMoves }
+import ./views/legend { Legend }
+import ./views/lists { Lists }
 import ./views/summary { Summary }
 import ./views/side_picker { SidePicker }
 import ./views/trail { Trail }
@@ -23,11 +24,12 @@ view Page() {
     <main class="stage">
       <Trail/>
       <Nautilus/>
+      <Legend/>
     </main>
     <aside class="panel" aria-label="Details">
       <SidePicker/>
       <Summary/>
-      <NextMoves/>
+      <Lists/>
     </aside>
     if editor.is_open { <GamesDialog/> }
     <dialog.ConfirmDialog/>

@@ -4,7 +4,7 @@ import storage
 import ./notation/reading { read_games }
 import ./rules/branches
 import ./rules/games { Seat, Side, players, plays_for }
-import ./rules/sides { settle }
+import ./rules/sides { settle, side_of }
 import ./samples/samples
 
 pub table Collection | title: Str {
@@ -38,6 +38,10 @@ pub live reading = match @collection {
 pub live roster = players(@reading.games)
 pub live side = settle(@viewpoint.value.side, @reading.games)
 pub live trunk = branches.trunk(plays_for(@reading.games, @side))
+
+// Moving first is often an advantage, which can make a move look better than it is.
+pub live mixes_seats = @side.seat() is none
+  and Seat.all.all(seat => side_of(@side.player_name(), seat).has_games(@reading.games))
 
 pub fn open(collection: Collection) { @viewpoint.set(Viewpoint { collection, side: none }) }
 

@@ -1,4 +1,5 @@
 // Pearls mark the forks where two well-tested moves have sharply different results.
+import json { Json }
 import ./branches { Branch, begins_with, is_tally_for }
 import ./games { Play }
 import ./tally { Tally }
@@ -9,10 +10,14 @@ pub type Gap = Int where 5 <= it <= 60
 // What earns a pearl: enough games for each move, and scores this many percentage points apart.
 pub data Standard { enough: Enough = 8, gap: Gap = 25 }
 
+Standard is Json
+
 pub data Choice { sequence: List<Text>, tally: Tally }
 pub data Pearl { better: Choice, worse: Choice }
 
 pub fn Choice.move(self) -> Text { @sequence.last() else "" }
+
+pub fn Pearl.id(self) -> Text { @better.sequence.join("\n") }
 
 // The moves that were played before the choice.
 pub fn Pearl.fork(self) -> List<Text> {

@@ -7,7 +7,7 @@ import ../rules/shell { Chamber }
 import ../spotlight
 import ./figures { games_text, score_text }
 
-pub view ChamberShape(chamber: Chamber, cell: Cell, on.point: Chamber?) {
+pub view ChamberShape(chamber: Chamber, cell: Cell) {
   live tint = tint_of(chamber.tally)
   live is_next = chamber.sequence.size == journey.shell.heart.sequence.size + 1
 
@@ -26,8 +26,8 @@ pub view ChamberShape(chamber: Chamber, cell: Cell, on.point: Chamber?) {
         journey.go_to(chamber.sequence)
       }
     }
-    on.pointerenter={on.point(chamber)}
-    on.pointerleave={on.point(none)}
+    on.pointerenter={spotlight.shine_on(:chamber(chamber))}
+    on.pointerleave={spotlight.clear()}
   />
 }
 

@@ -8,5 +8,5 @@
 /* The second half of a double click mustn't land on whatever is sliding past. */
 .moving { pointer-events: none }
 
-.names { animation: surface 0.3s }
+.names, .pearls { animation: surface 0.3s }
 @keyframes surface { from { opacity: 0 } }

@@ -1,30 +1,17 @@
 // The shell itself.
 import ../drawing/camera { heart_cell, heart_cells }
 import ../drawing/spiral { Cell, arc }
-import ../journey
 import ../motion
-import ../rules/shell { Chamber }
 import ../spotlight
 import ./chamber { ChamberShape, Ending, Name }
 import ./loupe { Loupe }
+import ./pearl_marks { PearlMarks }
 
 const whorl = Cell { from: 0.0, to: 1.0, inner: 0.0, outer: 1.0 }
 const rim = arc(0.0, 5.0, 1.0)
 
 pub view Nautilus() {
-  var pointed: Chamber? = none
   var pointer = (0.0, 0.0)
-
-  fn point_at(chamber: Chamber?) {
-    @pointed = chamber
-    if chamber is some(it) { spotlight.shine_on([it.sequence]) } else { spotlight.clear() }
-  }
-
-  task forget_on_arrival {
-    restart on journey.shell
-
-    @pointed = none
-  }
 
   <svg
     class="nautilus"
@@ -37,30 +24,29 @@ pub view Nautilus() {
   >
     <Nacre/>
     <path class="body" d={whorl.outline()} fill="url(#nacre)"/>
-    <Heart on.point={point_at(value)}/>
+    <Heart/>
     <g class="chambers">
       for chamber in motion.leaving + motion.shell.chambers key chamber.id() {
-        <ChamberShape
-          chamber={chamber}
-          cell={motion.camera.cell(chamber)}
-          on.point={point_at(value)}
-        />
-        if chamber.ended > 0 { <Ending cell={motion.camera.ending(chamber)}/> }
+        <ChamberShape chamber={chamber} cell={motion.camera.cell(chamber)}/>
       }
     </g>
     <path class="sheen" d={whorl.outline()} fill="url(#sheen)"/>
     <path class="rim-shadow" d={rim}/>
     <path class="rim" d={rim}/>
+    for chamber in motion.shell.chambers if chamber.ended > 0 key chamber.id() {
+      <Ending cell={motion.camera.ending(chamber)}/>
+    }
     if not motion.is_moving {
       <g class="names" aria-hidden="true">
         for chamber in motion.shell.chambers key chamber.id() {
           <Name chamber={chamber} cell={motion.camera.cell(chamber)}/>
         }
       </g>
+      <g class="pearls"><PearlMarks/></g>
     }
   </svg>
-  if @pointed is some(chamber) {
-    <Loupe chamber={chamber} x={@pointer.0} y={@pointer.1}/>
+  if spotlight.subject is some(subject) and subject is not :lines(_) {
+    <Loupe subject={subject} x={@pointer.0} y={@pointer.1}/>
   }
 }
 
@@ -85,14 +71,14 @@ view Nacre() {
 }
 
 // The moves that all the shell's games share, winding inward to the start.
-view Heart(on.point: Chamber?) {
+view Heart() {
   live shared = (motion.shell.trail + [motion.shell.heart]).reversed()
 
   <g class="heart">
     for steps_back in 0..heart_cells {
       cell = heart_cell(steps_back)
       if @shared.get(steps_back) is some(chamber) {
-        <ChamberShape chamber={chamber} cell={cell} on.point={on.point(value)}/>
+        <ChamberShape chamber={chamber} cell={cell}/>
         <Name chamber={chamber} cell={cell}/>
       } else {
         <path class="unlived" d={cell.outline()} fill="url(#lining)"/>

@@ -45,7 +45,7 @@ pub view NextMoves() {
         index={index}
         row={row}
         cell={MoveCell}
-        on.pointerenter={spotlight.shine_on([journey.branch.sequence + [row.record.move]])}
+        on.pointerenter={spotlight.shine_on(:lines([journey.branch.sequence + [row.record.move]]))}
         on.pointerleave={spotlight.clear()}
       />
     }

@@ -18,7 +18,7 @@ fn choose_player(name: Str) {
 pub view SidePicker() {
   <section class="side-picker">
     <label>
-      "Results for"
+      <span>"Results for"</span>
       <select value={library.side.player_name() else ""} on.change={choose_player(value)}>
         for (name, count) in library.roster key name {
           <option value={name}>"{name} ({count.with_noun("game", "games")})"</option>

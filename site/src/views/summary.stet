@@ -37,7 +37,7 @@ view Habit() {
   <button
     class="plain habit"
     on.click={journey.go_to(copy @habit.sequence)}
-    on.pointerenter={spotlight.shine_on([@habit.sequence])}
+    on.pointerenter={spotlight.shine_on(:lines([@habit.sequence]))}
     on.pointerleave={spotlight.clear()}
   >
     <small>"Habit leads to"</small>

@@ -1,0 +1,50 @@
+import test_tabs { BrowserTab, css }
+import ./helpers { open_with, trail }
+
+with test_tabs
+
+// Each row is some moves, and how often Ada won and lost with them.
+fn record(rows: [(Str, Int, Int)]) -> Text {
+  rows
+    .map(
+      ((moves, wins, losses)) => "Ada vs Ben: {moves} 1-0\n".repeat(wins)
+        + "Ada vs Ben: {moves} 0-1\n".repeat(losses)
+    )
+    .join("")
+}
+
+fn listed(tab: BrowserTab) -> List<Text> { tab.texts(css(".pearl-list :is(small, .choice)")) }
+
+test "a pearl appears once both moves have enough games, and is seen from the chosen side" {
+  tab = open_with(record([("e4 e5", 6, 2), ("e4 c5", 1, 6)]))
+  tab.click("Pearls (0)")
+  expect tab.count(css(".pearl")) == 0
+  tab.type("Games for each move", "7")
+  expect listed(tab) == ["After e4", "e5 8 games 75%", "c5 7 games 14%"]
+  expect tab.attribute(css(".pearl"), "data-compares") == "e4 e5 / c5"
+  tab.type("Results for", "Ben (15 games)")
+  expect listed(tab) == ["After e4", "c5 7 games 86%", "e5 8 games 25%"]
+  expect tab.attribute(css(".pearl"), "data-compares") == "e4 c5 / e5"
+  tab.reload()
+  expect tab.is_visible("Pearls (1)")
+}
+
+test "the gap can be widened, and a pearl that's too deep to draw is still listed" {
+  deep = "a b c d e f g"
+  tab = open_with(record([("{deep} x", 8, 0), ("{deep} y", 4, 4), ("z", 3, 5)]))
+  tab.click("Pearls (2)")
+  expect tab.count(css(".pearl")) == 1
+  tab.type("Percentage points apart", "40")
+  expect listed(tab) == ["After a › b › c › d › e › f › g", "x 8 games 100%", "y 8 games 50%"]
+  expect tab.count(css(".pearl")) == 0
+  tab.click(css(".pearl-list li button"))
+  expect trail(tab) == "Start {deep}" and tab.count(css(".pearl")) == 1
+}
+
+test "the white bead is on the better move, and shows the comparison" {
+  tab = open_with(record([("a", 2, 8), ("b", 7, 1)]))
+  (bead, better) = (tab.bounding_box(css(".pearl .white")), tab.bounding_box("b: 8 games, 88%"))
+  expect bead.overlaps(better) and bead.y > tab.bounding_box(css(".pearl circle:not(.white)")).y
+  tab.hover(css(".pearl .white"))
+  expect tab.texts(css(".loupe .choice")) == ["b 8 games 88%", "a 10 games 20%"]
+}

@@ -1,0 +1,34 @@
+// The lists beside the drawing, each under its tab.
+import widgets/tabs
+import ../pearl_finder
+import ./next_moves { NextMoves }
+import ./pearl_list { PearlList }
+
+type Topic = moves | pearls
+
+pub view Lists() {
+  var topic = Topic.moves
+
+  <section class="lists">
+    <tabs.Tabs
+      id="lists"
+      aria-label="Lists"
+      items={Topic.all}
+      selected={@topic}
+      on.select={@topic = value}
+    >
+      view label(topic) {
+        match topic {
+          :moves => "Next moves"
+          :pearls => "Pearls ({pearl_finder.pearls.size})"
+        }
+      }
+    </tabs.Tabs>
+    <tabs.Panel id="lists">
+      match @topic {
+        :moves => <NextMoves/>
+        :pearls => <PearlList/>
+      }
+    </tabs.Panel>
+  </section>
+}
