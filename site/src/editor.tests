@@ -23,7 +23,8 @@ test "lines that can't be read are named, and are kept for mending" {
   expect tab.texts(css(".verdict li"))
     == ["Line 3: End it with a result: 1-0, 0-1, draw, win or loss."]
   tab.click("Grow the shell")
-  tab.click("Edit my games")
+  expect tab.texts(css(".left-out")) == ["1 record couldn't be read. See why"]
+  tab.click("See why")
   expect tab.value("Games") == "d4 1-0\n\ne4 e5"
 }
 

@@ -65,3 +65,17 @@ test "a heart that the new side never reached falls back to one that it did" {
   expect trail(tab) == "Start e4"
   expect tab.texts(css(".headline")) == ["0% of the points in 1 game"]
 }
+
+test "the games behind a chamber are listed" {
+  tab = open_with("{club}\nAda vs Di: e4 a b c d draw")
+  unfurl(tab, "e4: 6 games, 50%")
+  tab.click("Games here")
+  expect tab.texts(css("tbody td")).chunks(4).list().map(cells => cells.join(" | ")) == [
+    "1 | Ben | e5 › Nf3 | Won",
+    "2 | Cy | e5 › Nf3 | Won",
+    "3 | Ben | e5 | Drew",
+    "4 | Ben | Ended here | Lost",
+    "5 | Ben | c5 | Lost",
+    "8 | Di | a › b › c … | Drew",
+  ]
+}

@@ -1,10 +1,11 @@
 // The lists beside the drawing, each under its tab.
 import widgets/tabs
 import ../pearl_finder
+import ./game_list { GameList }
 import ./next_moves { NextMoves }
 import ./pearl_list { PearlList }
 
-type Topic = moves | pearls
+type Topic = moves | pearls | games
 
 pub view Lists() {
   var topic = Topic.moves
@@ -21,6 +22,7 @@ pub view Lists() {
         match topic {
           :moves => "Next moves"
           :pearls => "Pearls ({pearl_finder.pearls.size})"
+          :games => "Games here"
         }
       }
     </tabs.Tabs>
@@ -28,6 +30,7 @@ pub view Lists() {
       match @topic {
         :moves => <NextMoves/>
         :pearls => <PearlList/>
+        :games => <GameList/>
       }
     </tabs.Panel>
   </section>

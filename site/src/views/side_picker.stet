@@ -1,4 +1,5 @@
 // Whose results the page shows.
+import ../editor
 import ../library
 import ../rules/games { Seat }
 import ../rules/sides { side_of }
@@ -40,5 +41,11 @@ pub view SidePicker() {
         </button>
       }
     </div>
+    if not library.reading.problems.is_empty() {
+      <p class="left-out">
+        "{library.reading.problems.size.with_noun("record", "records")} couldn't be read. "
+        <button class="link" on.click={editor.open()}>"See why"</button>
+      </p>
+    }
   </section>
 }

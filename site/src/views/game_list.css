@@ -1,0 +1,4 @@
+.wraps { font-size: 0.8125rem; white-space: normal; overflow-wrap: anywhere }
+.outcome-win { color: var(--sea) }
+.outcome-draw { color: var(--sand) }
+.outcome-loss { color: var(--coral) }
