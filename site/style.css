@@ -60,3 +60,13 @@
 
 .bead { width: 0.95rem; height: 0.95rem; border-radius: 50%; background: radial-gradient(circle at 36% 30%, white, #f6eef6 40%, #a9a3cb) }
 .bead.black { background: radial-gradient(circle at 36% 30%, #d5d9f2, #4d4a78 30%, #14142b); box-shadow: 0 0 0 1px #ffffff80 }
+
+@media (max-width: 62rem) {
+  .page { display: block; height: auto; min-height: 100dvh }
+  .panel { overflow: visible; border-left: 0; border-top: 1px solid var(--line) }
+}
+
+@media (max-width: 40rem) {
+  .stage { padding-inline: 0.5rem }
+  .panel { padding-inline: 1rem }
+}

@@ -51,3 +51,25 @@ test "the side is remembered, and another collection starts from its own regular
   expect tab.is_visible("Start: 113 games, 50%") and trail(tab) == "Start"
   expect tab.value("Results for") == "Noor"
 }
+
+test "a phone gets fewer rings, and nothing spills over its edge" {
+  set_time_limit(120s)
+  tab = open_tab("/")
+  tab.set_frame_rate(4)
+  wait(1s)
+  expect tab.is_visible("e4, c5, Nf3, d6, Bb5+: 3 games, 50%")
+  tab.resize(360, 740)
+  wait(1s)
+  expect not tab.is_visible("e4, c5, Nf3, d6, Bb5+: 3 games, 50%")
+  for list in ["Next moves", "Pearls (5)", "Games here"] {
+    tab.click(list)
+    expect not tab.overflows_horizontally(css("html"))
+  }
+}
+
+test "clicking at random breaks nothing" {
+  set_time_limit(120s)
+  tab = open_tab("/")
+  tab.set_frame_rate(4)
+  tab.run_random_steps(40)
+}

@@ -2,11 +2,10 @@
 import router
 import ./library
 import ./rules/shell { grow }
-
-const rings = 6
+import ./screen
 
 live wanted = (router.query("moves") else "").lines().map(move => Text(move))
-pub live shell = grow(library.trunk, @wanted, rings)
+pub live shell = grow(library.trunk, @wanted, screen.rings)
 pub live branch = library.trunk.follow(@wanted)
 
 pub fn go_to(sequence: [Text]) {

@@ -23,7 +23,12 @@ pub fn turn_at(share: F64) -> F64 {
 
 fn bowed(turn: F64, height: F64) -> F64 { turn + wall_bow * 4.0 * height * (1.0 - height) }
 
-pub fn degrees_at(turn: F64, height: F64) -> F64 { mouth_degrees - 360.0 * bowed(turn, height) }
+fn degrees_at(turn: F64, height: F64) -> F64 { mouth_degrees - 360.0 * bowed(turn, height) }
+
+// The way that a wall faces. The spiral widens as it turns, so that's not quite straight outward.
+pub fn facing_degrees(turn: F64, height: F64) -> F64 {
+  degrees_at(turn, height) - (growth.ln() / 360.0.to_radians()).atan().to_degrees()
+}
 
 pub fn distance_at(turn: F64, height: F64) -> F64 {
   radius * growth.pow(-bowed(turn, height)) * (1.0 + height * (growth - 1.0)) / growth

@@ -4,6 +4,7 @@ import ../drawing/spiral { Cell, arc }
 import ../drawing/tint { tint_of }
 import ../journey
 import ../rules/shell { Chamber }
+import ../screen
 import ../spotlight
 import ./figures { games_text, score_text }
 
@@ -44,7 +45,7 @@ pub view Ending(cell: Cell) {
 }
 
 pub view Name(chamber: Chamber, cell: Cell) {
-  label = labels.fit(chamber.move(), cell, 10.0) else return
+  label = labels.fit(chamber.move(), cell, screen.smallest_name) else return
 
   <text
     font-size={label.size.round_to(1)}

@@ -7,4 +7,6 @@ footer { display: flex; flex-wrap: wrap; gap: 0.5rem }
 
 @media (max-width: 40rem) {
   .formats { grid-template-columns: 1fr }
+  footer { display: grid; grid-template-columns: 1fr 1fr }
+  footer .end { margin: 0 }
 }

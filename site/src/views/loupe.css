@@ -16,3 +16,8 @@
 }
 
 p { display: flex; justify-content: space-between; align-items: center; margin: 0 }
+
+/* A finger unfurls what it touches, and the summary then has the same figures. */
+@media (hover: none) and (pointer: coarse) {
+  .loupe { display: none }
+}

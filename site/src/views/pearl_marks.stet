@@ -4,6 +4,7 @@ import ../drawing/spiral { Cell, arc, mix, point_at }
 import ../journey
 import ../motion
 import ../pearl_finder
+import ../screen
 import ../spotlight
 
 pub view PearlMarks() {
@@ -50,7 +51,8 @@ fn turn_toward(cell: Cell, other: Cell) -> F64 {
 
 view Bead(cell: Cell, turn: F64, is_white: Bool) {
   at = point_at(turn, mix(cell.inner, cell.outer, 0.12))
-  radius = (cell.thickness() * 0.27).clamp(8.5, 14.0) * if is_white { 1.0 } else { 0.72 }
+  radius = (cell.thickness() * 0.27).clamp(0.85 * screen.smallest_name, 1.4 * screen.smallest_name)
+    * if is_white { 1.0 } else { 0.72 }
 
   <circle
     class.white={is_white}

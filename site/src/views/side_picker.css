@@ -1,5 +1,4 @@
 .side-picker { display: grid; gap: 0.6rem }
-label { display: grid; grid-template-columns: auto minmax(0, 1fr); align-items: center; gap: 0.75rem; white-space: nowrap }
 .segmented { display: flex; width: 100% }
 .segmented button { flex: 1 1 auto; padding-inline: 0.4rem }
 .segmented button[aria-pressed="true"] { background: var(--ivory); color: var(--deep) }

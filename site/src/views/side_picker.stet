@@ -19,7 +19,7 @@ fn choose_player(name: Str) {
 pub view SidePicker() {
   <section class="side-picker">
     <label>
-      <span>"Results for"</span>
+      "Results for"
       <select value={library.side.player_name() else ""} on.change={choose_player(value)}>
         for (name, count) in library.roster key name {
           <option value={name}>"{name} ({count.with_noun("game", "games")})"</option>
