@@ -10,15 +10,17 @@ import ./figures { games_text, score_text }
 
 pub view ChamberShape(chamber: Chamber, cell: Cell) {
   live tint = tint_of(chamber.tally)
+  live outline = cell.outline()
+  live description = describe(chamber)
   live is_next = chamber.sequence.size == journey.shell.heart.sequence.size + 1
 
   <path
     class="chamber"
     class.dim={spotlight.is_dim(chamber.sequence)}
-    d={cell.outline()}
+    d={@outline}
     fill="oklab({@tint.lightness} {@tint.a} {@tint.b})"
     role="button"
-    aria-label={describe(chamber)}
+    aria-label={@description}
     tabindex={if @is_next { 0 } else { -1 }}
     on.click={journey.go_to(chamber.sequence)}
     on.keydown={
