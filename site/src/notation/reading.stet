@@ -29,7 +29,7 @@ pub fn read_games(text: Str) -> Reading {
 fn read_record(lines: [Str], edit at: Int) -> Game? {
   text = lines[at]
   at += 1
-  if text.is_empty() or text.starts_with("#") { return none }
+  if text.is_empty() or text == "#" or text.starts_with("# ") { return none }
   if not pgn.is_tag(text) { return read_line(text, at) }
 
   var record = pgn.Record(at)

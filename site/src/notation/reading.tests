@@ -22,6 +22,7 @@ test "moves are separated by spaces or commas" {
 
 test "only the last word is the result, and any word can be a move" {
   expect summary("0-1 draw c3:e5 1-0") == ["?/?: 0-1|draw|c3:e5 > first"]
+  expect summary("#3 #5 1-0") == ["?/?: #3|#5 > first"]
   expect summary("bxc4 Bxc4 1-0") == ["?/?: bxc4|Bxc4 > first"]
 }
 
