@@ -73,3 +73,17 @@ test "clicking at random breaks nothing" {
   tab.set_frame_rate(4)
   tab.run_random_steps(40)
 }
+
+test "an unfurling that's interrupted ends on the shell that was asked for last" {
+  set_time_limit(120s)
+  tab = open_tab("/")
+  tab.set_frame_rate(8)
+  wait(1s)
+  (whole, outline) = (tab.count(css(".chamber")), tab.attribute("e4, c5: 39 games, 41%", "d"))
+  tab.click(css("td button", text: "d4"))
+  wait(300ms)
+  tab.click("Back one move")
+  wait(1s)
+  expect tab.count(css(".chamber")) == whole
+    and tab.attribute("e4, c5: 39 games, 41%", "d") == outline
+}

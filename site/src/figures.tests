@@ -79,3 +79,16 @@ test "the games behind a chamber are listed" {
     "8 | Di | a › b › c … | Drew",
   ]
 }
+
+test "the drawing has each move's name, its tint, and a lip where games end" {
+  tab = open_with(club)
+  expect tab.texts(css(".names text")) == ["e4", "e5", "Nf3", "c5", "d4"]
+  expect tab.count(css(".ending")) == 5
+  (sea, coral) = ("oklab(0.69 -0.12 -0.035)", "oklab(0.66 0.16 0.085)")
+  expect tab.attribute("d4: 1 game, 100%", "fill") == sea
+  tab.type("Results for", "Cy (3 games)")
+  expect tab.attribute("d4: 1 game, 0%", "fill") == coral
+  expect tab.count(css(".ending")) == 3
+  tab.click(css("td button", text: "e4"))
+  expect tab.texts(css(".heart text")) == ["e4", "Start"]
+}
