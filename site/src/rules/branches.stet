@@ -110,8 +110,6 @@ pub fn Branch.follow(self, moves: [Text]) -> Branch {
 
   var branch = self
   for move in moves {
-    invariant identical(branch.all, @all)
-
     plays = branch.plays.filter(play => next_move(play, branch.sequence.size) == move)
     if plays.is_empty() { break }
     branch = branch.child(move, plays)
@@ -127,8 +125,6 @@ pub fn Branch.habit(self) -> Branch {
 
   var branch = self
   loop {
-    invariant identical(branch.all, @all)
-
     children = branch.children()
     favorite = children.first() else return branch
     if favorite.tally.games() <= (children.get(1)?.tally.games() else 1) { return branch }

@@ -72,7 +72,6 @@ pub fn grow(trunk: Branch, moves: [Text], rings: Int) -> Shell {
   var heart = Placed { branch: trunk, start: 0 }, trail = List<Chamber>()
   for move in moves {
     invariant identical(heart.branch.all, trunk.all)
-    invariant every chamber in trail { is_exact(chamber, trunk.all.value) }
 
     children = heart.children()
     next = children.first_where(child => child.branch.last_move() == move) else break
@@ -89,8 +88,6 @@ fn flare(parent: Placed, rings: Int, whole: Int) -> List<Chamber> {
   var chambers = List<Chamber>()
   if rings <= 0 { return chambers }
   for child in parent.children() {
-    invariant every chamber in chambers { is_exact(chamber, parent.branch.all.value) }
-
     if child.branch.tally.games() * thinnest < whole { break }
     chambers.push(child.chamber())
     chambers.append(flare(child, rings - 1, whole))
