@@ -11,10 +11,11 @@
   --sea: oklab(0.69 -0.12 -0.035);
   --line: #ffffff1f;
   --radius: 10px;
+  background: var(--deep);
   --font-heading: "Iowan Old Style", "Palatino Linotype", Palatino, Georgia, serif;
 }
 
-:root, .page {
+.page.dark {
   --background: #0a1626;
   --card: #101f33;
   --popover: #14263d;

@@ -44,6 +44,7 @@ test "the summary and the table follow the heart" {
     == "2 won, 1 drawn, 0 lost"
   tab.click(css(".habit"))
   expect trail(tab) == "Start e4 e5 Nf3"
+  expect tab.is_visible("The record ends here") and tab.count(css(".ending")) == 1
   expect tab.is_visible("Every game here ends with this move.") and tab.count(css(".habit")) == 0
 }
 

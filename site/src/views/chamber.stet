@@ -1,4 +1,5 @@
 // One chamber of the drawing, with its name and its lip.
+import unicode
 import ../drawing/labels
 import ../drawing/spiral { Cell, arc }
 import ../drawing/tint { tint_of }
@@ -7,6 +8,8 @@ import ../rules/shell { Chamber }
 import ../screen
 import ../spotlight
 import ./figures { games_text, score_text }
+
+const longest_name = 18
 
 pub view ChamberShape(chamber: Chamber, cell: Cell) {
   live tint = tint_of(chamber.tally)
@@ -40,19 +43,18 @@ fn describe(chamber: Chamber) -> Text {
 }
 
 // A lip closes off the part of a chamber whose games end there.
-pub view Ending(cell: Cell) {
-  if not cell.is_empty() {
-    <path class="ending" d={arc(cell.from, cell.to, cell.outer)}/>
-  }
+pub view Lip(cell: Cell) {
+  <path class="ending" d={arc(cell.from, cell.to, cell.outer)}/>
 }
 
 pub view Name(chamber: Chamber, cell: Cell) {
-  label = labels.fit(chamber.move(), cell, screen.smallest_name) else return
+  name = unicode.truncate(chamber.move(), longest_name)
+  label = labels.fit(name, cell, screen.smallest_name) else return
 
   <text
     font-size={label.size.round_to(1)}
     transform="translate({label.at.x.round_to(1)} {label.at.y.round_to(1)}) rotate({label.degrees.round()})"
   >
-    {chamber.move()}
+    {name}
   </text>
 }

@@ -10,3 +10,5 @@
 
 .names, .pearls { animation: surface 0.3s }
 @keyframes surface { from { opacity: 0 } }
+
+.farewell { font: italic 32px var(--font-heading); fill: var(--ivory); text-anchor: middle }

@@ -3,7 +3,7 @@ import ../drawing/camera { heart_cell, heart_cells }
 import ../drawing/spiral { Cell, arc }
 import ../motion
 import ../spotlight
-import ./chamber { ChamberShape, Ending, Name }
+import ./chamber { ChamberShape, Lip, Name }
 import ./loupe { Loupe }
 import ./pearl_marks { PearlMarks }
 
@@ -34,9 +34,11 @@ pub view Nautilus() {
     <path class="rim-shadow" d={rim}/>
     <path class="rim" d={rim}/>
     for chamber in motion.shell.chambers if chamber.ended > 0 key chamber.id() {
-      <Ending cell={motion.camera.ending(chamber)}/>
+      cell = motion.camera.ending(chamber)
+      if not cell.is_empty() { <Lip cell={cell}/> }
     }
     if not motion.is_moving {
+      if motion.shell.heart.ended > 0 { <HeartEnding/> }
       <g class="names" aria-hidden="true">
         for chamber in motion.shell.chambers key chamber.id() {
           <Name chamber={chamber} cell={motion.camera.cell(chamber)}/>
@@ -47,6 +49,16 @@ pub view Nautilus() {
   </svg>
   if spotlight.subject is some(subject) and subject is not :lines(_) {
     <Loupe subject={subject} x={@pointer.0} y={@pointer.1}/>
+  }
+}
+
+// The heart's own lip is the inner wall of the whorl.
+view HeartEnding() {
+  heart = motion.shell.heart
+
+  <Lip cell={motion.camera.ending(heart)}/>
+  if heart.ended == heart.tally.games() {
+    <text class="farewell" x="60" y="-275">"The record ends here"</text>
   }
 }
 

@@ -1,0 +1,1 @@
+b { white-space: normal; overflow-wrap: anywhere }
