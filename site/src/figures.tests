@@ -93,3 +93,16 @@ test "the drawing has each move's name, its tint, and a lip where games end" {
   tab.click(css("td button", text: "e4"))
   expect tab.texts(css(".heart text")) == ["e4", "Start"]
 }
+
+test "a bar's parts are in proportion to the wins, draws and losses" {
+  tab = open_with(club)
+  widths = tab.bounding_boxes(css(".summary .results-bar span")).map(box => box.width)
+  expect widths.map(width => (6.0 * width / widths.sum()).round_to(1)) == [3.0, 1.0, 2.0]
+}
+
+test "the next moves can be put in order of score" {
+  tab = open_with("a win\na loss\na draw\nb win\nb win\nc loss")
+  expect tab.texts(css("td button")) == ["a", "b", "c"]
+  tab.click("Score")
+  expect tab.texts(css("td button")) == ["c", "a", "b"]
+}

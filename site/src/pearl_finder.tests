@@ -48,3 +48,12 @@ test "the white bead is on the better move, and shows the comparison" {
   tab.hover(css(".pearl .white"))
   expect tab.texts(css(".loupe .choice")) == ["b 8 games 88%", "a 10 games 20%"]
 }
+
+test "pearls come with a warning only if they mix moving first and second" {
+  warning = "These mix games of moving first and second. Choose one to compare like with like."
+  tab = open_with(record([("a", 2, 8), ("b", 7, 1)]) + "Cy vs Ada: a 1-0")
+  tab.click("Pearls (1)")
+  expect tab.is_visible(warning)
+  tab.type("Results for", "Ben (18 games)")
+  expect tab.is_visible("Pearls (1)") and not tab.is_visible(warning)
+}
