@@ -113,3 +113,35 @@ test "a PGN game from a set-up position, or against oneself, is left out" {
     == ["line 1: set_up"]
   expect summary(lines([`[White "Ada"]`, `[Black "ada"]`, "1. e4 1-0"])) == ["line 1: same_names"]
 }
+
+test "each cell of a spreadsheet's row is one move" {
+  expect summary("chop wood,fish,build hut,loss") == ["You/?: chop wood|fish|build hut > second"]
+  expect summary("chop wood\tfish\tbuild hut\tloss") == ["You/?: chop wood|fish|build hut > second"]
+  expect summary("e4,e5,win,,,") == ["You/?: e4|e5 > first"]
+  expect summary("3,4\t5,5\twin") == ["You/?: 3,4|5,5 > first"]
+}
+
+test "a lone cell's words are separate moves" {
+  expect summary("e4 e5 Nf3{each(",", "\t", ", ", ",,", "\t \t", ",\t")}win")
+    == ["You/?: e4|e5|Nf3 > first"]
+  expect summary("chop wood,loss,,") == ["You/?: chop|wood > second"]
+  expect summary("chop wood, fish\twin") == ["You/?: chop wood|fish > first"]
+  expect summary("e4 e5\tNf3,\twin") == ["You/?: e4|e5|Nf3 > first"]
+}
+
+test "a line is only a row if its result comes straight after a tab or a comma" {
+  expect summary(each("3,4 5,5 win", "3,4, 5,5, win")) == ["You/?: 3,4|5,5 > first"]
+  expect summary("e4 e5\tNf3{each(" ", "\t ")}win") == ["You/?: e4|e5|Nf3 > first"]
+  expect summary(each("e4 e5 win,,", "e4, e5, win,", "e4\te5\twin,", ",,,"))
+    == ["line 1: no_result"]
+}
+
+test "a row's names are read as any line's are" {
+  expect summary("Ann vs Mary Ann: e4,e5,Mary Ann won") == ["Ann/Mary Ann: e4|e5 > second"]
+  expect summary("Ann vs Mary Ann: e4\tvisit Mary\tAnn won")
+    == ["Ann/Mary Ann: e4|visit Mary > first"]
+  expect summary("Ada\tvs\tBen:\tchop wood\tfish\tBen\twon") == ["Ada/Ben: chop wood|fish > second"]
+  expect summary("Ada vs Ben: e4,e5,win,,") == ["line 1: unclear_win"]
+  expect summary(each("Game 7:\te4\te5\t1-0", "Ada\tBen:\te4 e5 1-0", "Ada vs Ben,e4,e5,1-0"))
+    == ["line 1: unclear_names"]
+}

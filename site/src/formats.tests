@@ -1,0 +1,51 @@
+// Gives the page games in the forms that people keep them in, and reads back the shell.
+import test_tabs { css, open_tab, wait }
+import ./helpers { chambers, open_with, paste_games, unfurl }
+
+with test_tabs
+
+test "a spreadsheet's file grows a chamber for each cell" {
+  tab = open_tab("/")
+  tab.click("Paste your games")
+  rows = "chop wood,fish,build hut,loss\r\nchop wood,fish,plow,win\r\nchop wood,plow,win,,\r\n"
+  tab.add_file("games.csv", "text/csv", rows.bytes)
+  tab.drop_files("Games", ["games.csv"])
+  wait(1s)
+  expect tab.texts(css(".verdict p")) == ["3 games read"]
+  tab.click("Grow the shell")
+  wait(1s)
+  expect tab.value("Results for") == "You"
+  expect chambers(tab) == [
+    "chop wood: 3 games, 67%",
+    "chop wood, fish: 2 games, 50%",
+    "chop wood, fish, build hut: 1 game, 0%",
+    "chop wood, fish, plow: 1 game, 100%",
+    "chop wood, plow: 1 game, 100%",
+  ]
+}
+
+test "cells that are copied from a spreadsheet grow a chamber each" {
+  tab = open_tab("/")
+  paste_games(tab, "chop wood\tfish\tbuild hut\tloss\nchop wood\tfish\t\twin")
+  expect chambers(tab) == [
+    "chop wood: 2 games, 50%",
+    "chop wood, fish: 2 games, 50%",
+    "chop wood, fish, build hut: 1 game, 0%",
+  ]
+  unfurl(tab, "chop wood, fish: 2 games, 50%")
+  expect tab.texts(css(".summary .results")) == ["1 won, 0 drawn, 1 lost · 1 ended here"]
+}
+
+test "saved games share their chambers, however their moves are divided" {
+  tab = open_with(
+    [
+      "Ada vs Ben: chop wood, fish, 1-0",
+      "Ben vs Ada: chop wood,fish,1-0",
+      "Ada vs Cy: chop wood\tfish\tdraw",
+    ].join("\n")
+  )
+  expect tab.value("Results for") == "Ada"
+  expect chambers(tab) == ["chop wood: 3 games, 50%", "chop wood, fish: 3 games, 50%"]
+  unfurl(tab, "chop wood, fish: 3 games, 50%")
+  expect tab.texts(css(".summary .results")) == ["1 won, 1 drawn, 1 lost · 3 ended here"]
+}
