@@ -1,0 +1,114 @@
+// Draws a game, writes it down in each way that a person might, and expects that game back.
+import ../rules/games { Game, Seat }
+import ./reading { Reading, read_games }
+
+// Some of these look like a result, a name, a heading or a move number.
+table Move  | text: Str {
+  one_word  | "e4"
+  two_words | "chop wood"
+  accented  | "déjà vu twice"
+  result    | "draw"
+  score     | "0-1"
+  name      | "visit Mary"
+  capture   | "c3:e5"
+  old_take  | "ed:"
+  decimal   | "3.4"
+  bracketed | "13/7(2)"
+}
+
+table Players | first: Str      | second: Str {
+  plain       | "Ada"           | "Ben"
+  alike       | "Ann"           | "Mary Ann"
+  with_commas | "Lovelace, Ada" | "Ito,Ben"
+}
+
+type Wording = score | word_for_first | word_for_second
+
+data Drawn {
+  more_moves: List<Move>,
+  second_move: Move,
+  players: Players?,
+  winner: Seat?,
+  wording: Wording,
+}
+
+fn Drawn.moves(self) -> List<Text> {
+  [Text("plow field"), @second_move.text] + @more_moves.map(move => Text(move.text))
+}
+
+fn Drawn.heading(self) -> Text {
+  if @players is some(players) { "{players.first} vs {players.second}:" } else { "" }
+}
+
+fn Drawn.result(self) -> Text {
+  winner = @winner else return if @wording == :score { "1/2-1/2" } else { "draw" }
+  if @wording == :score {
+    return if winner == :first { "1-0" } else { "0-1" }
+  }
+
+  players = @players else return if winner == :first { "win" } else { "loss" }
+  if @wording == :word_for_first {
+    "{players.first} {if winner == :first { "won" } else { "lost" }}"
+  } else {
+    "{players.second} {if winner == :second { "wins." } else { "loses." }}"
+  }
+}
+
+// What the page should have, once it has read a line with these moves.
+fn Drawn.reading(self, moves: List<Text>) -> Reading {
+  is_yours = @players is none and @wording != :score
+  game = Game {
+    line: 1,
+    first: if is_yours { "You" } else { @players.map(players => Text(players.first)) },
+    second: @players.map(players => Text(players.second)),
+    moves: Frozen.of(moves),
+    winner: @winner,
+    is_order_known: not is_yours,
+  }
+
+  Reading { games: [game] }
+}
+
+fn numbered(moves: [Text]) -> List<Text> {
+  List.filled_by(moves.size, at => if at % 2 == 0 {
+    "{at / 2 + 1}. {moves[at]}"
+  } else {
+    moves[at]
+  })
+}
+
+test "a game is the same with commas and spaces, bare commas or tabs" (
+  drawn: Drawn,
+  has_numbers: Bool,
+) {
+  moves = if has_numbers { numbered(drawn.moves()) } else { drawn.moves() }
+  for divider in [", ", ",", "\t"] {
+    line = "{drawn.heading()} {moves.join(divider)}{divider}{drawn.result()}"
+    expect read_games(line) == drawn.reading(drawn.moves())
+  }
+}
+
+type Slack = tight | spaces | no_break_spaces | empty_cell | blank_cell
+
+fn Slack.text(self, divider: Str) -> Text {
+  match self {
+    :tight => ""
+    :spaces => "  "
+    :no_break_spaces => "\u{a0}"
+    :empty_cell => divider
+    :blank_cell => "{divider} {divider}"
+  }
+}
+
+test "empty cells, and spaces around a cell, change nothing" (
+  drawn: Drawn,
+  before: Slack,
+  after: Slack,
+) {
+  for divider in [",", "\t"] {
+    (left, right) = (before.text(divider), after.text(divider))
+    cells = drawn.moves().map(move => "{left}{move}{right}{divider}").join("")
+    line = "{left}{drawn.heading()}{cells}{drawn.result()}{right}"
+    expect read_games(line) == drawn.reading(drawn.moves())
+  }
+}
