@@ -13,19 +13,38 @@ It's written in Stet, whose pages are experimental, and has only been tried in C
 
 The page opens on a sample, whose results are made up. Choose **Paste your games**, or just paste onto the page. Then choose whose results to see, point at a chamber for its figures, and click it to unfurl it. The heart, the trail above the shell and the browser's Back all lead back. Beside the shell are the next moves, the pearls with their settings, and the games behind each count.
 
-Write one game to a line, or paste PGN, or add a file of either.
+Write one game to a line, or paste PGN or a spreadsheet's rows, or add a file of any of them.
 
     # A line that begins like this is a note.
     Ada vs Ben: e4 e5 Nf3 1-0
     Ben vs Ada: 1. d4 d5 2. c4 Ada won
     e4 c5 1/2-1/2
     chop wood, fish, build hut, loss
+    chop wood,fish,plow,win,,
 
 - The player who's named first moved first, and `1-0` means that they won.
 - With no names, `win`, `loss` and `draw` are the results of a player called You, who may have moved first or second. A game with a score and no names is under Anyone.
-- Commas let a move have several words. Moves are compared exactly, so `bxc4` isn't `Bxc4`, but players' names are the same in any case.
+- Moves are compared exactly, so `bxc4` isn't `Bxc4`, but players' names are the same in any case.
 - A record that's unclear, unfinished or from a set-up position is left out, and the page says which and why.
 - Your games stay in this browser, which has room for about 5 MB. The page tells you if they don't fit, and you can download them.
+
+### What divides the moves
+
+Commas and tabs let a move have several words. The first of these that fits a line decides.
+
+| If | Then | Example | Its moves |
+|-|-|-|-|
+| The result comes straight after a tab | Tabs divide the moves, and every comma is part of one. | `3,4⇥5,5⇥win` | 3,4 › 5,5 |
+| The result comes straight after a comma, with no space | Every comma divides them. | `chop wood,fish,win` | chop wood › fish |
+| There's a comma and a space between two moves | Those commas divide them, and one with no space after it is part of a move. | `3,4, 5,5, win` | 3,4 › 5,5 |
+| There's a space between two moves | Spaces divide them, and a comma is part of a move. | `3,4 5,5 win` | 3,4 › 5,5 |
+| None of those | Commas divide them. | `e4,e5 win` | e4 › e5 |
+
+The first two are rows of cells, and ⇥ stands for a tab. Spaces around a cell don't count, and empty cells are skipped, before the result and after it. Names may come first, with their colon. Every other cell before the result is a move, so leave out a column of dates. Quotation marks are part of a move.
+
+Nothing can tell `chop wood,loss` from `e4 e5,loss`. So where just one cell comes before the result, or a line's only comma is just before the result, the line is read by the last three rules, and its words are separate moves: chop › wood.
+
+A line without names is left out if it seems to have a heading, which is when it has the word "vs", or its first colon has a space or a tab after it. A colon that ends a row's second or later cell is part of that move.
 
 ## The rules that it keeps
 

@@ -6,7 +6,12 @@ import ./words { Mistake, cut_move_number, is_same_name, score_of, tidy }
 // Whose game it is, if it has no names and ends with a word such as "win".
 const writer = "You"
 
+const dividers = ascii_set(" ,\t")
+
 data Names { first: Text, second: Text }
+
+// A line without its result. The moves are as they were written, up to the result's first letter.
+data Entry { first: Text?, second: Text?, moves: Text, winner: Seat?, is_order_known: Bool = true }
 
 table outcome_of(word: Str) -> Outcome? {
   "win" or "won" or "wins"              => :win
@@ -16,39 +21,60 @@ table outcome_of(word: Str) -> Outcome? {
 }
 
 pub fn read_line(text: Str, line: Int) -> Game {
-  (names, body) = cut_names(tidy(text))
+  Entry { first, second, moves, winner, is_order_known } = entry_in(tidy_keeping_tabs(text))
+  Game { line, first, second, moves: moves_in(moves), winner, is_order_known }
+}
+
+// A space after a tab is kept too, since only a result that's straight after one makes a row.
+fn tidy_keeping_tabs(text: Str) -> Text {
+  cells = text.split('\t').list().filter_map(cell => {
+    words = tidy(cell)
+    if words.is_empty() { return none }
+    if cell.starts_with(unicode.trim(cell)) { words } else { " {words}" }
+  })
+
+  cells.join("\t").trim()
+}
+
+// A spreadsheet pads a row with empty cells. On any other line, those commas are part of the text.
+fn entry_in(text: Str) -> Entry {
+  unpadded = text.trim_chars(dividers)
+  entry = cut_result(unpadded)
+  if unpadded == text or entry.moves.ends_with(",") { entry } else { cut_result(text) }
+}
+
+fn cut_result(text: Str) -> Entry {
+  (names, body) = cut_names(text)
   (before, last) = cut_last_word(body.strip_suffix(".") else body)
   word = unicode.lower(last)
   (first, second) = (names?.first, names?.second)
   if score_of(word) is some(score) {
-    return Game { line, first, second, moves: moves_in(before), winner: score.winner }
+    return Entry { first, second, moves: before, winner: score.winner }
   }
 
   outcome = outcome_of(word) else fail Mistake.no_result
   players = names else {
     // In "e4 e5 Black won", there's no telling whether "Black" is a player or a move.
     if word is "won" | "wins" | "lost" | "loses" { fail Mistake.no_result }
-    return writers_game(line, moves_in(before), outcome)
+    return writers_entry(before, outcome)
   }
 
-  if outcome == :draw {
-    return Game { line, first, second, moves: moves_in(before), winner: none }
-  }
+  if outcome == :draw { return Entry { first, second, moves: before, winner: none } }
 
   // A bare "win" could be either player's, so it has to follow a name.
   (moves, seat) = cut_player(before, players) else fail Mistake.unclear_win
   winner = if outcome == :win { seat } else { seat.other() }
-  Game { line, first, second, moves: moves_in(moves), winner }
+  Entry { first, second, moves, winner }
 }
 
-fn writers_game(line: Int, moves: Moves, outcome: Outcome) -> Game {
+fn writers_entry(moves: Str, outcome: Outcome) -> Entry {
   winner: Seat? = match outcome {
     :win => :first
     :draw => none
     :loss => :second
   }
 
-  Game { line, first: writer, second: none, moves, winner, is_order_known: false }
+  Entry { first: writer, second: none, moves, winner, is_order_known: false }
 }
 
 fn cut_names(text: Str) -> (Names?, Text) {
@@ -60,11 +86,18 @@ fn cut_names(text: Str) -> (Names?, Text) {
     }
 
     // A colon inside a word is part of a move, as in "c3:e5".
-    if body.starts_with(" ") { fail Mistake.unclear_names }
+    is_spaced = body.starts_with(" ") or body.starts_with("\t")
+    if is_spaced and not ends_later_cell(heading, body) { fail Mistake.unclear_names }
   }
 
   if names_in(text) is not none { fail Mistake.unclear_names }
   (none, text)
+}
+
+// A row's first cell may be a heading, such as "Game 7:", but a later one is a move, such as "ed:".
+fn ends_later_cell(before_colon: Str, after_colon: Str) -> Bool {
+  divider = row_divider(cut_last_word(after_colon).0) else return false
+  before_colon.contains(divider) and after_colon.trim_prefix(" ").starts_with(divider)
 }
 
 fn names_in(heading: Str) -> Names? {
@@ -75,26 +108,30 @@ fn names_in(heading: Str) -> Names? {
 }
 
 fn cut_last_word(text: Str) -> (Str, Str) {
-  unicode.split_suffix_where(text, c => c is not ' ' | ',')
+  unicode.split_suffix_where(text, c => c is not ' ' | ',' | '\t')
 }
 
-// Takes a player's name off the end. The longer one is tried first, for "Ann" and "Mary Ann".
+// Takes a player's name off the end. If both fit, as "Ann" and "Mary Ann" may, it's the one that
+// stays within a cell, and then the longer.
 fn cut_player(text: Str, names: Names) -> (Text, Seat)? {
-  parts = text.words().list().map(word => Text(word))
   seats = [(names.first, Seat.first), (names.second, Seat.second)]
-  for (name, seat) in seats.sorted_by(((name, _)) => -name.size) {
-    at = parts.size - name.words().list().size
-    if at >= 0 and is_same_name(parts[at..].join(" "), name) {
-      return (parts[..at].join(" "), seat)
-    }
+  fits = seats.filter_map(((name, seat)) => (try size_before_name(text, name), seat))
+  (size, seat) = try fits.min_by(((size, _)) => (text[size..].trim().has('\t'), size))
+  (text[..size], seat)
+}
+
+fn size_before_name(text: Str, name: Str) -> Int? {
+  var before = text
+  for word in name.split_in(dividers) {
+    if not word.is_empty() { before = cut_last_word(before.trim_end_chars(dividers)).0 }
   }
 
-  none
+  if is_same_name(tidy(text[before.size..]), name) { before.size } else { none }
 }
 
 fn moves_in(text: Str) -> Moves {
   var moves = List<Text>(), is_numbered = false
-  for part in split_moves(unicode.trim_where(text, c => c is ' ' | ',')) {
+  for part in split_moves(text) {
     (number, move) = cut_move_number(part.trim())
     if number is not none {
       if not is_numbered and number != 1 { fail Mistake.starts_midway }
@@ -107,9 +144,24 @@ fn moves_in(text: Str) -> Moves {
   Frozen.of(moves)
 }
 
-// Commas let a move have several words, as in "take wood, build hut". One that has no space after
-// it is part of a move, as in "3,4 5,5", unless the moves have no spaces between them at all.
-fn split_moves(text: Str) -> List<Str> {
-  if text.contains(", ") { return text.split_text(", ").list() }
-  text.split(if text.has(' ') { ' ' } else { ',' }).list()
+// Outside a row, commas let a move have several words, as in "take wood, build hut". One that has
+// no space after it is part of a move, as in "3,4 5,5", unless the moves have no spaces at all.
+fn split_moves(text: Str) -> List<Text> {
+  if cells_in(text) is some(cells) { return cells }
+  moves = (if text.has('\t') { tidy(text) } else { Text(text) }).trim_chars(dividers)
+  divider = if moves.contains(", ") { ", " } else if moves.has(' ') { " " } else { "," }
+  moves.split_text(divider).map(move => Text(move))
+}
+
+// A line is a row of cells if a tab or a comma comes straight before its result.
+fn row_divider(before_result: Str) -> Text? {
+  if before_result.ends_with("\t") { "\t" } else if before_result.ends_with(",") { "," } else { none }
+}
+
+// Nothing can tell "chop wood,loss" from "e4 e5,loss", so a lone cell or a lone comma isn't enough.
+fn cells_in(text: Str) -> List<Text>? {
+  divider = try row_divider(text)
+  if text.count(",") == 1 and text.trim().ends_with(",") { return none }
+  cells = text.split_text(divider).map(cell => tidy(cell)).filter(cell => not cell.is_empty())
+  if cells.size > 1 { cells } else { none }
 }

@@ -119,6 +119,7 @@ test "each cell of a spreadsheet's row is one move" {
   expect summary("chop wood\tfish\tbuild hut\tloss") == ["You/?: chop wood|fish|build hut > second"]
   expect summary("e4,e5,win,,,") == ["You/?: e4|e5 > first"]
   expect summary("3,4\t5,5\twin") == ["You/?: 3,4|5,5 > first"]
+  expect summary("e4,d5,ed:  ,win") == ["You/?: e4|d5|ed: > first"]
 }
 
 test "a lone cell's words are separate moves" {
