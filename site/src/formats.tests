@@ -49,3 +49,18 @@ test "saved games share their chambers, however their moves are divided" {
   unfurl(tab, "chop wood, fish: 3 games, 50%")
   expect tab.texts(css(".summary .results")) == ["1 won, 1 drawn, 1 lost · 3 ended here"]
 }
+
+test "an annotated game shares its chambers with a plain one" {
+  tab = open_with("1. e4 e5 2. Nf3 1-0\n1. e4! \{best by test} e5 (1... c5) 2. Nf3 0-1")
+  expect tab.value("Results for") == "" and tab.attribute("Moving first", "aria-pressed") == "true"
+  expect chambers(tab) == ["e4: 2 games, 50%", "e4, e5: 2 games, 50%", "e4, e5, Nf3: 2 games, 50%"]
+}
+
+test "a comment that's never closed is pointed out" {
+  tab = open_with("1. e4 \{never closed e5 1-0\n1. d4 d5 0-1")
+  expect chambers(tab) == ["d4: 1 game, 0%", "d4, d5: 1 game, 0%"]
+  tab.click("See why")
+  expect tab.texts(css(".verdict p")) == ["1 game read, and 1 left out"]
+  expect tab.texts(css(".verdict li"))
+    == ["Line 1: Close each comment and variation on the line where it opens."]
+}
