@@ -155,7 +155,13 @@ fn split_moves(text: Str) -> List<Text> {
 
 // A line is a row of cells if a tab or a comma comes straight before its result.
 fn row_divider(before_result: Str) -> Text? {
-  if before_result.ends_with("\t") { "\t" } else if before_result.ends_with(",") { "," } else { none }
+  if before_result.ends_with("\t") {
+    "\t"
+  } else if before_result.ends_with(",") {
+    ","
+  } else {
+    none
+  }
 }
 
 // Nothing can tell "chop wood,loss" from "e4 e5,loss", so a lone cell or a lone comma isn't enough.

@@ -112,3 +112,68 @@ test "empty cells, and spaces around a cell, change nothing" (
     expect read_games(line) == drawn.reading(drawn.moves())
   }
 }
+
+// Each of these would mislead some part of the reader, if it got to see it.
+table Remark | text: Str {
+  colon      | " B01: sharp, but sound "
+  clock      | " [%clk 0:03:00] "
+  names      | "Cy vs Di: 1-0"
+  cells      | "a\tb,c"
+  opening    | "so ( or \{"
+  closing    | "21. Qd2 :)"
+}
+
+type Aside =
+  | remark(Remark)
+  | comment(Text)
+  | mark(u8)
+  | variation(first: Remark?, inner: List<Aside>)
+
+fn Aside.text(self) -> Text {
+  match self {
+    :remark(remark) => "\{{remark.text}}"
+    :comment(text) => "\{{text.replace("}", "").replace("\n", "")}}"
+    :mark(number) => "${number}"
+    :variation(first, inner) => {
+      opening = if first is some(remark) { " \{{remark.text}} " } else { "" }
+      "({opening}7... c5, 13/7(2) {inner.map(aside => aside.text()).join(" ")} 0-1)"
+    }
+  }
+}
+
+table Opinion | text: Str {
+  unmarked    | ""
+  good        | "!"
+  dubious     | "?!"
+  numbered    | "?$14"
+}
+
+// An aside goes at either end of one of a line's parts, with or without a space between them.
+data Note { part: u8, aside: Aside, is_before: Bool, is_spaced: Bool }
+
+fn annotated(parts: [Text], notes: [Note]) -> List<Text> {
+  var noted = parts.map(part => Text(part))
+  for note in notes {
+    at = Int(note.part) % parts.size
+    aside = note.aside.text()
+    gap = if note.is_spaced or note.aside is :mark(_) { " " } else { "" }
+    noted[at] = if note.is_before { "{aside}{gap}{noted[at]}" } else { "{noted[at]}{gap}{aside}" }
+  }
+
+  noted
+}
+
+test "comments, variations and marks change nothing in a numbered game" (
+  drawn: Drawn,
+  notes: List<Note>,
+  opinions: [Opinion; 3],
+) {
+  for divider in [" ", ", ", ",", "\t"] {
+    // Between spaces, a move has to be one word, and a last colon would make it a heading.
+    moves = drawn.moves()
+      .map(move => if divider == " " { move.trim_suffix(":").replace(" ", ",") } else { move })
+    marked = List.filled_by(moves.size, at => "{moves[at]}{opinions[at % 3].text}")
+    parts = annotated([drawn.heading()] + numbered(marked) + [drawn.result()], notes)
+    expect read_games("{parts[0]} {parts[1..].join(divider)}") == drawn.reading(moves)
+  }
+}
