@@ -46,6 +46,16 @@ Nothing can tell `chop wood,loss` from `e4 e5,loss`. So where just one cell come
 
 A line without names is left out if it seems to have a heading, which is when it has the word "vs", or its first colon has a space or a tab after it. A colon that ends a row's second or later cell is part of that move.
 
+### Annotations
+
+On a line whose moves are numbered from 1, these are skipped, as they are under PGN tags. A line with no move numbers keeps them all.
+
+- **A comment** runs from `{` to the next `}`, whatever it holds.
+- **A variation** is a round bracket that opens with a move number, such as `(1... c5)`, up to the bracket that closes it. Other round brackets are part of their move, as in `13/7(2)` and `(3.5,4.5)`.
+- **A mark** is a `$` and a number, such as `$2`, or any `!` or `?` at the end of a move.
+
+A line with a comment or a variation that isn't closed is left out, and the next is read as usual. Annotations may also stand among the names or after the result. They're skipped before the line is divided, so one in a cell of its own leaves that cell empty. In `a,{note} b`, the comma counts as having a space after it, unless another comma on the line has none.
+
 ## The rules that it keeps
 
 The claims are in site/src/rules. They hold for any games, once those have been read.
@@ -57,7 +67,7 @@ The claims are in site/src/rules. They hold for any games, once those have been 
 | A pearl appears only where both compared moves have enough recorded games. | Its two moves follow the same beginning, each has at least the number of games that you asked for, and their results are exact. The move that's called better scored more. | That the gap is as wide as you asked, that the pair is the widest at its fork, and that no pearl is missed. |
 | Rounding doesn't flatter. | A score is 100% only if every game was won, and 0% only if every one was lost. | The other percentages. |
 
-Reading the pasted text, saving it, the line of habit, and all that the page draws are tested, and not proved. The page tests read back its figures against answers that were worked out by hand, and one uses 3,000 full-length games.
+Reading the pasted text, saving it, the line of habit, and all that the page draws are tested, and not proved. The page tests read back its figures against answers that were worked out by hand, and one uses 3,000 full-length games. Generated games are tested to read the same with any divider, and with any annotations.
 
 ## What the brief left open
 

@@ -1,12 +1,11 @@
 // Reads a game that's written on one line, such as "Ada vs Ben: e4 e5 Nf3 1-0".
 import unicode
 import ../rules/games { Game, Moves, Outcome, Seat }
-import ./words { Mistake, cut_move_number, is_same_name, score_of, tidy }
+import ./annotations { cut_annotations, without_marks }
+import ./words { Mistake, cut_move_number, dividers, is_same_name, score_of, tidy }
 
 // Whose game it is, if it has no names and ends with a word such as "win".
 const writer = "You"
-
-const dividers = ascii_set(" ,\t")
 
 data Names { first: Text, second: Text }
 
@@ -21,7 +20,7 @@ table outcome_of(word: Str) -> Outcome? {
 }
 
 pub fn read_line(text: Str, line: Int) -> Game {
-  Entry { first, second, moves, winner, is_order_known } = entry_in(tidy_keeping_tabs(text))
+  Entry { first, second, moves, winner, is_order_known } = entry_in(main_line(tidy_keeping_tabs(text)))
   Game { line, first, second, moves: moves_in(moves), winner, is_order_known }
 }
 
@@ -34,6 +33,22 @@ fn tidy_keeping_tabs(text: Str) -> Text {
   })
 
   cells.join("\t").trim()
+}
+
+// Only a numbered line has annotations. They go first, since a comment may hold a colon or a comma.
+fn main_line(text: Str) -> Text {
+  (played, unclosed) = cut_annotations(text)
+  if unclosed is some(rest) and (is_numbered(played) or is_numbered("{played} {rest}")) {
+    fail Mistake.unclosed
+  }
+
+  if played != text and is_numbered(played) { played } else { text }
+}
+
+fn is_numbered(text: Str) -> Bool {
+  // A line with some other mistake still has to be judged without its comments.
+  moves = entry_in(text).moves catch _ { Text(text.cut_text(": ").1 else text) }
+  first_move_number(split_moves(moves)) == 1
 }
 
 // A spreadsheet pads a row with empty cells. On any other line, those commas are part of the text.
@@ -130,18 +145,22 @@ fn size_before_name(text: Str, name: Str) -> Int? {
 }
 
 fn moves_in(text: Str) -> Moves {
-  var moves = List<Text>(), is_numbered = false
-  for part in split_moves(text) {
-    (number, move) = cut_move_number(part.trim())
-    if number is not none {
-      if not is_numbered and number != 1 { fail Mistake.starts_midway }
-      is_numbered = true
-    }
-
-    if not move.is_blank() { moves.push(move.trim()) }
+  parts = split_moves(text)
+  moves = match first_move_number(parts) {
+    none => parts
+    some(1) => parts.map(part => Text(cut_move_number(without_marks(part)).1.trim()))
+    some(_) => fail Mistake.starts_midway
   }
 
-  Frozen.of(moves)
+  Frozen.of(moves.filter(move => not move.is_empty()))
+}
+
+fn first_move_number(parts: [Text]) -> Int? {
+  for part in parts {
+    if cut_move_number(part).0 is some(number) { return number }
+  }
+
+  none
 }
 
 // Outside a row, commas let a move have several words, as in "take wood, build hut". One that has
@@ -150,7 +169,7 @@ fn split_moves(text: Str) -> List<Text> {
   if cells_in(text) is some(cells) { return cells }
   moves = (if text.has('\t') { tidy(text) } else { Text(text) }).trim_chars(dividers)
   divider = if moves.contains(", ") { ", " } else if moves.has(' ') { " " } else { "," }
-  moves.split_text(divider).map(move => Text(move))
+  moves.split_text(divider).map(move => Text(move.trim()))
 }
 
 // A line is a row of cells if a tab or a comma comes straight before its result.

@@ -2,12 +2,15 @@
 import unicode
 import ../rules/games { Seat }
 
+pub const dividers = ascii_set(" ,\t")
+
 pub table Mistake | advice: Str {
   no_result       | "End it with a result: 1-0, 0-1, draw, win or loss."
   unclear_names   | "Begin it with both names and a colon, as in “Ada vs Ben:”."
   same_names      | "Its two players have the same name."
   unclear_win     | "Say who won, as in “Ada won”, or 1-0 if the first player did."
   starts_midway   | "Its moves aren't numbered from 1. Keep each game on one line."
+  unclosed        | "Close each comment and variation on the line where it opens."
   set_up          | "It starts from a position of its own, so it shares no beginning."
 }
 
