@@ -7,8 +7,8 @@ const openers = ascii_set("\{($")
 const word_ends = ascii_set(" ,\t\{()")
 const opinions = ascii_set("!? ")
 
-// Returns the line without its annotations, and the last of them if it's never closed. A mark that's
-// joined to a word is left, since that word may be a name. The text has no double spaces.
+// Returns the line without its annotations, and the last of them if it's never closed. A mark
+// that's joined to a word is left, since that word may be a name. The text has no double spaces.
 pub fn cut_annotations(text: Str) -> (Text, Text?) {
   var pieces = List<Str>(), start = 0, at = 0
   while text.bytes[at..].find_in(openers) is some(offset) {
@@ -52,7 +52,8 @@ fn opens_with_move_number(inside: Str) -> Bool {
   cut_move_number(rest.cut_in(word_ends).0).0 is not none
 }
 
-// These measure what the text begins with. They return none if it's something else, or isn't closed.
+// These measure what the text begins with. They return none if it's something else, or isn't
+// closed.
 fn annotation_size(text: Str) -> Int? {
   if text.starts_with("(") { variation_size(text) } else { comment_size(text) else mark_size(text) }
 }
@@ -84,20 +85,20 @@ fn variation_size(text: Str) -> Int? {
 fn rejoin(pieces: [Str]) -> Text {
   whole = pieces.join("")
   has_bare_comma = whole.count(",") > whole.count(", ")
-  var line = ""
+  var line = "", last: Str = "", has_space = false
   for piece in pieces {
-    had_space = line.ends_with(" ")
-    if had_space { line.truncate(line.size - 1) }
-    next = piece.trim_prefix(" ")
-    needs_space = if line.ends_with(",") {
+    next = piece.trim_prefix(" ").trim_suffix(" ")
+    has_space = if last.ends_with(",") {
       // In "a,{note} b", only the line's other commas can say whose space that is.
-      had_space or (piece.starts_with(" ") and not has_bare_comma)
+      has_space or (piece.starts_with(" ") and not has_bare_comma)
     } else {
-      not (line.ends_with("\t") or next.starts_with("\t") or next.starts_with(","))
+      not (last.ends_with("\t") or next.starts_with("\t") or next.starts_with(","))
     }
 
-    if needs_space { line.add(" ") }
-    line.add(next)
+    if next.is_empty() { continue }
+    line.add(if has_space { " {next}" } else { next })
+    last = next
+    has_space = piece.ends_with(" ")
   }
 
   line.trim()

@@ -20,7 +20,8 @@ table outcome_of(word: Str) -> Outcome? {
 }
 
 pub fn read_line(text: Str, line: Int) -> Game {
-  Entry { first, second, moves, winner, is_order_known } = entry_in(main_line(tidy_keeping_tabs(text)))
+  Entry { first, second, moves, winner, is_order_known } =
+    entry_in(main_line(tidy_keeping_tabs(text)))
   Game { line, first, second, moves: moves_in(moves), winner, is_order_known }
 }
 
@@ -146,13 +147,15 @@ fn size_before_name(text: Str, name: Str) -> Int? {
 
 fn moves_in(text: Str) -> Moves {
   parts = split_moves(text)
-  moves = match first_move_number(parts) {
-    none => parts
-    some(1) => parts.map(part => Text(cut_move_number(without_marks(part)).1.trim()))
-    some(_) => fail Mistake.starts_midway
+  number = first_move_number(parts)
+  if number is not none and number != 1 { fail Mistake.starts_midway }
+  var moves = List<Text>()
+  for part in parts {
+    move = if number is none { part } else { cut_move_number(without_marks(part)).1.trim() }
+    if not move.is_empty() { moves.push(move) }
   }
 
-  Frozen.of(moves.filter(move => not move.is_empty()))
+  Frozen.of(moves)
 }
 
 fn first_move_number(parts: [Text]) -> Int? {
@@ -167,7 +170,7 @@ fn first_move_number(parts: [Text]) -> Int? {
 // no space after it is part of a move, as in "3,4 5,5", unless the moves have no spaces at all.
 fn split_moves(text: Str) -> List<Text> {
   if cells_in(text) is some(cells) { return cells }
-  moves = (if text.has('\t') { tidy(text) } else { Text(text) }).trim_chars(dividers)
+  moves = without_tabs(text).trim_chars(dividers)
   divider = if moves.contains(", ") { ", " } else if moves.has(' ') { " " } else { "," }
   moves.split_text(divider).map(move => Text(move.trim()))
 }
@@ -187,6 +190,11 @@ fn row_divider(before_result: Str) -> Text? {
 fn cells_in(text: Str) -> List<Text>? {
   divider = try row_divider(text)
   if text.count(",") == 1 and text.trim().ends_with(",") { return none }
-  cells = text.split_text(divider).map(cell => tidy(cell)).filter(cell => not cell.is_empty())
+  row = if divider == "," { without_tabs(text) } else { Text(text) }
+  cells = row.split_text(divider).map(cell => Text(cell.trim())).filter(cell => not cell.is_empty())
   if cells.size > 1 { cells } else { none }
+}
+
+fn without_tabs(text: Str) -> Text {
+  if text.has('\t') { tidy(text) } else { text }
 }

@@ -164,7 +164,9 @@ fn annotated(parts: [Text], notes: [Note]) -> List<Text> {
 }
 
 // Between spaces, a last colon would make a heading, and ",Mary Ann won" would end a row.
-fn as_one_word(move: Str) -> Text { move.trim_suffix(":").replace(" Mary", "-Mary").replace(" ", ",") }
+fn as_one_word(move: Str) -> Text {
+  move.trim_suffix(":").replace(" Mary", "-Mary").replace(" ", ",")
+}
 
 test "comments, variations and marks change nothing in a numbered game" (
   drawn: Drawn,
@@ -172,8 +174,7 @@ test "comments, variations and marks change nothing in a numbered game" (
   opinions: [Opinion; 3],
 ) {
   for divider in [" ", ", ", ",", "\t"] {
-    moves = drawn.moves()
-      .map(move => if divider == " " { as_one_word(move) } else { move })
+    moves = drawn.moves().map(move => if divider == " " { as_one_word(move) } else { move })
     marked = List.filled_by(moves.size, at => "{moves[at]}{opinions[at % 3].text}")
     parts = annotated([drawn.heading()] + numbered(marked) + [drawn.result()], notes)
     expect read_games("{parts[0]} {parts[1..].join(divider)}") == drawn.reading(moves)
