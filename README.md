@@ -40,11 +40,11 @@ Commas and tabs let a move have several words. The first of these that fits a li
 | There's a space between two moves | Spaces divide them, and a comma is part of a move. | `3,4 5,5 win` | 3,4 › 5,5 |
 | None of those | Commas divide them. | `e4,e5 win` | e4 › e5 |
 
-The first two are rows of cells, and ⇥ stands for a tab. Spaces around a cell don't count, and empty cells are skipped, before the result and after it. Names may come first, with their colon. Every other cell before the result is a move, so leave out a column of dates. Quotation marks are part of a move.
+The first two are rows of cells, and ⇥ stands for a tab. Spaces around a cell don't count, and empty cells are skipped, before the result and after it. Names may come first, with their colon. Each remaining cell before the result is a move, so leave out a column of dates. Quotation marks are part of a move.
 
 Nothing can tell `chop wood,loss` from `e4 e5,loss`. So where just one cell comes before the result, or a line's only comma is just before the result, the line is read by the last three rules, and its words are separate moves: chop › wood.
 
-A line without names is left out if it seems to have a heading, which is when it has the word "vs", or its first colon has a space or a tab after it. A colon that ends a row's second or later cell is part of that move.
+A line without names is left out if it seems to have a heading, which is when it has the word "vs", or its first colon has a space or a tab after it. A colon that ends a row's second or later cell is part of that move. If a move of yours looks like a heading, begin the line with names.
 
 ### Annotations
 
@@ -67,7 +67,7 @@ The claims are in site/src/rules. They hold for any games, once those have been 
 | A pearl appears only where both compared moves have enough recorded games. | Its two moves follow the same beginning, each has at least the number of games that you asked for, and their results are exact. The move that's called better scored more. | That the gap is as wide as you asked, that the pair is the widest at its fork, and that no pearl is missed. |
 | Rounding doesn't flatter. | A score is 100% only if every game was won, and 0% only if every one was lost. | The other percentages. |
 
-Reading the pasted text, saving it, the line of habit, and all that the page draws are tested, and not proved. The page tests read back its figures against answers that were worked out by hand, and one uses 3,000 full-length games. Generated games are tested to read the same with any divider, and with any annotations.
+Reading the pasted text, saving it, the line of habit, and all that the page draws are tested, and not proved. The page tests read back its figures against answers that were worked out by hand, and one uses 3,000 full-length games. Generated games are tested to read the same with commas or tabs, and with or without annotations.
 
 ## What the brief left open
 
@@ -82,7 +82,7 @@ Reading the pasted text, saving it, the line of habit, and all that the page dra
 | In site/src | What it has |
 |-|-|
 | rules/ | Games, sides, tallies, branches, pearls and chambers, with their claims |
-| notation/ | Reading lines and PGN |
+| notation/ | Reading lines, their annotations, and PGN |
 | drawing/ | The spiral's geometry, the camera that unfurls it, names and colors |
 | samples/ | The two made-up collections |
 | views/ | The markup, each file with its styles |

@@ -117,6 +117,7 @@ test "a PGN game from a set-up position, or against oneself, is left out" {
 test "each cell of a spreadsheet's row is one move" {
   expect summary("chop wood,fish,build hut,loss") == ["You/?: chop wood|fish|build hut > second"]
   expect summary("chop wood\tfish\tbuild hut\tloss") == ["You/?: chop wood|fish|build hut > second"]
+  expect summary("chop\twood,fish,win") == ["You/?: chop wood|fish > first"]
   expect summary("e4,e5,win,,,") == ["You/?: e4|e5 > first"]
   expect summary("3,4\t5,5\twin") == ["You/?: 3,4|5,5 > first"]
   expect summary("e4,d5,ed:  ,win") == ["You/?: e4|d5|ed: > first"]
@@ -142,6 +143,7 @@ test "a row's names are read as any line's are" {
   expect summary("Ann vs Mary Ann: e4\tvisit Mary\tAnn won")
     == ["Ann/Mary Ann: e4|visit Mary > first"]
   expect summary("Ada\tvs\tBen:\tchop wood\tfish\tBen\twon") == ["Ada/Ben: chop wood|fish > second"]
+  expect summary("Ada vs Ben: ed:\tvs\t1-0") == ["Ada/Ben: ed:|vs > first"]
   expect summary("Ada vs Ben: e4,e5,win,,") == ["line 1: unclear_win"]
   expect summary(each("Game 7:\te4\te5\t1-0", "Ada\tBen:\te4 e5 1-0", "Ada vs Ben,e4,e5,1-0"))
     == ["line 1: unclear_names"]
@@ -149,6 +151,7 @@ test "a row's names are read as any line's are" {
 
 test "a numbered line is read without its comments, variations and marks" {
   expect summary(`1. e4! {best by test} e5 (1... c5) 2. Nf3 0-1`) == ["?/?: e4|e5|Nf3 > second"]
+  expect summary("1. e4 !? ($142 1. d4) e5 1-0") == ["?/?: e4|e5 > first"]
   expect summary(`1. e4 { B01: Scandinavian } d5 1-0`) == ["?/?: e4|d5 > first"]
   game = `1. e4 { B01: sharp, but sound } 1... d5 $2 (1... e5 2. Nf3 (2. f4)) 2. exd5?! { [%clk 0:03:00] } 1-0`
   expect summary("Ada vs Ben: {game}") == ["Ada/Ben: e4|d5|exd5 > first"]
