@@ -1,6 +1,6 @@
 // Reads a game that's written on one line, such as "Ada vs Ben: e4 e5 Nf3 1-0".
 import unicode
-import ../rules/games { Game, Moves, Outcome, Seat }
+import ../rules/games { Game, Moves, Outcome, Seat, are_one_player }
 import ./annotations { cut_annotations, without_marks }
 import ./words { Mistake, cut_move_number, dividers, is_same_name, score_of, tidy }
 
@@ -10,7 +10,8 @@ const writer = "You"
 data Names { first: Text, second: Text }
 
 // A line without its result. The moves are as they were written, up to the result's first letter.
-data Entry { first: Text?, second: Text?, moves: Text, winner: Seat?, is_order_known: Bool = true }
+type Entry { first: Text?, second: Text?, moves: Text, winner: Seat?, is_order_known: Bool = true }
+  claim not are_one_player(@first, @second)
 
 table outcome_of(word: Str) -> Outcome? {
   "win" or "won" or "wins"              => :win
@@ -22,7 +23,7 @@ table outcome_of(word: Str) -> Outcome? {
 pub fn read_line(text: Str, line: Int) -> Game {
   Entry { first, second, moves, winner, is_order_known } =
     entry_in(main_line(tidy_keeping_tabs(text)))
-  Game { line, first, second, moves: moves_in(moves), winner, is_order_known }
+  Game(line, first, second, moves_in(moves), winner, is_order_known)
 }
 
 // A space after a tab is kept too, since only a result that's straight after one makes a row.
@@ -94,6 +95,8 @@ fn writers_entry(moves: Str, outcome: Outcome) -> Entry {
 }
 
 fn cut_names(text: Str) -> (Names?, Text) {
+  claim if succeeds and result.0 is some(names) { not are_one_player(names.first, names.second) }
+
   (heading, rest) = text.cut(':')
   if rest is some(body) {
     if names_in(heading) is some(names) {

@@ -57,14 +57,14 @@ fn Drawn.result(self) -> Text {
 // What the page should have, once it has read a line with these moves.
 fn Drawn.reading(self, moves: List<Text>) -> Reading {
   is_yours = @players is none and @wording != :score
-  game = Game {
+  game = Game(
     line: 1,
     first: if is_yours { "You" } else { @players.map(players => Text(players.first)) },
     second: @players.map(players => Text(players.second)),
     moves: Frozen.of(moves),
     winner: @winner,
     is_order_known: not is_yours,
-  }
+  )
 
   Reading { games: [game] }
 }

@@ -84,7 +84,7 @@ pub fn Record.game(self) -> Game {
     fail Mistake.same_names
   }
 
-  Game { line: @line, first, second, moves: Frozen.of(@moves), winner: score.winner }
+  Game(@line, first, second, Frozen.of(@moves), score.winner)
 }
 
 fn Record.player(self, tag: Str) -> Text? {

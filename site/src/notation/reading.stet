@@ -1,6 +1,6 @@
 // Reads all the games in a pasted text, and reports each record that it has to leave out.
 import unicode
-import ../rules/games { Game }
+import ../rules/games { Game, are_one_player, key_of }
 import ./line { read_line }
 import ./pgn
 import ./words { Mistake }
@@ -9,6 +9,8 @@ pub data Problem { key line: Int, mistake: Mistake }
 pub data Reading { games: List<Game> = [], problems: List<Problem> = [] }
 
 pub fn read_games(text: Str) -> Reading {
+  claim has_one_spelling_each(result.games)
+
   lines = text.lines().map(line => unicode.trim_where(line, is_padding))
   var reading = Reading {}, at = 0
   while at < lines.size {
@@ -45,16 +47,57 @@ fn read_record(lines: [Str], edit at: Int) -> Game? {
 // A file may begin with a byte order mark, and text from a web page may have no-break spaces.
 fn is_padding(c: Char) -> Bool { c.is_space() or c is '\u{feff}' | '\u{a0}' }
 
-// "ada" and "Ada" are one player, who keeps the spelling that came first.
-fn unify_names(edit games: List<Game>) {
-  var spellings = Map<Text, Text>()
-  for edit game in games {
-    if edit game.first is some(name) {
-      name = spellings.get_or_insert(unicode.name_key(name), name)
-    }
-
-    if edit game.second is some(name) {
-      name = spellings.get_or_insert(unicode.name_key(name), name)
+// A side is chosen by its exact name, so a second spelling would hide some of a player's games.
+pub spec fn has_one_spelling_each(games: [Game]) -> Bool {
+  every one in games {
+    every other in games {
+      are_spelled_alike(one.first, other.first)
+        and are_spelled_alike(one.first, other.second)
+        and are_spelled_alike(one.second, other.second)
     }
   }
+}
+
+spec fn are_spelled_alike(one: Text?, other: Text?) -> Bool {
+  if are_one_player(one, other) { one == other }
+}
+
+// The same game between the same players, however they're spelled.
+spec fn is_respelled(game: Game, written: Game) -> Bool {
+  (game.first == written.first or are_one_player(game.first, written.first))
+    and (game.second == written.second or are_one_player(game.second, written.second))
+    and game.line == written.line
+    and game.moves == written.moves
+    and game.winner == written.winner
+    and game.is_order_known == written.is_order_known
+}
+
+spec fn is_listed(name: Text?, spellings: Map<Text, Text>) -> Bool {
+  if key_of(name) is some(key) { spellings.get(key) == name }
+}
+
+// "ada" and "Ada" are one player, who keeps the spelling that came first.
+fn unify_names(edit games: List<Game>) {
+  claim has_one_spelling_each(games)
+  claim games.size == old games.size
+  claim every at, game in games { is_respelled(game, (old games)[at]) }
+
+  var spellings = Map<Text, Text>()
+  for at, edit game in games {
+    invariant every key, spelling in spellings { key_of(spelling) == key }
+    invariant every done in 0..at {
+      is_listed(games[done].first, spellings) and is_listed(games[done].second, spellings)
+    }
+
+    invariant every done in 0..at { is_respelled(games[done], (old games)[done]) }
+
+    first = usual_spelling(edit spellings, game.first)
+    second = usual_spelling(edit spellings, game.second)
+    game.rename(first, second)
+  }
+}
+
+fn usual_spelling(edit spellings: Map<Text, Text>, name: Text?) -> Text? {
+  written = try name
+  spellings.get_or_insert(unicode.name_key(written), written)
 }

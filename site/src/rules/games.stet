@@ -1,5 +1,6 @@
 // A recorded game, and how it looks from one player's side of the board.
 import json { Json }
+import unicode
 
 pub type Seat = first | second
 pub type Outcome = win | draw | loss
@@ -7,14 +8,30 @@ pub type Outcome = win | draw | loss
 // The moves are shared, since one game passes through many chambers.
 pub type Moves = Frozen<List<Text>>
 
-pub data Game {
-  line: Int,  // Where the game starts in the text that it was read from.
-  first: Text?,
-  second: Text?,
-  moves: Moves,
-  winner: Seat?,  // A draw has none.
+pub type Game {
+  pub readonly line: Int,  // Where the game starts in the text that it was read from.
+  pub readonly first: Text?,
+  pub readonly second: Text?,
+  pub readonly moves: Moves,
+  pub readonly winner: Seat?,  // A draw has none.
   // A record such as "e4 e5 win" says how its writer did, but not whether they moved first.
-  is_order_known: Bool = true,
+  pub readonly is_order_known: Bool,
+}
+  // Nobody is on both sides, or one game would be both their win and their loss.
+  claim not are_one_player(@first, @second)
+
+// "ada" and "Ada" are one player, but two who have no names aren't.
+pub spec fn are_one_player(one: Text?, other: Text?) -> Bool {
+  (one is not none and one == other) or (key_of(one) is some(key) and key_of(other) == key)
+}
+
+// The `returns` is only there because a proof can't rule out a name that fills the memory.
+pub spec fn key_of(name: Text?) -> Text? {
+  if name is some(text) and unicode.name_key(text) returns _ {
+    unicode.name_key(text)
+  } else {
+    none
+  }
 }
 
 // Whose games to look at. A player with no seat is followed whichever seat they took.
@@ -43,6 +60,26 @@ pub fn Side.seat(self) -> Seat? {
 
 pub fn Side.has_games(self, games: [Game]) -> Bool {
   games.any(game => game.seat_of(self) is not none)
+}
+
+pub fn Game.new(
+  line: Int,
+  take first: Text?,
+  take second: Text?,
+  take moves: Moves,
+  winner: Seat?,
+  is_order_known: Bool = true,
+) -> Game {
+  proved require not are_one_player(first, second)
+
+  Game { line, first, second, moves, winner, is_order_known }
+}
+
+pub fn Game.rename(edit self, take first: Text?, take second: Text?) {
+  proved require not are_one_player(first, second)
+
+  @first = first
+  @second = second
 }
 
 pub fn Game.player_in(self, seat: Seat) -> Text? {
@@ -96,8 +133,6 @@ pub fn plays_for(games: [Game], side: Side) -> List<Play> {
 // A player is shown every game of theirs and nobody else's, and is credited with a win just when
 // the record names them as its winner.
 pub proof fn results_are_the_players_own(game: Game, name: Text) {
-  require game.first != game.second
-
   spec play = game.play_for(:player(name, none))
   spec has_won = (game.winner == :first and game.first == name)
     or (game.winner == :second and game.second == name)
@@ -108,8 +143,6 @@ pub proof fn results_are_the_players_own(game: Game, name: Text) {
 
 // Choosing a seat leaves games out, but never changes a result.
 pub proof fn a_seat_only_narrows(game: Game, name: Text, seat: Seat) {
-  require game.first != game.second
-
   spec play = game.play_for(:player(name, seat))
   claim (play is not none) == (game.is_order_known and game.player_in(seat) == name)
   claim if play is not none { play == game.play_for(:player(name, none)) }

@@ -1,5 +1,5 @@
-fn game(first: Str, second: Str, winner: Seat?) -> Game {
-  Game { line: 1, first, second, moves: Frozen.of(["e4"]), winner }
+fn game(first: Str, second: Str, winner: Seat?, is_order_known: Bool = true) -> Game {
+  Game(1, first, second, Frozen.of(["e4"]), winner, is_order_known)
 }
 
 fn club() -> List<Game> {
@@ -8,7 +8,7 @@ fn club() -> List<Game> {
     game("Ada", "Ben", :first),
     game("Cy", "Ada", :second),
     game("Ada", "Cy", none),
-    Game { ..game("Ada", "Di", :second), is_order_known: false },
+    game("Ada", "Di", :second, is_order_known: false),
   ]
 }
 
