@@ -59,6 +59,8 @@ pub fn Side.seat(self) -> Seat? {
 }
 
 pub fn Side.has_games(self, games: [Game]) -> Bool {
+  claim result == any game in games { played_in(self, game) }
+
   games.any(game => game.seat_of(self) is not none)
 }
 
@@ -118,14 +120,41 @@ pub fn Game.seen_from(self, seat: Seat) -> Play {
   Play { line: @line, opponent: @player_in(seat.other()), moves: @moves, outcome }
 }
 
-pub fn Game.play_for(self, side: Side) -> Play? { @seen_from(try @seat_of(side)) }
+pub fn Game.play_for(self, side: Side) -> Play? {
+  claim (result is not none) == played_in(side, self)
+  claim if result is some(play) { is_as_lived(play, side, self) }
+
+  @seen_from(try @seat_of(side))
+}
+
+// Whether the side sat in this seat. A side that names a seat only has games whose order is known.
+pub spec fn sat_in(side: Side, game: Game, seat: Seat) -> Bool {
+  sitter = if seat == :first { game.first } else { game.second }
+  match side {
+    :anyone(chosen) => chosen == seat and game.is_order_known
+    :player(name, some(chosen)) => sitter == name and chosen == seat and game.is_order_known
+    :player(name, none) => sitter == name
+  }
+}
+
+pub spec fn played_in(side: Side, game: Game) -> Bool {
+  sat_in(side, game, :first) or sat_in(side, game, :second)
+}
+
+pub spec fn is_as_lived(play: Play, side: Side, game: Game) -> Bool {
+  play.line == game.line
+    and play.moves == game.moves
+    and play.opponent == (if sat_in(side, game, :first) { game.second } else { game.first })
+    and (play.outcome == :win) == (game.winner is some(seat) and sat_in(side, game, seat))
+    and (play.outcome == :draw) == (game.winner is none)
+}
 
 // Every result on the page comes through here.
 pub fn plays_for(games: [Game], side: Side) -> List<Play> {
-  claim result.size == games.count(game => game.seat_of(side) is not none)
-  claim every play in result {
-    any game in games { game.play_for(side) == play }
-  }
+  // Each of the side's games is there once, in its order, and no other is.
+  spec theirs = games.filter(game => played_in(side, game))
+  claim result.size == theirs.size
+  claim every at, play in result { is_as_lived(play, side, theirs[at]) }
 
   games.filter_map(game => game.play_for(side))
 }
@@ -161,11 +190,29 @@ pub proof fn sides_mirror_each_other(game: Game) {
 
 // Everyone who is named in the games, with how many they played, the busiest first.
 pub fn players(games: [Game]) -> List<(Text, Int)> {
-  var counts = Map<Text, Int>()
-  for game in games {
-    for seat in Seat.all {
-      if game.player_in(seat) is some(name) { counts.get_or_insert(name, 0) += 1 }
+  claim every (name, count) in result {
+    count > 0 and count == games.count(game => played_in(:player(name, none), game))
+  }
+
+  claim every game in games {
+    every seat: Seat {
+      if game.player_in(seat) is some(name) {
+        any entry in result { entry.0 == name }
+      }
     }
+  }
+
+  claim every at in 1..result.size { result[at - 1].1 >= result[at].1 }
+
+  var counts = Map<Text, Int>()
+  for at, game in games {
+    invariant every _, count in counts { count > 0 }
+    invariant every name: Text {
+      (counts.get(name) else 0) == games[..at].count(done => played_in(:player(name, none), done))
+    }
+
+    if game.first is some(name) { counts.get_or_insert(name, 0) += 1 }
+    if game.second is some(name) { counts.get_or_insert(name, 0) += 1 }
   }
 
   counts.map((name, count) => (name, count)).sorted_by(((_, count)) => -count)

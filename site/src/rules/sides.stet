@@ -1,5 +1,5 @@
 // Choosing whose side to take.
-import ./games { Game, Seat, Side, players }
+import ./games { Game, Seat, Side, played_in, players }
 
 // With no name, a side has to have a seat, or each game would be both won and lost.
 pub fn side_of(name: Text?, seat: Seat?) -> Side {
@@ -8,6 +8,14 @@ pub fn side_of(name: Text?, seat: Seat?) -> Side {
 
 // Keeps the side that was asked for if it has games, and otherwise finds one that does.
 pub fn settle(wanted: Side?, games: [Game]) -> Side {
+  claim if wanted is some(side) and any game in games { played_in(side, game) } { result == side }
+
+  // Someone who has any games is never shown another player's results in place of their own.
+  claim if wanted is some(:player(name, _))
+      and any game in games { game.first == name or game.second == name } {
+    result is :player(shown, _) and shown == name and any game in games { played_in(result, game) }
+  }
+
   if wanted is some(side) {
     if side.has_games(games) { return side }
     either_seat = side_of(side.player_name(), none)
