@@ -8,6 +8,18 @@ pub spec fn begins_with(play: Play, sequence: [Text]) -> Bool {
     and every at in 0..sequence.size { play.moves[at] == sequence[at] }
 }
 
+pub spec fn games_after(all: [Play], sequence: [Text]) -> Int {
+  all.count(play => begins_with(play, sequence))
+}
+
+// As much of the moves that were asked for as some game began with, and no less.
+pub spec fn is_longest_played(sequence: [Text], asked: [Text], all: [Play]) -> Bool {
+  sequence.size <= asked.size
+    and sequence == asked[..sequence.size]
+    and (sequence.size == 0 or games_after(all, sequence) > 0)
+    and every size in sequence.size + 1..=asked.size { games_after(all, asked[..size]) == 0 }
+}
+
 pub spec fn is_tally_for(tally: Tally, all: [Play], sequence: [Text]) -> Bool {
   tally.wins == all.count(play => begins_with(play, sequence) and play.outcome == :win)
     and tally.draws == all.count(play => begins_with(play, sequence) and play.outcome == :draw)
@@ -23,9 +35,11 @@ pub type Branch {
 }
   claim identical(@plays, @all.filter(play => begins_with(play, @sequence)))
   claim is_tally_for(@tally, @all.value, @sequence)
+  claim @sequence.is_empty() or @tally.games() > 0
 
 fn branch_of(all: Frozen<List<Play>>, take sequence: List<Text>, take plays: List<Play>) -> Branch {
   proved require identical(plays, all.filter(play => begins_with(play, sequence)))
+  proved require sequence.is_empty() or not plays.is_empty()
   claim identical(result.all, all) and result.sequence == sequence
   claim result.tally.games() == plays.size
 
@@ -53,8 +67,9 @@ proof fn one_move_further(all: [Play], sequence: [Text], move: Text) {
 
 fn Branch.child(self, move: Text, take plays: List<Play>) -> Branch {
   proved require identical(plays, @plays.filter(play => next_move(play, @sequence.size) == move))
+  proved require not plays.is_empty()
   claim identical(result.all, @all) and result.sequence == @sequence + [move]
-  claim result.tally.games() == plays.size
+  claim result.tally.games() == plays.size and result.last_move() == move
 
   proof one_move_further(@all.value, @sequence, move)
   branch_of(@all, copy @sequence + [move], plays)
@@ -67,19 +82,53 @@ pub fn Branch.ended(self) -> Tally {
   tally_of(@plays.filter(play => next_move(play, @sequence.size) is none))
 }
 
+pub spec fn is_child_of(child: Branch, parent: Branch) -> Bool {
+  identical(child.all, parent.all)
+    and child.tally.games() > 0
+    and child.sequence == parent.sequence + [child.last_move()]
+}
+
+// Each move that was played next has one of these, and there are no others.
+pub spec fn are_children_of(children: [Branch], parent: Branch) -> Bool {
+  (every child in children { is_child_of(child, parent) })
+    and (every i, one in children {
+      every j, other in children { i == j or one.last_move() != other.last_move() }
+    })
+    and every move: Text {
+      if games_after(parent.all.value, parent.sequence + [move]) > 0 {
+        any child in children { child.last_move() == move }
+      }
+    }
+}
+
+// The more played move is listed first, and of two that tie, the one whose name sorts first.
+pub spec fn is_listed_before(one: Branch, other: Branch) -> Bool {
+  one.tally.games() > other.tally.games()
+    or (one.tally.games() == other.tally.games() and one.last_move() < other.last_move())
+}
+
 // A branch for each move that was played next, the most played first.
 pub fn Branch.children(self) -> List<Branch> {
-  claim every child in result {
-    identical(child.all, @all)
-      and child.tally.games() > 0
-      and child.sequence.size == @sequence.size + 1
-      and child.sequence[..@sequence.size] == @sequence
+  claim are_children_of(result, self)
+  claim every later in 0..result.size {
+    every earlier in 0..later { is_listed_before(result[earlier], result[later]) }
   }
-
-  claim every at in 1..result.size { result[at - 1].tally.games() >= result[at].tally.games() }
 
   // No game is lost where the moves divide, and none is counted twice.
   claim @tally.games() == @ended().games() + result.sum(child => child.tally.games())
+
+  var children = @divide()
+  prove @ended().games() == @plays.count(play => next_move(play, @sequence.size) is none)
+  prove @tally.games() == @plays.size
+  prove @tally.games() == @ended().games() + children.sum(child => child.tally.games())
+  children.sort_by(child => (-child.tally.games(), child.last_move()))
+  children
+}
+
+fn Branch.divide(self) -> List<Branch> {
+  claim are_children_of(result, self)
+  claim result.sum(child => child.tally.games())
+    == @plays.count(play => next_move(play, @sequence.size) is not none)
 
   groups = @plays.group_by(play => next_move(play, @sequence.size))
   var children = List<Branch>()
@@ -89,45 +138,139 @@ pub fn Branch.children(self) -> List<Branch> {
       key is not none and not _rest.has(key)
     })
 
+    invariant every child in children {
+      is_child_of(child, self) and not _rest.has(some(child.last_move()))
+    }
+
+    invariant every i, one in children {
+      every j, other in children { i == j or one.last_move() != other.last_move() }
+    }
+
+    invariant every key, _ in groups {
+      if key is some(move) and not _rest.has(key) {
+        any child in children { child.last_move() == move }
+      }
+    }
+
     if next is some(move) { children.push(@child(move, plays)) }
   }
 
-  prove children.sum(child => child.tally.games())
-    == @plays.count(play => next_move(play, @sequence.size) is not none)
-  prove @ended().games() == @plays.count(play => next_move(play, @sequence.size) is none)
-  prove @tally.games() == @plays.size
-  prove @tally.games() == @ended().games() + children.sum(child => child.tally.games())
-  children.sort_by(child => (-child.tally.games(), child.last_move()))
+  prove every move: Text {
+    if games_after(@all.value, @sequence + [move]) > 0 { groups.has(some(move)) }
+  } by {
+    one_move_further(@all.value, @sequence, move)
+  }
+
   children
 }
 
 // The trunk has no last move, and gives "".
 pub fn Branch.last_move(self) -> Text { @sequence.last() else "" }
 
+// A game that begins with a sequence also begins with any beginning of it.
+pub proof fn longer_is_rarer(all: [Play], shorter: [Text], longer: [Text]) {
+  require longer.starts_with(shorter)
+  claim games_after(all, longer) <= games_after(all, shorter)
+}
+
+pub proof fn stops_at_an_unplayed_move(branch: Branch, asked: [Text]) {
+  spec (all, depth) = (branch.all.value, branch.sequence.size)
+
+  require depth < asked.size and branch.sequence == asked[..depth]
+  require games_after(all, branch.sequence + [asked[depth]]) == 0
+
+  claim is_longest_played(branch.sequence, asked, all)
+
+  prove every size in depth + 1..=asked.size { games_after(all, asked[..size]) == 0 } by {
+    longer_is_rarer(all, branch.sequence + [asked[depth]], asked[..size])
+  }
+}
+
 // Follows the moves for as long as some game played them.
 pub fn Branch.follow(self, moves: [Text]) -> Branch {
   claim identical(result.all, @all)
+  claim is_longest_played(result.sequence, @sequence + moves, @all.value)
 
   var branch = self
-  for move in moves {
+  for at, move in moves {
+    invariant identical(branch.all, @all) and branch.sequence == @sequence + moves[..at]
+
     plays = branch.plays.filter(play => next_move(play, branch.sequence.size) == move)
-    if plays.is_empty() { break }
+    if plays.is_empty() {
+      proof one_move_further(@all.value, branch.sequence, move)
+      proof stops_at_an_unplayed_move(branch, @sequence + moves)
+      break
+    }
+
     branch = branch.child(move, plays)
   }
 
   branch
 }
 
-// Where habit leads: the most played move at each turn, for as long as it was played more than
-// once and more than any other.
+// The move was played here more than once, and more than any other.
+pub spec fn is_favorite(move: Text, sequence: [Text], all: [Play]) -> Bool {
+  games = games_after(all, sequence + [move])
+  games > 1 and every other: Text {
+    other == move or games_after(all, sequence + [other]) < games
+  }
+}
+
+// Where habit leads: the favorite move at each turn, for as long as there is one.
 pub fn Branch.habit(self) -> Branch {
-  claim identical(result.all, @all)
+  claim identical(result.all, @all) and result.sequence.starts_with(@sequence)
+  claim every depth in @sequence.size..result.sequence.size {
+    is_favorite(result.sequence[depth], result.sequence[..depth], @all.value)
+  }
+
+  claim every move: Text { not is_favorite(move, result.sequence, @all.value) }
 
   var branch = self
-  loop {
-    children = branch.children()
-    favorite = children.first() else return branch
-    if favorite.tally.games() <= (children.get(1)?.tally.games() else 1) { return branch }
-    branch = favorite
+  while branch.favorite() is some(next) {
+    invariant identical(branch.all, @all) and branch.sequence.starts_with(@sequence)
+    invariant every depth in @sequence.size..branch.sequence.size {
+      is_favorite(branch.sequence[depth], branch.sequence[..depth], @all.value)
+    }
+
+    branch = next
   }
+
+  branch
+}
+
+fn Branch.favorite(self) -> Branch? {
+  claim match result {
+    some(child) =>
+      is_child_of(child, self) and is_favorite(child.last_move(), @sequence, @all.value)
+    none => every move: Text { not is_favorite(move, @sequence, @all.value) }
+  }
+
+  children = @children()
+  prove every child in children {
+    child.tally.games() == games_after(@all.value, @sequence + [child.last_move()])
+  }
+
+  first = try children.first()
+
+  prove every move: Text {
+    games_after(@all.value, @sequence + [move]) <= first.tally.games()
+  }
+
+  prove every move: Text {
+    if is_favorite(move, @sequence, @all.value) {
+      first.tally.games() > (children.get(1)?.tally.games() else 1)
+    }
+  } by {
+    beats_its_rival(move, first.last_move(), @sequence, @all.value)
+    if children.size > 1 {
+      beats_its_rival(move, children[1].last_move(), @sequence, @all.value)
+    }
+  }
+
+  if first.tally.games() > (children.get(1)?.tally.games() else 1) { first } else { none }
+}
+
+proof fn beats_its_rival(move: Text, rival: Text, sequence: [Text], all: [Play]) {
+  require is_favorite(move, sequence, all)
+  claim move == rival or games_after(all, sequence + [rival]) < games_after(all, sequence + [move])
 }

@@ -22,10 +22,14 @@ test "the same move after another beginning is another branch" {
 
 test "children come most played first, and then by name" {
   expect openings().children().map(child => child.last_move()) == ["e4", "c4", "d4"]
+  tied = trunk_of([("a3", 1, 0, 0), ("a10", 1, 0, 0), ("Nf3", 1, 0, 0)])
+  expect tied.children().map(child => child.last_move()) == ["Nf3", "a10", "a3"]
 }
 
 test "following stops at the first move that nobody played" {
   expect openings().follow(moves("e4 e6 e5")).sequence == ["e4"]
+  expect openings().follow(moves("e4 e5 Nf3 Nc6")).sequence == ["e4", "e5", "Nf3"]
+  expect openings().follow(moves("e4")).follow(moves("c5 e5")).sequence == ["e4", "c5"]
   expect trunk_of([]).follow(moves("e4")).sequence.is_empty()
 }
 
