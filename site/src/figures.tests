@@ -67,6 +67,27 @@ test "a heart that the new side never reached falls back to one that it did" {
   expect tab.texts(css(".headline")) == ["0% of the points in 1 game"]
 }
 
+test "the shell and the lists stop at the same move of an address" {
+  tab = open_with(club)
+
+  // Nf3 was never played straight after e4, so the e5 that follows it doesn't count.
+  tab.visit("/?moves=e4%0ANf3%0Ae5")
+  expect trail(tab) == "Start e4"
+  expect chambers(tab)
+    == ["e4, e5: 3 games, 83%", "e4, e5, Nf3: 2 games, 100%", "e4, c5: 1 game, 0%"]
+  expect tab.texts(css(".headline")) == ["50% of the points in 5 games"]
+  expect tab.texts(css("tbody td")) == ["e5", "3", "", "83%", "c5", "1", "", "0%"]
+  expect tab.texts(css(".habit .moves")) == ["e5 › Nf3"]
+}
+
+test "a move that means something in an address can be unfurled" {
+  moves = ["a+b", "a b", "Qh7#", "x&moves=y", "50%", "%0A", "é?/"]
+  tab = open_with("{moves.join(", ")}, end, win")
+  for move in moves { tab.click(css("td button", text: move)) }
+  tab.reload()
+  expect trail(tab) == "Start {moves.join(" ")}" and tab.texts(css("td button")) == ["end"]
+}
+
 test "the games behind a chamber are listed" {
   tab = open_with("{club}\nAda vs Di: e4 a b c d draw")
   unfurl(tab, "e4: 6 games, 50%")

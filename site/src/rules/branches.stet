@@ -12,6 +12,11 @@ pub spec fn games_after(all: [Play], sequence: [Text]) -> Int {
   all.count(play => begins_with(play, sequence))
 }
 
+// How many games went on from the sequence with this move.
+pub spec fn games_with(all: [Play], sequence: [Text], move: Text) -> Int {
+  games_after(all, sequence + [move])
+}
+
 // As much of the moves that were asked for as some game began with, and no less.
 pub spec fn is_longest_played(sequence: [Text], asked: [Text], all: [Play]) -> Bool {
   sequence.size <= asked.size
@@ -95,7 +100,7 @@ pub spec fn are_children_of(children: [Branch], parent: Branch) -> Bool {
       every j, other in children { i == j or one.last_move() != other.last_move() }
     })
     and every move: Text {
-      if games_after(parent.all.value, parent.sequence + [move]) > 0 {
+      if games_with(parent.all.value, parent.sequence, move) > 0 {
         any child in children { child.last_move() == move }
       }
     }
@@ -156,7 +161,7 @@ fn Branch.divide(self) -> List<Branch> {
   }
 
   prove every move: Text {
-    if games_after(@all.value, @sequence + [move]) > 0 { groups.has(some(move)) }
+    if games_with(@all.value, @sequence, move) > 0 { groups.has(some(move)) }
   } by {
     one_move_further(@all.value, @sequence, move)
   }
@@ -177,7 +182,7 @@ pub proof fn stops_at_an_unplayed_move(branch: Branch, asked: [Text]) {
   spec (all, depth) = (branch.all.value, branch.sequence.size)
 
   require depth < asked.size and branch.sequence == asked[..depth]
-  require games_after(all, branch.sequence + [asked[depth]]) == 0
+  require games_with(all, branch.sequence, asked[depth]) == 0
 
   claim is_longest_played(branch.sequence, asked, all)
 
@@ -210,10 +215,8 @@ pub fn Branch.follow(self, moves: [Text]) -> Branch {
 
 // The move was played here more than once, and more than any other.
 pub spec fn is_favorite(move: Text, sequence: [Text], all: [Play]) -> Bool {
-  games = games_after(all, sequence + [move])
-  games > 1 and every other: Text {
-    other == move or games_after(all, sequence + [other]) < games
-  }
+  games = games_with(all, sequence, move)
+  games > 1 and every other: Text { other == move or games_with(all, sequence, other) < games }
 }
 
 // Where habit leads: the favorite move at each turn, for as long as there is one.
@@ -247,13 +250,13 @@ fn Branch.favorite(self) -> Branch? {
 
   children = @children()
   prove every child in children {
-    child.tally.games() == games_after(@all.value, @sequence + [child.last_move()])
+    child.tally.games() == games_with(@all.value, @sequence, child.last_move())
   }
 
   first = try children.first()
 
   prove every move: Text {
-    games_after(@all.value, @sequence + [move]) <= first.tally.games()
+    games_with(@all.value, @sequence, move) <= first.tally.games()
   }
 
   prove every move: Text {
@@ -272,5 +275,5 @@ fn Branch.favorite(self) -> Branch? {
 
 proof fn beats_its_rival(move: Text, rival: Text, sequence: [Text], all: [Play]) {
   require is_favorite(move, sequence, all)
-  claim move == rival or games_after(all, sequence + [rival]) < games_after(all, sequence + [move])
+  claim move == rival or games_with(all, sequence, rival) < games_with(all, sequence, move)
 }

@@ -1,5 +1,8 @@
 // Grows the chambers that are shown around one sequence of moves.
-import ./branches { Branch, is_tally_for }
+import ./branches {
+  Branch, games_after, games_with, is_child_of, is_longest_played, is_tally_for,
+  stops_at_an_unplayed_move,
+}
 import ./games { Play }
 import ./tally { Tally }
 
@@ -52,10 +55,19 @@ fn Placed.chamber(self) -> Chamber {
 }
 
 fn Placed.children(self) -> List<Placed> {
-  claim every child in result { identical(child.branch.all, @branch.all) }
+  claim every child in result { is_child_of(child.branch, @branch) }
+  claim every move: Text {
+    if games_with(@branch.all.value, @branch.sequence, move) > 0 {
+      any child in result { child.branch.last_move() == move }
+    }
+  }
 
   var placed = List<Placed>(), start = @start
-  for branch in @branch.children() {
+  branches = @branch.children()
+  for at, branch in branches {
+    invariant placed.size == at
+      and every done in 0..at { identical(placed[done].branch, branches[done]) }
+
     placed.push(Placed { branch, start })
     start += branch.tally.games()
   }
@@ -65,21 +77,46 @@ fn Placed.children(self) -> List<Placed> {
 
 // The heart is as much of `moves` as some game played.
 pub fn grow(trunk: Branch, moves: [Text], rings: Int) -> Shell {
+  claim is_longest_played(result.heart.sequence, trunk.sequence + moves, trunk.all.value)
+
+  // The trail has each step on the way to the heart.
+  claim trunk.sequence.size + result.trail.size == result.heart.sequence.size
+  claim every at, chamber in result.trail { chamber.sequence == trunk.sequence + moves[..at] }
+
   claim is_exact(result.heart, trunk.all.value)
   claim every chamber in result.trail { is_exact(chamber, trunk.all.value) }
   claim every chamber in result.chambers { is_exact(chamber, trunk.all.value) }
 
   var heart = Placed { branch: trunk, start: 0 }, trail = List<Chamber>()
-  for move in moves {
+  for at, move in moves {
     invariant identical(heart.branch.all, trunk.all)
+    invariant heart.branch.sequence == trunk.sequence + moves[..at] and trail.size == at
+    invariant every done, chamber in trail { chamber.sequence == trunk.sequence + moves[..done] }
 
     children = heart.children()
-    next = children.first_where(child => child.branch.last_move() == move) else break
+    next = children.first_where(child => child.branch.last_move() == move) else {
+      prove heart.branch.sequence == (trunk.sequence + moves)[..heart.branch.sequence.size]
+      prove (trunk.sequence + moves)[heart.branch.sequence.size] == move
+      prove every child in children { child.branch.last_move() != move }
+      prove games_with(heart.branch.all.value, heart.branch.sequence, move) == 0
+      proof stops_at_an_unplayed_move(heart.branch, trunk.sequence + moves)
+      break
+    }
+
     trail.push(heart.chamber())
     heart = next
   }
 
   Shell { trail, heart: heart.chamber(), chambers: flare(heart, rings, heart.branch.tally.games()) }
+}
+
+// The drawing comes from `grow` and the lists beside it from `follow`, so they have to agree.
+pub proof fn the_heart_is_the_branch(trunk: Branch, moves: List<Text>, rings: Int) {
+  claim if grow(trunk, moves, rings) returns shell and trunk.follow(moves) returns branch {
+    shell.heart.sequence == branch.sequence
+      and shell.heart.tally == branch.tally
+      and shell.heart.ended == branch.ended().games()
+  }
 }
 
 fn flare(parent: Placed, rings: Int, whole: Int) -> List<Chamber> {
