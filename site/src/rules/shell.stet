@@ -1,6 +1,6 @@
 // Grows the chambers that are shown around one sequence of moves.
 import ./branches {
-  Branch, games_after, games_with, is_child_of, is_longest_played, is_tally_for,
+  Branch, games_after, games_with, is_child_of, is_longest_played, is_tally_for, longer_is_rarer,
   stops_at_an_unplayed_move,
 }
 import ./games { Play }
@@ -41,6 +41,38 @@ pub spec fn is_exact(chamber: Chamber, all: [Play]) -> Bool {
     and chamber.ended == all.count(play => play.moves.value == chamber.sequence)
 }
 
+// Whether a sequence is shown outside a heart that has `whole` games.
+pub spec fn is_in_view(
+  sequence: [Text],
+  heart: [Text],
+  rings: Int,
+  whole: Int,
+  all: [Play],
+) -> Bool {
+  sequence.starts_with(heart)
+    and heart.size < sequence.size <= heart.size + rings
+    and games_after(all, sequence) > 0
+    and 400 * games_after(all, sequence) >= whole
+}
+
+// Every sequence that's in view has a chamber, and no other has one.
+pub spec fn fills_the_view(
+  chambers: [Chamber],
+  heart: [Text],
+  rings: Int,
+  whole: Int,
+  all: [Play],
+) -> Bool {
+  (every chamber in chambers { is_in_view(chamber.sequence, heart, rings, whole, all) })
+    and every sequence: List<Text> {
+      if is_in_view(sequence, heart, rings, whole, all) { has_chamber(chambers, sequence) }
+    }
+}
+
+pub spec fn has_chamber(chambers: [Chamber], sequence: [Text]) -> Bool {
+  any chamber in chambers { chamber.sequence == sequence }
+}
+
 data Placed { branch: Branch, start: Int }
 
 fn Placed.chamber(self) -> Chamber {
@@ -56,6 +88,13 @@ fn Placed.chamber(self) -> Chamber {
 
 fn Placed.children(self) -> List<Placed> {
   claim every child in result { is_child_of(child.branch, @branch) }
+  claim every later in 0..result.size {
+    every earlier in 0..later {
+      result[earlier].branch.tally.games() >= result[later].branch.tally.games()
+        and result[earlier].branch.last_move() != result[later].branch.last_move()
+    }
+  }
+
   claim every move: Text {
     if games_with(@branch.all.value, @branch.sequence, move) > 0 {
       any child in result { child.branch.last_move() == move }
@@ -82,6 +121,14 @@ pub fn grow(trunk: Branch, moves: [Text], rings: Int) -> Shell {
   // The trail has each step on the way to the heart.
   claim trunk.sequence.size + result.trail.size == result.heart.sequence.size
   claim every at, chamber in result.trail { chamber.sequence == trunk.sequence + moves[..at] }
+
+  claim fills_the_view(
+    result.chambers,
+    result.heart.sequence,
+    rings,
+    result.heart.tally.games(),
+    trunk.all.value,
+  )
 
   claim is_exact(result.heart, trunk.all.value)
   claim every chamber in result.trail { is_exact(chamber, trunk.all.value) }
@@ -120,15 +167,54 @@ pub proof fn the_heart_is_the_branch(trunk: Branch, moves: List<Text>, rings: In
 }
 
 fn flare(parent: Placed, rings: Int, whole: Int) -> List<Chamber> {
-  claim every chamber in result { is_exact(chamber, parent.branch.all.value) }
+  spec all = parent.branch.all.value
+  spec heart = parent.branch.sequence
+  claim every chamber in result { is_exact(chamber, all) }
+  claim fills_the_view(result, heart, rings, whole, all)
 
   var chambers = List<Chamber>()
   if rings <= 0 { return chambers }
-  for child in parent.children() {
-    if child.branch.tally.games() * thinnest < whole { break }
+  children = parent.children()
+  prove every sequence: List<Text> {
+    if is_in_view(sequence, heart, rings, whole, all) {
+      any child in children { leads_to(child, sequence) }
+    }
+  } by {
+    longer_is_rarer(all, heart + [sequence[heart.size]], sequence)
+    prove games_with(all, heart, sequence[heart.size]) > 0
+  }
+
+  for at, child in children {
+    invariant every chamber in chambers { is_exact(chamber, all) }
+    invariant every chamber in chambers { is_in_view(chamber.sequence, heart, rings, whole, all) }
+    invariant every sequence: List<Text> {
+      if is_in_view(sequence, heart, rings, whole, all) {
+        has_chamber(chambers, sequence)
+          or any later in at..children.size { leads_to(children[later], sequence) }
+      }
+    }
+
+    if child.branch.tally.games() * thinnest < whole {
+      prove every later in at..children.size {
+        every sequence: List<Text> {
+          if leads_to(children[later], sequence) {
+            not is_in_view(sequence, heart, rings, whole, all)
+          }
+        }
+      } by {
+        longer_is_rarer(all, children[later].branch.sequence, sequence)
+      }
+
+      break
+    }
+
     chambers.push(child.chamber())
     chambers.append(flare(child, rings - 1, whole))
   }
 
   chambers
+}
+
+spec fn leads_to(placed: Placed, sequence: [Text]) -> Bool {
+  sequence.starts_with(placed.branch.sequence)
 }
