@@ -73,10 +73,42 @@ pub spec fn has_chamber(chambers: [Chamber], sequence: [Text]) -> Bool {
   any chamber in chambers { chamber.sequence == sequence }
 }
 
+// It's inside the chamber that it flares from, and clear of the games that end there.
+pub spec fn lies_within(chamber: Chamber, source: Chamber) -> Bool {
+  chamber.sequence.size > source.sequence.size
+    and source.start <= chamber.start
+    and chamber.start + chamber.tally.games() <= source.start + source.tally.games() - source.ended
+}
+
+// A chamber either flares from an earlier one, or lies wholly past it.
+pub spec fn is_laid_after(later: Chamber, earlier: Chamber) -> Bool {
+  if later.sequence.starts_with(earlier.sequence) {
+    lies_within(later, earlier)
+  } else {
+    earlier.start + earlier.tally.games() <= later.start
+  }
+}
+
+pub spec fn is_laid_out(chambers: [Chamber]) -> Bool {
+  every later in 0..chambers.size {
+    every earlier in 0..later { is_laid_after(chambers[later], chambers[earlier]) }
+  }
+}
+
 data Placed { branch: Branch, start: Int }
+
+spec fn Placed.end(self) -> Int { @start + @branch.tally.games() }
+
+// Where the games that go on stop, and those that end here begin.
+spec fn Placed.lip(self) -> Int {
+  @end() - @branch.all.count(play => play.moves.value == @branch.sequence)
+}
 
 fn Placed.chamber(self) -> Chamber {
   claim is_exact(result, @branch.all.value) and result.sequence == @branch.sequence
+  claim result.start == @start
+    and result.tally == @branch.tally
+    and result.ended == @branch.ended().games()
 
   Chamber {
     sequence: @branch.sequence,
@@ -87,11 +119,15 @@ fn Placed.chamber(self) -> Chamber {
 }
 
 fn Placed.children(self) -> List<Placed> {
-  claim every child in result { is_child_of(child.branch, @branch) }
+  claim every child in result {
+    is_child_of(child.branch, @branch) and @start <= child.start and child.end() <= @lip()
+  }
+
   claim every later in 0..result.size {
     every earlier in 0..later {
       result[earlier].branch.tally.games() >= result[later].branch.tally.games()
         and result[earlier].branch.last_move() != result[later].branch.last_move()
+        and result[earlier].end() <= result[later].start
     }
   }
 
@@ -106,6 +142,11 @@ fn Placed.children(self) -> List<Placed> {
   for at, branch in branches {
     invariant placed.size == at
       and every done in 0..at { identical(placed[done].branch, branches[done]) }
+    invariant start == @start + branches[..at].sum(done => done.tally.games()) and @start <= start
+    invariant every child in placed { @start <= child.start and child.end() <= start }
+    invariant every later in 0..at {
+      every earlier in 0..later { placed[earlier].end() <= placed[later].start }
+    }
 
     placed.push(Placed { branch, start })
     start += branch.tally.games()
@@ -129,6 +170,16 @@ pub fn grow(trunk: Branch, moves: [Text], rings: Int) -> Shell {
     result.heart.tally.games(),
     trunk.all.value,
   )
+
+  // No sequence has two chambers, and no chamber covers another's games.
+  claim every later in 0..result.chambers.size {
+    every earlier in 0..later {
+      result.chambers[earlier].sequence != result.chambers[later].sequence
+    }
+  }
+
+  claim is_laid_out(result.chambers)
+  claim every chamber in result.chambers { lies_within(chamber, result.heart) }
 
   claim is_exact(result.heart, trunk.all.value)
   claim every chamber in result.trail { is_exact(chamber, trunk.all.value) }
@@ -171,6 +222,11 @@ fn flare(parent: Placed, rings: Int, whole: Int) -> List<Chamber> {
   spec heart = parent.branch.sequence
   claim every chamber in result { is_exact(chamber, all) }
   claim fills_the_view(result, heart, rings, whole, all)
+  claim every chamber in result {
+    parent.start <= chamber.start and chamber.start + chamber.tally.games() <= parent.lip()
+  }
+
+  claim is_laid_out(result)
 
   var chambers = List<Chamber>()
   if rings <= 0 { return chambers }
@@ -187,6 +243,18 @@ fn flare(parent: Placed, rings: Int, whole: Int) -> List<Chamber> {
   for at, child in children {
     invariant every chamber in chambers { is_exact(chamber, all) }
     invariant every chamber in chambers { is_in_view(chamber.sequence, heart, rings, whole, all) }
+    invariant is_laid_out(chambers)
+    invariant every chamber in chambers {
+      parent.start <= chamber.start and chamber.start + chamber.tally.games() <= parent.lip()
+    }
+
+    invariant every chamber in chambers {
+      every later in at..children.size {
+        chamber.start + chamber.tally.games() <= children[later].start
+          and chamber.sequence[heart.size] != children[later].branch.last_move()
+      }
+    }
+
     invariant every sequence: List<Text> {
       if is_in_view(sequence, heart, rings, whole, all) {
         has_chamber(chambers, sequence)
