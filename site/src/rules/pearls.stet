@@ -1,7 +1,11 @@
 // Pearls mark the forks where two well-tested moves have sharply different results.
 import json { Json }
-import ./branches { Branch, begins_with, is_tally_for }
+import ./branches { Branch, games_after, games_with, is_tally_for }
 import ./games { Play }
+import ./standing {
+  Standing, extremes_are_furthest, is_ahead_by, margin, scores_are_ordered, standing_after,
+  standing_of,
+}
 import ./tally { Tally }
 
 pub type Enough = Int where 2 <= it <= 50
@@ -28,75 +32,184 @@ pub fn Pearl.fork(self) -> List<Text> {
 fn spread(better: Tally, worse: Tally) -> F64 { 100.0 * (better.share() - worse.share()) }
 
 // The scores are fractions, so they're compared by multiplying out, with no rounding.
-fn leads_by(better: Tally, worse: Tally, gap: Gap) -> Bool {
-  lead = better.half_points() * worse.games() - worse.half_points() * better.games()
-  50 * lead >= gap * better.games() * worse.games()
+fn lead(better: Tally, worse: Tally) -> Int {
+  claim result == margin(standing_of(better), standing_of(worse))
+
+  better.half_points() * worse.games() - worse.half_points() * better.games()
 }
 
-fn earns_pearl(better: Tally, worse: Tally, standard: Standard) -> Bool {
-  better.games() >= standard.enough
-    and worse.games() >= standard.enough
-    and leads_by(better, worse, standard.gap)
+fn leads_by(better: Tally, worse: Tally, gap: Gap) -> Bool {
+  claim result == is_ahead_by(standing_of(better), standing_of(worse), gap)
+
+  50 * lead(better, worse) >= gap * better.games() * worse.games()
+}
+
+pub spec fn earns_pearl(better: Standing, worse: Standing, standard: Standard) -> Bool {
+  better.games >= standard.enough
+    and worse.games >= standard.enough
+    and is_ahead_by(better, worse, standard.gap)
+}
+
+// A pearl never recommends a move that did no better than the other.
+pub proof fn the_better_move_scored_more(better: Standing, worse: Standing, standard: Standard) {
+  require earns_pearl(better, worse, standard)
+  claim margin(better, worse) > 0
+}
+
+pub spec fn standing_with(all: [Play], fork: [Text], move: Text) -> Standing {
+  standing_after(all, fork + [move])
+}
+
+// Whether some two moves from this fork are well tested and far enough apart.
+pub spec fn deserves_pearl(fork: [Text], all: [Play], standard: Standard) -> Bool {
+  any one: Text {
+    any other: Text {
+      earns_pearl(standing_with(all, fork, one), standing_with(all, fork, other), standard)
+    }
+  }
+}
+
+pub spec fn fork_of(pearl: Pearl) -> [Text] {
+  pearl.better.sequence[..max(pearl.better.sequence.size - 1, 0)]
 }
 
 // All that a pearl promises, in terms of the recorded games.
 pub spec fn is_genuine(pearl: Pearl, all: [Play], standard: Standard) -> Bool {
   (better, worse) = (pearl.better, pearl.worse)
-  all.count(play => begins_with(play, better.sequence)) >= standard.enough
-    and all.count(play => begins_with(play, worse.sequence)) >= standard.enough
+  games_after(all, better.sequence) >= standard.enough
+    and games_after(all, worse.sequence) >= standard.enough
     and is_tally_for(better.tally, all, better.sequence)
     and is_tally_for(worse.tally, all, worse.sequence)
-    and are_alternatives(better.sequence, worse.sequence)
-    and leads_by(better.tally, worse.tally, standard.gap)
+    and better.sequence == fork_of(pearl) + [better.move()]
+    and worse.sequence == fork_of(pearl) + [worse.move()]
+    and is_ahead_by(standing_of(better.tally), standing_of(worse.tally), standard.gap)
 }
 
-spec fn are_alternatives(one: [Text], other: [Text]) -> Bool {
-  one.size > 0 and one.size == other.size and one[..one.size - 1] == other[..other.size - 1]
+// Its moves have the highest and the lowest scores of those at its fork that are well tested.
+pub spec fn is_widest(pearl: Pearl, all: [Play], standard: Standard) -> Bool {
+  every move: Text {
+    rival = standing_with(all, fork_of(pearl), move)
+    if rival.games >= standard.enough {
+      is_picked_over(pearl.better, move, rival, margin(standing_of(pearl.better.tally), rival))
+        and is_picked_over(pearl.worse, move, rival, margin(rival, standing_of(pearl.worse.tally)))
+    }
+  }
 }
 
-// A pearl never recommends a move that did no better than the other.
-pub proof fn the_better_move_scored_more(better: Tally, worse: Tally, standard: Standard) {
-  require earns_pearl(better, worse, standard)
-  claim better.half_points() * worse.games() > worse.half_points() * better.games()
+// Between equal scores, the more played move is picked, and then the one whose name sorts first.
+pub spec fn is_picked_over(choice: Choice, move: Text, rival: Standing, further_out: Int) -> Bool {
+  games = standing_of(choice.tally).games
+  further_out > 0
+    or (further_out == 0
+      and (games > rival.games or (games == rival.games and choice.move() <= move)))
 }
 
 // A fork has one pearl at most, for the two moves that are furthest apart.
 pub fn pearl_at(fork: Branch, standard: Standard) -> Pearl? {
-  claim if result is some(pearl) { is_genuine(pearl, fork.all.value, standard) }
+  spec all = fork.all.value
+  claim if result is none { not deserves_pearl(fork.sequence, all, standard) }
+  claim if result is some(pearl) {
+    fork_of(pearl) == fork.sequence
+      and is_genuine(pearl, all, standard)
+      and is_widest(pearl, all, standard)
+  }
 
   children = fork.children()
-  (better, worse) = try widest_pair(children.map(child => child.tally), standard)
+  tallies = children.map(child => child.tally)
+  prove every move: Text {
+    if standing_with(all, fork.sequence, move).games > 0 {
+      any at in 0..children.size {
+        children[at].last_move() == move
+          and standing_of(tallies[at]) == standing_with(all, fork.sequence, move)
+      }
+    }
+  } by {
+    prove games_with(all, fork.sequence, move) > 0
+  }
+
+  (better, worse) = try widest_pair(tallies, standard)
   Pearl { better: choice_of(children[better]), worse: choice_of(children[worse]) }
 }
 
 fn choice_of(branch: Branch) -> Choice { Choice { sequence: branch.sequence, tally: branch.tally } }
 
-// Gives the positions of the better and the worse tally.
+// Gives the positions of the best and the worst of the well-tested tallies, or of the first of
+// them where they tie.
 fn widest_pair(tallies: [Tally], standard: Standard) -> (Size, Size)? {
-  claim (result is none) == (every one in tallies {
-    every other in tallies { not earns_pearl(one, other, standard) }
-  })
-
-  claim if result is some((better, worse)) {
-    better < tallies.size
-      and worse < tallies.size
-      and earns_pearl(tallies[better], tallies[worse], standard)
-  }
-
-  var widest: (Size, Size)? = none
-  for at, better in tallies {
-    if better.games() < standard.enough { continue }
-    for other_at, worse in tallies {
-      if not earns_pearl(better, worse, standard) { continue }
-      if widest is some((a, b)) and spread(tallies[a], tallies[b]) >= spread(better, worse) {
-        continue
+  claim if result is none {
+    every one in tallies {
+      every other in tallies {
+        not earns_pearl(standing_of(one), standing_of(other), standard)
       }
-
-      widest = (at, other_at)
     }
   }
 
-  widest
+  claim if result is some((best, worst)) {
+    best < tallies.size
+      and worst < tallies.size
+      and earns_pearl(standing_of(tallies[best]), standing_of(tallies[worst]), standard)
+      and every at in 0..tallies.size { is_between(at, best, worst, tallies, standard) }
+  }
+
+  first = try tallies.find_where(tally => tally.games() >= standard.enough)
+  var best = first, worst = first
+  for at, tally in tallies {
+    invariant best < tallies.size
+      and standing_of(tallies[best]).games >= standard.enough
+      and best <= max(at, first)
+    invariant worst < tallies.size
+      and standing_of(tallies[worst]).games >= standard.enough
+      and worst <= max(at, first)
+    invariant every done in 0..at { is_between(done, best, worst, tallies, standard) }
+
+    if tally.games() < standard.enough { continue }
+    prove every done in 0..at {
+      is_between(
+        done,
+        if margin(standing_of(tally), standing_of(tallies[best])) > 0 { at } else { best },
+        if margin(standing_of(tallies[worst]), standing_of(tally)) > 0 { at } else { worst },
+        tallies,
+        standard,
+      )
+    } by {
+      scores_are_ordered(standing_of(tally), standing_of(tallies[best]), standing_of(tallies[done]))
+      scores_are_ordered(
+        standing_of(tallies[done]),
+        standing_of(tallies[worst]),
+        standing_of(tally),
+      )
+    }
+
+    if lead(tally, tallies[best]) > 0 { best = at }
+    if lead(tallies[worst], tally) > 0 { worst = at }
+  }
+
+  if leads_by(tallies[best], tallies[worst], standard.gap) { return (best, worst) }
+  prove every one in tallies {
+    every other in tallies {
+      not earns_pearl(standing_of(one), standing_of(other), standard)
+    }
+  } by {
+    if earns_pearl(standing_of(one), standing_of(other), standard) {
+      extremes_are_furthest(
+        standing_of(tallies[best]),
+        standing_of(one),
+        standing_of(other),
+        standing_of(tallies[worst]),
+        standard.gap,
+      )
+    }
+  }
+
+  none
+}
+
+spec fn is_between(at: Int, best: Int, worst: Int, tallies: [Tally], standard: Standard) -> Bool {
+  rival = standing_of(tallies[at])
+  (below, above) =
+    (margin(standing_of(tallies[best]), rival), margin(rival, standing_of(tallies[worst])))
+  rival.games < standard.enough
+    or ((below > 0 or (below == 0 and best <= at)) and (above > 0 or (above == 0 and worst <= at)))
 }
 
 // Every pearl from this branch onward, however deep it lies. The widest gaps come first.

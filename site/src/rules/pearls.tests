@@ -28,6 +28,22 @@ test "a fork's pearl is for its widest well-tested pair" {
   expect found(trunk_of(rows), five_games) == ["b > c"]
 }
 
+test "of moves with equal scores, a pearl takes the more played" {
+  rows = [("a", 4, 0, 1), ("b", 6, 4, 0), ("c", 1, 0, 4), ("d", 3, 0, 12)]
+  expect found(trunk_of(rows), five_games) == ["b > d"]
+}
+
+test "of moves with equal scores and games, a pearl takes the first by name" {
+  rows = [("d", 0, 2, 3), ("c", 1, 0, 4), ("b", 4, 0, 1), ("a", 3, 2, 0)]
+  expect found(trunk_of(rows), five_games) == ["a > c"]
+  expect found(trunk_of(rows.reversed()), five_games) == ["a > c"]
+}
+
+test "moves that all score the same have no pearl" {
+  expect found(trunk_of([("a", 3, 0, 3), ("b", 0, 9, 0)]), Standard { enough: 2, gap: 5 })
+    .is_empty()
+}
+
 test "deep pearls are found, and the widest comes first" {
   rows = [("a x y", 5, 0, 0), ("a x z", 0, 0, 5), ("b", 1, 0, 5)]
   expect found(trunk_of(rows), five_games) == ["a x y > z", "a > b"]
