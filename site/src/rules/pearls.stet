@@ -3,8 +3,8 @@ import json { Json }
 import ./branches { Branch, games_after, games_with, is_tally_for }
 import ./games { Play }
 import ./standing {
-  Standing, extremes_are_furthest, is_ahead_by, margin, scores_are_ordered, standing_after,
-  standing_of,
+  Standing, extremes_are_furthest, gap_between, is_ahead_by, margin, scores_are_ordered,
+  standing_after, standing_of,
 }
 import ./tally { Tally }
 
@@ -27,9 +27,6 @@ pub fn Pearl.id(self) -> Text { @better.sequence.join("\n") }
 pub fn Pearl.fork(self) -> List<Text> {
   @better.sequence.first_items(max(@better.sequence.size - 1, 0))
 }
-
-// How far apart the scores are, in percentage points. This only puts pearls in order.
-fn spread(better: Tally, worse: Tally) -> F64 { 100.0 * (better.share() - worse.share()) }
 
 // The scores are fractions, so they're compared by multiplying out, with no rounding.
 fn lead(better: Tally, worse: Tally) -> Int {
@@ -212,9 +209,22 @@ spec fn is_between(at: Int, best: Int, worst: Int, tallies: [Tally], standard: S
     or ((below > 0 or (below == 0 and best <= at)) and (above > 0 or (above == 0 and worst <= at)))
 }
 
+// The wider gap comes first, then the pearl with more games, and then the one whose better move's
+// sequence sorts first.
+pub spec fn is_listed_before(one: Pearl, other: Pearl) -> Bool {
+  (a, b) = (standing_of(one.better.tally), standing_of(one.worse.tally))
+  (c, d) = (standing_of(other.better.tally), standing_of(other.worse.tally))
+  if gap_between(a, b) != gap_between(c, d) { return gap_between(a, b) > gap_between(c, d) }
+  if a.games + b.games != c.games + d.games { return a.games + b.games > c.games + d.games }
+  one.better.sequence <= other.better.sequence
+}
+
 // Every pearl from this branch onward, however deep it lies. The widest gaps come first.
 pub fn pearls_in(branch: Branch, standard: Standard) -> List<Pearl> {
   claim every pearl in result { is_genuine(pearl, branch.all.value, standard) }
+  claim every later in 0..result.size {
+    every earlier in 0..later { is_listed_before(result[earlier], result[later]) }
+  }
 
   var pearls = List<Pearl>(), waiting: List<Branch> = [branch]
   while waiting.pop() is some(fork) {
@@ -227,5 +237,35 @@ pub fn pearls_in(branch: Branch, standard: Standard) -> List<Pearl> {
     }
   }
 
-  pearls.sorted_by(pearl => -spread(pearl.better.tally, pearl.worse.tally))
+  in_order(pearls)
+}
+
+fn in_order(pearls: [Pearl]) -> List<Pearl> {
+  claim is_permutation(result, pearls)
+  claim every later in 0..result.size {
+    every earlier in 0..later { is_listed_before(result[earlier], result[later]) }
+  }
+
+  var ranked = pearls.map(pearl => (rank(pearl), pearl))
+  ranked.sort_by(entry => entry.0)
+  prove every later in 0..ranked.size {
+    every earlier in 0..later { ranked[earlier].0 <= ranked[later].0 }
+  }
+
+  prove every later in 0..ranked.size {
+    every earlier in 0..later { is_listed_before(ranked[earlier].1, ranked[later].1) }
+  }
+
+  ranked.map(entry => entry.1)
+}
+
+// The gap is in billionths of a point. In floats, two gaps that are equal could come out different.
+fn rank(pearl: Pearl) -> (i128, Int, List<Text>) {
+  claim result.0 == -gap_between(standing_of(pearl.better.tally), standing_of(pearl.worse.tally))
+  claim result.1 == -standing_of(pearl.better.tally).games - standing_of(pearl.worse.tally).games
+  claim result.2 == pearl.better.sequence
+
+  (better, worse) = (pearl.better.tally, pearl.worse.tally)
+  gap = 50_000_000_000 * i128(lead(better, worse)) / max(better.games() * worse.games(), 1)
+  (-gap, -(better.games() + worse.games()), pearl.better.sequence)
 }

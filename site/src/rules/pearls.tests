@@ -49,6 +49,24 @@ test "deep pearls are found, and the widest comes first" {
   expect found(trunk_of(rows), five_games) == ["a x y > z", "a > b"]
 }
 
+test "of pearls with equal gaps, the one with more games comes first" {
+  // Both gaps are 50 points, though in floats 0.7 - 0.2 is less than 1.0 - 0.5.
+  rows = [("a x", 5, 0, 0), ("a y", 0, 5, 0), ("b x", 7, 0, 3), ("b y", 2, 0, 8)]
+  expect found(trunk_of(rows), Standard { enough: 5, gap: 40 }) == ["b x > y", "a x > y"]
+}
+
+test "pearls with equal gaps and games are in order of their better moves" {
+  rows = [("b x", 5, 0, 0), ("b y", 0, 0, 5), ("a y", 5, 0, 0), ("a z", 0, 0, 5)]
+  expect found(trunk_of(rows), five_games) == ["a y > z", "b x > y"]
+}
+
+test "gaps are put in order before any rounding, however many games they have" {
+  rows = [
+    ("a x", 20_000, 0, 10_000), ("a y", 0, 0, 30_000), ("b x", 20_001, 0, 10_000), ("b y", 0, 0, 5),
+  ]
+  expect found(trunk_of(rows), Standard { enough: 5, gap: 50 }) == ["b x > y", "a x > y"]
+}
+
 // The plain way to find the forks that have a pearl, straight from the games.
 fn plain_forks(plays: [Play], standard: Standard) -> List<Text> {
   var forks = Set<Text>()

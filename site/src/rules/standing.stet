@@ -25,6 +25,11 @@ pub spec fn is_ahead_by(one: Standing, other: Standing, percentage_points: Int) 
   100 * margin(one, other) >= percentage_points * 2 * one.games * other.games
 }
 
+// One score less the other, in whole billionths of a percentage point.
+pub spec fn gap_between(one: Standing, other: Standing) -> Int {
+  1_000_000_000 * 50 * margin(one, other) / max(one.games * other.games, 1)
+}
+
 pub proof fn scores_are_ordered(high: Standing, middle: Standing, low: Standing) {
   claim if high.games > 0
       and middle.games > 0
