@@ -1,6 +1,6 @@
 // Pearls mark the forks where two well-tested moves have sharply different results.
 import json { Json }
-import ./branches { Branch, games_after, games_with, is_tally_for }
+import ./branches { Branch, games_after, games_with, is_child_of, is_tally_for, longer_is_rarer }
 import ./games { Play }
 import ./standing {
   Standing, extremes_are_furthest, gap_between, is_ahead_by, margin, scores_are_ordered,
@@ -219,25 +219,139 @@ pub spec fn is_listed_before(one: Pearl, other: Pearl) -> Bool {
   one.better.sequence <= other.better.sequence
 }
 
+// Each fork from `start` onward that deserves a pearl has just one, and there are no others.
+pub spec fn are_all_the_pearls(
+  pearls: [Pearl],
+  start: [Text],
+  all: [Play],
+  standard: Standard,
+) -> Bool {
+  (every pearl in pearls {
+    fork_of(pearl).starts_with(start)
+      and is_genuine(pearl, all, standard)
+      and is_widest(pearl, all, standard)
+  })
+    and have_different_forks(pearls)
+    and every fork: List<Text> {
+      if fork.starts_with(start) and deserves_pearl(fork, all, standard) { has_pearl(pearls, fork) }
+    }
+}
+
+pub spec fn have_different_forks(pearls: [Pearl]) -> Bool {
+  every i, one in pearls {
+    every j, other in pearls { i == j or fork_of(one) != fork_of(other) }
+  }
+}
+
+pub spec fn has_pearl(pearls: [Pearl], fork: [Text]) -> Bool {
+  any pearl in pearls { fork_of(pearl) == fork }
+}
+
 // Every pearl from this branch onward, however deep it lies. The widest gaps come first.
 pub fn pearls_in(branch: Branch, standard: Standard) -> List<Pearl> {
-  claim every pearl in result { is_genuine(pearl, branch.all.value, standard) }
+  claim are_all_the_pearls(result, branch.sequence, branch.all.value, standard)
   claim every later in 0..result.size {
     every earlier in 0..later { is_listed_before(result[earlier], result[later]) }
   }
 
+  in_order(search(branch, standard))
+}
+
+fn search(branch: Branch, standard: Standard) -> List<Pearl> {
+  spec all = branch.all.value
+  claim are_all_the_pearls(result, branch.sequence, all, standard)
+
   var pearls = List<Pearl>(), waiting: List<Branch> = [branch]
   while waiting.pop() is some(fork) {
-    invariant every other in waiting { identical(other.all, branch.all) }
-    invariant every pearl in pearls { is_genuine(pearl, branch.all.value, standard) }
+    invariant every other in waiting {
+      identical(other.all, branch.all) and other.sequence.starts_with(branch.sequence)
+    }
+
+    invariant every pearl in pearls {
+      fork_of(pearl).starts_with(branch.sequence)
+        and is_genuine(pearl, all, standard)
+        and is_widest(pearl, all, standard)
+    }
+
+    // No fork is reached twice.
+    invariant have_different_forks(pearls) and are_apart(waiting)
+    invariant every pearl in pearls { not leads_to(waiting, fork_of(pearl)) }
+
+    // None is missed.
+    invariant every sequence: List<Text> {
+      if sequence.starts_with(branch.sequence) and deserves_pearl(sequence, all, standard) {
+        has_pearl(pearls, sequence) or leads_to(waiting, sequence)
+      }
+    }
 
     if pearl_at(fork, standard) is some(pearl) { pearls.push(pearl) }
-    for child in fork.children() {
-      if child.tally.games() >= 2 * standard.enough { waiting.push(child) }
+    waiting.append(worth_searching(fork, standard))
+  }
+
+  pearls
+}
+
+spec fn leads_to(branches: [Branch], sequence: [Text]) -> Bool {
+  any branch in branches { sequence.starts_with(branch.sequence) }
+}
+
+spec fn are_apart(branches: [Branch]) -> Bool {
+  every i, one in branches {
+    every j, other in branches { i == j or not one.sequence.starts_with(other.sequence) }
+  }
+}
+
+// The next moves that have games enough for a pearl further on.
+fn worth_searching(fork: Branch, standard: Standard) -> List<Branch> {
+  spec all = fork.all.value
+  spec depth = fork.sequence.size
+  claim every child in result { is_child_of(child, fork) }
+  claim are_apart(result)
+  claim every sequence: List<Text> {
+    if sequence.starts_with(fork.sequence)
+        and sequence.size > depth
+        and deserves_pearl(sequence, all, standard) {
+      leads_to(result, sequence)
     }
   }
 
-  in_order(pearls)
+  children = fork.children()
+  prove are_apart(children)
+  prove every sequence: List<Text> {
+    if sequence.starts_with(fork.sequence)
+        and sequence.size > depth
+        and deserves_pearl(sequence, all, standard) {
+      any child in children {
+        sequence.starts_with(child.sequence) and child.tally.games() >= 2 * standard.enough
+      }
+    }
+  } by {
+    a_pearl_takes_twice_enough(sequence, all, standard)
+    longer_is_rarer(all, fork.sequence + [sequence[depth]], sequence)
+    prove games_with(all, fork.sequence, sequence[depth]) >= 2 * standard.enough
+  }
+
+  children.filter(child => child.tally.games() >= 2 * standard.enough)
+}
+
+proof fn a_pearl_takes_twice_enough(fork: [Text], all: [Play], standard: Standard) {
+  require deserves_pearl(fork, all, standard)
+  claim games_after(all, fork) >= 2 * standard.enough
+
+  prove every one: Text {
+    every other: Text {
+      if earns_pearl(standing_with(all, fork, one), standing_with(all, fork, other), standard) {
+        games_after(all, fork) >= 2 * standard.enough
+      }
+    }
+  } by {
+    two_moves_share_no_game(all, fork, one, other)
+  }
+}
+
+proof fn two_moves_share_no_game(all: [Play], fork: [Text], one: Text, other: Text) {
+  claim one == other
+    or games_with(all, fork, one) + games_with(all, fork, other) <= games_after(all, fork)
 }
 
 fn in_order(pearls: [Pearl]) -> List<Pearl> {
