@@ -11,9 +11,15 @@ pub data Reading { games: List<Game> = [], problems: List<Problem> = [] }
 pub fn read_games(text: Str) -> Reading {
   claim has_one_spelling_each(result.games)
 
+  // No record is read twice, and each problem points at a line of the text.
+  claim every at in 1..result.games.size { result.games[at - 1].line < result.games[at].line }
+  claim every problem in result.problems { 1 <= problem.line <= text.lines().size }
+
   lines = text.lines().map(line => unicode.trim_where(line, is_padding))
   var reading = Reading {}, at = 0
   while at < lines.size {
+    invariant 0 <= at and every game in reading.games { game.line <= at }
+
     number = at + 1
     game = read_record(lines, edit at) catch mistake {
       reading.problems.push(Problem { line: number, mistake })
@@ -29,6 +35,9 @@ pub fn read_games(text: Str) -> Reading {
 
 // Moves past the record that starts here, even if it's wrong. A blank line or a note has no game.
 fn read_record(lines: [Str], edit at: Int) -> Game? {
+  claim at > old at
+  claim if succeeds and result is some(game) { game.line == old at + 1 }
+
   text = lines[at]
   at += 1
   if text.is_empty() or text == "#" or text.starts_with("# ") { return none }

@@ -25,6 +25,8 @@ pub fn Pearl.id(self) -> Text { @better.sequence.join("\n") }
 
 // The moves that were played before the choice.
 pub fn Pearl.fork(self) -> List<Text> {
+  claim result == fork_of(self)
+
   @better.sequence.first_items(max(@better.sequence.size - 1, 0))
 }
 

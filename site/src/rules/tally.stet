@@ -34,6 +34,14 @@ pub fn Tally.score(self) -> Int? {
       and (percent == 0) == (@losses == @games())
   }
 
+  // Otherwise it's within half a point of the true share, and a half rounds up.
+  claim if result is some(percent) {
+    games = @wins + @draws + @losses
+    exact = 200 * @wins + 100 * @draws  // The true percentage, times 2 * games.
+    (percent == 1 or (2 * percent - 1) * games <= exact)
+      and (percent == 99 or exact < (2 * percent + 1) * games)
+  }
+
   if @games() == 0 { return none }
   if @wins == @games() { return 100 }
   if @losses == @games() { return 0 }
@@ -42,6 +50,7 @@ pub fn Tally.score(self) -> Int? {
 
 expect Tally {}.score() is none
 expect Tally { wins: 1, draws: 2, losses: 5 }.score() == 25
+expect Tally { wins: 1, losses: 7 }.score() == 13
 expect Tally { wins: 2, losses: 1 }.score() == 67
 expect Tally { wins: 1, losses: 2 }.score() == 33
 expect Tally { wins: 999, draws: 1 }.score() == 99
