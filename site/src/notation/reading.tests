@@ -33,6 +33,38 @@ test "a result can name a player" {
   expect summary("Ada VS. Ben: e4 Draw") == ["Ada/Ben: e4 > draw"]
 }
 
+test "each way to write a score gives the right winner" {
+  (score, winner) = each(
+    ("1-0", "first"),
+    ("1–0", "first"),
+    ("0-1", "second"),
+    ("0–1", "second"),
+    ("1/2-1/2", "draw"),
+    ("1/2–1/2", "draw"),
+    ("½-½", "draw"),
+    ("½–½", "draw"),
+    ("0.5-0.5", "draw"),
+  )
+  expect summary("Ada vs Ben: e4 {score}") == ["Ada/Ben: e4 > {winner}"]
+  expect summary("[White \"Ada\"]\n1. e4 {score}") == ["Ada/?: e4 > {winner}"]
+}
+
+test "each word for a result gives the right winner" {
+  for word in ["win", "won", "wins"] {
+    expect summary("Ada vs Ben: e4 Ada {word}") == ["Ada/Ben: e4 > first"]
+    expect summary("Ada vs Ben: e4 Ben {word}") == ["Ada/Ben: e4 > second"]
+  }
+
+  for word in ["loss", "lost", "lose", "loses"] {
+    expect summary("Ada vs Ben: e4 Ada {word}") == ["Ada/Ben: e4 > second"]
+    expect summary("Ada vs Ben: e4 Ben {word}") == ["Ada/Ben: e4 > first"]
+  }
+
+  for word in ["draw", "drawn", "drew", "tie"] {
+    expect summary("Ada versus Ben: e4 {word}") == ["Ada/Ben: e4 > draw"]
+  }
+}
+
 test "a game with no names is its writer's, whoever moved first" {
   text = "e4 win\nd4 loss\nc4 draw"
   expect summary(text) == ["You/?: e4 > first", "You/?: d4 > second", "You/?: c4 > draw"]
@@ -46,7 +78,7 @@ test "a name is the same in any case" {
 
 test "a line that's unclear is reported, and the rest are still read" {
   expect summary("e4 e5\n\nd4 1-0") == ["?/?: d4 > first", "line 1: no_result"]
-  expect summary("e4 e5 Black won") == ["line 1: no_result"]
+  expect summary("e4 e5 Black {each("won", "wins", "lost", "loses")}") == ["line 1: no_result"]
   expect summary("Ada vs Ben: e4 win") == ["line 1: unclear_win"]
   expect summary("Ada vs Ben e4 1-0") == ["line 1: unclear_names"]
   expect summary("Ada vs: e4 1-0") == ["line 1: unclear_names"]
@@ -77,6 +109,15 @@ test "no text makes a game with one player on both sides, or an empty move" (tex
   for game in read_games("{text} 1-0\nAda vs {text}: {text} 1-0").games {
     expect game.first is none or game.first != game.second
     expect game.moves.all(move => not move.is_empty())
+  }
+}
+
+// An address, and a chamber's id, have a line for each move.
+test "no move has a line break in it" (text: Text) {
+  gap = each("\r", "\u{b}", "\u{85}", "\u{2028}")
+  moves = "a{gap}, b{gap}{text}, c{gap}, 1-0"
+  for game in read_games("{moves}\n[Event \"x\"]\n{moves}").games {
+    expect game.moves.join("\n").lines().map(line => Text(line)) == game.moves.value
   }
 }
 
@@ -112,6 +153,27 @@ test "a PGN game from a set-up position, or against oneself, is left out" {
   expect summary(lines([`[FEN "8/8/8/8/8/8/k7/7K w - - 0 1"]`, "1. Kg1 1/2-1/2"]))
     == ["line 1: set_up"]
   expect summary(lines([`[White "Ada"]`, `[Black "ada"]`, "1. e4 1-0"])) == ["line 1: same_names"]
+}
+
+test "a PGN game from the usual position is read" {
+  position = "rnbqkbnr/pppppppp/8/8/8/8/PPPPPPPP/RNBQKBNR w KQkq - 0 1"
+  expect summary(lines(["[FEN \"{position}\"]", "1. e4 1-0"])) == ["?/?: e4 > first"]
+}
+
+test "a PGN game with no moves doesn't lend its players to the next" {
+  expect summary(lines([`[White "Ada"]`, `[Black "Ben"]`, "", `[White "Cy"]`, "1. e4 1-0"]))
+    == ["Cy/?: e4 > first", "line 1: no_result"]
+}
+
+test "a PGN game stops at its result, or at a star" {
+  expect summary(lines([`[White "Ada"]`, "1. e4 0-1 on time 1-0"])) == ["Ada/?: e4 > second"]
+  expect summary(lines([`[White "Ada"]`, "1. e4 *", "d4 1-0"]))
+    == ["?/?: d4 > first", "line 1: no_result"]
+}
+
+test "a stray bracket in PGN loses no moves" {
+  expect summary(lines([`[White "Ada"]`, "1. e4 ) e5 (1... c5) 2. Nf3 1-0"]))
+    == ["Ada/?: e4|e5|Nf3 > first"]
 }
 
 test "each cell of a spreadsheet's row is one move" {

@@ -1,0 +1,80 @@
+// Draws some games, writes them as one PGN file, and expects each back or reported at its line.
+import ./reading { Problem, Reading, read_games }
+import ../rules/games { Seat }
+
+table Move | text: Str {
+  pawn     | "e4"
+  capture  | "Bxc4+"
+  castle   | "O-O"
+  zeroes   | "0-0"
+  mate     | "e8=Q#"
+  draughts | "11-15"
+}
+
+// What stands between a move and the next word.
+table Gap   | text: Str {
+  space     | " "
+  new_line  | "\n"
+  windows   | "\r\n"
+  opinion   | "?! "
+  mark      | " $14 "
+  comment   | "\{ (or 0-1 }"
+  paragraph | " \{a\n\nb; c} "
+  clock     | " \{\n[%clk 0:03:00]\n} "
+  remark    | " ; 0-1 \{ (\n"
+  variation | "(2... c5 \{:)} (2... d5\n) 0-1)"
+}
+
+table Player | tag: Str           | known_as: Str? {
+  plain      | "Ada"              | "Ada"
+  spaced     | " Ito,  Ben "      | "Ito, Ben"
+  quoted     | `Cy \"Rook\" Diaz` | `Cy "Rook" Diaz`
+  unknown    | "?"                | none
+  blank      | ""                 | none
+}
+
+table Ending | text: Str | winner: Seat? {
+  white_won  | "1-0"     | :first
+  black_won  | "0-1"     | :second
+  drawn      | "1/2-1/2" | none
+  unfinished | "*"       | none
+}
+
+data Drawn {
+  white: Player,
+  black: Player,
+  moves: List<(Move, Gap)>,
+  ending: Ending,
+  is_roomy: Bool,
+}
+
+fn Drawn.text(self) -> Text {
+  blank_line = if @is_roomy { "\n" } else { "" }
+  var text = "[Black \"{@black.tag}\"]\n[White \"{@white.tag}\"]\n{blank_line}"
+  for at, (move, gap) in @moves {
+    if at % 2 == 0 { text.add("{at / 2 + 1}.{if @is_roomy { " " } else { "" }}") }
+    text.add("{move.text}{gap.text}")
+  }
+
+  "{text}{@ending.text}\n{blank_line}"
+}
+
+test "each game of a PGN file is read back, or reported" (file: List<Drawn>) {
+  var text = "", expected = Reading {}
+  for drawn in file {
+    line = text.count("\n") + 1
+    text.add(drawn.text())
+    first = drawn.white.known_as.map(name => Text(name))
+    second = drawn.black.known_as.map(name => Text(name))
+    if drawn.ending == :unfinished {
+      expected.problems.push(Problem { line, mistake: :no_result })
+    } else if first is not none and first == second {
+      expected.problems.push(Problem { line, mistake: :same_names })
+    } else {
+      moves = drawn.moves.map(((move, _)) => Text(move.text))
+      expected.games.push(Game(line, first, second, Frozen.of(moves), drawn.ending.winner))
+    }
+  }
+
+  expect read_games(text) == expected
+}
