@@ -127,3 +127,34 @@ test "the next moves can be put in order of score" {
   tab.click("Score")
   expect tab.texts(css("td button")) == ["c", "a", "b"]
 }
+
+test "next moves with equal scores are listed most played first, and then by name" {
+  tab = open_with("d draw\nc draw\nb win\nb loss\na win\ne win\ne win\ne loss")
+  expect tab.texts(css("td button")) == ["e", "b", "a", "c", "d"]
+  tab.click("Score")
+  expect tab.texts(css("td button")) == ["b", "c", "d", "e", "a"]
+  tab.click("Score")
+  expect tab.texts(css("td button")) == ["a", "e", "b", "c", "d"]
+}
+
+test "a shell has six rings, or four on a phone" {
+  tab = open_with("a b c d e f g win")
+  expect chambers(tab).last() == "a, b, c, d, e, f: 1 game, 100%"
+  tab.resize(360, 740)
+  wait(1s)
+  expect chambers(tab).last() == "a, b, c, d: 1 game, 100%"
+}
+
+test "a lip is only on the games that end, and the record only ends if they all do" {
+  tab = open_with("a win\n{"a b win\n".repeat(9)}")
+  (lip, chamber) = (tab.bounding_boxes(css(".ending"))[0], tab.bounding_box("a: 10 games, 100%"))
+  expect lip.width * lip.height < 0.25 * chamber.width * chamber.height
+  tab.click(css("td button", text: "a"))
+  expect tab.count(css(".ending")) == 2 and not tab.is_visible("The record ends here")
+}
+
+test "with no games, no score is shown" {
+  tab = open_with("e4 e5")
+  expect tab.texts(css(".headline")) == ["– of the points in 0 games"]
+  expect chambers(tab).is_empty() and tab.is_visible("Pearls (0)")
+}

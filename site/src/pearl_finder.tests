@@ -57,3 +57,49 @@ test "pearls come with a warning only if they mix moving first and second" {
   tab.type("Results for", "Ben (18 games)")
   expect tab.is_visible("Pearls (1)") and not tab.is_visible(warning)
 }
+
+test "a pearl starts at 8 games each and 25 points apart" {
+  tab = open_with(record([("a", 6, 2), ("b", 4, 4), ("c x", 37, 13), ("c y", 10, 10)]))
+  tab.click("Pearls (1)")
+  expect tab.texts(css(".settings b")) == ["8 games", "25 points"]
+  expect listed(tab) == ["On the first move", "a 8 games 75%", "b 8 games 50%"]
+  expect tab.texts(css(".pearl-list .choice:has(.black) > b:not(.score)")) == ["b"]
+}
+
+test "pearls with equal gaps are listed by their games, and then by name" {
+  tab = open_with(record([
+    ("a x", 8, 0), ("a y", 4, 4), ("b x", 7, 3), ("b y", 2, 8), ("c x", 4, 4), ("c y", 0, 8),
+  ]))
+  tab.click("Pearls (4)")
+
+  // Every gap is 50 points, and they have 32, 20, 16 and 16 games.
+  expect tab.texts(css(".pearl-list small"))
+    == ["On the first move", "After b", "After a", "After c"]
+  expect tab.count(css(".pearl")) == 4
+}
+
+test "only the pearls from the heart onward are shown, and a bead leads to its fork" {
+  tab = open_with(record([("a x", 8, 0), ("a y", 0, 8), ("b x", 0, 8), ("b y", 8, 0)]))
+  expect tab.is_visible("Pearls (2)")
+  tab.click(css(`[data-compares="b y / x"] .white`))
+  expect trail(tab) == "Start b"
+  tab.click("Pearls (1)")
+  expect listed(tab) == ["After b", "y 8 games 100%", "x 8 games 0%"]
+}
+
+test "a pearl whose worse move is too thin to draw is listed, but has no beads" {
+  tab = open_with(record([("a", 800, 0), ("b", 0, 2)]))
+  tab.click("Pearls (0)")
+  tab.type("Games for each move", "2")
+  expect listed(tab) == ["On the first move", "a 800 games 100%", "b 2 games 0%"]
+  expect tab.count(css(".pearl")) == 0
+}
+
+test "a long list of pearls can be shown to its end" {
+  forks = List.filled_by(21, at => record([("m{at} x", 8, 0), ("m{at} y", 0, 8)]))
+  tab = open_with(forks.join(""))
+  tab.click("Pearls (21)")
+  expect tab.count(css(".pearl-list li")) == 20
+  tab.click("Show more pearls")
+  expect tab.count(css(".pearl-list li")) == 21 and not tab.is_visible("Show more pearls")
+}

@@ -26,3 +26,9 @@ pub fn tint_of(tally: Tally) -> Tint {
 expect tint_of(Tally { wins: 9, losses: 1 }) == sea
 expect tint_of(Tally { wins: 1, draws: 5, losses: 1 }) == sand
 expect tint_of(Tally { losses: 3 }) == coral
+
+test "from 15% to 85%, a better score is always greener" {
+  wins = each(3..17)
+  expect tint_of(Tally { wins: wins + 1, losses: 19 - wins }).a
+    < tint_of(Tally { wins, losses: 20 - wins }).a
+}
