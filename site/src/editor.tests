@@ -95,3 +95,49 @@ test "games that don't fit in the browser's storage are still shown" {
   expect chambers(tab) == ["e4: 1 game, 100%"]
   expect tab.is_visible("Your changes couldn't be saved on this device.")
 }
+
+test "declining to replace another tab's games keeps them, and keeps what was typed" {
+  (tab, other) = (open_tab("/"), open_tab("/"))
+  tab.click("Paste your games")
+  tab.type("Games", "e4 1-0")
+  paste_games(other, "d4 1-0")
+  tab.click("Grow the shell")
+  tab.press_in("Replace them", "escape")
+  wait(1s)
+  expect chambers(other) == ["d4: 1 game, 100%"] and tab.value("Games") == "e4 1-0"
+}
+
+test "a change stays if its Undo isn't used" {
+  tab = open_tab("/")
+  paste_games(tab, "e4 1-0")
+  paste_games(tab, "d4 1-0")
+  expect tab.is_visible("Undo")
+  tab.click(css(`[aria-label="Dismiss"]`))
+  wait(1s)
+  expect not tab.is_visible("Undo") and chambers(tab) == ["d4: 1 game, 100%"]
+}
+
+test "adding games keeps the side that was chosen" {
+  tab = open_tab("/")
+  paste_games(tab, "Ada vs Ben: e4 1-0")
+  tab.type("Results for", "Ben (1 game)")
+  paste_games(tab, "Ada vs Ben: e4 1-0\nAda vs Cy: d4 1-0")
+  expect chambers(tab) == ["e4: 1 game, 0%"]
+}
+
+test "what's added doesn't run into an unfinished PGN game" {
+  tab = open_tab("/")
+  paste_games(tab, "c4 1-0\n[Event \"x\"]\n1. e4")
+  tab.paste(css(".nautilus"), "d4 0-1")
+  expect tab.texts(css(".verdict p")) == ["2 games read, and 1 left out"]
+}
+
+test "a paste is added once, and a blank one is ignored" {
+  tab = open_tab("/")
+  tab.paste(css(".nautilus"), " \n")
+  expect not tab.is_visible(role(:dialog))
+  tab.click("Paste your games")
+  tab.paste("Games", "e4 1-0")
+  tab.paste("Cancel", "d4 1-0")
+  expect tab.value("Games") == "e4 1-0"
+}
