@@ -22,6 +22,7 @@ table Gap   | text: Str {
   paragraph | " \{a\n\nb; c} "
   clock     | " \{\n[%clk 0:03:00]\n} "
   remark    | " ; 0-1 \{ (\n"
+  aside     | "(2... c5)"
   variation | "(2... c5 \{:)} (2... d5\n) 0-1)"
 }
 

@@ -67,6 +67,11 @@ test "gaps are put in order before any rounding, however many games they have" {
   expect found(trunk_of(rows), Standard { enough: 5, gap: 50 }) == ["b x > y", "a x > y"]
 }
 
+test "pearls for the same move at two forks have different ids" {
+  rows = [("a x", 5, 0, 0), ("a y", 0, 0, 5), ("b x", 5, 0, 0), ("b y", 0, 0, 5)]
+  expect Set.of(pearls_in(trunk_of(rows), five_games).map(pearl => pearl.id())).size == 2
+}
+
 // The plain way to find the forks that have a pearl, straight from the games.
 fn plain_forks(plays: [Play], standard: Standard) -> List<Text> {
   var forks = Set<Text>()
