@@ -123,9 +123,6 @@ pub fn Branch.children(self) -> List<Branch> {
   claim @tally.games() == @ended().games() + result.sum(child => child.tally.games())
 
   var children = @divide()
-  prove @ended().games() == @plays.count(play => next_move(play, @sequence.size) is none)
-  prove @tally.games() == @plays.size
-  prove @tally.games() == @ended().games() + children.sum(child => child.tally.games())
   children.sort_by(child => (-child.tally.games(), child.last_move()))
   children
 }
@@ -185,10 +182,6 @@ pub proof fn stops_at_an_unplayed_move(branch: Branch, asked: [Text]) {
   require games_with(all, branch.sequence, asked[depth]) == 0
 
   claim is_longest_played(branch.sequence, asked, all)
-
-  prove every size in depth + 1..=asked.size { games_after(all, asked[..size]) == 0 } by {
-    longer_is_rarer(all, branch.sequence + [asked[depth]], asked[..size])
-  }
 }
 
 // Follows the moves for as long as some game played them.

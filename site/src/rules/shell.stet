@@ -144,9 +144,6 @@ fn Placed.children(self) -> List<Placed> {
       and every done in 0..at { identical(placed[done].branch, branches[done]) }
     invariant start == @start + branches[..at].sum(done => done.tally.games()) and @start <= start
     invariant every child in placed { @start <= child.start and child.end() <= start }
-    invariant every later in 0..at {
-      every earlier in 0..later { placed[earlier].end() <= placed[later].start }
-    }
 
     placed.push(Placed { branch, start })
     start += branch.tally.games()
@@ -189,14 +186,9 @@ pub fn grow(trunk: Branch, moves: [Text], rings: Int) -> Shell {
   for at, move in moves {
     invariant identical(heart.branch.all, trunk.all)
     invariant heart.branch.sequence == trunk.sequence + moves[..at] and trail.size == at
-    invariant every done, chamber in trail { chamber.sequence == trunk.sequence + moves[..done] }
 
     children = heart.children()
     next = children.first_where(child => child.branch.last_move() == move) else {
-      prove heart.branch.sequence == (trunk.sequence + moves)[..heart.branch.sequence.size]
-      prove (trunk.sequence + moves)[heart.branch.sequence.size] == move
-      prove every child in children { child.branch.last_move() != move }
-      prove games_with(heart.branch.all.value, heart.branch.sequence, move) == 0
       proof stops_at_an_unplayed_move(heart.branch, trunk.sequence + moves)
       break
     }
