@@ -1,7 +1,8 @@
 // What you ask of a pearl, and the pearls that meet it from the heart onward.
 import storage
 import ./journey
-import ./rules/pearls { Enough, Gap, Standard, pearls_in }
+import ./rules/pearl_search { pearls_in }
+import ./rules/pearls { Enough, Gap, Standard }
 
 live saved = storage.slot("pearl-standard", Standard {})
 

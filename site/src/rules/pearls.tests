@@ -1,4 +1,5 @@
 import ./helpers { Sketch, sketched, trunk_of }
+import ./pearl_search { pearls_in }
 
 const five_games = Standard { enough: 5, gap: 25 }
 
