@@ -58,16 +58,27 @@ A line with a comment or a variation that isn't closed is left out, and the next
 
 ## The rules that it keeps
 
-The claims are in site/src/rules. They hold for any games, once those have been read.
+The claims are in site/src/rules, and a few are in site/src/notation. They hold for any games, once those have been read.
 
 | Rule | Proved | Only tested |
 |-|-|-|
-| Each chamber counts exactly the games that begin with its sequence, including those that end there. | Every chamber's wins, draws, losses and number of ended games are those of the chosen side's games that begin that way. Where the moves divide, the next moves and the games that end add up to the whole. | That each sequence has one chamber, that chambers don't overlap, and their areas. |
-| Results are shown from the selected player's side. | A game is counted for a player just if they played in it, from the chosen seat if there is one. It's a win just if they won, and a draw just if nobody did. This takes a game's two players to have different names. | That a game with one name on both sides is refused, and which side is chosen at first. |
-| A pearl appears only where both compared moves have enough recorded games. | Its two moves follow the same beginning, each has at least the number of games that you asked for, and their results are exact. The move that's called better scored more. | That the gap is as wide as you asked, that the pair is the widest at its fork, and that no pearl is missed. |
-| Rounding doesn't flatter. | A score is 100% only if every game was won, and 0% only if every one was lost. | The other percentages. |
+| Each chamber counts exactly the games that begin with its sequence, including those that end there. | Every chamber's wins, draws, losses and number of ended games are those of the chosen side's games that begin that way. Where the moves divide, each next move is listed once, and those and the games that end add up to the whole. | The list of games behind a count. |
+| The shell leaves nothing out, and shows nothing twice. | A played sequence has just one chamber if it's within the rings and has at least 1 in 400 of the heart's games, and no other has one. Laid out along a row of the games, each chamber is within the one that it flares from, and clear of its neighbors and of the games that end. | The number of rings, and turning that row into a spiral with true areas. |
+| The shell and the lists beside it are about the same games. | The heart is the longest beginning of the moves in the address that the side has played, and the trail has each step to it. The lists stop at the same move, with the same results. | Keeping the moves in the address, and that the page gives both the same games and moves. |
+| Results are shown from the selected player's side. | Each game that they played, from the chosen seat if there is one, is counted once, and no other is. It's a win just if they won, and a draw just if nobody did. A side that has games is kept, and a player who has any is never swapped for another. | Which side is chosen at first, and remembering it. |
+| A name means one player. | No game has one name on both sides, and each player has one spelling, whatever the case. The count beside a name is that player's games. | That a game with one name on both sides is reported, and that the first spelling is the one kept. |
+| A pearl appears only where both compared moves have enough recorded games. | Its two moves follow the same beginning, each has at least the number of games that you asked for, and their results are exact. The move that's called better scored more, by at least the gap that you asked for. | The two settings, and where the beads are drawn. |
+| No pearl is missed. | From the heart onward, each fork with such a pair has just one pearl. It's for the highest and the lowest scores among the moves with enough games. The pearls are in order, and ties go as [Ties](#ties) says. | That the list shows them all. |
+| Habit is what you play most. | Each of its moves was played more than once, and more than any other, and it stops only where no move was. | |
+| Rounding doesn't flatter. | A score is 100% only if every game was won, and 0% only if every one was lost. Otherwise it's the nearest percent from 1 to 99, and a half rounds up. | The colors and the bars. |
 
-Reading the pasted text, saving it, the line of habit, and all that the page draws are tested, and not proved. The page tests read back its figures against answers that were worked out by hand, and one uses 3,000 full-length games. Generated games are tested to read the same with commas or tabs, and with or without annotations.
+The proofs stop in these places:
+
+- **Reading.** Besides the rule about names, it's proved that no two games come from the same line, and that a report points at a line of the text. Which moves, players and winner a record has, and that no record is dropped in silence, are only tested. Generated games are tested to read the same with commas or tabs, with or without annotations, and as PGN.
+- **The page.** No claim covers what it draws or saves, or what it passes to the rules. The page tests read back its figures against answers that were worked out by hand, and one uses 3,000 full-length games.
+- **Calls that don't finish.** No claim says that a call ends or never panics. Sums and indexes that the compiler can't prove safe are checked as the page runs, and so are the ranges of the pearls' two settings.
+
+The build refuses any Stet code that makes a request or loads from an address, by a limit in package.stet. The page's own address has the moves that lead to the heart, so the site that serves it sees those when you reload.
 
 ## What the brief left open
 
@@ -77,11 +88,19 @@ Reading the pasted text, saving it, the line of habit, and all that the page dra
 - A shell shows six rings, or four on a phone, and leaves out a chamber that has under 1 in 400 of its games. Those games are still counted, and the lists have every next move and every pearl.
 - Habit follows the most played move for as long as it was played more than once, and more than any other.
 
+### Ties
+
+- **Moves with equal scores.** If several share the highest or the lowest score at a fork, its pearl takes the one with the most games, and then the first by name.
+- **Pearls with equal gaps.** The widest gap is listed first, measured to a billionth of a point. Of equal gaps, the pearl whose two moves have more games comes first. After that they go by name, move by move from the start of the game to the better move.
+- **Moves with equal games.** Chambers and next moves come most played first, and then by name. When you sort the table by score, equal scores stay in that order, which is only tested.
+
+Names go by their characters' codes, so `Nf3` is before `a10`, which is before `a3`.
+
 ## The code
 
 | In site/src | What it has |
 |-|-|
-| rules/ | Games, sides, tallies, branches, pearls and chambers, with their claims |
+| rules/ | Games, sides, tallies, branches, pearls and chambers, with their claims. standing.stet is only for proofs |
 | notation/ | Reading lines, their annotations, and PGN |
 | drawing/ | The spiral's geometry, the camera that unfurls it, names and colors |
 | samples/ | The two made-up collections |
