@@ -69,7 +69,7 @@ The claims are in site/src/rules, and a few are in site/src/notation. They hold 
 | A name means one player. | No game has one name on both sides, and each player has one spelling, whatever the case. The count beside a name is that player's games. | That a game with one name on both sides is reported, and that the first spelling is the one kept. |
 | A pearl appears only where both compared moves have enough recorded games. | Its two moves follow the same beginning, each has at least the number of games that you asked for, and their results are exact. The move that's called better scored more, by at least the gap that you asked for. | The two settings, and where the beads are drawn. |
 | No pearl is missed. | From the heart onward, each fork with such a pair has just one pearl. It's for the highest and the lowest scores among the moves with enough games. The pearls are in order, and ties go as [Ties](#ties) says. | That the list shows them all. |
-| Habit is what you play most. | Each of its moves was played more than once, and more than any other, and it stops only where no move was. | |
+| Habit is what you play most. | Each of its moves was played more than once, and more than any other, and it goes on until there's no such move. | |
 | Rounding doesn't flatter. | A score is 100% only if every game was won, and 0% only if every one was lost. Otherwise it's the nearest percent from 1 to 99, and a half rounds up. | The colors and the bars. |
 
 The proofs stop in these places:
@@ -92,7 +92,7 @@ The build refuses any Stet code that makes a request or loads from an address, b
 
 - **Moves with equal scores.** If several share the highest or the lowest score at a fork, its pearl takes the one with the most games, and then the first by name.
 - **Pearls with equal gaps.** The widest gap is listed first, measured to a billionth of a point. Of equal gaps, the pearl whose two moves have more games comes first. After that they go by name, move by move from the start of the game to the better move.
-- **Moves with equal games.** Chambers and next moves come most played first, and then by name. When you sort the table by score, equal scores stay in that order, which is only tested.
+- **Moves with equal games.** Chambers and next moves come most played first, and then by name. When you sort the table by score, equal scores stay in that order. The order of the next moves is proved, and that the drawing and the table keep it is only tested.
 
 Names go by their characters' codes, so `Nf3` is before `a10`, which is before `a3`.
 

@@ -161,6 +161,8 @@ fn widest_pair(tallies: [Tally], standard: Standard) -> (Size, Size)? {
     invariant worst <= max(at, first)
       and worst < scores.size
       and scores[worst].games >= standard.enough
+
+    // No well-tested move so far is above the best or below the worst.
     invariant every done in 0..at { is_between(done, best, worst, scores, standard) }
 
     if tally.games() < standard.enough { continue }
