@@ -1,6 +1,6 @@
 // Uses the page with no mouse.
-import test_tabs { css, open_tab, wait }
-import ./helpers { chambers }
+import test_tabs { BrowserTab, css, open_tab, wait }
+import ./helpers { chambers, open_with }
 
 with test_tabs
 
@@ -14,4 +14,34 @@ test "games can be typed and saved by keyboard" {
   tab.press("enter")
   wait(1s)
   expect chambers(tab) == ["e4: 1 game, 100%"]
+}
+
+// Goes round the page or its dialog, and gives the name of each control that gets the focus.
+fn reached_by(tab: BrowserTab, key: Str) -> Set<Text> {
+  var names = Set<Text>()
+  for _ in 0..30 {
+    tab.press(key)
+    if tab.count(css(":focus")) == 1 { names.add(tab.name_of(css(":focus"))) }
+  }
+
+  names
+}
+
+test "Tab and Shift+Tab reach every control, and change nothing" {
+  set_time_limit(120s)
+  key = each("tab", "shift+tab")
+  games = "Ada vs Ben: e4 e5 1-0\n  Ben vs Ada: e4 c5 1-0\nunfinished"
+  tab = open_with(games)
+  on_page = [
+    "Collection", "Edit my games", "Start", "e4: 2 games, 50%", "Results for", "Either way",
+    "Moving first", "Moving second", "See why", "Next moves", "Score", "e4",
+  ]
+  reached = reached_by(tab, key)
+  expect on_page.filter(name => not reached.has(name)) == []
+
+  tab.press_in("Edit my games", "enter")
+  in_dialog = ["Games", "Add a file", "Download", "Cancel", "Grow the shell"]
+  reached_in_dialog = reached_by(tab, key)
+  expect in_dialog.filter(name => not reached_in_dialog.has(name)) == []
+  expect tab.value("Games") == games
 }
