@@ -94,10 +94,10 @@ action offer_undo(before: Text, after: Text) {
 }
 
 // The field is here because only this file can change the text.
-pub view Field() {
+pub view Field(...textarea) {
   live marks = marks_in(@text, @reading.problems)
 
-  <CodeField aria-label="Games" placeholder={example} autofocus value={edit @text} marks={@marks}/>
+  <CodeField aria-label="Games" placeholder={example} autofocus value={edit @text} marks={@marks} .../>
 }
 
 fn marks_in(text: Str, problems: [Problem]) -> List<Mark> {

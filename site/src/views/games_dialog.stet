@@ -6,12 +6,23 @@ import ../editor
 
 const problems_listed = 4
 
+// A code field keeps Tab for indenting until Escape is pressed, and here that closes the dialog.
+fn tab_out(event: KeyEvent) {
+  if event.key != "Tab" { return }
+  event.prevent_default()
+  if event.shift {
+    Window.focus(if editor.can_save { "save" } else { "cancel" })
+  } else {
+    Window.focus_match(".games-dialog button", 0)
+  }
+}
+
 pub view GamesDialog() {
   <dialog.Dialog class="games-dialog" aria-label="My games" on.close={editor.close()}>
     <uploads.DropZone class="stack" on.files={for file in value { editor.add_file(file) }}>
       <h2>"My games"</h2>
       <Formats/>
-      <editor.Field/>
+      <editor.Field on.keydown={tab_out(event)}/>
       <Verdict/>
       <footer>
         <uploads.FileButton
@@ -28,8 +39,8 @@ pub view GamesDialog() {
         >
           <Icon name={icons.download}/>"Download"
         </button>
-        <button class="end" on.click={editor.discard()}>"Cancel"</button>
-        <button class="primary" disabled={not editor.can_save} on.click={editor.save()}>
+        <button id="cancel" class="end" on.click={editor.discard()}>"Cancel"</button>
+        <button id="save" class="primary" disabled={not editor.can_save} on.click={editor.save()}>
           if editor.text.is_blank() and editor.can_save {
             "Remove my games"
           } else {
