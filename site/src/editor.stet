@@ -97,7 +97,14 @@ action offer_undo(before: Text, after: Text) {
 pub view Field(...textarea) {
   live marks = marks_in(@text, @reading.problems)
 
-  <CodeField aria-label="Games" placeholder={example} autofocus value={edit @text} marks={@marks} .../>
+  <CodeField
+    aria-label="Games"
+    placeholder={example}
+    autofocus
+    value={edit @text}
+    marks={@marks}
+    ...
+  />
 }
 
 fn marks_in(text: Str, problems: [Problem]) -> List<Mark> {

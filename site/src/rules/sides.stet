@@ -1,5 +1,5 @@
 // Choosing whose side to take.
-import ./games { Game, Seat, Side, played_in, players }
+import ./games { Game, Seat, Side, are_one_player, played_in, players }
 
 // With no name, a side has to have a seat, or each game would be both won and lost.
 pub fn side_of(name: Text?, seat: Seat?) -> Side {
@@ -14,6 +14,15 @@ pub fn settle(wanted: Side?, games: [Game]) -> Side {
   claim if wanted is some(:player(name, _))
       and any game in games { game.first == name or game.second == name } {
     result is :player(shown, _) and shown == name and any game in games { played_in(result, game) }
+  }
+
+  // That holds even if their name is now in another case.
+  claim if wanted is some(:player(name, _)) and any game in games {
+    are_one_player(game.first, name) or are_one_player(game.second, name)
+  } {
+    result is :player(shown, _)
+      and are_one_player(shown, name)
+      and any game in games { played_in(result, game) }
   }
 
   if wanted is some(side) {
