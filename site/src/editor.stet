@@ -87,7 +87,7 @@ action offer_undo(before: Text, after: Text) {
   news = if after.is_blank() { "Your games were removed." } else { "Your games were changed." }
   if not await toasts.show_with_button(news, "Undo") { return }
   if library.own_text == after {
-    library.keep(before)
+    library.restore(before)
   } else {
     toasts.show("That can't be undone, since your games have changed again.", kind: :warning)
   }

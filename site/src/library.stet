@@ -36,7 +36,11 @@ pub live reading = match @collection {
 }
 
 pub live roster = players(@reading.games)
-pub live side = settle(@viewpoint.value.side, @reading.games)
+
+// The sample that stands in for removed games has a regular of its own.
+live wanted = if @viewpoint.value.collection == @collection { @viewpoint.value.side } else { none }
+
+pub live side = settle(@wanted, @reading.games)
 pub live trunk = branches.trunk(plays_for(@reading.games, @side))
 
 // Moving first is often an advantage, which can make a move look better than it is.
@@ -45,9 +49,16 @@ pub live mixes_seats = @side.seat() is none
 
 pub fn open(collection: Collection) { @viewpoint.set(Viewpoint { collection, side: none }) }
 
-// Someone who adds to their games keeps the side that they were looking from.
+// Someone who changes their games keeps the side that they were looking from, even if it was chosen
+// for them.
 pub fn keep(text: Str) {
-  if @collection != :own { open(:own) }
+  if @collection == :own { take_side(copy @side) }
+  restore(text)
+}
+
+// The side that was asked for stays as it is, so it comes back with its games.
+pub fn restore(text: Str) {
+  if @viewpoint.value.collection != :own { open(:own) }
   @saved.set(text)
 }
 

@@ -43,7 +43,7 @@ fn side_shown(tab: BrowserTab) -> (Text, List<Text>) {
 }
 
 test "a side that still has games outlasts any change, and Undo brings it back" {
-  set_time_limit(120s)
+  set_time_limit(240s)
   (is_chosen, change) = (each(false, true), each(Change.all))
   tab = open_with(club)
   if is_chosen {

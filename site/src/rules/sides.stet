@@ -1,4 +1,5 @@
 // Choosing whose side to take.
+import unicode
 import ./games { Game, Seat, Side, are_one_player, played_in, players }
 
 // With no name, a side has to have a seat, or each game would be both won and lost.
@@ -26,8 +27,10 @@ pub fn settle(wanted: Side?, games: [Game]) -> Side {
   }
 
   if wanted is some(side) {
-    if side.has_games(games) { return side }
-    either_seat = side_of(side.player_name(), none)
+    name = side.player_name().map(wanted_name => spelling_in(games, wanted_name))
+    same_seat = side_of(name, side.seat())
+    if same_seat.has_games(games) { return same_seat }
+    either_seat = side_of(name, none)
     if either_seat.has_games(games) { return either_seat }
   }
 
@@ -37,4 +40,15 @@ pub fn settle(wanted: Side?, games: [Game]) -> Side {
     some((name, count)) if count >= nameless => :player(name, none)
     else => :anyone(:first)
   }
+}
+
+// Editing the games can change which spelling of a name comes first, and so which one they use.
+fn spelling_in(games: [Game], name: Text) -> Text {
+  if Side.player(name, none).has_games(games) { return name }
+  key = unicode.name_key(name)
+  for (spelling, _) in players(games) {
+    if unicode.name_key(spelling) == key { return spelling }
+  }
+
+  name
 }
