@@ -78,7 +78,7 @@ The proofs stop in these places:
 - **The page.** No claim covers what it draws or saves, or what it passes to the rules. The page tests read back its figures against answers that were worked out by hand, and one uses 3,000 full-length games.
 - **Calls that don't finish.** No claim says that a call ends or never panics. Sums and indexes that the compiler can't prove safe are checked as the page runs, and so are the ranges of the pearls' two settings.
 
-The build refuses any Stet code that makes a request or loads from an address, by a limit in package.stet. The page's own address has the moves that lead to the heart, so the site that serves it sees those when you reload.
+The build refuses any Stet code that makes a request or loads from an address, by a limit in package.stet. The address keeps the moves that lead to the heart after its `#`, so the site that serves the page isn't sent them. That's only tested, and anyone that you give the link to can read them.
 
 ## What the brief left open
 

@@ -30,7 +30,7 @@ test "a chamber unfurls into a new shell, and there are several ways back" {
 }
 
 test "an address with moves that nobody played goes as far as it can" {
-  expect trail(open_tab("/?moves=e4%0Azz%0Ae5")) == "Start e4"
+  expect trail(open_tab("/#moves=e4%0Azz%0Ae5")) == "Start e4"
 }
 
 test "the keyboard unfurls a chamber too" {
@@ -41,7 +41,7 @@ test "the keyboard unfurls a chamber too" {
 }
 
 test "the side is remembered, and another collection starts from its own regular" {
-  tab = open_tab("/?moves=e4")
+  tab = open_tab("/#moves=e4")
   tab.click("Moving second")
   tab.reload()
   expect tab.is_visible("Start: 85 games, 51%") and trail(tab) == "Start e4"

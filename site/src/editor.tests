@@ -4,7 +4,7 @@ import ./helpers { chambers, paste_games, trail }
 with test_tabs
 
 test "pasted games become the shell, and are there after a reload" {
-  tab = open_tab("/?moves=e4")
+  tab = open_tab("/#moves=e4")
   paste_games(tab, "e4 e5 win\ne4 loss\nd4 draw\ne4 c5 win")
   tab.reload()
   expect trail(tab) == "Start" and tab.value("Collection") == "own"

@@ -71,7 +71,7 @@ test "the shell and the lists stop at the same move of an address" {
   tab = open_with(club)
 
   // Nf3 was never played straight after e4, so the e5 that follows it doesn't count.
-  tab.visit("/?moves=e4%0ANf3%0Ae5")
+  tab.visit("/#moves=e4%0ANf3%0Ae5")
   expect trail(tab) == "Start e4"
   expect chambers(tab)
     == ["e4, e5: 3 games, 83%", "e4, e5, Nf3: 2 games, 100%", "e4, c5: 1 game, 0%"]

@@ -1,6 +1,6 @@
 // The site that serves the page is sent all of its address up to the #.
 import test_tabs { BrowserTab, css, open_tab, wait }
-import ./helpers { open_with }
+import ./helpers { open_with, trail }
 
 with test_tabs
 
@@ -22,9 +22,18 @@ test "no way of getting about puts anything in what the site is sent" {
       tab.click(css("td button", text: "x"))
       tab.click("Back one move")
       tab.click(css(".trail button", text: "Start"))
-      tab.click("a, y: 8 games, 0%")
+      tab.press_in("a: 16 games, 50%", "enter")
       tab.back()
       tab.run_random_steps(20)
     },
   )
+}
+
+test "an older bookmark still opens, and its query goes at the next step" {
+  tab = open_tab("/?moves=e4%0Ac5")
+  expect trail(tab) == "Start e4 c5"
+  tab.click("Back one move")
+  expect tab.address() == "/#moves=e4"
+  tab.reload()
+  expect trail(tab) == "Start e4"
 }
