@@ -141,3 +141,11 @@ test "a paste is added once, and a blank one is ignored" {
   tab.paste("Cancel", "d4 1-0")
   expect tab.value("Games") == "e4 1-0"
 }
+
+test "a reload asks before it loses games that were typed" {
+  tab = open_tab("/")
+  tab.click("Paste your games")
+  tab.type("Games", "e4 1-0")
+  tab.reload()
+  expect tab.browser_messages() == ["Leave site?"]
+}
