@@ -149,3 +149,31 @@ test "a reload asks before it loses games that were typed" {
   tab.reload()
   expect tab.browser_messages() == ["Leave site?"]
 }
+
+type Ending = left_open | escaped | canceled | saved | didnt_fit
+
+test "a reload asks first just if it would lose games" {
+  set_time_limit(240s)
+  ending = each(Ending.all)
+  tab = helpers.open_with("e4 1-0")
+  tab.paste(css(".nautilus"), "d4 0-1")
+  tab.set_storage_full(ending == :didnt_fit)
+  match ending {
+    :left_open => {}
+    :escaped => tab.press("escape")
+    :canceled => tab.click("Cancel")
+    :saved | :didnt_fit => tab.click("Grow the shell")
+  }
+
+  tab.reload()
+  is_lost = ending != :canceled and chambers(tab).size < 2
+  expect tab.browser_messages().has("Leave site?") == is_lost
+}
+
+test "Back doesn't ask while games are being typed, and keeps them" {
+  tab = helpers.open_with("e4 1-0")
+  tab.click(css("td button", text: "e4"))
+  tab.paste(css(".nautilus"), "d4 0-1")
+  tab.back()
+  expect tab.browser_messages() == [] and tab.value("Games") == "e4 1-0\n\nd4 0-1"
+}
