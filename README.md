@@ -26,7 +26,7 @@ Write one game to a line, or paste PGN or a spreadsheet's rows, or add a file of
 - With no names, `win`, `loss` and `draw` are the results of a player called You, who may have moved first or second. A game with a score and no names is under Anyone.
 - Moves are compared exactly, so `bxc4` isn't `Bxc4`, but players' names are the same in any case.
 - A record that's unclear, unfinished or from a set-up position is left out, and the page says which and why.
-- Your games stay in this browser, which has room for about 5 MB. The page tells you if they don't fit, and you can download them.
+- Your games stay in this browser, which has room for about 5 MB. The page tells you if they don't fit, and you can download them. The browser asks before you leave with games that aren't saved.
 
 ### What divides the moves
 

@@ -1,4 +1,5 @@
 // Your games while you're changing them. What's typed outlasts a dialog that's closed by accident.
+import router
 import extra/code_view { CodeField, Mark }
 import widgets/dialog
 import widgets/toasts
@@ -19,6 +20,12 @@ pub live can_save = if @text.is_blank() {
   not library.own_text.is_blank()
 } else {
   not @reading.games.is_empty()
+}
+
+task ask_before_losing_games {
+  run while @text != @began_as or library.is_unsaved
+
+  await router.ask_before_leaving("Leave, and lose the games that aren't saved?")
 }
 
 pub fn open() {

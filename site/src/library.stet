@@ -22,6 +22,7 @@ live viewpoint = storage.slot("viewpoint", Viewpoint {})
 live saved = storage.slot("games", "")
 
 pub live own_text = @saved.value
+pub live is_unsaved = @saved.has_failed
 
 pub live collection = if @viewpoint.value.collection == :own and @own_text.is_blank() {
   Collection.chess
