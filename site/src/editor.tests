@@ -177,3 +177,9 @@ test "Back doesn't ask while games are being typed, and keeps them" {
   tab.back()
   expect tab.browser_messages() == [] and tab.value("Games") == "e4 1-0\n\nd4 0-1"
 }
+
+test "the fifth record that's left out is explained too" {
+  tab = helpers.open_with("a\nb\nc\nd\nAda vs ada: e4 1-0")
+  tab.click("See why")
+  expect tab.texts(css(".verdict li")).last() == "Line 5: Its two players have the same name."
+}
