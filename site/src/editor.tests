@@ -183,3 +183,13 @@ test "the fifth record that's left out is explained too" {
   tab.click("See why")
   expect tab.texts(css(".verdict li")).last() == "Line 5: Its two players have the same name."
 }
+
+test "each record that's left out is listed, and the list leaves room for the buttons" {
+  set_time_limit(120s)
+  count = each(1, 300)
+  tab = helpers.open_with("e4 win\nunfinished\n".repeat(count))
+  tab.click("See why")
+  expect tab.texts(css(".verdict li b")) == List.filled_by(count, at => "Line {2 * at + 2}:")
+  button = tab.bounding_box("Grow the shell")
+  expect button.y + button.height < 800.0
+}
