@@ -40,7 +40,7 @@ test "Tab and Shift+Tab reach every control, and change nothing" {
   expect on_page.filter(name => not reached.has(name)) == []
 
   tab.press_in("Edit my games", "enter")
-  in_dialog = ["Games", "Add a file", "Download", "Cancel", "Grow the shell"]
+  in_dialog = ["Games", "Left out", "Add a file", "Download", "Cancel", "Grow the shell"]
   reached_in_dialog = reached_by(tab, key)
   expect in_dialog.filter(name => not reached_in_dialog.has(name)) == []
   expect tab.value("Games") == games

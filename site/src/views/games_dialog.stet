@@ -4,8 +4,6 @@ import uploads
 import widgets/dialog
 import ../editor
 
-const problems_listed = 4
-
 // A code field keeps Tab for indenting until Escape is pressed, and here that closes the dialog.
 fn tab_out(event: KeyEvent) {
   if event.key != "Tab" { return }
@@ -13,7 +11,7 @@ fn tab_out(event: KeyEvent) {
   if event.shift {
     Window.focus(if editor.can_save { "save" } else { "cancel" })
   } else {
-    Window.focus_match(".games-dialog button", 0)
+    Window.focus_match(".games-dialog :is(ul, button)", 0)
   }
 }
 
@@ -72,10 +70,12 @@ view Verdict() {
       <strong>"{editor.reading.games.size.with_noun("game", "games")} read"</strong>
       if not problems.is_empty() { <span class="danger">", and {problems.size} left out"</span> }
     </p>
-    <ul>
-      for problem in problems.first_items(problems_listed) {
-        <li><b>"Line {problem.line}: "</b>{problem.mistake.advice}</li>
-      }
-    </ul>
+    if not problems.is_empty() {
+      <ul aria-label="Left out" tabindex="0">
+        for problem in problems {
+          <li><b>"Line {problem.line}: "</b>{problem.mistake.advice}</li>
+        }
+      </ul>
+    }
   </div>
 }
