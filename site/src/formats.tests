@@ -64,3 +64,14 @@ test "a comment that's never closed is pointed out" {
   expect tab.texts(css(".verdict li"))
     == ["Line 1: Close each comment and variation on the line where it opens."]
 }
+
+test "a file's rows are separate games, whichever way its lines end" {
+  ending = each("\n", "\r\n", "\r")
+  tab = open_tab("/")
+  tab.set_frame_rate(4)
+  tab.click("Paste your games")
+  tab.add_file("games.csv", "text/csv", ["a,b,win", "c,d", "e,f,loss"].join(ending).bytes)
+  tab.drop_files("Games", ["games.csv"])
+  wait(1s)
+  expect tab.texts(css(".verdict p, .verdict li b")) == ["2 games read, and 1 left out", "Line 2:"]
+}
