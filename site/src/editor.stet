@@ -53,7 +53,8 @@ fn start_over() {
 }
 
 // The blank line keeps an unfinished PGN game from running into what's added.
-fn append(more: Str) {
+fn append(added: Str) {
+  more = added.replace("\r\n", "\n").replace("\r", "\n")
   @text = if @text.is_blank() { more } else { "{@text.trim()}\n\n{more}" }
 }
 
