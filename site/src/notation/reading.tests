@@ -262,3 +262,12 @@ test "marks are only taken off numbered moves" {
   expect summary("? vs Ca$1: 1. e4? Ca$1 won") == ["?/Ca$1: e4 > second"]
   expect summary("1. a!b $ $2k ;c win") == ["You/?: a!b|$|$2k|;c > first"]
 }
+
+test "PGN tags may share a line with each other, or with the moves" {
+  text = each(
+    lines([`[White "Ada"] [Black "Ben"]`, "1. e4 e5 1-0"]),
+    `[White "Ada"] [Black "Ben"] 1. e4 e5 1-0`,
+    lines([`[White "Ada" ]`, `[Black "Ben"] 1. e4 e5 1-0`]),
+  )
+  expect summary(text) == ["Ada/Ben: e4|e5 > first"]
+}
