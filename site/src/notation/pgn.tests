@@ -41,7 +41,18 @@ table Ending | text: Str | winner: Seat? {
   unfinished | "*"       | none
 }
 
+// What stands between a tag and what follows it.
+table TagGap | text: Str {
+  new_line   | "\n"
+  joined     | ""
+  space      | " "
+  remark     | " ; [Round \"2\"]\n"
+  preface    | "\n\n\{Before the game}\n\n"
+}
+
 data Drawn {
+  tag_gaps: [TagGap; 3],
+  has_loose_tags: Bool,
   white: Player,
   black: Player,
   moves: List<(Move, Gap)>,
@@ -51,7 +62,17 @@ data Drawn {
 
 fn Drawn.text(self) -> Text {
   blank_line = if @is_roomy { "\n" } else { "" }
-  var text = "[Black \"{@black.tag}\"]\n[White \"{@white.tag}\"]\n{blank_line}"
+  slack = if @has_loose_tags { " " } else { "" }
+  var text = ""
+  for at, (name, value) in [
+    ("Black", @black.tag),
+    ("White", @white.tag),
+    ("Event", `[\"A\"] (b; \\`),
+  ] {
+    text.add("[{slack}{name} {slack}\"{value}\"{slack}]{@tag_gaps[at].text}")
+  }
+
+  text.add(blank_line)
   for at, (move, gap) in @moves {
     if at % 2 == 0 { text.add("{at / 2 + 1}.{if @is_roomy { " " } else { "" }}") }
     text.add("{move.text}{gap.text}")
