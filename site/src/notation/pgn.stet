@@ -19,28 +19,46 @@ pub type Record {
 
 pub fn Record.new(line: Int) -> Record { Record { line } }
 
-pub fn is_tag(text: Str) -> Bool { tag_in(text) is not none }
+pub fn begins_with_tag(text: Str) -> Bool { cut_tag(text) is not none }
 
-fn tag_in(text: Str) -> (Str, Str)? {
-  inside = try (try text.strip_prefix("[")).strip_suffix("\"]")
-  (name, value) = inside.cut_text(" \"")
-  (name, try value)
+// Gives the name and the value of the tag that the text begins with, and what follows it.
+fn cut_tag(text: Str) -> (Str, Str, Str)? {
+  (name, some(quoted)) = (try text.strip_prefix("[")).cut('"') else return none
+
+  // A command such as [%clk …] belongs to a comment.
+  if name.is_blank() or name.has(']') or name.starts_with("%") { return none }
+  var is_escaped = false
+  for at, byte in quoted.bytes {
+    if byte == '"' and quoted[at + 1..].trim_start().strip_prefix("]") is some(rest) {
+      // Not every program escapes a backslash, so one can't keep a line's last tag open.
+      if not is_escaped or rest.is_empty() { return (name.trim(), quoted[..at], rest.trim_start()) }
+    }
+
+    is_escaped = byte == '\\' and not is_escaped
+  }
+
+  none
 }
 
 // Whether this line is more of the record. A game that has no result stops at a blank line or at
 // the next game's tags, so that it can't swallow what follows.
 pub fn Record.goes_on_with(self, text: Str) -> Bool {
-  if tag_in(text) is some((name, _)) { return not @has_movetext and not @tags.has(name) }
+  if cut_tag(text) is some((name, _, _)) { return @takes_tag(name) }
   not text.is_empty() or not @has_movetext or @is_in_comment
 }
 
+fn Record.takes_tag(self, name: Str) -> Bool {
+  not @has_movetext and not @is_in_comment and not @tags.has(name)
+}
+
 pub fn Record.add_line(edit self, text: Str) {
-  if tag_in(text) is some((name, value)) {
+  var rest = text
+  while cut_tag(rest) is some((name, value, after)) and @takes_tag(name) {
     @tags[name] = value.replace("\\\"", "\"")
-  } else if not text.is_empty() {
-    @has_movetext = true
-    for word in unicode.words(@main_line(text)) { @add_word(word) }
+    rest = after
   }
+
+  for word in unicode.words(@main_line(rest)) { @add_word(word) }
 }
 
 // Leaves out the comments, and the variations that weren't played.
@@ -68,6 +86,7 @@ fn Record.main_line(edit self, text: Str) -> Text {
 
 fn Record.add_word(edit self, word: Str) {
   if @is_over { return }
+  @has_movetext = true
   @score = score_of(word)
   @is_over = @score is not none or word == "*"
 

@@ -41,7 +41,7 @@ fn read_record(lines: [Str], edit at: Int) -> Game? {
   text = lines[at]
   at += 1
   if text.is_empty() or text == "#" or text.starts_with("# ") { return none }
-  if not pgn.is_tag(text) { return read_line(text, at) }
+  if not pgn.begins_with_tag(text) { return read_line(text, at) }
 
   var record = pgn.Record(at)
   record.add_line(text)
