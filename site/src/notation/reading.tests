@@ -271,3 +271,14 @@ test "PGN tags may share a line with each other, or with the moves" {
   )
   expect summary(text) == ["Ada/Ben: e4|e5 > first"]
 }
+
+test "a PGN game that's cut short doesn't take the games that follow" {
+  ending = each("\n", "\n1. e4", "\n1. e4 \{ [%clk 0:0\n")
+  expect summary("[White \"Ada\"]{ending}\nBen vs Cy: d4 0-1\n1. c4 \{a} e5 0-1")
+    == ["Ben/Cy: d4 > second", "?/?: c4|e5 > second", "line 1: no_result"]
+}
+
+test "a comment after a PGN game's result isn't read as games" {
+  expect summary(lines([`[White "Ada"]`, `1. e4 1-0 {A long`, "and easy win", `for Ada}`]))
+    == ["Ada/?: e4 > first"]
+}
