@@ -100,3 +100,32 @@ test "each game of a PGN file is read back, or reported" (file: List<Drawn>) {
 
   expect read_games(text) == expected
 }
+
+table Sequel | text: Str {
+  named      | "Di vs Ed: d4 d5 0-1"
+  row        | "Di vs Ed:\tchop wood\tfish\tdraw"
+  annotated  | `Di vs Ed: 1. d4 {a} d5 (1... e5) 0-1`
+  pgn        | "[Black \"Di\"]\n[White \"Ed\"]\n1. d4 \{a} d5 0-1"
+}
+
+// The editor puts a blank line before what it adds, but someone who's typing may not.
+test "wherever a PGN game is cut short, the games after it are read as they would be alone" (
+  drawn: Drawn,
+  cut: u16,
+  sequels: List<Sequel>,
+  has_blank_line: Bool,
+) {
+  whole = drawn.text().trim()
+  beginning = whole.first_bytes(Int(cut) % whole.size) + if has_blank_line { "\n\n" } else { "\n" }
+  rest = sequels.map(sequel => Text(sequel.text)).join("\n")
+  alone = read_games("\n".repeat(beginning.count("\n")) + rest).games
+  expect read_games(beginning + rest).games.filter(game => game.line > beginning.count("\n"))
+    == alone
+}
+
+test "a comment after the result changes nothing" (drawn: Drawn, sequels: List<Sequel>) {
+  comment = ["\{a", "", "Di vs Ed: d4 0-1", "an easy win", "1. c4 0-1}"].join("\n")
+  (game, rest) = (drawn.text().trim(), sequels.map(sequel => Text(sequel.text)).join("\n"))
+  expect read_games("{game} {comment}\n{rest}")
+    == read_games("{game}{"\n".repeat(comment.count("\n"))}\n{rest}")
+}
