@@ -2,7 +2,7 @@
 import unicode
 import ../rules/games { Game, Moves, Outcome, Seat, are_one_player }
 import ./annotations { cut_annotations, without_marks }
-import ./words { Mistake, cut_move_number, dividers, is_same_name, score_of, tidy }
+import ./words { Mistake, cut_move_number, dividers, is_same_name, is_versus, score_of, tidy }
 
 // Whose game it is, if it has no names and ends with a word such as "win".
 const writer = "You"
@@ -121,7 +121,7 @@ fn ends_later_cell(before_colon: Str, after_colon: Str) -> Bool {
 
 fn names_in(heading: Str) -> Names? {
   parts = heading.words().list().map(word => Text(word))
-  at = try parts.find_where(word => word.lower_ascii() is "vs" | "vs." | "versus")
+  at = try parts.find_where(word => is_versus(word))
   if at == 0 or at == parts.size - 1 { fail Mistake.unclear_names }
   Names { first: parts[..at].join(" "), second: parts[at + 1..].join(" ") }
 }

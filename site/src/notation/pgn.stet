@@ -2,9 +2,13 @@
 // moves, over as many lines as it likes.
 import unicode
 import ../rules/games { Game }
-import ./words { Mistake, Score, cut_move_number, is_same_name, score_of, tidy }
+import ./words {
+  Mistake, Score, cut_move_number, is_same_name, is_versus, opens_first_move, score_of, tidy,
+}
 
 const usual_chess_position = "rnbqkbnr/pppppppp/8/8/8/8/PPPPPPPP/RNBQKBNR w KQkq - 0 1"
+const comment_openers = ascii_set("\{;")
+const braces = ascii_set("\{}")
 
 pub type Record {
   pub readonly line: Int,
@@ -14,7 +18,7 @@ pub type Record {
   is_in_comment: Bool = false,
   variation_depth: Int = 0,
   score: Score? = none,
-  pub readonly is_over: Bool = false,
+  is_over: Bool = false,
 }
 
 pub fn Record.new(line: Int) -> Record { Record { line } }
@@ -40,11 +44,30 @@ fn cut_tag(text: Str) -> (Str, Str, Str)? {
   none
 }
 
-// Whether this line is more of the record. A game that has no result stops at a blank line or at
-// the next game's tags, so that it can't swallow what follows.
-pub fn Record.goes_on_with(self, text: Str) -> Bool {
+// Whether the first of these lines is more of the record. A game that has no result stops at a
+// blank line or where another begins, so that it can't swallow what follows.
+pub fn Record.goes_on_with(self, lines: [Str]) -> Bool {
+  text = lines.first() else return false
   if cut_tag(text) is some((name, _, _)) { return @takes_tag(name) }
-  not text.is_empty() or not @has_movetext or @is_in_comment
+  is_break = @is_over or (text.is_empty() and @has_movetext) or @is_followed_by_game(text)
+  not is_break or (@is_in_comment and closes_comment(lines))
+}
+
+// A game on one line gives itself away by its names, or by numbering its moves from 1 again.
+fn Record.is_followed_by_game(self, text: Str) -> Bool {
+  played = text.cut_in(comment_openers).0
+  has_names = played.has(':') and unicode.words(played).any(word => is_versus(word))
+  has_names or (opens_first_move(played) and not @moves.is_empty() and @variation_depth == 0)
+}
+
+// A comment was cut short if another comment, or another game's tags, come before its end.
+fn closes_comment(lines: [Str]) -> Bool {
+  for text in lines {
+    if begins_with_tag(text) { return false }
+    if text.bytes.find_in(braces) is some(at) { return text[at] == '}' }
+  }
+
+  false
 }
 
 fn Record.takes_tag(self, name: Str) -> Bool {

@@ -45,7 +45,7 @@ fn read_record(lines: [Str], edit at: Int) -> Game? {
 
   var record = pgn.Record(at)
   record.add_line(text)
-  while at < lines.size and not record.is_over and record.goes_on_with(lines[at]) {
+  while record.goes_on_with(lines[at..]) {
     record.add_line(lines[at])
     at += 1
   }

@@ -282,3 +282,15 @@ test "a comment after a PGN game's result isn't read as games" {
   expect summary(lines([`[White "Ada"]`, `1. e4 1-0 {A long`, "and easy win", `for Ada}`]))
     == ["Ada/?: e4 > first"]
 }
+
+test "a line of PGN may begin with the first move's reply, or with a comment's own words" {
+  middle = each(
+    "\n1... e5",
+    "\n1. ... e5",
+    " (\n1. d4) e5",
+    " \{\n\nCy vs Di:\n1. d4} e5",
+    "\ne5 \{Cy vs Di: a}",
+  )
+  games = read_games("[White \"Ada\"]\n1. e4{middle} 1-0").games
+  expect games.map(game => (game.first, game.moves.last())) == [(some("Ada"), some("e5"))]
+}

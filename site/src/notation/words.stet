@@ -31,12 +31,23 @@ pub table score_of(word: Str) -> Score? {
 // whole.
 pub fn cut_move_number(word: Str) -> (Int?, Str) {
   (digits, after_digits) = unicode.split_prefix_where(word, c => c.is_digit())
-  (dots, rest) = unicode.split_prefix_where(after_digits, c => c is '.' | '…')
+  (dots, rest) = unicode.split_prefix_where(after_digits, is_dot)
   is_decimal = dots == "." and not rest.is_empty() and rest.bytes.all(byte => byte.is_digit())
   if dots.is_empty() or is_decimal { return (none, word) }
   number = digits.to_int() else return (none, word)
   (number, rest)
 }
+
+// "1. e4" does, but "1... e5" and "1. ... e5" are the reply to it.
+pub fn opens_first_move(text: Str) -> Bool {
+  rest = text.strip_prefix("1.") else return false
+  cut_move_number(text.cut(' ').0).0 is not none
+    and unicode.split_prefix_where(rest.trim_start(), is_dot).0.is_empty()
+}
+
+fn is_dot(c: Char) -> Bool { c is '.' | '…' }
+
+pub fn is_versus(word: Str) -> Bool { word.lower_ascii() is "vs" | "vs." | "versus" }
 
 pub fn is_same_name(one: Str, other: Str) -> Bool {
   unicode.name_key(one) == unicode.name_key(other)
@@ -51,3 +62,5 @@ expect cut_move_number("1.11-15") == (some(1), "11-15")
 expect cut_move_number("3.4") == (none, "3.4")
 expect cut_move_number("4") == (none, "4")
 expect cut_move_number("...") == (none, "...")
+expect opens_first_move("1. e4") and opens_first_move("1.e4")
+expect not opens_first_move(each("1... e5", "1. ... e5", "1.5 2.5", "11. e4"))
