@@ -294,3 +294,12 @@ test "a line of PGN may begin with the first move's reply, or with a comment's o
   games = read_games("[White \"Ada\"]\n1. e4{middle} 1-0").games
   expect games.map(game => (game.first, game.moves.last())) == [(some("Ada"), some("e5"))]
 }
+
+test "a record with two games or two results is reported" {
+  text = each(
+    lines([`[White "Ada"]`, "1. e4 e5 1-0 1. d4 d5 0-1"]),
+    lines([`[White "Ada"]`, `[Result "0-1"]`, "1. e4 e5 1-0"]),
+    "1. e4 e5 1-0 1. d4 d5 0-1",
+  )
+  expect read_games(text).games == [] and read_games(text).problems.size == 1
+}
