@@ -129,3 +129,27 @@ test "a comment after the result changes nothing" (drawn: Drawn, sequels: List<S
   expect read_games("{game} {comment}\n{rest}")
     == read_games("{game}{"\n".repeat(comment.count("\n"))}\n{rest}")
 }
+
+fn Drawn.one_line(self, has_tags: Bool) -> Text {
+  moves = List.filled_by(@moves.size, at => "{at + 2}. {@moves[at].0.text}").join(" ")
+  "{if has_tags { "[White \"{@white.tag}\"] " } else { "" }}1. e4 {moves} {@ending.text}"
+}
+
+test "games that share a line are never read as fewer, with no report" (
+  first: (Drawn, Bool),
+  second: (Drawn, Bool),
+  is_first_cut_short: Bool,
+) {
+  one = first.0.one_line(first.1)
+  other = second.0.one_line(second.1 or is_first_cut_short)
+  text = "{if is_first_cut_short { one.cut_last(' ').0 } else { one }} {other}"
+  reading = read_games(text)
+  expect reading.games.size == 2 or not reading.problems.is_empty()
+}
+
+test "a game is only read if its Result tag agrees, or says nothing" (drawn: Drawn, tag: Ending) {
+  text = drawn.one_line(true)
+  is_contradicted = tag != :unfinished and tag != drawn.ending
+  expect read_games("[Result \"{tag.text}\"] {text}").games
+    == if is_contradicted { [] } else { read_games(text).games }
+}
