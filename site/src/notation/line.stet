@@ -2,7 +2,10 @@
 import unicode
 import ../rules/games { Game, Moves, Outcome, Seat, are_one_player }
 import ./annotations { cut_annotations, without_marks }
-import ./words { Mistake, cut_move_number, dividers, is_same_name, is_versus, score_of, tidy }
+import ./words {
+  Mistake, cut_move_number, dividers, has_tag, is_same_name, is_versus, opens_first_move, score_of,
+  tidy,
+}
 
 // Whose game it is, if it has no names and ends with a word such as "win".
 const writer = "You"
@@ -152,6 +155,7 @@ fn moves_in(text: Str) -> Moves {
   parts = split_moves(text)
   number = first_move_number(parts)
   if number is not none and number != 1 { fail Mistake.starts_midway }
+  if number is not none and runs_into_another(text) { fail Mistake.two_games }
   var moves = List<Text>()
   for part in parts {
     move = if number is none { part } else { cut_move_number(without_marks(part)).1.trim() }
@@ -159,6 +163,27 @@ fn moves_in(text: Str) -> Moves {
   }
 
   Frozen.of(moves)
+}
+
+// Any word can be a move, so a result only ends a game here if the numbers then begin again.
+fn runs_into_another(numbered_moves: Str) -> Bool {
+  var has_begun = false, has_ended = false
+  for word in numbered_moves.split_in(dividers) {
+    if cut_move_number(word).0 is not none {
+      if has_ended and opens_first_move(word) { return true }
+      (has_begun, has_ended) = (true, false)
+    } else if has_begun and is_result(word) {
+      has_ended = true
+    }
+  }
+
+  has_tag(numbered_moves)
+}
+
+fn is_result(word: Str) -> Bool {
+  word == "*"
+    or score_of(word) is not none
+    or outcome_of(word.lower_ascii().trim_suffix(".")) is not none
 }
 
 fn first_move_number(parts: [Text]) -> Int? {

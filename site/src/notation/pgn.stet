@@ -3,7 +3,8 @@
 import unicode
 import ../rules/games { Game }
 import ./words {
-  Mistake, Score, cut_move_number, is_same_name, is_versus, opens_first_move, score_of, tidy,
+  Mistake, Score, cut_move_number, has_tag, is_same_name, is_versus, opens_first_move, score_of,
+  tidy,
 }
 
 const usual_chess_position = "rnbqkbnr/pppppppp/8/8/8/8/PPPPPPPP/RNBQKBNR w KQkq - 0 1"
@@ -19,6 +20,8 @@ pub type Record {
   variation_depth: Int = 0,
   score: Score? = none,
   is_over: Bool = false,
+  after_result: List<Text> = [],
+  has_stray_tag: Bool = false,
 }
 
 pub fn Record.new(line: Int) -> Record { Record { line } }
@@ -81,7 +84,9 @@ pub fn Record.add_line(edit self, text: Str) {
     rest = after
   }
 
-  for word in unicode.words(@main_line(rest)) { @add_word(word) }
+  played = @main_line(rest)
+  if has_tag(played) { @has_stray_tag = true }
+  for word in unicode.words(played) { @add_word(word) }
 }
 
 // Leaves out the comments, and the variations that weren't played.
@@ -108,7 +113,7 @@ fn Record.main_line(edit self, text: Str) -> Text {
 }
 
 fn Record.add_word(edit self, word: Str) {
-  if @is_over { return }
+  if @is_over { return @after_result.push(word) }
   @has_movetext = true
   @score = score_of(word)
   @is_over = @score is not none or word == "*"
@@ -119,7 +124,12 @@ fn Record.add_word(edit self, word: Str) {
 }
 
 pub fn Record.game(self) -> Game {
+  if @runs_into_another() { fail Mistake.two_games }
   score = @score else fail Mistake.no_result
+  if score_of(@tags.get("Result") else "") is some(tagged) and tagged != score {
+    fail Mistake.two_results
+  }
+
   if @tags.has("FEN") and @tags.get("FEN") != usual_chess_position { fail Mistake.set_up }
   (first, second) = (@player("White"), @player("Black"))
   if first is some(one) and second is some(other) and is_same_name(one, other) {
@@ -127,6 +137,18 @@ pub fn Record.game(self) -> Game {
   }
 
   Game(@line, first, second, Frozen.of(@moves), score.winner)
+}
+
+// A remark may follow the result, as in "0-1 on time", and some programs write the result twice.
+fn Record.runs_into_another(self) -> Bool {
+  is_repeat = @after_result.all(word => score_of(word) is some(score) and score == @score)
+  @has_stray_tag
+    or (not is_repeat and @after_result.any(word => {
+      word == "*"
+        or score_of(word) is not none
+        or cut_move_number(word).0 is not none
+        or is_versus(word)
+    }))
 }
 
 fn Record.player(self, tag: Str) -> Text? {

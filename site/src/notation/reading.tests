@@ -166,7 +166,9 @@ test "a PGN game with no moves doesn't lend its players to the next" {
 }
 
 test "a PGN game stops at its result, or at a star" {
-  expect summary(lines([`[White "Ada"]`, "1. e4 0-1 on time 1-0"])) == ["Ada/?: e4 > second"]
+  expect summary(lines([`[White "Ada"]`, "1. e4 0-1 {each("on time", "0-1")}"]))
+    == ["Ada/?: e4 > second"]
+  expect summary(lines([`[White "Ada"]`, "1. e4 0-1 on time 1-0"])) == ["line 1: two_games"]
   expect summary(lines([`[White "Ada"]`, "1. e4 *", "d4 1-0"]))
     == ["?/?: d4 > first", "line 1: no_result"]
 }
@@ -302,4 +304,9 @@ test "a record with two games or two results is reported" {
     "1. e4 e5 1-0 1. d4 d5 0-1",
   )
   expect read_games(text).games == [] and read_games(text).problems.size == 1
+}
+
+test "a numbered line can have a move that's named like a result, and can number each round" {
+  expect summary("1. draw 1... draw 2. fish 1. plow win") == ["You/?: draw|draw|fish|plow > first"]
+  expect summary("1. chop wood, fish, win 1. plow, loss") == ["line 1: two_games"]
 }

@@ -10,6 +10,8 @@ pub table Mistake | advice: Str {
   same_names      | "Its two players have the same name."
   unclear_win     | "Say who won, as in “Ada won”, or 1-0 if the first player did."
   starts_midway   | "Its moves aren't numbered from 1. Keep each game on one line."
+  two_games       | "It runs into another game. Begin each game on a new line."
+  two_results     | "Its Result tag isn't the result that its moves end with."
   unclosed        | "Close each comment and variation on the line where it opens."
   set_up          | "It starts from a position of its own, so it shares no beginning."
 }
@@ -46,6 +48,9 @@ pub fn opens_first_move(text: Str) -> Bool {
 }
 
 fn is_dot(c: Char) -> Bool { c is '.' | '…' }
+
+// Among moves, the end of a PGN tag means that another game has begun.
+pub fn has_tag(text: Str) -> Bool { text.contains("\"]") }
 
 pub fn is_versus(word: Str) -> Bool { word.lower_ascii() is "vs" | "vs." | "versus" }
 
