@@ -310,3 +310,12 @@ test "a numbered line can have a move that's named like a result, and can number
   expect summary("1. draw 1... draw 2. fish 1. plow win") == ["You/?: draw|draw|fish|plow > first"]
   expect summary("1. chop wood, fish, win 1. plow, loss") == ["line 1: two_games"]
 }
+
+test "marks, dots and notes aren't moves, with tags or without" {
+  moves = each("1. e4$1 e5!$2", "1. e4 \{a} 1. ... e5")
+  expect summary("[White \"Ada\"]\n{moves} 1-0") == ["Ada/?: e4|e5 > first"]
+  expect summary("{moves} 1-0") == ["?/?: e4|e5 > first"]
+  expect summary("[White \"Ada\"]\n1. e4\n# A note\n% Another\ne5 1-0") == ["Ada/?: e4|e5 > first"]
+}
+
+expect summary("[White \"Ada\"]\n21. Qd2 Nf6 1-0") == ["line 1: starts_midway"]
