@@ -18,6 +18,10 @@ table Gap   | text: Str {
   windows   | "\r\n"
   opinion   | "?! "
   mark      | " $14 "
+  joined    | "!$3 "
+  dots      | " 7. ... "
+  note      | "\n# A note, and a 0-1 \{\n"
+  escape    | "\n% For other programs (\n"
   comment   | "\{ (or 0-1 }"
   paragraph | " \{a\n\nb; c} "
   clock     | " \{\n[%clk 0:03:00]\n} "
@@ -152,4 +156,44 @@ test "a game is only read if its Result tag agrees, or says nothing" (drawn: Dra
   is_contradicted = tag != :unfinished and tag != drawn.ending
   expect read_games("[Result \"{tag.text}\"] {text}").games
     == if is_contradicted { [] } else { read_games(text).games }
+}
+
+table Reply  | lead: Str {
+  bare       | ""
+  dotted     | "#... "
+  joined     | "#..."
+  spaced     | "#. ... "
+  leaning    | "#. ..."
+  unnumbered | "... "
+  typeset    | "#. … "
+}
+
+table Mark | text: Str {
+  unmarked | ""
+  opinion  | "?!"
+  joined   | "$1"
+  both     | "!$14"
+  apart    | " $2"
+}
+
+test "numbered moves are read the same with tags or without" (
+  turns: List<(Move, Mark, Reply, Move)>,
+  is_midway: Bool,
+) {
+  var text = "", moves = List<Text>()
+  for at, (move, mark, reply, answer) in turns {
+    number = at + if is_midway { 21 } else { 1 }
+    text.add("{number}. {move.text}{mark.text} {reply.lead.replace("#", "{number}")}{answer.text} ")
+    moves += [Text(move.text), Text(answer.text)]
+  }
+
+  expected = if is_midway and not turns.is_empty() {
+    Reading { problems: [Problem { line: 1, mistake: :starts_midway }] }
+  } else {
+    Reading { games: [Game(1, "Ada", "Ben", Frozen.of(moves), :second)] }
+  }
+
+  for heading in ["Ada vs Ben: ", "[White \"Ada\"]\n[Black \"Ben\"]\n"] {
+    expect read_games("{heading}{text}0-1") == expected
+  }
 }
