@@ -1,6 +1,6 @@
 // Takes the comments, variations and marks out of a game that's written on one line. PGN has looser
 // rules of its own, since no move there has a bracket, and its commas and tabs mean nothing.
-import ./words { cut_move_number, dividers }
+import ./words { cut_move_number, dividers, without_ellipsis }
 
 const digits = ascii_set("0123456789")
 const openers = ascii_set("\{($")
@@ -34,8 +34,13 @@ pub fn cut_annotations(text: Str) -> (Text, Text?) {
   (rejoin(pieces), none)
 }
 
+// What's left of a move without its number and its marks. That's nothing, for "12." or "$2".
+pub fn bare_move(written: Str) -> Str {
+  without_ellipsis(cut_move_number(without_marks(written)).1.trim()).trim()
+}
+
 // "e4!", "e4?!" and "e4$1" are all e4.
-pub fn without_marks(move: Str) -> Str {
+fn without_marks(move: Str) -> Str {
   var rest = move
   loop {
     rest = rest.trim_end_chars(opinions)

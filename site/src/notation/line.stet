@@ -1,7 +1,7 @@
 // Reads a game that's written on one line, such as "Ada vs Ben: e4 e5 Nf3 1-0".
 import unicode
 import ../rules/games { Game, Moves, Outcome, Seat, are_one_player }
-import ./annotations { cut_annotations, without_marks }
+import ./annotations { bare_move, cut_annotations }
 import ./words {
   Mistake, cut_move_number, dividers, has_tag, is_same_name, is_versus, opens_first_move, score_of,
   tidy,
@@ -158,7 +158,7 @@ fn moves_in(text: Str) -> Moves {
   if number is not none and runs_into_another(text) { fail Mistake.two_games }
   var moves = List<Text>()
   for part in parts {
-    move = if number is none { part } else { cut_move_number(without_marks(part)).1.trim() }
+    move = if number is none { part } else { bare_move(part) }
     if not move.is_empty() { moves.push(move) }
   }
 

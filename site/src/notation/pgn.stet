@@ -2,9 +2,10 @@
 // moves, over as many lines as it likes.
 import unicode
 import ../rules/games { Game }
+import ./annotations { bare_move }
 import ./words {
-  Mistake, Score, cut_move_number, has_tag, is_same_name, is_versus, opens_first_move, score_of,
-  tidy,
+  Mistake, Score, cut_move_number, has_tag, is_note, is_same_name, is_versus, opens_first_move,
+  score_of, tidy,
 }
 
 const usual_chess_position = "rnbqkbnr/pppppppp/8/8/8/8/PPPPPPPP/RNBQKBNR w KQkq - 0 1"
@@ -16,6 +17,7 @@ pub type Record {
   tags: Map<Text, Text> = Map(),
   moves: List<Text> = [],
   has_movetext: Bool = false,
+  first_number: Int? = none,
   is_in_comment: Bool = false,
   variation_depth: Int = 0,
   score: Score? = none,
@@ -52,6 +54,7 @@ fn cut_tag(text: Str) -> (Str, Str, Str)? {
 pub fn Record.goes_on_with(self, lines: [Str]) -> Bool {
   text = lines.first() else return false
   if cut_tag(text) is some((name, _, _)) { return @takes_tag(name) }
+  if @is_aside(text) { return not @is_over }
   is_break = @is_over or (text.is_empty() and @has_movetext) or @is_followed_by_game(text)
   not is_break or (@is_in_comment and closes_comment(lines))
 }
@@ -73,11 +76,17 @@ fn closes_comment(lines: [Str]) -> Bool {
   false
 }
 
+// A note may stand among the moves, and so may one of PGN's own, which begins with %.
+fn Record.is_aside(self, text: Str) -> Bool {
+  not @is_in_comment and (is_note(text) or text.starts_with("%"))
+}
+
 fn Record.takes_tag(self, name: Str) -> Bool {
   not @has_movetext and not @is_in_comment and not @tags.has(name)
 }
 
 pub fn Record.add_line(edit self, text: Str) {
+  if @is_aside(text) { return }
   var rest = text
   while cut_tag(rest) is some((name, value, after)) and @takes_tag(name) {
     @tags[name] = value.replace("\\\"", "\"")
@@ -118,8 +127,8 @@ fn Record.add_word(edit self, word: Str) {
   @score = score_of(word)
   @is_over = @score is not none or word == "*"
 
-  // "e4!" and "e4 $1" are both e4, with somebody's opinion of it.
-  (move, _) = unicode.split_suffix_where(cut_move_number(word).1, c => c is '!' | '?')
+  if @first_number is none { @first_number = cut_move_number(word).0 }
+  move = bare_move(word)
   if not @is_over and not move.is_empty() and not move.starts_with("$") { @moves.push(move) }
 }
 
@@ -131,6 +140,7 @@ pub fn Record.game(self) -> Game {
   }
 
   if @tags.has("FEN") and @tags.get("FEN") != usual_chess_position { fail Mistake.set_up }
+  if (@first_number else 1) != 1 { fail Mistake.starts_midway }
   (first, second) = (@player("White"), @player("Black"))
   if first is some(one) and second is some(other) and is_same_name(one, other) {
     fail Mistake.same_names

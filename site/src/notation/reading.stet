@@ -3,7 +3,7 @@ import unicode
 import ../rules/games { Game, are_one_player, key_of }
 import ./line { read_line }
 import ./pgn
-import ./words { Mistake }
+import ./words { Mistake, is_note }
 
 pub data Problem { key line: Int, mistake: Mistake }
 pub data Reading { games: List<Game> = [], problems: List<Problem> = [] }
@@ -40,7 +40,7 @@ fn read_record(lines: [Str], edit at: Int) -> Game? {
 
   text = lines[at]
   at += 1
-  if text.is_empty() or text == "#" or text.starts_with("# ") { return none }
+  if text.is_empty() or is_note(text) { return none }
   if not pgn.begins_with_tag(text) { return read_line(text, at) }
 
   var record = pgn.Record(at)

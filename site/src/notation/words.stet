@@ -9,7 +9,7 @@ pub table Mistake | advice: Str {
   unclear_names   | "Begin it with both names and a colon, as in “Ada vs Ben:”."
   same_names      | "Its two players have the same name."
   unclear_win     | "Say who won, as in “Ada won”, or 1-0 if the first player did."
-  starts_midway   | "Its moves aren't numbered from 1. Keep each game on one line."
+  starts_midway   | "Its moves aren't numbered from 1. Without tags, keep each game on one line."
   two_games       | "It runs into another game. Begin each game on a new line."
   two_results     | "Its Result tag isn't the result that its moves end with."
   unclosed        | "Close each comment and variation on the line where it opens."
@@ -40,6 +40,12 @@ pub fn cut_move_number(word: Str) -> (Int?, Str) {
   (number, rest)
 }
 
+// In "1. ... e5", the dots stand for the move that e5 answers.
+pub fn without_ellipsis(move: Str) -> Str {
+  (dots, rest) = unicode.split_prefix_where(move, is_dot)
+  if dots == "." { move } else { rest }
+}
+
 // "1. e4" does, but "1... e5" and "1. ... e5" are the reply to it.
 pub fn opens_first_move(text: Str) -> Bool {
   rest = text.strip_prefix("1.") else return false
@@ -51,6 +57,8 @@ fn is_dot(c: Char) -> Bool { c is '.' | '…' }
 
 // Among moves, the end of a PGN tag means that another game has begun.
 pub fn has_tag(text: Str) -> Bool { text.contains("\"]") }
+
+pub fn is_note(line: Str) -> Bool { line == "#" or line.starts_with("# ") }
 
 pub fn is_versus(word: Str) -> Bool { word.lower_ascii() is "vs" | "vs." | "versus" }
 
