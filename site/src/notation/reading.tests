@@ -319,3 +319,9 @@ test "marks, dots and notes aren't moves, with tags or without" {
 }
 
 expect summary("[White \"Ada\"]\n21. Qd2 Nf6 1-0") == ["line 1: starts_midway"]
+
+test "a player's name isn't taken for a move, nor a move's last word for the winner" {
+  expect summary("Ada vs Ben: chop wood\trob Ben\twin") == ["line 1: unclear_win"]
+  expect summary("Ada vs Ben: e4 e5 Ada drew") == ["Ada/Ben: e4|e5 > draw"]
+  expect summary("e4 e5 Black drew") == ["line 1: no_result"]
+}
