@@ -1,6 +1,6 @@
 // Draws a game, writes it down in each way that a person might, and expects that game back.
 import ../rules/games { Game, Seat }
-import ./reading { Reading, read_games }
+import ./reading { Problem, Reading, read_games }
 
 // Some of these look like a result, a name, a heading or a move number.
 table Move  | text: Str {
@@ -41,6 +41,10 @@ fn Drawn.heading(self) -> Text {
 }
 
 fn Drawn.result(self) -> Text {
+  if @winner is none and @players is some(players) and @wording == :word_for_second {
+    return "{players.second} drew"
+  }
+
   winner = @winner else return if @wording == :score { "1/2-1/2" } else { "draw" }
   if @wording == :score {
     return if winner == :first { "1-0" } else { "0-1" }
@@ -85,6 +89,21 @@ test "a game is the same with commas and spaces, bare commas or tabs" (
   for divider in [", ", ",", "\t"] {
     line = "{drawn.heading()} {moves.join(divider)}{divider}{drawn.result()}"
     expect read_games(line) == drawn.reading(drawn.moves())
+  }
+}
+
+test "a move that ends with a player's name never says who won" (
+  drawn: Drawn,
+  players: Players,
+  is_about_first: Bool,
+) {
+  moves =
+    drawn.moves() + [Text("rob {if is_about_first { players.first } else { players.second }}")]
+  for divider in [", ", ",", "\t", "\t\t", " \t "] {
+    for word in ["win", "won", "loss", "lost"] {
+      line = "{players.first} vs {players.second}: {moves.join(divider)}{divider}{word}"
+      expect read_games(line) == Reading { problems: [Problem { line: 1, mistake: :unclear_win }] }
+    }
   }
 }
 
