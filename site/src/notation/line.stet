@@ -75,14 +75,18 @@ fn cut_result(text: Str) -> Entry {
   outcome = outcome_of(word) else fail Mistake.no_result
   players = names else {
     // In "e4 e5 Black won", there's no telling whether "Black" is a player or a move.
-    if word is "won" | "wins" | "lost" | "loses" { fail Mistake.no_result }
+    if word is "won" | "wins" | "lost" | "loses" | "drew" { fail Mistake.no_result }
     return writers_entry(before, outcome)
   }
 
-  if outcome == :draw { return Entry { first, second, moves: before, winner: none } }
+  named = cut_player(before, players)
+  if outcome == :draw {
+    played = if word == "drew" and named is some((moves, _)) { moves } else { before }
+    return Entry { first, second, moves: played, winner: none }
+  }
 
   // A bare "win" could be either player's, so it has to follow a name.
-  (moves, seat) = cut_player(before, players) else fail Mistake.unclear_win
+  (moves, seat) = named else fail Mistake.unclear_win
   winner = if outcome == :win { seat } else { seat.other() }
   Entry { first, second, moves, winner }
 }
@@ -148,8 +152,12 @@ fn size_before_name(text: Str, name: Str) -> Int? {
     if not word.is_empty() { before = cut_last_word(before.trim_end_chars(dividers)).0 }
   }
 
+  // The name is in the result's cell or fills its own, since "rob Ben" is a move.
+  if ends_a_cell(text) and not ends_a_cell(before) { return none }
   if is_same_name(tidy(text[before.size..]), name) { before.size } else { none }
 }
+
+fn ends_a_cell(text: Str) -> Bool { text.is_empty() or text.trim_suffix(" ").ends_with("\t") }
 
 fn moves_in(text: Str) -> Moves {
   parts = split_moves(text)
