@@ -55,7 +55,8 @@ pub fn Record.goes_on_with(self, lines: [Str]) -> Bool {
   text = lines.first() else return false
   if cut_tag(text) is some((name, _, _)) { return @takes_tag(name) }
   if @is_aside(text) { return not @is_over }
-  is_break = @is_over or (text.is_empty() and @has_movetext) or @is_followed_by_game(text)
+  has_begun = @has_movetext or @is_in_comment
+  is_break = @is_over or (text.is_empty() and has_begun) or @is_followed_by_game(text)
   not is_break or (@is_in_comment and closes_comment(lines))
 }
 
