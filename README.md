@@ -9,6 +9,16 @@ It's written in Stet, whose pages are experimental, and has only been tried in C
     stet prove          # proves the claims
     stet release        # writes the site to site/dist
 
+## Questions for the owner
+
+Each of these can give a figure that misleads, with no warning. The brief doesn't settle them.
+
+1. **Should a game that's added twice count twice?** It does, so adding an overlapping export can turn 4 games into the 8 that earn a pearl. Two short games can really be the same, so the alternative is a warning.
+2. **Should PGN of different games or variants be mixed?** It is, unless a game has a position of its own. White is always taken to have moved first, which is wrong for Go or Othello.
+3. **Should other rows decide how a one-move row is read?** `chop wood,loss` is chop › wood, even among rows where `chop wood` is one move.
+4. **Should the page guess at words that aren't moves?** A date before the moves, `+-` and the numbers in `1 e4 e5 2 Nf3` all become moves. And if a line's first move with a number and a dot is like `1.5k`, it's taken for move 1, `5k`.
+5. **Should the end of a broken game be left out with it?** If a game without tags wraps, or PGN has a blank line among its moves, the first part is reported. But a last part with no move number, such as `Kf8 1-0`, is counted as a game under Anyone.
+
 ## Using it
 
 The page opens on a sample, whose results are made up. Choose **Paste your games**, or just paste onto the page. Then choose whose results to see, point at a chamber for its figures, and click it to unfurl it. The heart, the trail above the shell and the browser's Back all lead back. Beside the shell are the next moves, the pearls with their settings, and the games behind each count.
@@ -22,10 +32,10 @@ Write one game to a line, or paste PGN or a spreadsheet's rows, or add a file of
     chop wood, fish, build hut, loss
     chop wood,fish,plow,win,,
 
-- The player who's named first moved first, and `1-0` means that they won.
+- The player who's named first moved first, and `1-0` means that they won. A result can also name a player, as in `Ada won`, `Ben lost` or `Ada drew`.
 - With no names, `win`, `loss` and `draw` are the results of a player called You, who may have moved first or second. A game with a score and no names is under Anyone.
 - Moves are compared exactly, so `bxc4` isn't `Bxc4`, but players' names are the same in any case.
-- A record that's unclear, unfinished or from a set-up position is left out, and the page says which and why.
+- A record that's unclear, unfinished or from a set-up position is left out, and the page says which and why. So are two numbered games on one line. With no numbers or tags, a line is one game, and only its last word is a result.
 - Your games stay in this browser, which has room for about 5 MB. The page tells you if they don't fit, and you can download them. The browser asks before you leave with games that aren't saved.
 
 ### What divides the moves
@@ -52,9 +62,15 @@ On a line whose moves are numbered from 1, these are skipped, as they are under 
 
 - **A comment** runs from `{` to the next `}`, whatever it holds.
 - **A variation** is a round bracket that opens with a move number, such as `(1... c5)`, up to the bracket that closes it. Other round brackets are part of their move, as in `13/7(2)` and `(3.5,4.5)`.
-- **A mark** is a `$` and a number, such as `$2`, or any `!` or `?` at the end of a move.
+- **A mark** is a `$` and a number, such as `$2`, or any `!` or `?` at the end of a move. The dots in `1. ... e5` are skipped too.
 
 A line with a comment or a variation that isn't closed is left out, and the next is read as usual. Annotations may also stand among the names or after the result. They're skipped before the line is divided, so one in a cell of its own leaves that cell empty. In `a,{note} b`, the comma counts as having a space after it, unless another comma on the line has none.
+
+### PGN
+
+- Tags may share a line with each other, or with the moves. A line that begins with `%` is a note there too.
+- A game's moves run to its result, which has to agree with its Result tag. A remark after that on the same line is skipped, unless it has a score, a move number, a tag or "vs", when it's reported as a second game.
+- A game with no result is reported. It stops at a blank line after its moves have begun, at the next tags, or at a line that has names or begins again from `1.`. Any other line before then is taken for more of it.
 
 ## The rules that it keeps
 
@@ -65,7 +81,7 @@ The claims are in site/src/rules, and a few are in site/src/notation. They hold 
 | Each chamber counts exactly the games that begin with its sequence, including those that end there. | Every chamber's wins, draws, losses and number of ended games are those of the chosen side's games that begin that way. Where the moves divide, each next move is listed once, and those and the games that end add up to the whole. | The list of games behind a count. |
 | The shell leaves nothing out, and shows nothing twice. | A played sequence has just one chamber if it's within the rings and has at least 1 in 400 of the heart's games, and no other has one. Laid out along a row of the games, each chamber is within the one that it flares from, and clear of its neighbors and of the games that end. | The number of rings, and turning that row into a spiral with true areas. |
 | The shell and the lists beside it are about the same games. | The heart is the longest beginning of the moves in the address that the side has played, and the trail has each step to it. The lists stop at the same move, with the same results. | Keeping the moves in the address, and that the page gives both the same games and moves. |
-| Results are shown from the selected player's side. | Each game that they played, from the chosen seat if there is one, is counted once, and no other is. It's a win just if they won, and a draw just if nobody did. A side that has games is kept, and a player who has any is never swapped for another. | Which side is chosen at first, and remembering it. |
+| Results are shown from the selected player's side. | Each game that they played, from the chosen seat if there is one, is counted once, and no other is. It's a win just if they won, and a draw just if nobody did. The side that's asked for is shown if it has games, and a player who has any, in any spelling, is never swapped for another. | Which side is chosen at first, and that the page still asks for it after a reload, a change of games or Undo. |
 | A name means one player. | No game has one name on both sides, and each player has one spelling, whatever the case. The count beside a name is that player's games. | That a game with one name on both sides is reported, and that the first spelling is the one kept. |
 | A pearl appears only where both compared moves have enough recorded games. | Its two moves follow the same beginning, each has at least the number of games that you asked for, and their results are exact. The move that's called better scored more, by at least the gap that you asked for. | The two settings, and where the beads are drawn. |
 | No pearl is missed. | From the heart onward, each fork with such a pair has just one pearl. It's for the highest and the lowest scores among the moves with enough games. The pearls are in order, and ties go as [Ties](#ties) says. | That the list shows them all. |
@@ -74,7 +90,7 @@ The claims are in site/src/rules, and a few are in site/src/notation. They hold 
 
 The proofs stop in these places:
 
-- **Reading.** Besides the rule about names, it's proved that no two games come from the same line, and that a report points at a line of the text. Which moves, players and winner a record has, and that no record is dropped in silence, are only tested. Generated games are tested to read the same with commas or tabs, with or without annotations, and as PGN.
+- **Reading.** Besides the rule about names, it's proved that no two games come from the same line, and that a report points at a line of the text. Which moves, players and winner a record has, and that no record is dropped in silence, are only tested. Generated games are tested to read the same with commas or tabs, with or without annotations, as PGN, and after a PGN game that's cut short.
 - **The page.** No claim covers what it draws or saves, or what it passes to the rules. The page tests read back its figures against answers that were worked out by hand, and one uses 3,000 full-length games.
 - **Calls that don't finish.** No claim says that a call ends or never panics. Sums and indexes that the compiler can't prove safe are checked as the page runs, and so are the ranges of the pearls' two settings.
 
@@ -107,7 +123,7 @@ Names go by their characters' codes, so `Nf3` is before `a10`, which is before `
 | views/ | The markup, each file with its styles |
 | the rest | The page's state, and the page tests |
 
-It uses Stet's look, data table, code field, uploads, dialogs, toasts, tabs and icons. It leaves these:
+It uses Stet's look, data table, code field, uploads, dialogs, toasts, tabs and icons. Tab leaves the code field, in place of indenting. It leaves these parts:
 
 - **zoomable**, since unfurling is this page's zoom, and a drag or a double click would compete with it.
 - **tooltips**, which stand beside an element. A chamber can wrap right round the shell, so its card follows the pointer.
