@@ -81,7 +81,7 @@ The claims are in site/src/rules, and a few are in site/src/notation. They hold 
 | Each chamber counts exactly the games that begin with its sequence, including those that end there. | Every chamber's wins, draws, losses and number of ended games are those of the chosen side's games that begin that way. Where the moves divide, each next move is listed once, and those and the games that end add up to the whole. | The list of games behind a count. |
 | The shell leaves nothing out, and shows nothing twice. | A played sequence has just one chamber if it's within the rings and has at least 1 in 400 of the heart's games, and no other has one. Laid out along a row of the games, each chamber is within the one that it flares from, and clear of its neighbors and of the games that end. | The number of rings, and turning that row into a spiral with true areas. |
 | The shell and the lists beside it are about the same games. | The heart is the longest beginning of the moves in the address that the side has played, and the trail has each step to it. The lists stop at the same move, with the same results. | Keeping the moves in the address, and that the page gives both the same games and moves. |
-| Results are shown from the selected player's side. | Each game that they played, from the chosen seat if there is one, is counted once, and no other is. It's a win just if they won, and a draw just if nobody did. The side that's asked for is shown if it has games, and a player who has any, in any spelling, is never swapped for another. | Which side is chosen at first, and that the page still asks for it after a reload, a change of games or Undo. |
+| Results are shown from the selected player's side. | Each game that they played, from the chosen seat if there is one, is counted once, and no other is. It's a win just if they won, and a draw just if nobody did. The side that's asked for is shown if it has games, and a player who has any is never swapped for another, even if the case of their name changes. | Which side is chosen at first, and that the page still asks for it after a reload, a change of games or Undo. |
 | A name means one player. | No game has one name on both sides, and each player has one spelling, whatever the case. The count beside a name is that player's games. | That a game with one name on both sides is reported, and that the first spelling is the one kept. |
 | A pearl appears only where both compared moves have enough recorded games. | Its two moves follow the same beginning, each has at least the number of games that you asked for, and their results are exact. The move that's called better scored more, by at least the gap that you asked for. | The two settings, and where the beads are drawn. |
 | No pearl is missed. | From the heart onward, each fork with such a pair has just one pearl. It's for the highest and the lowest scores among the moves with enough games. The pearls are in order, and ties go as [Ties](#ties) says. | That the list shows them all. |
