@@ -1,0 +1,60 @@
+// Reads back what the dialog says of the games that it counts.
+import test_tabs { BrowserTab, css }
+import ./helpers { chambers, open_with }
+
+with test_tabs
+
+fn verdict(tab: BrowserTab) -> List<Text> { tab.texts(css(".verdict p")) }
+
+// Ada wins four games with e4, and loses four with d4. A second export writes them differently.
+fn eight_rounds(date: Str, is_second_export: Bool = false) -> Text {
+  (white, more_tags, clock) = if is_second_export {
+    ("ada", `[ECO "A00"]`, ` {[%clk 0:03:00]}`)
+  } else {
+    ("Ada", "", "")
+  }
+
+  records = List.filled_by(8, at => {
+    tags = "[White \"{white}\"] [Black \"Ben\"] [Date \"{date}\"] [Round \"{at + 1}\"]{more_tags}"
+    if at < 4 { "{tags}\n1. e4{clock} 1-0" } else { "{tags}\n1. d4{clock} 0-1" }
+  })
+
+  records.join("\n")
+}
+
+test "dated games that are added again count once, and stay in the text" {
+  set_time_limit(120s)
+  (first, again) = (eight_rounds("2026.11.01"), eight_rounds("2026.11.01", is_second_export: true))
+  tab = open_with(first)
+  tab.paste(css(".nautilus"), again)
+  expect verdict(tab) == ["8 games read", "8 copies skipped, so that each game counts once."]
+  expect tab.count(css(".verdict li")) == 0
+  tab.click("Grow the shell")
+  for _ in 0..2 {
+    expect tab.value("Results for") == "Ada"
+    expect chambers(tab) == ["d4: 4 games, 0%", "e4: 4 games, 100%"]
+    expect tab.is_visible("Pearls (0)") and tab.count(css(".left-out")) == 0
+    tab.click("Games here")
+    expect tab.texts(css("tbody td:first-child")) == ["1", "3", "5", "7", "9", "11", "13", "15"]
+    tab.reload()
+  }
+
+  tab.click("Edit my games")
+  expect verdict(tab) == ["8 games read", "8 copies skipped, so that each game counts once."]
+  tab.click("Download")
+  expect tab.downloads()[0].text() == "{first}\n\n{again}"
+}
+
+test "games with no full date all count, and the dialog says how many are alike" {
+  set_time_limit(120s)
+  tab = open_with(eight_rounds("2026.??.??"))
+  tab.paste(css(".nautilus"), eight_rounds("2026.??.??", is_second_export: true))
+  expect verdict(tab)
+    == ["16 games read", "14 games with no full date are like an earlier game, and are counted."]
+  tab.click("Grow the shell")
+  expect chambers(tab) == ["d4: 8 games, 0%", "e4: 8 games, 100%"] and tab.is_visible("Pearls (1)")
+  tab.click("Edit my games")
+  tab.type("Games", "e4 e5 win\ne4 e5 win")
+  expect verdict(tab)
+    == ["2 games read", "1 game with no full date is like an earlier game, and is counted."]
+}
