@@ -1,7 +1,7 @@
 // Reads a game in PGN, which chess sites export. It has tags such as [White "Ada"], and then its
 // moves, over as many lines as it likes.
 import unicode
-import ../rules/games { Game }
+import ../rules/games { Game, Occasion }
 import ./annotations { bare_move }
 import ./words {
   Mistake, Score, cut_move_number, has_tag, is_note, is_same_name, is_versus, opens_first_move,
@@ -10,6 +10,7 @@ import ./words {
 
 const usual_chess_position = "rnbqkbnr/pppppppp/8/8/8/8/PPPPPPPP/RNBQKBNR w KQkq - 0 1"
 const comment_openers = ascii_set("\{;")
+const date_dividers = ascii_set(".-/")
 const braces = ascii_set("\{}")
 
 pub type Record {
@@ -147,7 +148,25 @@ pub fn Record.game(self) -> Game {
     fail Mistake.same_names
   }
 
-  Game(@line, first, second, Frozen.of(@moves), score.winner)
+  Game(@line, first, second, Frozen.of(@moves), score.winner, occasion: @occasion())
+}
+
+fn Record.occasion(self) -> Occasion? {
+  date = try @tags.get("Date")
+  if not is_full_date(date) { return none }
+  Occasion {
+    date,
+    site: @tags.get("Site"),
+    round: @tags.get("Round"),
+    utc_time: @tags.get("UTCTime"),
+    end_time: @tags.get("EndTime"),
+  }
+}
+
+// PGN has ?? for a part that isn't known, but some programs write 00, or leave it out.
+fn is_full_date(date: Str) -> Bool {
+  parts = date.trim().split_in(date_dividers).list()
+  parts.size == 3 and parts.all(part => part.parse_digits(10) is some(number) and number > 0)
 }
 
 // A remark may follow the result, as in "0-1 on time", and some programs write the result twice.

@@ -1,5 +1,6 @@
 // Reads all the games in a pasted text, and reports each record that it has to leave out.
 import unicode
+import ../rules/copies { has_no_copies }
 import ../rules/games { Game, are_one_player, key_of }
 import ./line { read_line }
 import ./pgn
@@ -10,6 +11,7 @@ pub data Reading { games: List<Game> = [], problems: List<Problem> = [] }
 
 pub fn read_games(text: Str) -> Reading {
   claim has_one_spelling_each(result.games)
+  claim has_no_copies(result.games)
 
   // No record is read twice, and each problem points at a line of the text.
   claim every at in 1..result.games.size { result.games[at - 1].line < result.games[at].line }

@@ -8,6 +8,9 @@ pub type Outcome = win | draw | loss
 // The moves are shared, since one game passes through many chambers.
 pub type Moves = Frozen<List<Text>>
 
+// When and where a game was played, as its PGN tags say. The date is a full one.
+pub data Occasion { date: Text, site: Text?, round: Text?, utc_time: Text?, end_time: Text? }
+
 pub type Game {
   pub readonly line: Int,  // Where the game starts in the text that it was read from.
   pub readonly first: Text?,
@@ -16,6 +19,7 @@ pub type Game {
   pub readonly winner: Seat?,  // A draw has none.
   // A record such as "e4 e5 win" says how its writer did, but not whether they moved first.
   pub readonly is_order_known: Bool,
+  pub readonly occasion: Occasion?,
 }
   // Nobody is on both sides, or one game would be both their win and their loss.
   claim not are_one_player(@first, @second)
@@ -71,10 +75,11 @@ pub fn Game.new(
   take moves: Moves,
   winner: Seat?,
   is_order_known: Bool = true,
+  take occasion: Occasion? = none,
 ) -> Game {
   proved require not are_one_player(first, second)
 
-  Game { line, first, second, moves, winner, is_order_known }
+  Game { line, first, second, moves, winner, is_order_known, occasion }
 }
 
 pub fn Game.rename(edit self, take first: Text?, take second: Text?) {
