@@ -13,7 +13,6 @@ It's written in Stet, whose pages are experimental, and has only been tried in C
 
 Each of these can give a figure that misleads, with no warning. The brief doesn't settle them.
 
-1. **Should a game that's added twice count twice?** It does, so adding an overlapping export can turn 4 games into the 8 that earn a pearl. Two short games can really be the same, so the alternative is a warning.
 2. **Should PGN of different games or variants be mixed?** It is, unless a game has a position of its own. White is always taken to have moved first, which is wrong for Go or Othello.
 3. **Should other rows decide how a one-move row is read?** `chop wood,loss` is chop › wood, even among rows where `chop wood` is one move.
 4. **Should the page guess at words that aren't moves?** A date before the moves, `+-` and the numbers in `1 e4 e5 2 Nf3` all become moves. And if a line's first move with a number and a dot is like `1.5k`, it's taken for move 1, `5k`.
@@ -71,6 +70,14 @@ A line with a comment or a variation that isn't closed is left out, and the next
 - Tags may share a line with each other, or with the moves. A line that begins with `%` is a note there too.
 - A game's moves run to its result, which has to agree with its Result tag. A remark after that on the same line is skipped, unless it has a score, a move number, a tag or "vs", when it's reported as a second game.
 - A game with no result is reported. It stops at a blank line after its moves have begun, at the next tags, or at a line that has names or begins again from `1.`. Any other line before then is taken for more of it.
+
+### Games that are there twice
+
+Two PGN games are the same game when they have a full Date, and agree in players, moves, result, and the tags Date, Site, Round, UTCTime and EndTime. Those tags are compared as they're written, and one that both lack agrees. Other tags and annotations don't matter. A full Date is three numbers above 0, with dots, dashes or slashes between them, so `2026.11.??`, `2026.11` and `2026.00.00` aren't full.
+
+Only the first copy is counted. The others stay in your text, and the dialog says how many were skipped.
+
+Every other game counts, since two short games can really be alike. The dialog says how many games with no full date have the players, moves and result of an earlier game, whether or not that one has a date.
 
 ## The rules that it keeps
 

@@ -6,6 +6,7 @@ import widgets/toasts
 import ./journey
 import ./library
 import ./notation/reading { Problem, read_games }
+import ./rules/copies { count_lookalikes }
 
 const example = "Ada vs Ben: e4 e5 Nf3 Nc6 1-0\nBen vs Ada: d4 d5 c4 draw"
 
@@ -14,6 +15,7 @@ pub var text = ""
 var began_as = ""
 
 pub live reading = read_games(@text)
+pub live lookalikes = count_lookalikes(@reading.games)
 
 // An empty text can be saved too, which is how you remove your games.
 pub live can_save = if @text.is_blank() {

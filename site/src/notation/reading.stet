@@ -1,13 +1,13 @@
 // Reads all the games in a pasted text, and reports each record that it has to leave out.
 import unicode
-import ../rules/copies { has_no_copies }
+import ../rules/copies { has_no_copies, without_copies }
 import ../rules/games { Game, are_one_player, key_of }
 import ./line { read_line }
 import ./pgn
 import ./words { Mistake, is_note }
 
 pub data Problem { key line: Int, mistake: Mistake }
-pub data Reading { games: List<Game> = [], problems: List<Problem> = [] }
+pub data Reading { games: List<Game> = [], problems: List<Problem> = [], copies: Int = 0 }
 
 pub fn read_games(text: Str) -> Reading {
   claim has_one_spelling_each(result.games)
@@ -31,8 +31,9 @@ pub fn read_games(text: Str) -> Reading {
     if game is some(found) { reading.games.push(found) }
   }
 
-  unify_names(edit reading.games)
-  reading
+  var games = without_copies(reading.games)
+  unify_names(edit games)
+  Reading { ..reading, games, copies: reading.games.size - games.size }
 }
 
 // Moves past the record that starts here, even if it's wrong. A blank line or a note has no game.
@@ -81,6 +82,7 @@ spec fn is_respelled(game: Game, written: Game) -> Bool {
     and game.moves == written.moves
     and game.winner == written.winner
     and game.is_order_known == written.is_order_known
+    and game.occasion == written.occasion
 }
 
 spec fn is_listed(name: Text?, spellings: Map<Text, Text>) -> Bool {

@@ -58,18 +58,26 @@ fn differences(changes: [Change]) -> List<(Text, Text)> {
   meanings.map((part, meaning) => (part, meaning)).filter(((_, meaning)) => meaning != "").sorted()
 }
 
+fn differences_in_play(changes: [Change]) -> List<(Text, Text)> {
+  differences(changes).filter(((part, _)) => part is "White" | "Black" | "moves" | "result")
+}
+
 fn is_dated(changes: [Change]) -> Bool { not differences(changes).has(("Date", "undated")) }
 
 fn expect_first_copies(file: [List<Change>]) {
-  var lines = List<Int>()
+  var lines = List<Int>(), lookalikes = 0
   for at, changes in file {
     is_repeat = file[..at].any(earlier => differences(earlier) == differences(changes))
     if not (is_repeat and is_dated(changes)) { lines.push(at + 1) }
+    is_alike =
+      file[..at].any(earlier => differences_in_play(earlier) == differences_in_play(changes))
+    if is_alike and not is_dated(changes) { lookalikes += 1 }
   }
 
   reading = read_games(file.map(changes => record(changes)).join(""))
   expect reading.games.map(game => game.line) == lines
-  expect reading.problems == []
+  expect reading.problems == [] and reading.copies == file.size - lines.size
+  expect count_lookalikes(reading.games) == lookalikes
 }
 
 test "of any two changes to a game, just those that mean the same make a copy" {

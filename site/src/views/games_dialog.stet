@@ -66,10 +66,13 @@ view Verdict() {
   problems = editor.reading.problems
 
   <div class="verdict">
-    <p role="status">
-      <strong>"{editor.reading.games.size.with_noun("game", "games")} read"</strong>
-      if not problems.is_empty() { <span class="danger">", and {problems.size} left out"</span> }
-    </p>
+    <div role="status">
+      <p>
+        <strong>"{editor.reading.games.size.with_noun("game", "games")} read"</strong>
+        if not problems.is_empty() { <span class="danger">", and {problems.size} left out"</span> }
+      </p>
+      <Remarks/>
+    </div>
     if not problems.is_empty() {
       <ul aria-label="Left out" tabindex="0">
         for problem in problems {
@@ -78,4 +81,21 @@ view Verdict() {
       </ul>
     }
   </div>
+}
+
+view Remarks() {
+  (copies, lookalikes) = (editor.reading.copies, editor.lookalikes)
+
+  if copies > 0 {
+    <p class="remark">
+      "{copies.with_noun("copy", "copies")} skipped, so that each game counts once."
+    </p>
+  }
+  if lookalikes > 0 {
+    (games, verb) =
+      (lookalikes.with_noun("game", "games"), if lookalikes == 1 { "is" } else { "are" })
+    <p class="remark">
+      "{games} with no full date {verb} like an earlier game, and {verb} counted."
+    </p>
+  }
 }
