@@ -371,3 +371,23 @@ test "an export that's damaged anywhere gives no empty move, and loses no game i
   expect reading.games.all(game => not game.moves.has(""))
   expect reading.games.size >= 2 or not reading.problems.is_empty()
 }
+
+test "a quoted cell is one move, without its marks" {
+  row = each(`chop wood,"fish, twice",win`, "\"chop wood\"\t\"fish, twice\"\t\"win\"")
+  expect summary(row) == ["You/?: chop wood|fish, twice > first"]
+  expect summary(`"e4","e5","win"`) == ["You/?: e4|e5 > first"]
+  expect summary(`"Ada vs Ben: e4","e5","0-1","",""`) == ["Ada/Ben: e4|e5 > second"]
+  expect summary(`"chop wood",loss`) == ["You/?: chop wood > second"]
+}
+
+test "a doubled mark stands for one, and a mark in an unquoted cell stays" {
+  expect summary(each(`"say ""go""",fish,win`, `say "go",fish,win`))
+    == [`You/?: say "go"|fish > first`]
+}
+
+test "a row whose quoted cell isn't closed is left out, and the next is read" {
+  expect summary(lines([`fish,"chop wood,win`, "fish,plow,win"]))
+    == ["You/?: fish|plow > first", "line 1: unclosed_cell"]
+}
+
+expect summary("chop wood\tfish\t win") == ["You/?: chop wood|fish > first"]
