@@ -140,6 +140,8 @@ table Remark | text: Str {
   cells      | "a\tb,c"
   opening    | "so ( or \{"
   closing    | "21. Qd2 :)"
+  quotation  | `he said, "no, never"`
+  open_quote | `so,"`
 }
 
 type Aside =
@@ -197,5 +199,84 @@ test "comments, variations and marks change nothing in a numbered game" (
     marked = List.filled_by(moves.size, at => "{moves[at]}{opinions[at % 3].text}")
     parts = annotated([drawn.heading()] + numbered(marked) + [drawn.result()], notes)
     expect read_games("{parts[0]} {parts[1..].join(divider)}") == drawn.reading(moves)
+  }
+}
+
+test "spaces between a tab and the result change nothing" (drawn: Drawn, slack: Slack) {
+  line = "{drawn.heading()} {drawn.moves().join("\t")}\t{slack.text("\t")}{drawn.result()}"
+  expect read_games(line) == drawn.reading(drawn.moves())
+}
+
+// A spreadsheet quotes each cell that needs it, and may quote any other.
+fn exported(cells: [Text], divider: Str, is_quoted: [Bool]) -> Text {
+  written = List.filled_by(cells.size, at => {
+    cell = cells[at]
+    has_marks = cell.contains(divider) or cell.has('"') or is_quoted[at % is_quoted.size]
+    if has_marks { "\"{cell.replace(`"`, `""`)}\"" } else { cell }
+  })
+
+  written.join(divider)
+}
+
+table Awkward    | text: Str {
+  comma          | "fish, twice"
+  bare_comma     | "3,4"
+  first_comma    | ",a"
+  last_comma     | "a,b,"
+  like_a_row     | "a,b,win"
+  tab            | "rest\ta while"
+  speech         | `say "go"`
+  quotation      | `"go"`
+  lone_mark      | `"`
+  like_two_cells | `a","b`
+}
+
+test "a spreadsheet's row is read back, whatever its cells hold" (
+  drawn: Drawn,
+  awkward: List<Awkward>,
+  is_quoted: [Bool; 5],
+  has_numbers: Bool,
+  are_names_apart: Bool,
+) {
+  moves =
+    awkward.map(move => Text(move.text)) + drawn.moves() + awkward.map(move => Text(move.text))
+  var cells = if has_numbers { numbered(moves) } else { copy moves }
+  if are_names_apart {
+    cells.insert(0, drawn.heading())
+  } else {
+    cells[0] = "{drawn.heading()} {cells[0]}"
+  }
+
+  cells += [drawn.result(), "", ""]
+  for divider in [",", "\t"] {
+    expect read_games(exported(cells, divider, is_quoted))
+      == drawn.reading(moves.map(move => move.replace("\t", " ")))
+  }
+}
+
+test "a quoted move stays whole even if it's the only one" (
+  drawn: Drawn,
+  awkward: Awkward,
+  has_number: Bool,
+) {
+  for move in ["chop wood", awkward.text] {
+    cells = ["{drawn.heading()} {if has_number { `1. {a, b}` } else { "" }} {move}", drawn.result()]
+    for divider in [",", "\t"] {
+      expect read_games(exported(cells, divider, [true, false]))
+        == drawn.reading([move.replace("\t", " ")])
+    }
+  }
+}
+
+// The spreadsheet divides the row wherever it can, even inside a name or a comment.
+test "a row is the same after a spreadsheet has opened it and quoted its cells" (
+  drawn: Drawn,
+  notes: List<Note>,
+  is_quoted: [Bool; 5],
+) {
+  parts = annotated([drawn.heading()] + numbered(drawn.moves()) + [drawn.result()], notes)
+  for divider in [",", "\t"] {
+    cells = "{parts[0]} {parts[1..].join(divider)}".split_text(divider).map(cell => Text(cell))
+    expect read_games(exported(cells, divider, is_quoted)) == drawn.reading(drawn.moves())
   }
 }
