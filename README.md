@@ -43,7 +43,7 @@ Commas and tabs let a move have several words. The first of these that fits a li
 
 | If | Then | Example | Its moves |
 |-|-|-|-|
-| The result comes straight after a tab | Tabs divide the moves, and every comma is part of one. | `3,4⇥5,5⇥win` | 3,4 › 5,5 |
+| The result comes after a tab, with or without spaces | Tabs divide the moves, and every comma is part of one. | `3,4⇥5,5⇥win` | 3,4 › 5,5 |
 | The result comes straight after a comma, with no space | Every comma divides them. | `chop wood,fish,win` | chop wood › fish |
 | There's a comma and a space between two moves | Those commas divide them, and one with no space after it is part of a move. | `3,4, 5,5, win` | 3,4 › 5,5 |
 | There's a space between two moves | Spaces divide them, and a comma is part of a move. | `3,4 5,5 win` | 3,4 › 5,5 |

@@ -29,15 +29,8 @@ pub fn read_line(text: Str, line: Int) -> Game {
   Game(line, first, second, moves_in(moves), winner, is_order_known)
 }
 
-// A space after a tab is kept too, since only a result that's straight after one makes a row.
 fn tidy_keeping_tabs(text: Str) -> Text {
-  cells = text.split('\t').list().filter_map(cell => {
-    words = tidy(cell)
-    if words.is_empty() { return none }
-    if cell.starts_with(unicode.trim(cell)) { words } else { " {words}" }
-  })
-
-  cells.join("\t").trim()
+  text.split('\t').map(cell => tidy(cell)).filter(cell => not cell.is_empty()).join("\t")
 }
 
 // Only a numbered line has annotations. They go first, since a comment may hold a colon or a comma.
@@ -157,7 +150,7 @@ fn size_before_name(text: Str, name: Str) -> Int? {
   if is_same_name(tidy(text[before.size..]), name) { before.size } else { none }
 }
 
-fn ends_a_cell(text: Str) -> Bool { text.is_empty() or text.trim_suffix(" ").ends_with("\t") }
+fn ends_a_cell(text: Str) -> Bool { text.is_empty() or text.ends_with("\t") }
 
 fn moves_in(text: Str) -> Moves {
   parts = split_moves(text)

@@ -195,9 +195,10 @@ test "a lone cell's words are separate moves" {
   expect summary("e4 e5\tNf3,\twin") == ["You/?: e4|e5|Nf3 > first"]
 }
 
-test "a line is only a row if its result comes straight after a tab or a comma" {
+test "a line is only a row if its result comes after a tab, or straight after a comma" {
   expect summary(each("3,4 5,5 win", "3,4, 5,5, win")) == ["You/?: 3,4|5,5 > first"]
-  expect summary("e4 e5\tNf3{each(" ", "\t ")}win") == ["You/?: e4|e5|Nf3 > first"]
+  expect summary("e4 e5\tNf3 win") == ["You/?: e4|e5|Nf3 > first"]
+  expect summary("e4 e5\tNf3\t win") == ["You/?: e4 e5|Nf3 > first"]
   expect summary(each("e4 e5 win,,", "e4, e5, win,", "e4\te5\twin,", ",,,"))
     == ["line 1: no_result"]
 }
