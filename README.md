@@ -14,7 +14,6 @@ It's written in Stet, whose pages are experimental, and has only been tried in C
 Each of these can give a figure that misleads, with no warning. The brief doesn't settle them.
 
 2. **Should PGN of different games or variants be mixed?** It is, unless a game has a position of its own. White is always taken to have moved first, which is wrong for Go or Othello.
-3. **Should other rows decide how a one-move row is read?** `chop wood,loss` is chop › wood, even among rows where `chop wood` is one move.
 4. **Should the page guess at words that aren't moves?** A date before the moves, `+-` and the numbers in `1 e4 e5 2 Nf3` all become moves. And if a line's first move with a number and a dot is like `1.5k`, it's taken for move 1, `5k`.
 5. **Should the end of a broken game be left out with it?** If a game without tags wraps, or PGN has a blank line among its moves, the first part is reported. But a last part with no move number, such as `Kf8 1-0`, is counted as a game under Anyone.
 
@@ -49,11 +48,20 @@ Commas and tabs let a move have several words. The first of these that fits a li
 | There's a space between two moves | Spaces divide them, and a comma is part of a move. | `3,4 5,5 win` | 3,4 › 5,5 |
 | None of those | Commas divide them. | `e4,e5 win` | e4 › e5 |
 
-The first two are rows of cells, and ⇥ stands for a tab. Spaces around a cell don't count, and empty cells are skipped, before the result and after it. Names may come first, with their colon. Each remaining cell before the result is a move, so leave out a column of dates. Quotation marks are part of a move.
+The first two are rows of cells, and ⇥ stands for a tab. Spaces around a cell don't count, and empty cells are skipped, before the result and after it. Names may come first, with their colon. Each remaining cell before the result is a move, so leave out a column of dates.
 
-Nothing can tell `chop wood,loss` from `e4 e5,loss`. So where just one cell comes before the result, or a line's only comma is just before the result, the line is read by the last three rules, and its words are separate moves: chop › wood.
+Nothing can tell `chop wood,loss` from `e4 e5,loss`. So where just one cell comes before the result, or a line's only comma is just before the result, the line is read by the last three rules, and its words are separate moves: chop › wood. To keep the move whole, quote it: `"chop wood",loss`.
 
 A line without names is left out if it seems to have a heading, which is when it has the word "vs", or its first colon has a space or a tab after it. A colon that ends a row's second or later cell is part of that move. If a move of yours looks like a heading, begin the line with names.
+
+### Quoted cells
+
+On a row, any cell may be in double quotation marks, also one with the names or the result. The marks aren't part of it, a comma or a tab inside doesn't divide it, and `""` inside stands for one mark. A tab inside is read as a space. The rules for headings and annotations hold inside the marks too.
+
+- A quoted move stays whole, even if it's the only one. So `"e4 e5",win` has one move.
+- The first move may be quoted with the names or after them: `"Ada vs Ben: e4"` or `Ada vs Ben: "e4"`.
+- A mark stays in its move if the cell doesn't begin with one, as in `say "go"`, or goes on after the closing mark, as in `"go" now`. So does every mark on a line that isn't a row, such as `"e4", "e5", win`.
+- A row whose quoted cell isn't closed on its line is left out. So is one with `"a, b" c`, where it's unclear whether the comma divides.
 
 ### Annotations
 

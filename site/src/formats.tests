@@ -50,6 +50,21 @@ test "saved games share their chambers, however their moves are divided" {
   expect tab.texts(css(".summary .results")) == ["1 won, 1 drawn, 1 lost · 3 ended here"]
 }
 
+test "quoted rows share their chambers with plain ones" {
+  tab = open_with(
+    [
+      `chop wood,"fish, twice",win`,
+      "chop wood\tfish, twice\t loss",
+      `"chop wood","win"`,
+      `fish,"chop wood,win`,
+    ].join("\n")
+  )
+  expect chambers(tab) == ["chop wood: 3 games, 67%", "chop wood, fish, twice: 2 games, 50%"]
+  tab.click("See why")
+  expect tab.texts(css(".verdict li"))
+    == ["Line 4: Close each quoted cell on the line where it opens."]
+}
+
 test "an annotated game shares its chambers with a plain one" {
   tab = open_with("1. e4 e5 2. Nf3 1-0\n1. e4! \{best by test} e5 (1... c5) 2. Nf3 0-1")
   expect tab.value("Results for") == "" and tab.attribute("Moving first", "aria-pressed") == "true"

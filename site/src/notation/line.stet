@@ -2,6 +2,7 @@
 import unicode
 import ../rules/games { Game, Moves, Outcome, Seat, are_one_player }
 import ./annotations { bare_move, cut_annotations }
+import ./quotes { Row, split_cells, unquote, unshielded }
 import ./words {
   Mistake, cut_move_number, dividers, has_tag, is_same_name, is_versus, opens_first_move, score_of,
   tidy,
@@ -24,29 +25,72 @@ table outcome_of(word: Str) -> Outcome? {
 }
 
 pub fn read_line(text: Str, line: Int) -> Game {
-  Entry { first, second, moves, winner, is_order_known } =
-    entry_in(main_line(tidy_keeping_tabs(text)))
-  Game(line, first, second, moves_in(moves), winner, is_order_known)
+  row = row_in(tidy_keeping_tabs(text))
+  if row.has_unclosed_cell { fail Mistake.unclosed_cell }
+  Entry { first, second, moves, winner, is_order_known } = entry_in(main_line(row))
+  Game(line, first, second, moves_in(moves, row.quoted_cells), winner, is_order_known)
 }
 
 fn tidy_keeping_tabs(text: Str) -> Text {
   text.split('\t').map(cell => tidy(cell)).filter(cell => not cell.is_empty()).join("\t")
 }
 
-// Only a numbered line has annotations. They go first, since a comment may hold a colon or a comma.
-fn main_line(text: Str) -> Text {
+// A mark in a comment opens no cell. But a spreadsheet quotes a comment's cells like any others.
+fn row_in(text: Str) -> Row {
+  if not text.has('"') { return Row { text } }
+  row = without_quotes(text)
   (played, unclosed) = cut_annotations(text)
-  if unclosed is some(rest) and (is_numbered(played) or is_numbered("{played} {rest}")) {
+  is_from_spreadsheet = played.has('"') and not row.has_loose_mark
+  if is_from_spreadsheet or unclosed is not none { return row }
+  plain = without_quotes(played)
+  if is_numbered(plain.text, plain.quoted_cells) { plain } else { row }
+}
+
+// Marks only count on a row, and it takes the result to say what divides one. So each way is tried.
+// A space in a cell is kept if it can be, since it may be from a name such as "Lovelace, Ada".
+fn without_quotes(text: Str) -> Row {
+  var unreadable = List<Row>()
+  for (divider, trims_cells) in [("\t", true), (",", false), (",", true)] {
+    if not text.contains(divider) { continue }
+    row = unquote(text, divider, trims_cells)
+    entry = readable_entry(row) else {
+      unreadable.push(row)
+      continue
+    }
+
+    if entry.moves.is_empty() or row_divider(entry.moves) == divider { return row }
+
+    // The space in `"a",{note} win` is the note's, as a bare comma after the result makes clear.
+    padded = Row { ..row, text: "{row.text}," }
+    if divider == "," and not row.quoted_cells.is_empty() and readable_entry(padded) is not none {
+      return padded
+    }
+  }
+
+  // A row's marks mustn't hide its mistake.
+  unreadable.max_by(row => row.quoted_cells.size) else Row { text }
+}
+
+fn readable_entry(row: Row) -> Entry? {
+  some(entry_in(main_line(row))) catch _ { none }
+}
+
+// Only a numbered line has annotations. They go first, since a comment may hold a colon or a comma.
+fn main_line(row: Row) -> Text {
+  (text, quoted) = (row.text, row.quoted_cells)
+  (played, unclosed) = cut_annotations(text)
+  if unclosed is some(rest)
+      and (is_numbered(played, quoted) or is_numbered("{played} {rest}", quoted)) {
     fail Mistake.unclosed
   }
 
-  if played != text and is_numbered(played) { played } else { text }
+  if played != text and is_numbered(played, quoted) { played } else { text }
 }
 
-fn is_numbered(text: Str) -> Bool {
+fn is_numbered(text: Str, quoted: [Text]) -> Bool {
   // A line with some other mistake still has to be judged without its comments.
   moves = entry_in(text).moves catch _ { Text(text.cut_text(": ").1 else text) }
-  first_move_number(split_moves(moves)) == 1
+  first_move_number(split_moves(moves, quoted)) == 1
 }
 
 // A spreadsheet pads a row with empty cells. On any other line, those commas are part of the text.
@@ -120,7 +164,7 @@ fn ends_later_cell(before_colon: Str, after_colon: Str) -> Bool {
 }
 
 fn names_in(heading: Str) -> Names? {
-  parts = heading.words().list().map(word => Text(word))
+  parts = unshielded(heading).words().list().map(word => Text(word))
   at = try parts.find_where(word => is_versus(word))
   if at == 0 or at == parts.size - 1 { fail Mistake.unclear_names }
   Names { first: parts[..at].join(" "), second: parts[at + 1..].join(" ") }
@@ -142,18 +186,19 @@ fn cut_player(text: Str, names: Names) -> (Text, Seat)? {
 fn size_before_name(text: Str, name: Str) -> Int? {
   var before = text
   for word in name.split_in(dividers) {
-    if not word.is_empty() { before = cut_last_word(before.trim_end_chars(dividers)).0 }
+    if word.is_empty() { continue }
+    before = cut_last_word(unicode.split_suffix_where(before, c => c == ',' or c.is_space()).0).0
   }
 
   // The name is in the result's cell or fills its own, since "rob Ben" is a move.
   if ends_a_cell(text) and not ends_a_cell(before) { return none }
-  if is_same_name(tidy(text[before.size..]), name) { before.size } else { none }
+  if is_same_name(tidy(unshielded(text[before.size..])), name) { before.size } else { none }
 }
 
 fn ends_a_cell(text: Str) -> Bool { text.is_empty() or text.ends_with("\t") }
 
-fn moves_in(text: Str) -> Moves {
-  parts = split_moves(text)
+fn moves_in(text: Str, quoted: [Text]) -> Moves {
+  parts = split_moves(text, quoted)
   number = first_move_number(parts)
   if number is not none and number != 1 { fail Mistake.starts_midway }
   if number is not none and runs_into_another(text) { fail Mistake.two_games }
@@ -197,8 +242,8 @@ fn first_move_number(parts: [Text]) -> Int? {
 
 // Outside a row, commas let a move have several words, as in "take wood, build hut". One that has
 // no space after it is part of a move, as in "3,4 5,5", unless the moves have no spaces at all.
-fn split_moves(text: Str) -> List<Text> {
-  if cells_in(text) is some(cells) { return cells }
+fn split_moves(text: Str, quoted: [Text]) -> List<Text> {
+  if cells_in(text, quoted) is some(cells) { return cells }
   moves = without_tabs(text).trim_chars(dividers)
   divider = if moves.contains(", ") { ", " } else if moves.has(' ') { " " } else { "," }
   moves.split_text(divider).map(move => Text(move.trim()))
@@ -215,13 +260,17 @@ fn row_divider(before_result: Str) -> Text? {
   }
 }
 
-// Nothing can tell "chop wood,loss" from "e4 e5,loss", so a lone cell or a lone comma isn't enough.
-fn cells_in(text: Str) -> List<Text>? {
-  divider = try row_divider(text)
-  if text.count(",") == 1 and text.trim().ends_with(",") { return none }
-  row = if divider == "," { without_tabs(text) } else { Text(text) }
-  cells = row.split_text(divider).map(cell => Text(cell.trim())).filter(cell => not cell.is_empty())
-  if cells.size > 1 { cells } else { none }
+// Nothing can tell "chop wood,loss" from "e4 e5,loss", so a lone cell or a lone comma isn't enough,
+// unless a move was quoted.
+fn cells_in(text: Str, quoted: [Text]) -> List<Text>? {
+  cells = split_cells(text, try row_divider(text))
+  is_lone = cells.size <= 1 or (text.count(",") == 1 and text.trim().ends_with(","))
+  if is_lone and not cells.any(cell => was_quoted(cell, quoted)) { none } else { cells }
+}
+
+// The cell may have had the names before its move, or annotations.
+fn was_quoted(move: Str, quoted: [Text]) -> Bool {
+  quoted.any(cell => cell.ends_with(move) or cut_annotations(cell).0.ends_with(move))
 }
 
 fn without_tabs(text: Str) -> Text {

@@ -61,9 +61,10 @@ pub fn Record.goes_on_with(self, lines: [Str]) -> Bool {
   not is_break or (@is_in_comment and closes_comment(lines))
 }
 
-// A game on one line gives itself away by its names, or by numbering its moves from 1 again.
+// A game on one line gives itself away by its names, or by numbering its moves from 1 again, even
+// if its cells are quoted.
 fn Record.is_followed_by_game(self, text: Str) -> Bool {
-  played = text.cut_in(comment_openers).0
+  played = text.cut_in(comment_openers).0.replace(`"`, "")
   has_names = played.has(':') and unicode.words(played).any(word => is_versus(word))
   has_names or (opens_first_move(played) and not @moves.is_empty() and @variation_depth == 0)
 }

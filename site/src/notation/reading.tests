@@ -392,3 +392,43 @@ test "a row whose quoted cell isn't closed is left out, and the next is read" {
 }
 
 expect summary("chop wood\tfish\t win") == ["You/?: chop wood|fish > first"]
+
+test "a mark only opens a cell at its start, or after the names" {
+  expect summary(`"go" now,6" move,win`) == [`You/?: "go" now|6" move > first`]
+  expect summary(`plow, "fish, twice" ," win "`) == ["You/?: plow|fish, twice > first"]
+  expect summary(`Ada vs Ben: "fish, twice",plow,1-0`) == ["Ada/Ben: fish, twice|plow > first"]
+  expect summary("a,\"b\tc\twin") == [`You/?: a,"b|c > first`]
+}
+
+test "marks are part of their moves on a line that isn't a row" {
+  expect summary(each(`"e4" "e5" win`, `"e4", "e5", win`)) == [`You/?: "e4"|"e5" > first`]
+  expect summary(each(`"e4 e5 win`, `"e4, e5, win`)) == [`You/?: "e4|e5 > first`]
+}
+
+test "a lone move is only kept whole by its own marks" {
+  expect summary(each(`chop wood,"loss"`, `"",chop wood,loss`)) == ["You/?: chop|wood > second"]
+  expect summary(`"Ada vs Ben:",1. e4 e5,"{a, b}",1-0`) == ["Ada/Ben: e4|e5 > first"]
+  expect summary("\"Ada vs Ben:\"{each(",", "\t")}\"1-0\"") == ["Ada/Ben:  > first"]
+  expect summary("\"chop wood\"\tfish,\twin") == ["You/?: chop wood|fish, > first"]
+}
+
+expect summary(`"Ito, Ben vs Ada: e4",e5,"Ito, Ben lost"`) == ["Ito, Ben/Ada: e4|e5 > second"]
+
+test "marks don't hide a row's mistake" {
+  expect summary(`"Ada vs ada: e4",e5,1-0`) == ["line 1: same_names"]
+  expect summary("\"Game 7:\"\te4\te5\t1-0") == ["line 1: unclear_names"]
+  expect summary(`Ada vs Ben: e4,"e5,Ben won"`) == ["line 1: unclear_win"]
+  expect summary(each(`e4,"e5,win"`, `"e4","e5"`, "e4\t\"e5\twin\"")) == ["line 1: no_result"]
+  expect summary(each(`"e4","e5","win`, `a,"b,"c",win`, `a,"b"",win`, "a\t\"b\twin"))
+    == ["line 1: unclosed_cell"]
+}
+
+test "a comment may stand beside a quoted cell, and have marks of its own" {
+  expect summary(`1. plow {so,"},"fish, twice" {a},1-0`) == ["?/?: plow|fish, twice > first"]
+  expect summary(`"1. plow","{a} fish, twice","$2 1-0"`) == ["?/?: plow|fish, twice > first"]
+}
+
+test "a quoted row ends a PGN game that's cut short, as a plain one does" {
+  expect summary(lines([`[White "Ada"] 1. e4`, each("1. d4,d5,0-1", `"1. d4","d5","0-1"`)]))
+    == ["?/?: d4|d5 > second", "line 1: no_result"]
+}

@@ -13,6 +13,7 @@ pub table Mistake | advice: Str {
   two_games       | "It runs into another game. Begin each game on a new line."
   two_results     | "Its Result tag isn't the result that its moves end with."
   unclosed        | "Close each comment and variation on the line where it opens."
+  unclosed_cell   | "Close each quoted cell on the line where it opens."
   set_up          | "It starts from a position of its own, so it shares no beginning."
 }
 

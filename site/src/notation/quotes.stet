@@ -1,0 +1,85 @@
+// Takes a spreadsheet's quotation marks off a row, so that it's read by the same rules as any
+// other. The csv library doesn't fit, since a row may have marks that aren't a cell's.
+import ./words { is_versus, tidy }
+
+// This follows a comma that was quoted, and so divides nothing. It's a kind of space, so a line
+// that has been tidied has none of its own.
+const shield = "\u{2001}"
+
+pub data Row {
+  text: Text = "",
+  quoted_cells: List<Text> = [],
+  has_loose_mark: Bool = false,  // A mark that's outside any quoted cell.
+  has_unclosed_cell: Bool = false,
+}
+
+// The line has been tidied, and the divider is a comma or a tab.
+pub fn unquote(line: Str, divider: Str, trims_cells: Bool) -> Row {
+  var row = Row {}, rest = line
+  after_names = size_after_names(line)
+  while not rest.is_empty() {
+    cell = rest.cut_text(divider).0
+    if cell.trim_start().starts_with(`"`) {
+      indent = cell.cut('"').0
+      (inside, after) = cut_at_closing_mark(rest[indent.size + 1..])
+      if after is some(more) and more.cut_text(divider).0.is_blank() {
+        row.text.add(indent)
+        row.add_quoted(if trims_cells { inside.trim() } else { inside }, divider)
+        rest = more
+        continue
+      }
+
+      // A cell such as `"go" now` isn't in marks, but it leaves nothing open.
+      if after is none or inside.contains(divider) { row.has_unclosed_cell = true }
+    }
+
+    has_names = 0 < rest.size - after_names < cell.size
+    size = if has_names { rest.size - after_names } else { min(cell.size + 1, rest.size) }
+    if rest[..size].has('"') { row.has_loose_mark = true }
+    row.text.add(rest[..size])
+    rest = rest[size..]
+  }
+
+  Row { ..row, text: close_gaps(row.text) }
+}
+
+// The first move may be quoted by itself, after the names and their colon.
+fn size_after_names(line: Str) -> Int {
+  (heading, some(body)) = line.cut(':') else return line.size
+  if heading.words().any(word => is_versus(word)) { body.size } else { line.size }
+}
+
+fn cut_at_closing_mark(text: Str) -> (Str, Str?) {
+  var at = 0
+  while text.bytes[at..].find('"') is some(offset) {
+    at += offset
+    if not text[at..].starts_with(`""`) { return (text[..at], text[at + 1..]) }
+    at += 2
+  }
+
+  (text, none)
+}
+
+fn Row.add_quoted(edit self, inside: Str, divider: Str) {
+  cell = inside.replace(`""`, `"`).replace("\t", " ")
+  @text.add(if divider == "," { cell.replace(",", ",{shield}") } else { cell })
+  @quoted_cells.push(cell.trim())
+}
+
+// Tidies the text again, but by ASCII's spaces alone, which leaves the shields.
+fn close_gaps(text: Str) -> Text {
+  text.split('\t')
+    .map(cell => cell.words().list().join(" "))
+    .filter(cell => not cell.is_empty())
+    .join("\t")
+}
+
+// Splits at each divider that wasn't quoted, and skips the empty cells.
+pub fn split_cells(text: Str, divider: Str) -> List<Text> {
+  text.replace(",{shield}", shield)
+    .split_text(divider)
+    .map(cell => tidy(cell.replace(shield, ",")))
+    .filter(cell => not cell.is_empty())
+}
+
+pub fn unshielded(text: Str) -> Text { text.replace(",{shield}", shield).replace(shield, ",") }
