@@ -432,3 +432,20 @@ test "a quoted row ends a PGN game that's cut short, as a plain one does" {
   expect summary(lines([`[White "Ada"] 1. e4`, each("1. d4,d5,0-1", `"1. d4","d5","0-1"`)]))
     == ["?/?: d4|d5 > second", "line 1: no_result"]
 }
+
+test "the end of a broken game is left out with it" {
+  expect summary(lines(["1. e4 e5 2. Nf3", "Nc6 3. Bb5", "a6 1-0", "d4 d5 0-1"]))
+    == ["?/?: d4|d5 > second", "line 1: no_result", "line 2: no_result", "line 3: loose_end"]
+  expect summary(lines([`[White "Ada"]`, "1. e4 e5 2. Nf3", "", "Nc6 1-0"]))
+    == ["line 1: no_result", "line 4: loose_end"]
+}
+
+test "a game that can't be the end of the one before is still read" {
+  (text, game) = each(
+    ("1. e4 e5 2. Nf3\n1. d4 d5 0-1", "?/?: d4|d5 > second"),
+    ("1. e4 e5 2. Nf3\nAda vs Ben: d4 d5 0-1", "Ada/Ben: d4|d5 > second"),
+    ("1. e4 e5 2. Nf3\nchop wood, fish, win", "You/?: chop wood|fish > first"),
+    ("1. e4 e5 *\nd4 d5 0-1", "?/?: d4|d5 > second"),
+  )
+  expect summary(text) == [game, "line 1: no_result"]
+}
