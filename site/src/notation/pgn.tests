@@ -197,3 +197,52 @@ test "numbered moves are read the same with tags or without" (
     expect read_games("{heading}{text}0-1") == expected
   }
 }
+
+table Break | text: Str {
+  wrap      | "\n"
+  paragraph | "\r\n \r\n"
+  note      | "\n\n# A note, and a 0-1\n\n"
+}
+
+table Heading | text: Str {
+  bare        | ""
+  names       | "Ada vs Ben: "
+  same_names  | "Ada vs ada: "
+  title       | "Game 7: "
+  tags        | "[White \"Ada\"]\n[Result \"1-0\"]\n\n"
+}
+
+// None of these is the game's own result, names or first move.
+table Aside | text: Str {
+  nothing   | ""
+  result    | ` {1-0 or * soon}`
+  names     | ` {as in Cy vs Di: 1. d4}`
+  number    | ` {not 1. d4}`
+  variation | " (1... c5 0-1)"
+}
+
+test "wherever a numbered game is broken in two, its end is never a game of its own" (
+  turns: List<(Move, Aside)>,
+  cut: u8,
+  heading: Heading,
+  gap: Break,
+) {
+  var words: List<Text> = ["1. e4", "e5"]
+  for at, (move, aside) in turns {
+    if at % 2 == 0 { words.push("{at / 2 + 2}.") }
+    words.push("{move.text}{aside.text}")
+  }
+
+  words.push("1-0")
+  at = words.size - 1 - Int(cut) % (words.size - 1)
+  for divider in [" ", ", ", ",", "\t"] {
+    if heading == :tags and divider != " " { continue }
+    reading = read_games(
+      "{heading.text}{words[..at].join(divider)}{gap.text}{words[at..].join(divider)}\nd4 d5 0-1"
+    )
+    is_whole = heading == :tags and gap == :wrap
+    expect reading.games.map(game => game.moves.first() else "none").join(" ")
+      == if is_whole { "e4 d4" } else { "d4" }
+    expect reading.problems.size == if is_whole { 0 } else { 2 }
+  }
+}
