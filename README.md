@@ -15,7 +15,6 @@ Each of these can give a figure that misleads, with no warning. The brief doesn'
 
 2. **Should PGN of different games or variants be mixed?** It is, unless a game has a position of its own. White is always taken to have moved first, which is wrong for Go or Othello.
 4. **Should the page guess at words that aren't moves?** A date before the moves, `+-` and the numbers in `1 e4 e5 2 Nf3` all become moves. And if a line's first move with a number and a dot is like `1.5k`, it's taken for move 1, `5k`.
-5. **Should the end of a broken game be left out with it?** If a game without tags wraps, or PGN has a blank line among its moves, the first part is reported. But a last part with no move number, such as `Kf8 1-0`, is counted as a game under Anyone.
 
 ## Using it
 
@@ -71,13 +70,19 @@ On a line whose moves are numbered from 1, these are skipped, as they are under 
 - **A variation** is a round bracket that opens with a move number, such as `(1... c5)`, up to the bracket that closes it. Other round brackets are part of their move, as in `13/7(2)` and `(3.5,4.5)`.
 - **A mark** is a `$` and a number, such as `$2`, or any `!` or `?` at the end of a move. The dots in `1. ... e5` are skipped too.
 
-A line with a comment or a variation that isn't closed is left out, and the next is read as usual. Annotations may also stand among the names or after the result. They're skipped before the line is divided, so one in a cell of its own leaves that cell empty. In `a,{note} b`, the comma counts as having a space after it, unless another comma on the line has none.
+A line with a comment or a variation that isn't closed is left out, and that doesn't run on into the next. Annotations may also stand among the names or after the result. They're skipped before the line is divided, so one in a cell of its own leaves that cell empty. In `a,{note} b`, the comma counts as having a space after it, unless another comma on the line has none.
 
 ### PGN
 
 - Tags may share a line with each other, or with the moves. A line that begins with `%` is a note there too.
 - A game's moves run to its result, which has to agree with its Result tag. A remark after that on the same line is skipped, unless it has a score, a move number, a tag or "vs", when it's reported as a second game.
 - A game with no result is reported. It stops at a blank line after its moves have begun, at the next tags, or at a line that has names or begins again from `1.`. Any other line before then is taken for more of it.
+
+### The end of a broken game
+
+A game without tags may wrap, and PGN may have a blank line among its moves. So when a record with move numbers breaks off before any result or `*`, the page looks at the next line that isn't blank or a note. If that ends in a score such as `1-0`, and has no names, tags or move numbered 1, it's left out too, with a reason.
+
+A score anywhere in the record is a result, but a word such as `draw` is one only at the end. What's in a comment or a variation doesn't count, except for a score that ends a line without tags.
 
 ### Games that are there twice
 

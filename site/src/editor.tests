@@ -128,8 +128,16 @@ test "adding games keeps the side that was chosen" {
 test "what's added doesn't run into an unfinished PGN game" {
   tab = open_tab("/")
   paste_games(tab, "c4 1-0\n[Event \"x\"]\n1. e4")
-  tab.paste(css(".nautilus"), "d4 0-1")
+  tab.paste(css(".nautilus"), "d4 loss")
   expect tab.texts(css(".verdict p")) == ["2 games read, and 1 left out"]
+}
+
+test "what's added is left out with a reason, if it looks like an unfinished game's end" {
+  tab = helpers.open_with("c4 1-0\n[Event \"x\"]\n1. e4")
+  tab.paste(css(".nautilus"), "d4 0-1")
+  expect tab.texts(css(".verdict p")) == ["1 game read, and 2 left out"]
+  expect tab.texts(css(".verdict li")).last()
+    == "Line 5: It looks like the end of the game above. Join them, or number its moves from 1."
 }
 
 test "a paste is added once, and a blank one is ignored" {

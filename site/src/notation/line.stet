@@ -11,6 +11,8 @@ import ./words {
 // Whose game it is, if it has no names and ends with a word such as "win".
 const writer = "You"
 
+const cell_starts = ascii_set(",:")
+
 data Names { first: Text, second: Text }
 
 // A line without its result. The moves are as they were written, up to the result's first letter.
@@ -29,6 +31,29 @@ pub fn read_line(text: Str, line: Int) -> Game {
   if row.has_unclosed_cell { fail Mistake.unclosed_cell }
   Entry { first, second, moves, winner, is_order_known } = entry_in(main_line(row))
   Game(line, first, second, moves_in(moves, row.quoted_cells), winner, is_order_known)
+}
+
+// Whether the line has move numbers, and stops before any result or *.
+pub fn breaks_off(text: Str) -> Bool {
+  (played, unclosed) = cut_annotations(row_in(tidy_keeping_tabs(text)).text)
+  body = cut_names(played).1 catch _ { played }
+  has_ended = is_result(cut_last_word(body.trim_chars(dividers)).1)
+    or body.split_in(dividers)
+      .any(word => word == "*" or score_of(word.trim_suffix(".")) is not none)
+    or score_of(cut_last_word(unclosed else "").1) is not none
+
+  // With no result, there's no telling whether it's a row.
+  not has_ended and split_moves(body, []).any(part => {
+    part.split_in(cell_starts).any(cell => cut_move_number(cell.trim()).0 is not none)
+  })
+}
+
+// Whether the line ends in a score, and has nothing that begins a game: names, tags or a move 1.
+pub fn is_only_an_end(text: Str) -> Bool {
+  row = row_in(tidy_keeping_tabs(text))
+  played = cut_annotations(row.text).0
+  entry = entry_in(played) catch _ { return false }
+  entry.first is none and not has_tag(played) and not is_numbered(played, row.quoted_cells)
 }
 
 fn tidy_keeping_tabs(text: Str) -> Text {

@@ -79,10 +79,10 @@ fn closes_comment(lines: [Str]) -> Bool {
   false
 }
 
+fn Record.is_aside(self, text: Str) -> Bool { not @is_in_comment and is_any_note(text) }
+
 // A note may stand among the moves, and so may one of PGN's own, which begins with %.
-fn Record.is_aside(self, text: Str) -> Bool {
-  not @is_in_comment and (is_note(text) or text.starts_with("%"))
-}
+pub fn is_any_note(text: Str) -> Bool { is_note(text) or text.starts_with("%") }
 
 fn Record.takes_tag(self, name: Str) -> Bool {
   not @has_movetext and not @is_in_comment and not @tags.has(name)
@@ -134,6 +134,9 @@ fn Record.add_word(edit self, word: Str) {
   move = bare_move(word)
   if not @is_over and not move.is_empty() and not move.starts_with("$") { @moves.push(move) }
 }
+
+// Whether it has move numbers, and stops before any result or *.
+pub fn Record.breaks_off(self) -> Bool { @first_number is not none and not @is_over }
 
 pub fn Record.game(self) -> Game {
   if @runs_into_another() { fail Mistake.two_games }

@@ -2,7 +2,7 @@
 import unicode
 import ../rules/copies { has_no_copies, without_copies }
 import ../rules/games { Game, are_one_player, key_of }
-import ./line { read_line }
+import ./line { breaks_off, is_only_an_end, read_line }
 import ./pgn
 import ./words { Mistake, is_note }
 
@@ -18,12 +18,12 @@ pub fn read_games(text: Str) -> Reading {
   claim every problem in result.problems { 1 <= problem.line <= text.lines().size }
 
   lines = text.lines().map(line => unicode.trim_where(line, is_padding))
-  var reading = Reading {}, at = 0
+  var reading = Reading {}, at = 0, sequel: Int? = none
   while at < lines.size {
     invariant 0 <= at and every game in reading.games { game.line <= at }
 
     number = at + 1
-    game = read_record(lines, edit at) catch mistake {
+    game = read_record(lines, edit at, edit sequel) catch mistake {
       reading.problems.push(Problem { line: number, mistake })
       continue
     }
@@ -37,14 +37,21 @@ pub fn read_games(text: Str) -> Reading {
 }
 
 // Moves past the record that starts here, even if it's wrong. A blank line or a note has no game.
-fn read_record(lines: [Str], edit at: Int) -> Game? {
+// The sequel is the line where a record that broke off would have gone on.
+fn read_record(lines: [Str], edit at: Int, edit sequel: Int?) -> Game? {
   claim at > old at
   claim if succeeds and result is some(game) { game.line == old at + 1 }
 
-  text = lines[at]
+  (text, is_sequel) = (lines[at], sequel == at)
   at += 1
   if text.is_empty() or is_note(text) { return none }
-  if not pgn.begins_with_tag(text) { return read_line(text, at) }
+  if not pgn.begins_with_tag(text) {
+    if is_sequel and is_only_an_end(text) { fail Mistake.loose_end }
+    return read_line(text, at) catch mistake {
+      if breaks_off(text) { sequel = next_line(lines, at, is_note) }
+      fail mistake
+    }
+  }
 
   var record = pgn.Record(at)
   record.add_line(text)
@@ -53,7 +60,12 @@ fn read_record(lines: [Str], edit at: Int) -> Game? {
     at += 1
   }
 
+  if record.breaks_off() { sequel = next_line(lines, at, pgn.is_any_note) }
   record.game()
+}
+
+fn next_line(lines: [Str], from: Int, is_skipped: fn(Str) -> Bool) -> Int? {
+  from + (try lines[from..].find_where(text => not text.is_empty() and not is_skipped(text)))
 }
 
 // A file may begin with a byte order mark, and text from a web page may have no-break spaces.

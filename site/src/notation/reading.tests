@@ -145,8 +145,10 @@ test "a PGN game that's unfinished doesn't spoil the next" {
   ending = each("*", "", "\{ never closed", "( e5")
   text = lines([`[White "Ada"]`, "1. e4 {ending}", `[White "?"]`, `[Black "Cy"]`, "1. d4 1/2-1/2"])
   expect summary(text) == ["?/Cy: d4 > draw", "line 1: no_result"]
-  expect summary(lines([`[White "Ada"]`, "1. e4", "", "d4 1-0"]))
+  expect summary(lines([`[White "Ada"]`, "1. e4", "", "1. d4 1-0"]))
     == ["?/?: d4 > first", "line 1: no_result"]
+  expect summary(lines([`[White "Ada"]`, "1. e4", "", "d4 1-0"]))
+    == ["line 1: no_result", "line 4: loose_end"]
 }
 
 test "a PGN game from a set-up position, or against oneself, is left out" {
@@ -448,4 +450,31 @@ test "a game that can't be the end of the one before is still read" {
     ("1. e4 e5 *\nd4 d5 0-1", "?/?: d4|d5 > second"),
   )
   expect summary(text) == [game, "line 1: no_result"]
+}
+
+test "a record only breaks off if it has move numbers, and no result" {
+  record = each(
+    "e4 e5",
+    "pay 1.5k, bid",
+    "1. FC vs Ben: e4",
+    "1. e4 e5 Black won",
+    "1. e4 e5 1-0. On time",
+    "1. e4 * adjourned",
+    "1. e4 e5 win,,",
+    `1. e4 {never closed e5 1-0`,
+    `"1. e4","*"`,
+    "[White \"Ada\"] e4 e5\n",
+    "1. e4\ne5",
+  )
+  expect summary("{record}\nd4 d5 0-1")[0] == "?/?: d4|d5 > second"
+}
+
+test "a game may break off in a comment, or among quoted cells" {
+  text = each(
+    "1. e4 \{an easy win\nfor Ada} e5 1-0",
+    lines([`"1. e4","e5"`, `"Nf3","1-0",""`]),
+    "1. fish, draw a card,\nplow, ½-½.",
+    "[White \"Ada\"] 1. e4\n\n% A note\ne5 1-0",
+  )
+  expect read_games(text).games == [] and read_games(text).problems.last()?.mistake == :loose_end
 }

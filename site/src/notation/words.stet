@@ -10,6 +10,7 @@ pub table Mistake | advice: Str {
   same_names      | "Its two players have the same name."
   unclear_win     | "Say who won, as in “Ada won”, or 1-0 if the first player did."
   starts_midway   | "Its moves aren't numbered from 1. Without tags, keep each game on one line."
+  loose_end       | "It looks like the end of the game above. Join them, or number its moves from 1."
   two_games       | "It runs into another game. Begin each game on a new line."
   two_results     | "Its Result tag isn't the result that its moves end with."
   unclosed        | "Close each comment and variation on the line where it opens."
