@@ -58,3 +58,15 @@ test "games with no full date all count, and the dialog says how many are alike"
   expect verdict(tab)
     == ["2 games read", "1 game with no full date is like an earlier game, and is counted."]
 }
+
+test "variants are all counted, and the dialog says that they're mixed" {
+  standard =
+    "[Variant \"Standard\"] 1. d4 1-0\n[Variant \"standard\"] 1. c4 1-0\n[Event \"x\"] 1. b4 1-0"
+  tab = open_with("[Variant \"Crazyhouse\"] 1. e4 1-0\n{standard}")
+  expect chambers(tab).size == 4
+  tab.click("Edit my games")
+  expect verdict(tab)
+    == ["4 games read", "The PGN games mix variants: Standard (3 games), Crazyhouse (1 game)."]
+  tab.type("Games", standard)
+  expect verdict(tab) == ["3 games read"]
+}
