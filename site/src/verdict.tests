@@ -1,4 +1,5 @@
 // Reads back what the dialog says of the games that it counts.
+import random
 import test_tabs { BrowserTab, css }
 import ./helpers { chambers, open_with }
 
@@ -69,4 +70,37 @@ test "variants are all counted, and the dialog says that they're mixed" {
     == ["4 games read", "The PGN games mix variants: Standard (3 games), Crazyhouse (1 game)."]
   tab.type("Games", standard)
   expect verdict(tab) == ["3 games read"]
+}
+
+table Tagged  | text: Str                 | variant: Str {
+  untagged    | ""                        | "Standard"
+  blank       | `[Variant " "]`           | "Standard"
+  standard    | `[Variant "STANDARD"]`    | "Standard"
+  atomic      | `[Variant "atomic"]`      | "atomic"
+  crazyhouse  | `[Variant "Crazyhouse"]`  | "Crazyhouse"
+  three_check | `[Variant "Three-check"]` | "Three-check"
+}
+
+test "any mix of variants is named in order, with just the PGN games that are counted" {
+  set_time_limit(180s)
+  tab = open_with("e4 win")
+  tab.click("Edit my games")
+  var rng = random.new(4)
+  for _ in 0..20 {
+    tags = List.filled_by(rng.below(7), _ => Tagged.all[rng.below(Tagged.all.size)])
+    var text = "e4 win\n[Variant \"Unfinished\"] 1. e4 *\n"
+    for round, tag in tags {
+      game = "[Date \"2026.11.01\"] [Round \"{round}\"] 1. e4 1-0\n"
+      text.add("{tag.text}{game}[Variant \"Copied\"]{game}")
+    }
+
+    counts = ["atomic", "Crazyhouse", "Standard", "Three-check"]
+      .map(name => (Text(name), tags.count(tag => tag.variant == name)))
+      .filter(((_, count)) => count > 0)
+      .sorted_by(((_, count)) => -count)
+      .map(((name, count)) => "{name} ({count.with_noun("game", "games")})")
+    tab.type("Games", text)
+    expect verdict(tab).filter(line => line.contains("variants")).join("")
+      == if counts.size > 1 { "The PGN games mix variants: {counts.join(", ")}." } else { "" }
+  }
 }
