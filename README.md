@@ -9,12 +9,14 @@ It's written in Stet, whose pages are experimental, and has only been tried in C
     stet prove          # proves the claims
     stet release        # writes the site to site/dist
 
-## Questions for the owner
+## Limits
 
-Each of these can give a figure that misleads, with no warning. The brief doesn't settle them.
+Each of these can give a figure that misleads, with no warning.
 
-2. **Should PGN of different games or variants be mixed?** It is, unless a game has a position of its own. White is always taken to have moved first, which is wrong for Go or Othello.
-4. **Should the page guess at words that aren't moves?** A date before the moves, `+-` and the numbers in `1 e4 e5 2 Nf3` all become moves. And if a line's first move with a number and a dot is like `1.5k`, it's taken for move 1, `5k`.
+- **White is taken to move first,** which is wrong for Go or Othello.
+- **Unquoted, `chop wood,loss` is two moves,** even among rows where `chop wood` is one.
+- **A wrapped game with no numbers can't be recognized,** so its last line counts as a game. So does one that has a move numbered 1, such as `1... e5 1-0`, or ends in a word such as `win`, or follows a middle line with no number.
+- **The page doesn't guess at words that aren't moves.** A date before the moves, `+-` and the numbers in `1 e4 e5 2 Nf3` all become moves. And if a line's first move with a number and a dot is like `1.5k`, it's taken for move 1, `5k`.
 
 ## Using it
 
@@ -76,6 +78,7 @@ A line with a comment or a variation that isn't closed is left out, and that doe
 
 - Tags may share a line with each other, or with the moves. A line that begins with `%` is a note there too.
 - A game's moves run to its result, which has to agree with its Result tag. A remark after that on the same line is skipped, unless it has a score, a move number, a tag or "vs", when it's reported as a second game.
+- Games of every Variant are counted together. If the counted PGN games have more than one, the dialog names each with its number of games, most first and then by name. Case doesn't matter, even to that order. A game whose Variant is missing, blank or `?` is Standard.
 - A game with no result is reported. It stops at a blank line after its moves have begun, at the next tags, or at a line that has names or begins again from `1.`. Any other line before then is taken for more of it.
 
 ### The end of a broken game

@@ -7,6 +7,7 @@ import ./journey
 import ./library
 import ./notation/reading { Problem, read_games }
 import ./rules/copies { count_lookalikes }
+import ./rules/variants { variants_of }
 
 const example = "Ada vs Ben: e4 e5 Nf3 Nc6 1-0\nBen vs Ada: d4 d5 c4 draw"
 
@@ -16,6 +17,7 @@ var began_as = ""
 
 pub live reading = read_games(@text)
 pub live lookalikes = count_lookalikes(@reading.games)
+pub live variants = variants_of(@reading.games)
 
 // An empty text can be saved too, which is how you remove your games.
 pub live can_save = if @text.is_blank() {

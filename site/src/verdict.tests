@@ -70,6 +70,8 @@ test "variants are all counted, and the dialog says that they're mixed" {
     == ["4 games read", "The PGN games mix variants: Standard (3 games), Crazyhouse (1 game)."]
   tab.type("Games", standard)
   expect verdict(tab) == ["3 games read"]
+  tab.type("Games", "{standard}\n[Variant \"Horde\"] 1. a4 1-0\n[Variant \"HORDE\"] 1. h4 1-0")
+  expect verdict(tab)[1] == "The PGN games mix variants: Standard (3 games), Horde (2 games)."
 }
 
 table Tagged  | text: Str                 | variant: Str {

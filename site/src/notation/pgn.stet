@@ -9,6 +9,7 @@ import ./words {
 }
 
 const usual_chess_position = "rnbqkbnr/pppppppp/8/8/8/8/PPPPPPPP/RNBQKBNR w KQkq - 0 1"
+const usual_variant = "Standard"
 const comment_openers = ascii_set("\{;")
 const date_dividers = ascii_set(".-/")
 const braces = ascii_set("\{}")
@@ -147,12 +148,25 @@ pub fn Record.game(self) -> Game {
 
   if @tags.has("FEN") and @tags.get("FEN") != usual_chess_position { fail Mistake.set_up }
   if (@first_number else 1) != 1 { fail Mistake.starts_midway }
-  (first, second) = (@player("White"), @player("Black"))
+  (first, second) = (@name_in("White"), @name_in("Black"))
   if first is some(one) and second is some(other) and is_same_name(one, other) {
     fail Mistake.same_names
   }
 
-  Game(@line, first, second, Frozen.of(@moves), score.winner, occasion: @occasion())
+  Game(
+    @line,
+    first,
+    second,
+    Frozen.of(@moves),
+    score.winner,
+    occasion: @occasion(),
+    variant: @variant(),
+  )
+}
+
+fn Record.variant(self) -> Text {
+  name = @name_in("Variant") else return usual_variant
+  if is_same_name(name, usual_variant) { usual_variant } else { name }
 }
 
 fn Record.occasion(self) -> Occasion? {
@@ -185,7 +199,7 @@ fn Record.runs_into_another(self) -> Bool {
     }))
 }
 
-fn Record.player(self, tag: Str) -> Text? {
+fn Record.name_in(self, tag: Str) -> Text? {
   name = tidy(try @tags.get(tag))
   if name.is_empty() or name == "?" { none } else { name }
 }

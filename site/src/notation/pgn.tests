@@ -98,7 +98,9 @@ test "each game of a PGN file is read back, or reported" (file: List<Drawn>) {
       expected.problems.push(Problem { line, mistake: :same_names })
     } else {
       moves = drawn.moves.map(((move, _)) => Text(move.text))
-      expected.games.push(Game(line, first, second, Frozen.of(moves), drawn.ending.winner))
+      expected.games.push(
+        Game(line, first, second, Frozen.of(moves), drawn.ending.winner, variant: "Standard")
+      )
     }
   }
 
@@ -187,13 +189,14 @@ test "numbered moves are read the same with tags or without" (
     moves += [Text(move.text), Text(answer.text)]
   }
 
-  expected = if is_midway and not turns.is_empty() {
-    Reading { problems: [Problem { line: 1, mistake: :starts_midway }] }
-  } else {
-    Reading { games: [Game(1, "Ada", "Ben", Frozen.of(moves), :second)] }
-  }
-
   for heading in ["Ada vs Ben: ", "[White \"Ada\"]\n[Black \"Ben\"]\n"] {
+    variant: Text? = if heading.starts_with("[") { "Standard" } else { none }
+    expected = if is_midway and not turns.is_empty() {
+      Reading { problems: [Problem { line: 1, mistake: :starts_midway }] }
+    } else {
+      Reading { games: [Game(1, "Ada", "Ben", Frozen.of(moves), :second, variant: variant)] }
+    }
+
     expect read_games("{heading}{text}0-1") == expected
   }
 }

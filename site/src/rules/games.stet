@@ -20,6 +20,7 @@ pub type Game {
   // A record such as "e4 e5 win" says how its writer did, but not whether they moved first.
   pub readonly is_order_known: Bool,
   pub readonly occasion: Occasion?,
+  pub readonly variant: Text?,  // Only a PGN game has one.
 }
   // Nobody is on both sides, or one game would be both their win and their loss.
   claim not are_one_player(@first, @second)
@@ -76,10 +77,11 @@ pub fn Game.new(
   winner: Seat?,
   is_order_known: Bool = true,
   take occasion: Occasion? = none,
+  take variant: Text? = none,
 ) -> Game {
   proved require not are_one_player(first, second)
 
-  Game { line, first, second, moves, winner, is_order_known, occasion }
+  Game { line, first, second, moves, winner, is_order_known, occasion, variant }
 }
 
 pub fn Game.rename(edit self, take first: Text?, take second: Text?) {

@@ -98,4 +98,9 @@ view Remarks() {
       "{games} with no full date {verb} like an earlier game, and {verb} counted."
     </p>
   }
+  if editor.variants.size > 1 {
+    counts =
+      editor.variants.map(variant => "{variant.name} ({variant.games.with_noun("game", "games")})")
+    <p class="remark">"The PGN games mix variants: {counts.join(", ")}."</p>
+  }
 }
