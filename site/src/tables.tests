@@ -18,3 +18,45 @@ test "a move that's chosen from page 2 shows the first page of its replies" {
   tab.back()
   expect first_cell(tab) == "a01"
 }
+
+type Change = unfurl | step_back | browser_back | seat | player | collection | added_game
+
+// Each side has 30 first moves, and 30 replies to m01, so each table has a second page.
+fn wide_record() -> Text {
+  lines = List.filled_by(30, at => "m{(at + 1).zero_pad(2)}").flat_map(move => {
+    ["Ada vs Ben", "Ben vs Ada"].map(names => "{names}: {move} draw\n{names}: m01 {move} draw")
+  })
+
+  lines.join("\n")
+}
+
+test "each table returns to its first page after any change, and keeps its sorting" {
+  set_time_limit(240s)
+  (list, column) = each(("Next moves", "Move"), ("Games here", "Line"))
+  tab = open_with(wide_record())
+  tab.click(list)
+  for _ in 0..2 { tab.click(column) }
+  for change in Change.all {
+    tab.click("Page 2")
+    expect tab.texts(css(".lists [aria-current=page]")) == ["2"]
+    match change {
+      :unfurl => tab.press_in("m01: 62 games, 50%", "enter")
+      :step_back => tab.click("Back one move")
+      :browser_back => tab.back()
+      :seat => tab.click("Moving second")
+      :player => tab.type("Results for", "Ben (120 games)")
+      :collection => for title in ["Sample: chess club", "My games"] {
+        tab.type("Collection", title)
+      }
+      :added_game => {
+        tab.paste(css(".nautilus"), "Ada vs Ben: m02 1-0")
+        tab.click("Grow the shell")
+      }
+    }
+
+    expect (change, tab.texts(css(".lists [aria-current=page]")).join("")) == (change, "1")
+    expect tab.texts(css("th[aria-sort=descending]")) == [column]
+  }
+
+  expect first_cell(tab) == if column == "Move" { "m30" } else { "122" }
+}
