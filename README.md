@@ -20,7 +20,7 @@ Each of these can give a figure that misleads, with no warning.
 
 ## Using it
 
-The page opens on a sample, whose results are made up. Choose **Paste your games**, or just paste onto the page. Then choose whose results to see, point at a chamber for its figures, and click it to unfurl it. The heart, the trail above the shell and the browser's Back all lead back. Beside the shell are the next moves, the pearls with their settings, and the games behind each count.
+The page opens on a sample, whose results are made up. Choose **Paste your games**, or just paste onto the page. Then choose whose results to see, point at a chamber for its figures, and click it to unfurl it. The heart, the trail above the shell and the browser's Back all lead back. Beside the shell are the next moves, the pearls with their settings, and the games behind each count. Both tables return to their first page when the heart, the side, the collection or its games change, and keep their sorting.
 
 Write one game to a line, or paste PGN or a spreadsheet's rows, or add a file of any of them.
 

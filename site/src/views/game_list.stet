@@ -4,6 +4,7 @@ import extra/data_table
 import ../journey
 import ../rules/games { Outcome, Play }
 import ./figures { moves_text }
+import ./paging { paging }
 
 const moves_previewed = 3
 
@@ -42,7 +43,8 @@ pub view GameList() {
     data_table.column("outcome", "Result"),
   ]
 
-  live table = data_table.table(@rows, row => "{row.line}", @columns)
+  live pages = paging()
+  live table = data_table.table(@rows, row => "{row.line}", @columns, @pages.query, on.query: @pages.show(value))
 
   <data_table.Table table={@table} label="Games here" cards={false} empty="There are no games.">
     view cell(row, field) {

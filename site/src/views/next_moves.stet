@@ -5,6 +5,7 @@ import ../journey
 import ../rules/tally { Tally }
 import ../spotlight
 import ./figures { ResultsBar, Score }
+import ./paging { paging }
 
 data NextMove { move: Text, games: Int, score: F64, wins: Size, draws: Size, losses: Size }
 
@@ -31,7 +32,8 @@ pub view NextMoves() {
     data_table.column("results", "Results", sortable: false, has_data: false),
     data_table.column("score", "Score", numeric: true),
   ]
-  live table = data_table.table(@rows, row => row.move, @columns, default_sort: "-games")
+  live pages = paging()
+  live table = data_table.table(@rows, row => row.move, @columns, @pages.query, default_sort: "-games", on.query: @pages.show(value))
 
   <data_table.Table
     table={@table}
