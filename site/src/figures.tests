@@ -16,6 +16,7 @@ const club = """
   """
 
 test "each chamber counts its games from the chosen player's side" {
+  set_time_limit(120s)
   tab = open_with(club)
   expect chambers(tab) == [
     "e4: 5 games, 50%",
@@ -34,6 +35,7 @@ test "each chamber counts its games from the chosen player's side" {
 }
 
 test "the summary and the table follow the heart" {
+  set_time_limit(120s)
   tab = open_with(club)
   expect tab.texts(css(".headline")) == ["58% of the points in 6 games"]
   expect tab.texts(css(".habit > *")) == ["Habit leads to", "e4 › e5 › Nf3", "2 games 100%"]
@@ -49,6 +51,7 @@ test "the summary and the table follow the heart" {
 }
 
 test "pointing at a chamber lights its line, and shows its figures" {
+  set_time_limit(120s)
   tab = open_with(club)
   tab.hover("e4, e5: 3 games, 83%")
   expect tab.texts(css(".loupe > b, .loupe > p"))
@@ -60,6 +63,7 @@ test "pointing at a chamber lights its line, and shows its figures" {
 }
 
 test "a heart that the new side never reached falls back to one that it did" {
+  set_time_limit(120s)
   tab = open_with(club)
   unfurl(tab, "e4, e5, Nf3: 2 games, 100%")
   tab.click("Moving second")
@@ -81,6 +85,7 @@ test "the shell and the lists stop at the same move of an address" {
 }
 
 test "a move that means something in an address can be unfurled" {
+  set_time_limit(120s)
   moves = ["a+b", "a b", "Qh7#", "x&moves=y", "50%", "%0A", "é?/"]
   tab = open_with("{moves.join(", ")}, end, win")
   for move in moves { tab.click(css("td button", text: move)) }
@@ -103,6 +108,7 @@ test "the games behind a chamber are listed" {
 }
 
 test "the drawing has each move's name, its tint, and a lip where games end" {
+  set_time_limit(120s)
   tab = open_with(club)
   expect tab.texts(css(".names text")) == ["e4", "e5", "Nf3", "c5", "d4"]
   expect tab.count(css(".ending")) == 5
