@@ -105,6 +105,7 @@ The claims are in site/src/rules, and a few are in site/src/notation. They hold 
 | The shell leaves nothing out, and shows nothing twice. | A played sequence has just one chamber if it's within the rings and has at least 1 in 400 of the heart's games, and no other has one. Laid out along a row of the games, each chamber is within the one that it flares from, and clear of its neighbors and of the games that end. | The number of rings, and turning that row into a spiral with true areas. |
 | The shell and the lists beside it are about the same games. | The heart is the longest beginning of the moves in the address that the side has played, and the trail has each step to it. The lists stop at the same move, with the same results. | Keeping the moves in the address, and that the page gives both the same games and moves. |
 | Results are shown from the selected player's side. | Each game that they played, from the chosen seat if there is one, is counted once, and no other is. It's a win just if they won, and a draw just if nobody did. The side that's asked for is shown if it has games, and a player who has any is never swapped for another, even if the case of their name changes. | Which side is chosen at first, and that the page still asks for it after a reload, a change of games or Undo. |
+| A dated game counts once. | No two counted games are the same game. The step that skips copies keeps just the first of each, in order, so it gives the same games after you add ones that you have. It only skips a game for one with the same players, moves, result, date and other four tags. | Reading those tags, what makes a date full, that every game that's read reaches that step, and the dialog's numbers of copies, like games and variants. |
 | A name means one player. | No game has one name on both sides, and each player has one spelling, whatever the case. The count beside a name is that player's games. | That a game with one name on both sides is reported, and that the first spelling is the one kept. |
 | A pearl appears only where both compared moves have enough recorded games. | Its two moves follow the same beginning, each has at least the number of games that you asked for, and their results are exact. The move that's called better scored more, by at least the gap that you asked for. | The two settings, and where the beads are drawn. |
 | No pearl is missed. | From the heart onward, each fork with such a pair has just one pearl. It's for the highest and the lowest scores among the moves with enough games. The pearls are in order, and ties go as [Ties](#ties) says. | That the list shows them all. |
@@ -113,7 +114,7 @@ The claims are in site/src/rules, and a few are in site/src/notation. They hold 
 
 The proofs stop in these places:
 
-- **Reading.** Besides the rule about names, it's proved that no two games come from the same line, and that a report points at a line of the text. Which moves, players and winner a record has, and that no record is dropped in silence, are only tested. Generated games are tested to read the same with commas or tabs, with or without annotations, as PGN, and after a PGN game that's cut short.
+- **Reading.** Besides the rule about names, it's proved that no two games come from the same line, and that a report points at a line of the text. Which moves, players and winner a record has, and that no record is dropped in silence, are only tested. Generated games are tested to read the same with commas or tabs, with or without annotations or quoted cells, as PGN, and after a PGN game that's cut short. They're also broken in two, to test that the end isn't counted.
 - **The page.** No claim covers what it draws or saves, or what it passes to the rules. The page tests read back its figures against answers that were worked out by hand, and one uses 3,000 full-length games.
 - **Calls that don't finish.** No claim says that a call ends or never panics. Sums and indexes that the compiler can't prove safe are checked as the page runs, and so are the ranges of the pearls' two settings.
 
@@ -139,8 +140,8 @@ Names go by their characters' codes, so `Nf3` is before `a10`, which is before `
 
 | In site/src | What it has |
 |-|-|
-| rules/ | Games, sides, tallies, branches, pearls and chambers, with their claims. standing.stet is only for proofs |
-| notation/ | Reading lines, their annotations, and PGN |
+| rules/ | Games, copies, variants, sides, tallies, branches, pearls and chambers, with their claims. standing.stet is only for proofs |
+| notation/ | Reading lines, their annotations and quoted cells, and PGN |
 | drawing/ | The spiral's geometry, the camera that unfurls it, names and colors |
 | samples/ | The two made-up collections |
 | views/ | The markup, each file with its styles |

@@ -95,6 +95,7 @@ spec fn is_respelled(game: Game, written: Game) -> Bool {
     and game.winner == written.winner
     and game.is_order_known == written.is_order_known
     and game.occasion == written.occasion
+    and game.variant == written.variant
 }
 
 spec fn is_listed(name: Text?, spellings: Map<Text, Text>) -> Bool {

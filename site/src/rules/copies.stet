@@ -3,7 +3,7 @@ import unicode
 import ./games { Game, Moves, Occasion, Seat, key_of }
 
 // Two short games can really be alike, so it takes a full date to tell that they're the same.
-pub spec fn is_same_game(one: Game, other: Game) -> Bool {
+spec fn is_same_game(one: Game, other: Game) -> Bool {
   one.occasion is not none and one.occasion == other.occasion and are_alike(one, other)
 }
 
@@ -30,7 +30,16 @@ spec fn first_copies(games: [Game]) -> [Game] {
 
 data Likeness { first: Text?, second: Text?, moves: Moves, winner: Seat? }
 
+spec fn describes(look: Likeness, game: Game) -> Bool {
+  look.first == key_of(game.first)
+    and look.second == key_of(game.second)
+    and look.moves == game.moves
+    and look.winner == game.winner
+}
+
 fn likeness(game: Game) -> Likeness {
+  claim describes(result, game)
+
   Likeness {
     first: game.first.map(name => unicode.name_key(name)),
     second: game.second.map(name => unicode.name_key(name)),
@@ -43,13 +52,42 @@ pub fn without_copies(games: [Game]) -> List<Game> {
   claim result == first_copies(games)
   claim has_no_copies(result)
 
+  // No game is lost: one is only skipped for a game with its players, moves and result.
+  claim every game in games {
+    result.has(game) or any other in result { is_same_game(other, game) }
+  }
+
   var kept = List<Game>(), seen = Set<(Occasion, Likeness)>()
-  for game in games {
+  for at, game in games {
+    invariant kept == first_copies(games[..at]) and has_no_copies(kept)
+    invariant every one in kept { games[..at].has(one) }
+    invariant every done in games[..at] {
+      kept.has(done) or any other in kept { is_same_game(other, done) }
+    }
+
+    invariant every identity: (Occasion, Likeness) {
+      seen.has(identity)
+        == any one in kept { one.occasion == identity.0 and describes(identity.1, one) }
+    }
+
     if game.occasion is some(occasion) and not seen.add((occasion, likeness(game))) { continue }
     kept.push(game)
   }
 
   kept
+}
+
+// Every chamber, score and pearl comes from the games that are counted.
+pub proof fn adding_copies_changes_nothing(games: [Game], added: [Game]) {
+  require every again in added {
+    any game in games { is_same_game(game, again) }
+  }
+
+  claim first_copies(games + added) == first_copies(games)
+
+  if added.size > 0 {
+    adding_copies_changes_nothing(games, added[..added.size - 1])
+  }
 }
 
 // These may be copies too, but without a full date there's no telling.

@@ -44,7 +44,13 @@ pub view GameList() {
   ]
 
   live pages = paging()
-  live table = data_table.table(@rows, row => "{row.line}", @columns, @pages.query, on.query: @pages.show(value))
+  live table = data_table.table(
+    @rows,
+    row => "{row.line}",
+    @columns,
+    @pages.query,
+    on.query: @pages.show(value),
+  )
 
   <data_table.Table table={@table} label="Games here" cards={false} empty="There are no games.">
     view cell(row, field) {

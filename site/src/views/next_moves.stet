@@ -33,7 +33,14 @@ pub view NextMoves() {
     data_table.column("score", "Score", numeric: true),
   ]
   live pages = paging()
-  live table = data_table.table(@rows, row => row.move, @columns, @pages.query, default_sort: "-games", on.query: @pages.show(value))
+  live table = data_table.table(
+    @rows,
+    row => row.move,
+    @columns,
+    @pages.query,
+    default_sort: "-games",
+    on.query: @pages.show(value),
+  )
 
   <data_table.Table
     table={@table}
