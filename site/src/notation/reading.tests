@@ -478,3 +478,9 @@ test "a game may break off in a comment, or among quoted cells" {
   )
   expect read_games(text).games == [] and read_games(text).problems.last()?.mistake == :loose_end
 }
+
+test "tags with no game don't take the date of a copy that's added after them" {
+  game = `[Date "2026.11.01"] [White "Ada"] 1. e4 1-0`.replace("] ", "]\n")
+  expect summary(lines([game, `[White "Cy"]`, "", game]))
+    == ["Ada/?: e4 > first", "line 4: no_result"]
+}
