@@ -109,3 +109,16 @@ test "a full date has a year, a month and a day" {
     expect read_games("[Date \"{date}\"] 1. e4 1-0\n".repeat(2)).games.size == 2
   }
 }
+
+test "a copy is skipped after any of its tags, left over from a game that was cut short" (
+  changes: Changes,
+  picks: List<u8>,
+  has_a_line_each: Bool,
+) {
+  game = record(changes + [Change.next_day])
+  tags = game.cut_text("] ").0.split(']').map(tag => "{tag}]\n")
+  text = game + picks.map(pick => tags[Int(pick) % tags.size]).join("")
+  added = if has_a_line_each { game.replace("\"]", "\"]\n") } else { game }
+  reading = read_games("{text}\n{added}")
+  expect reading.games == read_games(text).games and reading.copies == 1
+}
