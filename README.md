@@ -16,6 +16,7 @@ Each of these can give a figure that misleads, with no warning.
 - **White is taken to move first,** which is wrong for Go or Othello.
 - **Unquoted, `chop wood,loss` is two moves,** even among rows where `chop wood` is one.
 - **A wrapped game with no numbers can't be recognized,** so its last line counts as a game. So does one that has a move numbered 1, such as `1... e5 1-0`, or ends in a word such as `win`, or follows a middle line with no number.
+- **Stray tags join the next PGN game,** if it has none of their names. A stray Site or Round can then make a copy count as another game.
 - **The page doesn't guess at words that aren't moves.** A date before the moves, `+-` and the numbers in `1 e4 e5 2 Nf3` all become moves. And if a line's first move with a number and a dot is like `1.5k`, it's taken for move 1, `5k`.
 
 ## Using it
@@ -79,7 +80,7 @@ A line with a comment or a variation that isn't closed is left out, and that doe
 - Tags may share a line with each other, or with the moves. A line that begins with `%` is a note there too.
 - A game's moves run to its result, which has to agree with its Result tag. A remark after that on the same line is skipped, unless it has a score, a move number, a tag or "vs", when it's reported as a second game.
 - Games of every Variant are counted together. If the counted PGN games have more than one, the dialog names each with its number of games, most first and then by name. Case doesn't matter, even to that order. A game whose Variant is missing, blank or `?` is Standard.
-- A game with no result is reported. It stops at a blank line after its moves have begun, at the next tags, or at a line that has names or begins again from `1.`. Any other line before then is taken for more of it.
+- A game with no result is reported. It stops at a blank line after its moves have begun, at the next tags, or at a line that has names or begins again from `1.`. Any other line before then is taken for more of it. Tags with no moves stop at a blank line if the tags after it repeat any of them.
 
 ### The end of a broken game
 

@@ -58,8 +58,25 @@ pub fn Record.goes_on_with(self, lines: [Str]) -> Bool {
   if cut_tag(text) is some((name, _, _)) { return @takes_tag(name) }
   if @is_aside(text) { return not @is_over }
   has_begun = @has_movetext or @is_in_comment
-  is_break = @is_over or (text.is_empty() and has_begun) or @is_followed_by_game(text)
+  is_break = @is_over
+    or (text.is_empty() and (has_begun or @repeats_a_tag(lines[1..])))
+    or @is_followed_by_game(text)
   not is_break or (@is_in_comment and closes_comment(lines))
+}
+
+// A blank line may stand among a game's tags, but not if those after it repeat any before it.
+fn Record.repeats_a_tag(self, lines: [Str]) -> Bool {
+  for text in lines {
+    var rest = text
+    while cut_tag(rest) is some((name, _, after)) {
+      if @tags.has(name) { return true }
+      rest = after
+    }
+
+    if text.is_empty() or not rest.is_empty() { break }
+  }
+
+  false
 }
 
 // A game on one line gives itself away by its names, or by numbering its moves from 1 again, even
