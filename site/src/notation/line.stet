@@ -288,7 +288,8 @@ fn row_divider(before_result: Str) -> Text? {
 // Nothing can tell "chop wood,loss" from "e4 e5,loss", so a lone cell or a lone comma isn't enough,
 // unless a move was quoted.
 fn cells_in(text: Str, quoted: [Text]) -> List<Text>? {
-  cells = split_cells(text, try row_divider(text))
+  divider = try row_divider(text)
+  cells = split_cells(if divider == "," { without_tabs(text) } else { Text(text) }, divider)
   is_lone = cells.size <= 1 or (text.count(",") == 1 and text.trim().ends_with(","))
   if is_lone and not cells.any(cell => was_quoted(cell, quoted)) { none } else { cells }
 }
@@ -299,5 +300,5 @@ fn was_quoted(move: Str, quoted: [Text]) -> Bool {
 }
 
 fn without_tabs(text: Str) -> Text {
-  if text.has('\t') { tidy(text) } else { text }
+  if text.has('\t') { text.words().list().join(" ") } else { text }
 }

@@ -1,6 +1,6 @@
 // Takes a spreadsheet's quotation marks off a row, so that it's read by the same rules as any
 // other. The csv library doesn't fit, since a row may have marks that aren't a cell's.
-import ./words { is_versus, tidy }
+import ./words { is_versus }
 
 // This follows a comma that was quoted, and so divides nothing. It's a kind of space, so a line
 // that has been tidied has none of its own.
@@ -62,7 +62,7 @@ fn cut_at_closing_mark(text: Str) -> (Str, Str?) {
 
 fn Row.add_quoted(edit self, inside: Str, divider: Str) {
   cell = inside.replace(`""`, `"`).replace("\t", " ")
-  @text.add(if divider == "," { cell.replace(",", ",{shield}") } else { cell })
+  @text.add(if divider == "," and cell.has(',') { cell.replace(",", ",{shield}") } else { cell })
   @quoted_cells.push(cell.trim())
 }
 
@@ -76,10 +76,11 @@ fn close_gaps(text: Str) -> Text {
 
 // Splits at each divider that wasn't quoted, and skips the empty cells.
 pub fn split_cells(text: Str, divider: Str) -> List<Text> {
-  text.replace(",{shield}", shield)
+  cells = text.replace(",{shield}", shield)
     .split_text(divider)
-    .map(cell => tidy(cell.replace(shield, ",")))
+    .map(cell => Text(cell.trim()))
     .filter(cell => not cell.is_empty())
+  if text.contains(shield) { cells.map(cell => cell.replace(shield, ",")) } else { cells }
 }
 
 pub fn unshielded(text: Str) -> Text { text.replace(",{shield}", shield).replace(shield, ",") }
