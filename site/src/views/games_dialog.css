@@ -3,7 +3,7 @@ h2, p, dl, dd, ul { margin: 0 }
 .formats { display: grid; grid-template-columns: auto 1fr; gap: 0.3rem 1rem; align-items: baseline; font-size: 0.875rem }
 .formats dd { color: var(--muted-foreground) }
 .remark { font-size: 0.875rem; overflow-wrap: anywhere }
-.verdict ul { padding: 0; list-style: none; font-size: 0.875rem; max-height: 4.5lh; overflow-y: auto }
+.verdict ul { margin-top: 0.5rem; padding: 0; list-style: none; font-size: 0.875rem; max-height: 4.5lh; overflow-y: auto }
 footer { display: flex; flex-wrap: wrap; gap: 0.5rem }
 
 @media (max-width: 40rem) {
