@@ -17,7 +17,7 @@ Each of these can give a figure that misleads, with no warning.
 - **Unquoted, `chop wood,loss` is two moves,** even among rows where `chop wood` is one.
 - **A wrapped game with no numbers can't be recognized,** so its last line counts as a game. So does one that has a move numbered 1, such as `1... e5 1-0`, or ends in a word such as `win`, or follows a middle line with no number.
 - **Stray tags join the next PGN game,** if it has none of their names. A stray Site or Round can then make a copy count as another game.
-- **The page doesn't guess at words that aren't moves.** A date before the moves, `+-` and the numbers in `1 e4 e5 2 Nf3` all become moves. And if a line's first move with a number and a dot is like `1.5k`, it's taken for move 1, `5k`.
+- **The page doesn't guess at words that aren't moves.** A date before the moves, `+-` and the numbers in `1 e4 e5 2 Nf3` all become moves. And if a line's first move with a number and a dot is like `1.5k`, it's taken for move 1, `5k`. A date with dots is taken for a move number, so on a line of its own it looks like a game that broke off.
 
 ## Using it
 
@@ -60,7 +60,7 @@ A line without names is left out if it seems to have a heading, which is when it
 
 On a row, any cell may be in double quotation marks, also one with the names or the result. The marks aren't part of it, a comma or a tab inside doesn't divide it, and `""` inside stands for one mark. A tab inside is read as a space. The rules for headings and annotations hold inside the marks too.
 
-- A quoted move stays whole, even if it's the only one. So `"e4 e5",win` has one move.
+- A quoted move stays whole, even if it's the only one. So `"e4 e5",win` has one move. A line with a quoted move is also read by its cells if its only comma is just before the result.
 - The first move may be quoted with the names or after them: `"Ada vs Ben: e4"` or `Ada vs Ben: "e4"`.
 - A mark stays in its move if the cell doesn't begin with one, as in `say "go"`, or goes on after the closing mark, as in `"go" now`. So does every mark on a line that isn't a row, such as `"e4", "e5", win`.
 - A row whose quoted cell isn't closed on its line is left out. So is one with `"a, b" c`, where it's unclear whether the comma divides.
