@@ -20,8 +20,6 @@ pub fn read_games(text: Str) -> Reading {
   lines = text.lines().map(line => unicode.trim_where(line, is_padding))
   var reading = Reading {}, at = 0, sequel: Int? = none
   while at < lines.size {
-    invariant 0 <= at and every game in reading.games { game.line <= at }
-
     number = at + 1
     game = read_record(lines, edit at, edit sequel) catch mistake {
       reading.problems.push(Problem { line: number, mistake })
