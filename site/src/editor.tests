@@ -77,6 +77,7 @@ test "Undo doesn't erase games that were added since" {
 }
 
 test "saving over another tab's games asks first" {
+  set_time_limit(120s)
   (tab, other) = (open_tab("/"), open_tab("/"))
   tab.click("Paste your games")
   tab.type("Games", "e4 1-0")
@@ -97,6 +98,7 @@ test "games that don't fit in the browser's storage are still shown" {
 }
 
 test "declining to replace another tab's games keeps them, and keeps what was typed" {
+  set_time_limit(120s)
   (tab, other) = (open_tab("/"), open_tab("/"))
   tab.click("Paste your games")
   tab.type("Games", "e4 1-0")

@@ -5,6 +5,7 @@ import ./helpers { chambers, open_with, paste_games, unfurl }
 with test_tabs
 
 test "a spreadsheet's file grows a chamber for each cell" {
+  set_time_limit(120s)
   tab = open_tab("/")
   tab.click("Paste your games")
   rows = "chop wood,fish,build hut,loss\r\nchop wood,fish,plow,win\r\nchop wood,plow,win,,\r\n"

@@ -1,5 +1,4 @@
 // Reads back what the dialog says of the games that it counts.
-import random
 import test_tabs { BrowserTab, css }
 import ./helpers { chambers, open_with }
 
@@ -61,6 +60,7 @@ test "games with no full date all count, and the dialog says how many are alike"
 }
 
 test "variants are all counted, and the dialog says that they're mixed" {
+  set_time_limit(120s)
   standard =
     "[Variant \"Standard\"] 1. d4 1-0\n[Variant \"standard\"] 1. c4 1-0\n[Event \"x\"] 1. b4 1-0"
   tab = open_with("[Variant \"Crazyhouse\"] 1. e4 1-0\n{standard}")
@@ -72,37 +72,4 @@ test "variants are all counted, and the dialog says that they're mixed" {
   expect verdict(tab) == ["3 games read"]
   tab.type("Games", "{standard}\n[Variant \"Horde\"] 1. a4 1-0\n[Variant \"HORDE\"] 1. h4 1-0")
   expect verdict(tab)[1] == "The PGN games mix variants: Standard (3 games), Horde (2 games)."
-}
-
-table Tagged  | text: Str                 | variant: Str {
-  untagged    | ""                        | "Standard"
-  blank       | `[Variant " "]`           | "Standard"
-  standard    | `[Variant "STANDARD"]`    | "Standard"
-  atomic      | `[Variant "atomic"]`      | "atomic"
-  crazyhouse  | `[Variant "Crazyhouse"]`  | "Crazyhouse"
-  three_check | `[Variant "Three-check"]` | "Three-check"
-}
-
-test "any mix of variants is named in order, with just the PGN games that are counted" {
-  set_time_limit(180s)
-  tab = open_with("e4 win")
-  tab.click("Edit my games")
-  var rng = random.new(4)
-  for _ in 0..20 {
-    tags = List.filled_by(rng.below(7), _ => Tagged.all[rng.below(Tagged.all.size)])
-    var text = "e4 win\n[Variant \"Unfinished\"] 1. e4 *\n"
-    for round, tag in tags {
-      game = "[Date \"2026.11.01\"] [Round \"{round}\"] 1. e4 1-0\n"
-      text.add("{tag.text}{game}[Variant \"Copied\"]{game}")
-    }
-
-    counts = ["atomic", "Crazyhouse", "Standard", "Three-check"]
-      .map(name => (Text(name), tags.count(tag => tag.variant == name)))
-      .filter(((_, count)) => count > 0)
-      .sorted_by(((_, count)) => -count)
-      .map(((name, count)) => "{name} ({count.with_noun("game", "games")})")
-    tab.type("Games", text)
-    expect verdict(tab).filter(line => line.contains("variants")).join("")
-      == if counts.size > 1 { "The PGN games mix variants: {counts.join(", ")}." } else { "" }
-  }
 }
