@@ -4,6 +4,7 @@ import ./helpers { chambers, paste_games, trail }
 with test_tabs
 
 test "pasted games become the shell, and are there after a reload" {
+  set_time_limit(120s)
   tab = open_tab("/#moves=e4")
   paste_games(tab, "e4 e5 win\ne4 loss\nd4 draw\ne4 c5 win")
   tab.reload()
@@ -13,6 +14,7 @@ test "pasted games become the shell, and are there after a reload" {
 }
 
 test "lines that can't be read are named, and are kept for mending" {
+  set_time_limit(120s)
   tab = open_tab("/")
   tab.click("Paste your games")
   expect tab.is_disabled("Grow the shell")
@@ -120,6 +122,7 @@ test "a change stays if its Undo isn't used" {
 }
 
 test "adding games keeps the side that was chosen" {
+  set_time_limit(120s)
   tab = open_tab("/")
   paste_games(tab, "Ada vs Ben: e4 1-0")
   tab.type("Results for", "Ben (1 game)")

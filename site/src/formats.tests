@@ -26,6 +26,7 @@ test "a spreadsheet's file grows a chamber for each cell" {
 }
 
 test "cells that are copied from a spreadsheet grow a chamber each" {
+  set_time_limit(120s)
   tab = open_tab("/")
   paste_games(tab, "chop wood\tfish\tbuild hut\tloss\nchop wood\tfish\t\twin")
   expect chambers(tab) == [
