@@ -17,17 +17,18 @@ Each of these can give a figure that misleads, with no warning.
 - **Unquoted, `chop wood,loss` is two moves,** even among rows where `chop wood` is one.
 - **A wrapped game with no numbers can't be recognized,** so its last line counts as a game. So does one that has a move numbered 1, such as `1... e5 1-0`, or ends in a word such as `win`, or follows a middle line with no number.
 - **Stray tags join the next PGN game,** if it has none of their names. A stray Site or Round can then make a copy count as another game.
-- **The page doesn't guess at words that aren't moves.** A date before the moves, `+-` and the numbers in `1 e4 e5 2 Nf3` all become moves. And if a line's first move with a number and a dot is like `1.5k`, it's taken for move 1, `5k`. A date with dots is taken for a move number, so on a line of its own it looks like a game that broke off.
+- **Other forms of date aren't recognized,** such as `1/11/2026`, `26-11-01` or `1 Nov 2026`, and nor is a date that isn't first on its line. On a line, those are read as moves or as part of a name, and a dotted one such as `1.11.2026` as a numbered move. In a Date tag, they leave the game undated.
+- **The page doesn't guess at words that aren't moves.** `+-` and the numbers in `1 e4 e5 2 Nf3` all become moves. And if a line's first move with a number and a dot is like `1.5k`, it's taken for move 1, `5k`.
 
 ## Using it
 
-The page opens on a sample, whose results are made up. Choose **Paste your games**, or just paste onto the page. Then choose whose results to see, point at a chamber for its figures, and click it to unfurl it. The heart, the trail above the shell and the browser's Back all lead back. Beside the shell are the next moves, the pearls with their settings, and the games behind each count. Both tables return to their first page when the heart, the side, the collection or its games change, and keep their sorting.
+The page opens on a sample, whose results and dates are made up. Choose **Paste your games**, or just paste onto the page. Then choose whose results to see, point at a chamber for its figures, and click it to unfurl it. The heart, the trail above the shell and the browser's Back all lead back. Beside the shell are the next moves, the pearls with their settings, and the games behind each count. Both tables return to their first page when the heart, the side, the narrowing, the collection or its games change, and keep their sorting. Games here can be sorted by date, with the undated games last either way.
 
 Write one game to a line, or paste PGN or a spreadsheet's rows, or add a file of any of them.
 
     # A line that begins like this is a note.
     Ada vs Ben: e4 e5 Nf3 1-0
-    Ben vs Ada: 1. d4 d5 2. c4 Ada won
+    2026-03-01 Ben vs Ada: 1. d4 d5 2. c4 Ada won
     e4 c5 1/2-1/2
     chop wood, fish, build hut, loss
     chop wood,fish,plow,win,,
@@ -37,6 +38,31 @@ Write one game to a line, or paste PGN or a spreadsheet's rows, or add a file of
 - Moves are compared exactly, so `bxc4` isn't `Bxc4`, but players' names are the same in any case.
 - A record that's unclear, unfinished or from a set-up position is left out, and the page says which and why. So are two numbered games on one line. With no numbers or tags, a line is one game, and only its last word is a result.
 - Your games stay in this browser, which has room for about 5 MB. The page tells you if they don't fit, and you can download them. The browser asks before you leave with games that aren't saved.
+
+### Narrowing
+
+Open **Narrow or compare** to set From and To, which include their days, or to choose an opponent, a variant or a time control. A game has to meet all that are set.
+
+- The shell, the summary, habit, the pearls and both tables use only the games that match. The players' counts, the choice of seats and the dialog stay about all the games.
+- While anything is set, the page says how many of the side's games it's showing, beside **Clear**. If none match, it says so, gives no score, and keeps the side.
+- Either date leaves out the undated games, and the page then says how many the side has, whatever else is set.
+- Each choice lists the values in the side's games, with their counts before narrowing, most first and then by name. "Not given" is last, for games with none, and a game on a line has no variant or time control. Case doesn't matter to an opponent or a variant, even in that order. A time control is PGN's TimeControl as it's written, and a blank or `?` is none.
+- The heart is the longest beginning of the address's moves that a matching game has. Narrowing never changes the address, so Clear brings back the heart that you had.
+- Your choices last through a reload, a change of seat and an edit. A value that no game has any more stays chosen, and is listed with 0 games. Choosing another player or collection clears them, and Anyone counts as another player.
+
+### Before and since
+
+Set **Compare at** to a day, and the summary and each of the next moves also give the number and the score of their matching games before that day, and since, which includes it. Undated games are a third part, which is shown where there are any. A part with no games has a dash for its score. The shell and the pearls don't change. The day is kept and cleared with the narrowing.
+
+### Dates
+
+A date is a real day: a four-digit year from 0001, and a month and a day of one or two digits each, with dashes, dots or slashes between them. A PGN game without one in its Date tag is undated.
+
+A line may begin with a date, before any names, followed by a space, a comma or a tab. The rest is read as if it stood alone, so `2026-11-01,chop wood,loss` has two moves. But it's never the end of a broken game, or more of a PGN game, unless it's inside that game's comment.
+
+- On a row, the date may follow empty cells, and may be quoted, by itself or with the rest of its cell. On any other line, a quoted date is a move.
+- A line with an impossible date, such as `2026-02-29`, is left out with a reason. So is a date that's alone, or has only a note after it, and that isn't a broken game.
+- If the rest is PGN, the line's date is used unless the Date tag has one.
 
 ### What divides the moves
 
@@ -50,7 +76,7 @@ Commas and tabs let a move have several words. The first of these that fits a li
 | There's a space between two moves | Spaces divide them, and a comma is part of a move. | `3,4 5,5 win` | 3,4 › 5,5 |
 | None of those | Commas divide them. | `e4,e5 win` | e4 › e5 |
 
-The first two are rows of cells, and ⇥ stands for a tab. Spaces around a cell don't count, and empty cells are skipped, before the result and after it. Names may come first, with their colon. Each remaining cell before the result is a move, so leave out a column of dates.
+The first two are rows of cells, and ⇥ stands for a tab. Spaces around a cell don't count, and empty cells are skipped, before the result and after it. A date may come first, and then names, with their colon. Each remaining cell before the result is a move, so leave out any other columns.
 
 Nothing can tell `chop wood,loss` from `e4 e5,loss`. So where just one cell comes before the result, or a line's only comma is just before the result, the line is read by the last three rules, and its words are separate moves: chop › wood. To keep the move whole, quote it: `"chop wood",loss`.
 
@@ -80,21 +106,21 @@ A line with a comment or a variation that isn't closed is left out, and that doe
 - Tags may share a line with each other, or with the moves. A line that begins with `%` is a note there too.
 - A game's moves run to its result, which has to agree with its Result tag. A remark after that on the same line is skipped, unless it has a score, a move number, a tag or "vs", when it's reported as a second game.
 - Games of every Variant are counted together. If the counted PGN games have more than one, the dialog names each with its number of games, most first and then by name. Case doesn't matter, even to that order. A game whose Variant is missing, blank or `?` is Standard.
-- A game with no result is reported. It stops at a blank line after its moves have begun, at the next tags, or at a line that has names or begins again from `1.`. Any other line before then is taken for more of it. Tags with no moves stop at a blank line if the tags after it repeat any of them.
+- A game with no result is reported. It stops at a blank line after its moves have begun, at the next tags, or at a line that has a date or names or begins again from `1.`. Any other line before then is taken for more of it. Tags with no moves stop at a blank line if the tags after it repeat any of them.
 
 ### The end of a broken game
 
-A game without tags may wrap, and PGN may have a blank line among its moves. So when a record with move numbers breaks off before any result or `*`, the page looks at the next line that isn't blank or a note. If that ends in a score such as `1-0`, and has no names, tags or move numbered 1, it's left out too, with a reason.
+A game without tags may wrap, and PGN may have a blank line among its moves. So when a record with move numbers breaks off before any result or `*`, the page looks at the next line that isn't blank or a note. If that ends in a score such as `1-0`, and has no date, names, tags or move numbered 1, it's left out too, with a reason.
 
 A score anywhere in the record is a result, but a word such as `draw` is one only at the end. What's in a comment or a variation doesn't count, except for a score that ends a line without tags.
 
 ### Games that are there twice
 
-Two PGN games are the same game when they have a full Date, and agree in players, moves, result, and the tags Date, Site, Round, UTCTime and EndTime. Those tags are compared as they're written, and one that both lack agrees. Other tags and annotations don't matter. A full Date is three numbers above 0, with dots, dashes or slashes between them, so `2026.11.??`, `2026.11` and `2026.00.00` aren't full.
+Two PGN games are the same game when they have a full Date, and agree in players, moves, result, and the tags Date, Site, Round, UTCTime and EndTime. Those tags are compared as they're written, and one that both lack agrees. Other tags and annotations don't matter. A full Date is three numbers above 0, with dots, dashes or slashes between them, so `2026.11.??`, `2026.11` and `2026.00.00` aren't full. That's looser than a [date](#dates), so a game with `2026.02.30` is undated, but its copy is still skipped.
 
 Only the first copy is counted. The others stay in your text, and the dialog says how many were skipped.
 
-Every other game counts, since two short games can really be alike. The dialog says how many games with no full date have the players, moves and result of an earlier game, whether or not that one has a date.
+Every other game counts, even a dated line, since two short games can really be alike. The dialog says how many games with no full Date tag have the players, moves and result of an earlier game. It includes a dated line only if the earlier game has the same date, and an undated game whether or not the earlier one has a date.
 
 ## The rules that it keeps
 
@@ -106,7 +132,7 @@ The claims are in site/src/rules, and a few are in site/src/notation. They hold 
 | The shell leaves nothing out, and shows nothing twice. | A played sequence has just one chamber if it's within the rings and has at least 1 in 400 of the heart's games, and no other has one. Laid out along a row of the games, each chamber is within the one that it flares from, and clear of its neighbors and of the games that end. | The number of rings, and turning that row into a spiral with true areas. |
 | The shell and the lists beside it are about the same games. | The heart is the longest beginning of the moves in the address that the side has played, and the trail has each step to it. The lists stop at the same move, with the same results. | Keeping the moves in the address, and that the page gives both the same games and moves. |
 | Results are shown from the selected player's side. | Each game that they played, from the chosen seat if there is one, is counted once, and no other is. It's a win just if they won, and a draw just if nobody did. The side that's asked for is shown if it has games, and a player who has any is never swapped for another, even if the case of their name changes. | Which side is chosen at first, and that the page still asks for it after a reload, a change of games or Undo. |
-| A dated game counts once. | No two counted games are the same game. The step that skips copies keeps just the first of each, in order, so it gives the same games after you add ones that you have. It only skips a game for one with the same players, moves, result, date and other four tags. | Reading those tags, what makes a date full, that every game that's read reaches that step, and the dialog's numbers of copies, like games and variants. |
+| A PGN game with a full Date counts once. | No two counted games are the same game. The step that skips copies keeps just the first of each, in order, so it gives the same games after you add ones that you have. It only skips a game for one with the same players, moves, result, date and other four tags. | Reading those tags, what makes a date full, that every game that's read reaches that step, and the dialog's numbers of copies, like games and variants. |
 | A name means one player. | No game has one name on both sides, and each player has one spelling, whatever the case. The count beside a name is that player's games. | That a game with one name on both sides is reported, and that the first spelling is the one kept. |
 | A pearl appears only where both compared moves have enough recorded games. | Its two moves follow the same beginning, each has at least the number of games that you asked for, and their results are exact. The move that's called better scored more, by at least the gap that you asked for. | The two settings, and where the beads are drawn. |
 | No pearl is missed. | From the heart onward, each fork with such a pair has just one pearl. It's for the highest and the lowest scores among the moves with enough games. The pearls are in order, and ties go as [Ties](#ties) says. | That the list shows them all. |
