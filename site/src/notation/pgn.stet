@@ -3,15 +3,15 @@
 import unicode
 import ../rules/games { Game, Occasion }
 import ./annotations { bare_move }
+import ./dates { cut_date, read_date }
 import ./words {
-  Mistake, Score, cut_move_number, has_tag, is_note, is_same_name, is_versus, opens_first_move,
-  score_of, tidy,
+  Mistake, Score, cut_move_number, date_dividers, has_tag, is_note, is_same_name, is_versus,
+  opens_first_move, score_of, tidy,
 }
 
 const usual_chess_position = "rnbqkbnr/pppppppp/8/8/8/8/PPPPPPPP/RNBQKBNR w KQkq - 0 1"
 const usual_variant = "Standard"
 const comment_openers = ascii_set("\{;")
-const date_dividers = ascii_set(".-/")
 const braces = ascii_set("\{}")
 
 pub type Record {
@@ -79,9 +79,10 @@ fn Record.repeats_a_tag(self, lines: [Str]) -> Bool {
   false
 }
 
-// A game on one line gives itself away by its names, or by numbering its moves from 1 again, even
-// if its cells are quoted.
+// A game on one line gives itself away by its date or its names, or by numbering its moves from 1
+// again, even if its cells are quoted.
 fn Record.is_followed_by_game(self, text: Str) -> Bool {
+  if cut_date(text) is not none { return true }
   played = text.cut_in(comment_openers).0.replace(`"`, "")
   has_names = played.has(':') and unicode.words(played).any(word => is_versus(word))
   has_names or (opens_first_move(played) and not @moves.is_empty() and @variation_depth == 0)
@@ -176,6 +177,7 @@ pub fn Record.game(self) -> Game {
     second,
     Frozen.of(@moves),
     score.winner,
+    date: read_date(@tags.get("Date")?.trim() else ""),
     occasion: @occasion(),
     variant: @variant(),
   )

@@ -2,9 +2,10 @@
 import unicode
 import ../rules/copies { has_no_copies, without_copies }
 import ../rules/games { Game, are_one_player, key_of }
+import ./dates { cut_date }
 import ./line { breaks_off, is_only_an_end, read_line }
 import ./pgn
-import ./words { Mistake, is_note }
+import ./words { Mistake, dividers, is_note, is_padding }
 
 pub data Problem { key line: Int, mistake: Mistake }
 pub data Reading { games: List<Game> = [], problems: List<Problem> = [], copies: Int = 0 }
@@ -43,8 +44,26 @@ fn read_record(lines: [Str], edit at: Int, edit sequel: Int?) -> Game? {
   (text, is_sequel) = (lines[at], sequel == at)
   at += 1
   if text.is_empty() or is_note(text) { return none }
+  dated = cut_date(text) else {
+    if is_sequel and not pgn.begins_with_tag(text) and is_only_an_end(text) {
+      fail Mistake.loose_end
+    }
+
+    return read_game(text, lines, edit at, edit sequel)
+  }
+
+  if dated.rest.trim_chars(dividers).is_empty() or is_note(dated.rest) { fail Mistake.lone_date }
+  var game = read_game(dated.rest, lines, edit at, edit sequel)
+  game.date_if_undated(dated.date else fail Mistake.impossible_date)
+  game
+}
+
+// Reads the game that begins with this text, which is from the line before `at`.
+fn read_game(text: Str, lines: [Str], edit at: Int, edit sequel: Int?) -> Game {
+  claim at >= old at
+  claim if succeeds { result.line == old at }
+
   if not pgn.begins_with_tag(text) {
-    if is_sequel and is_only_an_end(text) { fail Mistake.loose_end }
     return read_line(text, at) catch mistake {
       if breaks_off(text) { sequel = next_line(lines, at, is_note) }
       fail mistake
@@ -65,9 +84,6 @@ fn read_record(lines: [Str], edit at: Int, edit sequel: Int?) -> Game? {
 fn next_line(lines: [Str], from: Int, is_skipped: fn(Str) -> Bool) -> Int? {
   from + (try lines[from..].find_where(text => not text.is_empty() and not is_skipped(text)))
 }
-
-// A file may begin with a byte order mark, and text from a web page may have no-break spaces.
-fn is_padding(c: Char) -> Bool { c.is_space() or c is '\u{feff}' | '\u{a0}' }
 
 // A side is chosen by its exact name, so a second spelling would hide some of a player's games.
 pub spec fn has_one_spelling_each(games: [Game]) -> Bool {
@@ -92,6 +108,7 @@ spec fn is_respelled(game: Game, written: Game) -> Bool {
     and game.moves == written.moves
     and game.winner == written.winner
     and game.is_order_known == written.is_order_known
+    and game.date == written.date
     and game.occasion == written.occasion
     and game.variant == written.variant
 }

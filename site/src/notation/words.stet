@@ -3,6 +3,7 @@ import unicode
 import ../rules/games { Seat }
 
 pub const dividers = ascii_set(" ,\t")
+pub const date_dividers = ascii_set(".-/")
 
 pub table Mistake | advice: Str {
   no_result       | "End it with a result: 1-0, 0-1, draw, win or loss."
@@ -15,6 +16,8 @@ pub table Mistake | advice: Str {
   two_results     | "Its Result tag isn't the result that its moves end with."
   unclosed        | "Close each comment and variation on the line where it opens."
   unclosed_cell   | "Close each quoted cell on the line where it opens."
+  impossible_date | "There's no such day as its date. Write the year, the month and then the day."
+  lone_date       | "It's a date with no game. Put the date at the start of its game's line."
   set_up          | "It starts from a position of its own, so it shares no beginning."
 }
 
@@ -61,6 +64,9 @@ fn is_dot(c: Char) -> Bool { c is '.' | '…' }
 pub fn has_tag(text: Str) -> Bool { text.contains("\"]") }
 
 pub fn is_note(line: Str) -> Bool { line == "#" or line.starts_with("# ") }
+
+// A file may begin with a byte order mark, and text from a web page may have no-break spaces.
+pub fn is_padding(c: Char) -> Bool { c.is_space() or c is '\u{feff}' | '\u{a0}' }
 
 pub fn is_versus(word: Str) -> Bool { word.lower_ascii() is "vs" | "vs." | "versus" }
 

@@ -1,5 +1,6 @@
 // A recorded game, and how it looks from one player's side of the board.
 import json { Json }
+import time { Date }
 import unicode
 
 pub type Seat = first | second
@@ -8,7 +9,7 @@ pub type Outcome = win | draw | loss
 // The moves are shared, since one game passes through many chambers.
 pub type Moves = Frozen<List<Text>>
 
-// When and where a game was played, as its PGN tags say. The date is a full one.
+// When and where a game was played, as its PGN tags say. The date is a full one, as it was written.
 pub data Occasion { date: Text, site: Text?, round: Text?, utc_time: Text?, end_time: Text? }
 
 pub type Game {
@@ -19,6 +20,7 @@ pub type Game {
   pub readonly winner: Seat?,  // A draw has none.
   // A record such as "e4 e5 win" says how its writer did, but not whether they moved first.
   pub readonly is_order_known: Bool,
+  pub readonly date: Date?,
   pub readonly occasion: Occasion?,
   pub readonly variant: Text?,  // Only a PGN game has one.
 }
@@ -76,12 +78,13 @@ pub fn Game.new(
   take moves: Moves,
   winner: Seat?,
   is_order_known: Bool = true,
+  date: Date? = none,
   take occasion: Occasion? = none,
   take variant: Text? = none,
 ) -> Game {
   proved require not are_one_player(first, second)
 
-  Game { line, first, second, moves, winner, is_order_known, occasion, variant }
+  Game { line, first, second, moves, winner, is_order_known, date, occasion, variant }
 }
 
 pub fn Game.rename(edit self, take first: Text?, take second: Text?) {
@@ -90,6 +93,8 @@ pub fn Game.rename(edit self, take first: Text?, take second: Text?) {
   @first = first
   @second = second
 }
+
+pub fn Game.date_if_undated(edit self, date: Date) { @date = @date else date }
 
 pub fn Game.player_in(self, seat: Seat) -> Text? {
   if seat == :first { @first } else { @second }
