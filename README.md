@@ -16,7 +16,7 @@ Each of these can give a figure that misleads, with no warning.
 - **White is taken to move first,** which is wrong for Go or Othello.
 - **Unquoted, `chop wood,loss` is two moves,** even among rows where `chop wood` is one.
 - **A wrapped game with no numbers can't be recognized,** so its last line counts as a game. So does one that has a move numbered 1, such as `1... e5 1-0`, or ends in a word such as `win`, or follows a middle line with no number.
-- **Stray tags join the next PGN game,** if it has none of their names. A stray Site or Round can then make a copy count as another game.
+- **Stray tags join the next PGN game,** if it has none of their names. A stray Site or Round can then make a copy count as another game. Those that share a name with it take its tags before that one, unless a blank line comes between.
 - **Other forms of date aren't recognized,** such as `1/11/2026`, `26-11-01` or `1 Nov 2026`, and nor is a date that isn't first on its line. On a line, those are read as moves or as part of a name, and a dotted one such as `1.11.2026` as a numbered move. In a Date tag, they leave the game undated.
 - **The page doesn't guess at words that aren't moves.** `+-` and the numbers in `1 e4 e5 2 Nf3` all become moves. And if a line's first move with a number and a dot is like `1.5k`, it's taken for move 1, `5k`.
 

@@ -124,9 +124,28 @@ test "wherever a PGN game is cut short, the games after it are read as they woul
   whole = drawn.text().trim()
   beginning = whole.first_bytes(Int(cut) % whole.size) + if has_blank_line { "\n\n" } else { "\n" }
   rest = sequels.map(sequel => Text(sequel.text)).join("\n")
-  alone = read_games("\n".repeat(beginning.count("\n")) + rest).games
-  expect read_games(beginning + rest).games.filter(game => game.line > beginning.count("\n"))
-    == alone
+  stray = if sequels.first() == :pgn { stray_tags(beginning) } else { "" }
+  lines_above = beginning.count("\n") - stray.count("\n")
+  alone = read_games("\n".repeat(lines_above) + stray + rest).games
+  expect read_games(beginning + rest).games.filter(game => game.line > lines_above) == alone
+}
+
+// Tags that have a blank line above them, and the next game's tags straight below, look like the
+// start of that game. README.md has this among its limits.
+fn stray_tags(beginning: Str) -> Text {
+  paragraphs = beginning.split_text("\n\n").map(paragraph => Text(paragraph))
+  last = paragraphs[paragraphs.size - 1]
+  has_only_tags = last.lines().all(line => {
+    line.starts_with("[") and line.replace(" ", "").ends_with(`"]`) and not line.contains(" ; ")
+  })
+
+  if paragraphs.size > 1 and has_only_tags { last } else { "" }
+}
+
+test "stray tags after a blank line take the next game's, up to the first that they repeat" {
+  reading = read_games("[Black \"Ada\"]\n\n[White \"?\"]\n{Sequel.pgn.text}")
+  expect reading.games.map(game => (game.line, game.first, game.second)) == [(5, some("Ed"), none)]
+  expect reading.problems.map(problem => problem.line) == [1, 3]
 }
 
 test "a comment after the result changes nothing" (drawn: Drawn, sequels: List<Sequel>) {
