@@ -102,3 +102,35 @@ test "the rest of a dated line is read as if it stood alone" (date: Date, pieces
     for divider in [",", "\t"] { expect summary("{date}{divider}{rest}{ending}") == alone }
   }
 }
+
+test "a row's date may be quoted, or follow empty cells" {
+  row = each(
+    "\"2026-11-01\"\t\"chop wood\"\tfish\twin",
+    `" 2026.11.01 " ,"chop wood","fish","win",""`,
+    `"2026-11-01 chop wood",fish,win`,
+    `,2026-11-01,chop wood,fish,win`,
+    `"","2026-11-01",chop wood,fish,win`,
+  )
+  expect summary(row) == ["2026-11-01 You: chop wood|fish > first"]
+}
+
+test "a quoted date is a move on a line that isn't a row" {
+  expect summary(each(`"2026-11-01" e4 win`, `"2026-11-01", e4, win`))
+    == [`undated You: "2026-11-01"|e4 > first`]
+  expect summary(`"2026-11-01" e4,e5,win`) == [`undated You: "2026-11-01" e4|e5 > first`]
+}
+
+test "marks don't hide a date's mistake, or make a broken game of it" {
+  (line, mistake) = each(
+    (`"2026-02-29",e4,e5,win`, "impossible_date"),
+    (`"2026.11.01"`, "lone_date"),
+    (`"2026.11.01","",""`, "lone_date"),
+    (`"2026.11.01","e4","e5"`, "no_result"),
+  )
+  expect summary("{line}\nd4 1-0") == ["undated ?: d4 > first", "line 1: {mistake}"]
+}
+
+test "a row with a quoted date is never the end of the game above" {
+  expect summary("{each("1. e4", `[White "Ada"] 1. e4`)}\n\"2026-11-01\",d4,d5,0-1")
+    == ["2026-11-01 ?: d4|d5 > second", "line 1: no_result"]
+}

@@ -56,6 +56,12 @@ pub fn is_only_an_end(text: Str) -> Bool {
   entry.first is none and not has_tag(played) and not is_numbered(played, row.quoted_cells)
 }
 
+// Whether these can be the later cells of a row. With a mistake or no moves, there's no telling.
+pub fn could_be_row(text: Str, divider: Str) -> Bool {
+  entry = readable_entry(row_in(tidy_keeping_tabs(text))) else return true
+  entry.moves.is_empty() or row_divider(entry.moves) == divider
+}
+
 fn tidy_keeping_tabs(text: Str) -> Text {
   text.split('\t').map(cell => tidy(cell)).filter(cell => not cell.is_empty()).join("\t")
 }

@@ -1,4 +1,5 @@
 // Draws a game, writes it down in each way that a person might, and expects that game back.
+import time { Date }
 import ../rules/games { Game, Seat }
 import ./reading { Problem, Reading, read_games }
 
@@ -278,5 +279,23 @@ test "a row is the same after a spreadsheet has opened it and quoted its cells" 
   for divider in [",", "\t"] {
     cells = "{parts[0]} {parts[1..].join(divider)}".split_text(divider).map(cell => Text(cell))
     expect read_games(exported(cells, divider, is_quoted)) == drawn.reading(drawn.moves())
+  }
+}
+
+test "a date changes nothing else in a spreadsheet's row, in its own cell or the first" (
+  drawn: Drawn,
+  notes: List<Note>,
+  is_quoted: [Bool; 5],
+  has_own_cell: Bool,
+) {
+  parts = annotated([drawn.heading()] + numbered(drawn.moves()) + [drawn.result()], notes)
+  var expected = drawn.reading(drawn.moves())
+  expected.games[0].date_if_undated(Date { year: 2026, month: 11, day: 1 })
+  for divider in [",", "\t"] {
+    line =
+      "2026.11.01{if has_own_cell { divider } else { " " }}{parts[0]} {parts[1..].join(divider)}"
+    cells = line.split_text(divider).map(cell => Text(cell))
+    expect read_games(line) == expected
+    expect read_games(exported(cells, divider, is_quoted)) == expected
   }
 }

@@ -49,7 +49,7 @@ fn size_after_names(line: Str) -> Int {
   if heading.words().any(word => is_versus(word)) { body.size } else { line.size }
 }
 
-fn cut_at_closing_mark(text: Str) -> (Str, Str?) {
+pub fn cut_at_closing_mark(text: Str) -> (Str, Str?) {
   var at = 0
   while text.bytes[at..].find('"') is some(offset) {
     at += offset

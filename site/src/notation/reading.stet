@@ -5,7 +5,7 @@ import ../rules/games { Game, are_one_player, key_of }
 import ./dates { cut_date }
 import ./line { breaks_off, is_only_an_end, read_line }
 import ./pgn
-import ./words { Mistake, dividers, is_note, is_padding }
+import ./words { Mistake, is_note, is_padding }
 
 pub data Problem { key line: Int, mistake: Mistake }
 pub data Reading { games: List<Game> = [], problems: List<Problem> = [], copies: Int = 0 }
@@ -52,7 +52,7 @@ fn read_record(lines: [Str], edit at: Int, edit sequel: Int?) -> Game? {
     return read_game(text, lines, edit at, edit sequel)
   }
 
-  if dated.rest.trim_chars(dividers).is_empty() or is_note(dated.rest) { fail Mistake.lone_date }
+  if dated.is_alone() { fail Mistake.lone_date }
   var game = read_game(dated.rest, lines, edit at, edit sequel)
   game.date_if_undated(dated.date else fail Mistake.impossible_date)
   game
