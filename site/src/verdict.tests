@@ -73,3 +73,16 @@ test "variants are all counted, and the dialog says that they're mixed" {
   tab.type("Games", "{standard}\n[Variant \"Horde\"] 1. a4 1-0\n[Variant \"HORDE\"] 1. h4 1-0")
   expect verdict(tab)[1] == "The PGN games mix variants: Standard (3 games), Horde (2 games)."
 }
+
+test "dated lines all count, and the dialog says how many are alike on one day" {
+  set_time_limit(120s)
+  tab = open_with("2026-11-01 e4 win\n2026-11-01 e4 win\n2026-11-02 e4 win")
+  tab.click("Edit my games")
+  expect verdict(tab) == ["3 games read", "1 game is like an earlier game, and is counted."]
+  tab.type("Games", "2026-02-29 e4 win\n2026.11.01\ne4 e5 1-0")
+  expect tab.texts(css(".verdict :is(p, li)")) == [
+    "1 game read, and 2 left out",
+    "Line 1: There's no such day as its date. Write the year, the month and then the day.",
+    "Line 2: It's a date with no game. Put the date at the start of its game's line.",
+  ]
+}

@@ -1,4 +1,5 @@
 // When two records are one game, as they are where two exports overlap.
+import time { Date }
 import unicode
 import ./games { Game, Moves, Occasion, Seat, key_of }
 
@@ -90,12 +91,15 @@ pub proof fn adding_copies_changes_nothing(games: [Game], added: [Game]) {
   }
 }
 
-// These may be copies too, but without a full date there's no telling.
+// These may be copies too, but without PGN's tags there's no telling. A dated line can only be a
+// copy of a game from the same day.
 pub fn count_lookalikes(games: [Game]) -> Int {
-  var count = 0, seen = Set<Likeness>()
+  var count = 0, dates_seen = Map<Likeness, Set<Date?>>()
   for game in games {
-    is_new = seen.add(likeness(game))
-    if game.occasion is none and not is_new { count += 1 }
+    edit dates = dates_seen.get_or_insert(likeness(game), Set())
+    is_alike = if game.date is none { not dates.is_empty() } else { dates.has(game.date) }
+    if game.occasion is none and is_alike { count += 1 }
+    _ = dates.add(game.date)
   }
 
   count

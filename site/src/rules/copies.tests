@@ -122,3 +122,27 @@ test "a copy is skipped after any of its tags, left over from a game that was cu
   reading = read_games("{text}\n{added}")
   expect reading.games == read_games(text).games and reading.copies == 1
 }
+
+table Record   | text: Str                                | day: Int? | is_pgn: Bool {
+  undated      | "e4 1-0"                                 | none      | false
+  first_day    | "2026-11-01 e4 1-0"                      | 1         | false
+  first_dotted | "2026.11.1 1. e4 1-0"                    | 1         | false
+  second_day   | "2026-11-02 e4 1-0"                      | 2         | false
+  tagged       | `[Date "2026.11.01"] [Round "#"] e4 1-0` | 1         | true
+}
+
+test "dated lines all count, and are only like an earlier game of the same day" (
+  records: List<Record>,
+) {
+  var text = "2026-11-01 d4 1-0\n", alike = 0
+  for at, one in records {
+    text.add("{one.text.replace("#", "{at}")}\n")
+    if not one.is_pgn and records[..at].any(earlier => one.day is none or earlier.day == one.day) {
+      alike += 1
+    }
+  }
+
+  reading = read_games(text)
+  expect reading.games.size == records.size + 1 and reading.copies == 0
+  expect count_lookalikes(reading.games) == alike
+}

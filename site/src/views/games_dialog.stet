@@ -55,10 +55,10 @@ view Formats() {
     "Write a game on each line: its moves, by any names you like, and then its result. PGN works too. Your games stay in this browser."
   </p>
   <dl class="formats">
-    <dt><code>"Ada vs Ben: e4 e5 Nf3 1-0"</code></dt>
+    <dt><code>"2026-03-01 Ada vs Ben: e4 e5 1-0"</code></dt>
     <dd>"Ada moved first, and won. Or end with 0-1, draw or “Ben won”."</dd>
     <dt><code>"chop wood, fish, plow, loss"</code></dt>
-    <dd>"With no names, win, loss or draw is how you did."</dd>
+    <dd>"With no names, win, loss or draw is how you did. A date is optional."</dd>
   </dl>
 }
 
@@ -94,9 +94,9 @@ view Remarks() {
   if lookalikes > 0 {
     (games, verb) =
       (lookalikes.with_noun("game", "games"), if lookalikes == 1 { "is" } else { "are" })
-    <p class="remark">
-      "{games} with no full date {verb} like an earlier game, and {verb} counted."
-    </p>
+    has_dated_lines = editor.reading.games.any(game => game.date is not none and game.occasion is none)
+    which = if has_dated_lines { "" } else { " with no full date" }
+    <p class="remark">"{games}{which} {verb} like an earlier game, and {verb} counted."</p>
   }
   if editor.variants.size > 1 {
     counts =
