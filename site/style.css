@@ -58,6 +58,8 @@
 .panel tr { --row-background: var(--card) }
 .panel tbody tr:hover { --row-background: var(--muted) }
 .panel th { background: var(--card) }
+.games-here :is(th, td):not(:first-child) { padding-inline-start: 0.3rem }
+.games-here :is(th, td):not(:last-child) { padding-inline-end: 0.3rem }
 
 .bead { width: 0.95rem; height: 0.95rem; border-radius: 50%; background: radial-gradient(circle at 36% 30%, white, #f6eef6 40%, #a9a3cb) }
 .bead.black { background: radial-gradient(circle at 36% 30%, #d5d9f2, #4d4a78 30%, #14142b); box-shadow: 0 0 0 1px #ffffff80 }

@@ -94,16 +94,16 @@ test "a move that means something in an address can be unfurled" {
 }
 
 test "the games behind a chamber are listed" {
-  tab = open_with("{club}\nAda vs Di: e4 a b c d draw")
+  tab = open_with("{club}\n2026/3/1 Ada vs Di: e4 a b c d draw")
   unfurl(tab, "e4: 6 games, 50%")
   tab.click("Games here")
-  expect tab.texts(css("tbody td")).chunks(4).list().map(cells => cells.join(" | ")) == [
-    "1 | Ben | e5 › Nf3 | Won",
-    "2 | Cy | e5 › Nf3 | Won",
-    "3 | Ben | e5 | Drew",
-    "4 | Ben | Ended here | Lost",
-    "5 | Ben | c5 | Lost",
-    "8 | Di | a › b › c … | Drew",
+  expect tab.texts(css("tbody td")).chunks(5).list().map(cells => cells.join(" | ")) == [
+    "1 | – | Ben | e5 › Nf3 | Won",
+    "2 | – | Cy | e5 › Nf3 | Won",
+    "3 | – | Ben | e5 | Drew",
+    "4 | – | Ben | Ended here | Lost",
+    "5 | – | Ben | c5 | Lost",
+    "8 | 2026-03-01 | Di | a › b › c … | Drew",
   ]
 }
 

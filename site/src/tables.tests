@@ -60,3 +60,13 @@ test "each table returns to its first page after any change, and keeps its sorti
 
   expect first_cell(tab) == if column == "Move" { "m30" } else { "122" }
 }
+
+test "the games can be sorted by date, with the undated last either way" {
+  tab = open_with("a win\n2026-10-02 b win\n2025-12-31 c win\nd win\n2026-9-30 e win")
+  tab.click("Games here")
+  tab.click("Date")
+  expect tab.texts(css("tbody td:first-child")) == ["3", "5", "2", "1", "4"]
+  tab.click("Date")
+  expect tab.texts(css("tbody td:nth-child(2)"))
+    == ["2026-10-02", "2026-09-30", "2025-12-31", "–", "–"]
+}

@@ -48,7 +48,7 @@ Seat is Json
 Side is Json
 
 // A game as one of its players lived it.
-pub data Play { line: Int, opponent: Text?, moves: Moves, outcome: Outcome }
+pub data Play { line: Int, opponent: Text?, moves: Moves, outcome: Outcome, date: Date? = none }
 
 pub fn Seat.other(self) -> Seat {
   if self == :first { :second } else { :first }
@@ -129,7 +129,7 @@ pub fn Game.seen_from(self, seat: Seat) -> Play {
     some(winner) => if winner == seat { :win } else { :loss }
   }
 
-  Play { line: @line, opponent: @player_in(seat.other()), moves: @moves, outcome }
+  Play { line: @line, opponent: @player_in(seat.other()), moves: @moves, outcome, date: @date }
 }
 
 pub fn Game.play_for(self, side: Side) -> Play? {
@@ -156,6 +156,7 @@ pub spec fn played_in(side: Side, game: Game) -> Bool {
 pub spec fn is_as_lived(play: Play, side: Side, game: Game) -> Bool {
   play.line == game.line
     and play.moves == game.moves
+    and play.date == game.date
     and play.opponent == (if sat_in(side, game, :first) { game.second } else { game.first })
     and (play.outcome == :win) == (game.winner is some(seat) and sat_in(side, game, seat))
     and (play.outcome == :draw) == (game.winner is none)

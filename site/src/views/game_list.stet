@@ -1,5 +1,6 @@
 // The games behind the heart's figures, so that any count can be checked.
 import fields
+import time { Date }
 import extra/data_table
 import ../journey
 import ../rules/games { Outcome, Play }
@@ -8,7 +9,7 @@ import ./paging { paging }
 
 const moves_previewed = 3
 
-data GameRow { line: Int, opponent: Text, outcome: Outcome, sequel: Text }
+data GameRow { line: Int, date: Date?, opponent: Text, outcome: Outcome, sequel: Text }
 
 GameRow is fields.Fields
 
@@ -28,6 +29,7 @@ fn row_for(play: Play, depth: Size) -> GameRow {
 
   GameRow {
     line: play.line,
+    date: play.date,
     opponent: play.opponent else "–",
     outcome: play.outcome,
     sequel: if ahead.size > moves_previewed { "{preview} …" } else { preview },
@@ -38,6 +40,7 @@ pub view GameList() {
   live rows = journey.branch.plays.map(play => row_for(play, journey.branch.sequence.size))
   live columns = [
     data_table.column("line", "Line"),
+    data_table.column("date", "Date"),
     data_table.column("opponent", "Against"),
     data_table.column("sequel", "Then"),
     data_table.column("outcome", "Result"),
@@ -52,10 +55,11 @@ pub view GameList() {
     on.query: @pages.show(value),
   )
 
-  <data_table.Table table={@table} label="Games here" cards={false} empty="There are no games.">
+  <data_table.Table table={@table} class="games-here" label="Games here" cards={false} empty="There are no games.">
     view cell(row, field) {
       match field {
         "line" => <span class="muted">"{row.line}"</span>
+        "date" => <span class="date">if row.date is some(date) { "{date}" } else { "–" }</span>
         "opponent" => <span class="wraps">{row.opponent}</span>
         "sequel" => <span class="wraps">{row.sequel}</span>
         else => <b class="outcome-{row.outcome.name}">{outcome_text(row.outcome)}</b>
