@@ -180,6 +180,7 @@ pub fn Record.game(self) -> Game {
     date: read_date(@tags.get("Date")?.trim() else ""),
     occasion: @occasion(),
     variant: @variant(),
+    time_control: @name_in("TimeControl"),
   )
 }
 

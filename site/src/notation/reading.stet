@@ -111,6 +111,7 @@ spec fn is_respelled(game: Game, written: Game) -> Bool {
     and game.date == written.date
     and game.occasion == written.occasion
     and game.variant == written.variant
+    and game.time_control == written.time_control
 }
 
 spec fn is_listed(name: Text?, spellings: Map<Text, Text>) -> Bool {

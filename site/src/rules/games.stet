@@ -22,7 +22,9 @@ pub type Game {
   pub readonly is_order_known: Bool,
   pub readonly date: Date?,
   pub readonly occasion: Occasion?,
-  pub readonly variant: Text?,  // Only a PGN game has one.
+  // Only a PGN game has these.
+  pub readonly variant: Text?,
+  pub readonly time_control: Text?,
 }
   // Nobody is on both sides, or one game would be both their win and their loss.
   claim not are_one_player(@first, @second)
@@ -81,10 +83,11 @@ pub fn Game.new(
   date: Date? = none,
   take occasion: Occasion? = none,
   take variant: Text? = none,
+  take time_control: Text? = none,
 ) -> Game {
   proved require not are_one_player(first, second)
 
-  Game { line, first, second, moves, winner, is_order_known, date, occasion, variant }
+  Game { line, first, second, moves, winner, is_order_known, date, occasion, variant, time_control }
 }
 
 pub fn Game.rename(edit self, take first: Text?, take second: Text?) {
