@@ -3,6 +3,7 @@ import widgets/toasts
 import ./editor
 import ./views/games_dialog { GamesDialog }
 import ./views/masthead { Masthead }
+import ./views/narrower { Narrower }
 import ./views/nautilus { Nautilus }
 import ./views/legend { Legend }
 import ./views/lists { Lists }
@@ -28,6 +29,7 @@ view Page() {
     </main>
     <aside class="panel" aria-label="Details">
       <SidePicker/>
+      <Narrower/>
       <Summary/>
       <Lists/>
     </aside>

@@ -45,3 +45,21 @@ test "Tab and Shift+Tab reach every control, and change nothing" {
   expect in_dialog.filter(name => not reached_in_dialog.has(name)) == []
   expect tab.value("Games") == games
 }
+
+test "the games can be narrowed and cleared by keyboard" {
+  set_time_limit(120s)
+  tab = open_with(helpers.season)
+  tab.press_in("Narrow or compare", "enter")
+  tab.press("tab")
+
+  // The month and the day are the same, whichever the browser asks for first.
+  for digit in "03032026".chars { tab.press("{digit}") }
+  expect helpers.showing(tab)[0] == "Showing 2 of 8 games"
+  controls = ["From", "To", "Opponent", "Variant", "Time control", "Clear"]
+  reached = reached_by(tab, "tab")
+  expect controls.filter(name => not reached.has(name)) == []
+  tab.press_in("Opponent", "down")
+  expect helpers.showing(tab)[0] == "Showing 1 of 8 games"
+  tab.press_in("Clear", "enter")
+  expect helpers.showing(tab) == [] and tab.is_focused("Narrow or compare")
+}

@@ -1,9 +1,10 @@
-// The games that are open, and whose side they're seen from.
+// The games that are open, whose side they're seen from, and how they're narrowed.
 import json { Json }
 import storage
 import ./notation/reading { read_games }
 import ./rules/branches
 import ./rules/games { Seat, Side, players, plays_for }
+import ./rules/narrowing { Narrowing }
 import ./rules/sides { settle, side_of }
 import ./samples/samples
 
@@ -13,7 +14,11 @@ pub table Collection | title: Str {
   own                | "My games"
 }
 
-data Viewpoint { collection: Collection = :chess, side: Side? = some(:player("Ada", :first)) }
+data Viewpoint {
+  collection: Collection = :chess,
+  side: Side? = some(:player("Ada", :first)),
+  narrowing: Narrowing = Narrowing {},
+}
 
 Collection is Json
 Viewpoint is Json
@@ -38,15 +43,22 @@ pub live reading = match @collection {
 
 pub live roster = players(@reading.games)
 
-// The sample that stands in for removed games has a regular of its own.
-live wanted = if @viewpoint.value.collection == @collection { @viewpoint.value.side } else { none }
+// The sample that stands in for removed games has a regular of its own, and isn't narrowed.
+live wanted = if @viewpoint.value.collection == @collection {
+  @viewpoint.value
+} else {
+  Viewpoint { collection: @collection, side: none }
+}
 
-pub live side = settle(@wanted, @reading.games)
-pub live trunk = branches.trunk(plays_for(@reading.games, @side))
+pub live side = settle(@wanted.side, @reading.games)
+pub live narrowed = @wanted.narrowing
+pub live can_clear = @narrowed != Narrowing {}
+pub live matches = @narrowed.matches(@reading.games, @side)
+pub live trunk = branches.trunk(plays_for(@matches, @side))
 
 // Moving first is often an advantage, which can make a move look better than it is.
 pub live mixes_seats = @side.seat() is none
-  and Seat.all.all(seat => side_of(@side.player_name(), seat).has_games(@reading.games))
+  and Seat.all.all(seat => side_of(@side.player_name(), seat).has_games(@matches))
 
 pub fn open(collection: Collection) { @viewpoint.set(Viewpoint { collection, side: none }) }
 
@@ -63,4 +75,14 @@ pub fn restore(text: Str) {
   @saved.set(text)
 }
 
-pub fn take_side(side: Side) { @viewpoint.set(Viewpoint { collection: @collection, side }) }
+// The narrowing outlasts a change of seat, but not of player.
+pub fn take_side(side: Side) {
+  if side.player_name() == @side.player_name() {
+    @viewpoint.set(Viewpoint { ..@wanted, side })
+  } else {
+    @viewpoint.set(Viewpoint { collection: @collection, side })
+  }
+}
+
+pub fn narrow(next: Narrowing) { @viewpoint.set(Viewpoint { ..@wanted, narrowing: next }) }
+pub fn clear() { @viewpoint.set(Viewpoint { collection: @collection, side: @wanted.side }) }

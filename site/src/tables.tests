@@ -19,7 +19,16 @@ test "a move that's chosen from page 2 shows the first page of its replies" {
   expect first_cell(tab) == "a01"
 }
 
-type Change = unfurl | step_back | browser_back | seat | player | collection | added_game
+type Change =
+  | unfurl
+  | step_back
+  | browser_back
+  | seat
+  | player
+  | collection
+  | added_game
+  | narrowed
+  | cleared
 
 // Each side has 30 first moves, and 30 replies to m01, so each table has a second page.
 fn wide_record() -> Text {
@@ -34,6 +43,7 @@ test "each table returns to its first page after any change, and keeps its sorti
   set_time_limit(240s)
   (list, column) = each(("Next moves", "Move"), ("Games here", "Line"))
   tab = open_with(wide_record())
+  tab.click("Narrow or compare")
   tab.click(list)
   for _ in 0..2 { tab.click(column) }
   for change in Change.all {
@@ -52,6 +62,8 @@ test "each table returns to its first page after any change, and keeps its sorti
         tab.paste(css(".nautilus"), "Ada vs Ben: m02 1-0")
         tab.click("Grow the shell")
       }
+      :narrowed => tab.type("Opponent", "Ben (121 games)")
+      :cleared => tab.click("Clear")
     }
 
     expect (change, tab.texts(css(".lists [aria-current=page]")).join("")) == (change, "1")

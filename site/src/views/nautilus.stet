@@ -1,6 +1,7 @@
 // The shell itself.
 import ../drawing/camera { heart_cell, heart_cells }
 import ../drawing/spiral { Cell, arc }
+import ../library
 import ../motion
 import ../spotlight
 import ./chamber { ChamberShape, Lip, Name }
@@ -30,6 +31,9 @@ pub view Nautilus() {
         <ChamberShape chamber={chamber} cell={motion.camera.cell(chamber)}/>
       }
     </g>
+    if library.can_clear and library.matches.is_empty() {
+      <text class="farewell" x="60" y="-275">"No games match"</text>
+    }
     <path class="sheen" d={whorl.outline()} fill="url(#sheen)"/>
     <path class="rim-shadow" d={rim}/>
     <path class="rim" d={rim}/>

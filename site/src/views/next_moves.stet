@@ -46,7 +46,7 @@ pub view NextMoves() {
     table={@table}
     label="Next moves"
     cards={false}
-    empty="Every game here ends with this move."
+    empty={if journey.branch.plays.is_empty() { "There are no games." } else { "Every game here ends with this move." }}
   >
     view row(index, row) {
       <data_table.TableRow
