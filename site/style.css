@@ -61,6 +61,12 @@
 .games-here :is(th, td):not(:first-child) { padding-inline-start: 0.3rem }
 .games-here :is(th, td):not(:last-child) { padding-inline-end: 0.3rem }
 
+/* The parts don't fit beside a next move's other figures, so their cell goes underneath. */
+.comparing tr { display: grid; grid-template-columns: minmax(0, 1fr) 4.25rem 4.5rem 3.75rem; column-gap: 0.75rem; align-items: center; padding-top: 0.2rem; border-bottom: 1px solid var(--border); background: var(--row-background) }
+.comparing :is(th, td) { height: auto; padding-inline: 0; border: 0; box-shadow: none }
+.comparing th:last-child { position: absolute; width: 1px; padding: 0; overflow: hidden; clip-path: inset(50%) }
+.comparing td:last-child { grid-column: 1 / -1; padding: 0 0 0.5rem }
+
 .bead { width: 0.95rem; height: 0.95rem; border-radius: 50%; background: radial-gradient(circle at 36% 30%, white, #f6eef6 40%, #a9a3cb) }
 .bead.black { background: radial-gradient(circle at 36% 30%, #d5d9f2, #4d4a78 30%, #14142b); box-shadow: 0 0 0 1px #ffffff80 }
 

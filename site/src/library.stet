@@ -1,6 +1,7 @@
 // The games that are open, whose side they're seen from, and how they're narrowed.
 import json { Json }
 import storage
+import time { Date }
 import ./notation/reading { read_games }
 import ./rules/branches
 import ./rules/games { Seat, Side, players, plays_for }
@@ -18,6 +19,7 @@ data Viewpoint {
   collection: Collection = :chess,
   side: Side? = some(:player("Ada", :first)),
   narrowing: Narrowing = Narrowing {},
+  compared_at: Date? = none,
 }
 
 Collection is Json
@@ -52,7 +54,8 @@ live wanted = if @viewpoint.value.collection == @collection {
 
 pub live side = settle(@wanted.side, @reading.games)
 pub live narrowed = @wanted.narrowing
-pub live can_clear = @narrowed != Narrowing {}
+pub live compared_at = @wanted.compared_at
+pub live can_clear = @narrowed != Narrowing {} or @compared_at is not none
 pub live matches = @narrowed.matches(@reading.games, @side)
 pub live trunk = branches.trunk(plays_for(@matches, @side))
 
@@ -75,7 +78,7 @@ pub fn restore(text: Str) {
   @saved.set(text)
 }
 
-// The narrowing outlasts a change of seat, but not of player.
+// The narrowing and the day to compare at outlast a change of seat, but not of player.
 pub fn take_side(side: Side) {
   if side.player_name() == @side.player_name() {
     @viewpoint.set(Viewpoint { ..@wanted, side })
@@ -85,4 +88,5 @@ pub fn take_side(side: Side) {
 }
 
 pub fn narrow(next: Narrowing) { @viewpoint.set(Viewpoint { ..@wanted, narrowing: next }) }
+pub fn compare_at(day: Date?) { @viewpoint.set(Viewpoint { ..@wanted, compared_at: day }) }
 pub fn clear() { @viewpoint.set(Viewpoint { collection: @collection, side: @wanted.side }) }

@@ -1,4 +1,4 @@
-// The controls that narrow the games, which are folded away until they're wanted.
+// The controls that narrow and compare the games, which are folded away until they're wanted.
 import icons { Icon }
 import time { Date }
 import ../library
@@ -42,6 +42,7 @@ view Fields() {
       on.pick={library.narrow(Narrowing { ..library.narrowed, to: value })}
     />
     for facet in Facet.all { <FacetField facet={facet}/> }
+    <DayField label="Compare at" day={library.compared_at} on.pick={library.compare_at(value)}/>
   </div>
 }
 

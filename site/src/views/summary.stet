@@ -1,9 +1,11 @@
 // How the games at the heart turned out, and where habit leads from there.
 import ../journey
 import ../library
+import ../rules/periods { periods_of }
 import ../rules/shell { Chamber }
 import ../spotlight
 import ./figures { ResultsBar, Score, games_text, moves_text, results_text, score_text }
+import ./period_list { PeriodList }
 
 pub view Summary() {
   heart = journey.shell.heart
@@ -16,6 +18,7 @@ pub view Summary() {
       <strong>{score_text(heart.tally)}</strong>" of the points in "<b>{games_text(heart.tally)}</b>
     </p>
     <Results chamber={heart}/>
+    if library.compared_at is some(day) { <PeriodList periods={periods_of(journey.branch, day)}/> }
     <Habit/>
   </section>
 }
