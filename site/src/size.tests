@@ -1,6 +1,7 @@
 // A keen player's whole record: thousands of games, each of them full length.
 import random
 import test_tabs { css, wait }
+import unicode
 import ./helpers { open_with }
 
 const game_count = 3000
@@ -32,4 +33,23 @@ test "thousands of long games can be explored and edited" with test_tabs {
   expect tab.texts(css(".verdict p")) == ["3,000 games read"]
   tab.press("x")
   expect tab.is_visible("Grow the shell")
+}
+
+fn bare_thousands(text: Str) -> List<Str> {
+  unicode.split_where(text, c => not c.is_digit()).filter(digits => digits.size > 3)
+}
+
+test "every thousand has its comma" with test_tabs {
+  set_time_limit(180s)
+  tab = open_with("e4 win\ne4 draw\ne4 loss\nunfinished\n".repeat(1001))
+  expect tab.texts(css("tbody td")) == ["e4", "3,003", "", "50%"]
+  tab.click(css("td button", text: "e4"))
+  expect tab.texts(css(".summary .results"))
+    == ["1,001 won, 1,001 drawn, 1,001 lost · 3,003 ended here"]
+  for control in ["Narrow or compare", "Games here", "Line", "Line"] { tab.click(control) }
+  tab.type("Opponent", "Not given (3,003 games)")
+  expect tab.texts(css("tbody td"))[0] == "4,003" and bare_thousands(tab.screen()) == []
+  tab.click("See why")
+  expect tab.texts(css(".verdict p"))[0] == "3,003 games read, and 1,001 left out"
+  expect bare_thousands(tab.texts(css(".verdict :is(p, li)")).join(" ")) == []
 }

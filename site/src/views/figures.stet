@@ -9,7 +9,8 @@ pub fn score_text(tally: Tally) -> Text {
 }
 
 pub fn results_text(tally: Tally) -> Text {
-  "{tally.wins} won, {tally.draws} drawn, {tally.losses} lost"
+  (wins, draws, losses) = (tally.wins.with_commas(), tally.draws.with_commas(), tally.losses.with_commas())
+  "{wins} won, {draws} drawn, {losses} lost"
 }
 
 pub fn moves_text(sequence: [Text]) -> Text {

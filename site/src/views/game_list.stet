@@ -58,7 +58,7 @@ pub view GameList() {
   <data_table.Table table={@table} class="games-here" label="Games here" cards={false} empty="There are no games.">
     view cell(row, field) {
       match field {
-        "line" => <span class="muted">"{row.line}"</span>
+        "line" => <span class="muted">{row.line.with_commas()}</span>
         "date" => <span class="date">if row.date is some(date) { "{date}" } else { "–" }</span>
         "opponent" => <span class="wraps">{row.opponent}</span>
         "sequel" => <span class="wraps">{row.sequel}</span>

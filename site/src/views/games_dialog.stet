@@ -69,14 +69,14 @@ view Verdict() {
     <div role="status">
       <p>
         <strong>"{editor.reading.games.size.with_noun("game", "games")} read"</strong>
-        if not problems.is_empty() { <span class="danger">", and {problems.size} left out"</span> }
+        if not problems.is_empty() { <span class="danger">", and {problems.size.with_commas()} left out"</span> }
       </p>
       <Remarks/>
     </div>
     if not problems.is_empty() {
       <ul aria-label="Left out" tabindex="0">
         for problem in problems {
-          <li><b>"Line {problem.line}: "</b>{problem.mistake.advice}</li>
+          <li><b>"Line {problem.line.with_commas()}: "</b>{problem.mistake.advice}</li>
         }
       </ul>
     }

@@ -21,7 +21,7 @@ pub view Lists() {
       view label(topic) {
         match topic {
           :moves => "Next moves"
-          :pearls => "Pearls ({pearl_finder.pearls.size})"
+          :pearls => "Pearls ({pearl_finder.pearls.size.with_commas()})"
           :games => "Games here"
         }
       }

@@ -12,7 +12,15 @@ import ./figures { ResultsBar, Score }
 import ./paging { paging }
 import ./period_list { PeriodList }
 
-data NextMove { move: Text, games: Int, score: F64, wins: Size, draws: Size, losses: Size, periods: Periods? }
+data NextMove {
+  move: Text,
+  games: Int,
+  score: F64,
+  wins: Size,
+  draws: Size,
+  losses: Size,
+  periods: Periods?,
+}
 
 NextMove is fields.Fields
 
@@ -56,7 +64,13 @@ pub view NextMoves() {
     class={if @is_comparing { "comparing" } else { "" }}
     label="Next moves"
     cards={false}
-    empty={if journey.branch.plays.is_empty() { "There are no games." } else { "Every game here ends with this move." }}
+    empty={
+      if journey.branch.plays.is_empty() {
+        "There are no games."
+      } else {
+        "Every game here ends with this move."
+      }
+    }
   >
     view row(index, row) {
       <data_table.TableRow
@@ -80,7 +94,7 @@ view MoveCell(row: NextMove, field: Text) {
     >
       <b>{row.move}</b>
     </button>
-    "games" => "{row.games}"
+    "games" => "{row.games.with_commas()}"
     "results" => <ResultsBar tally={row.tally()}/>
     "parts" => if row.periods is some(periods) { <PeriodList periods={periods}/> }
     else => <Score tally={row.tally()}/>
