@@ -55,7 +55,8 @@ test "the games can be narrowed and cleared by keyboard" {
   // The month and the day are the same, whichever the browser asks for first.
   for digit in "03032026".chars { tab.press("{digit}") }
   expect helpers.showing(tab)[0] == "Showing 2 of 8 games"
-  controls = ["From", "To", "Opponent", "Variant", "Time control", "Clear"]
+  controls = ["From", "To", "Opponent", "Variant", "Time control", "Compare at", "Clear"]
+  tab.focus("Narrow or compare")
   reached = reached_by(tab, "tab")
   expect controls.filter(name => not reached.has(name)) == []
   tab.press_in("Opponent", "down")
