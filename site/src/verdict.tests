@@ -86,3 +86,20 @@ test "dated lines all count, and the dialog says how many are alike on one day" 
     "Line 2: It's a date with no game. Put the date at the start of its game's line.",
   ]
 }
+
+test "on a phone, no remarks push the buttons out of sight" {
+  set_time_limit(120s)
+  variants = List.filled_by(12, at => "[Variant \"Variant {at}\"] 1. e4 1-0\n").join("")
+  dated = eight_rounds("2026.11.01")
+  tab = open_with("{dated}\n{dated}\n{variants}{"unfinished\n".repeat(20)}")
+  tab.click("Edit my games")
+  expect verdict(tab).size == 4
+  for (width, height) in [(390, 800), (360, 640), (320, 568), (740, 360)] {
+    tab.resize(width, height)
+    frame = tab.bounding_box(css(".games-dialog"))
+    expect frame.y >= 0.0 and frame.y + frame.height <= F64(height)
+    for button in tab.bounding_boxes(css(".games-dialog footer button")) {
+      expect button.y >= frame.y and button.y + button.height <= frame.y + frame.height
+    }
+  }
+}

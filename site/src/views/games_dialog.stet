@@ -17,11 +17,13 @@ fn tab_out(event: KeyEvent) {
 
 pub view GamesDialog() {
   <dialog.Dialog class="games-dialog" aria-label="My games" on.close={editor.close()}>
-    <uploads.DropZone class="stack" on.files={for file in value { editor.add_file(file) }}>
-      <h2>"My games"</h2>
-      <Formats/>
-      <editor.Field on.keydown={tab_out(event)}/>
-      <Verdict/>
+    <uploads.DropZone class="stack frame" on.files={for file in value { editor.add_file(file) }}>
+      <div class="stack contents">
+        <h2>"My games"</h2>
+        <Formats/>
+        <editor.Field on.keydown={tab_out(event)}/>
+        <Verdict/>
+      </div>
       <footer>
         <uploads.FileButton
           class="ghost"
