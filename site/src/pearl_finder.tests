@@ -1,4 +1,4 @@
-import test_tabs { BrowserTab, css }
+import test_tabs { BrowserTab, css, wait }
 import ./helpers { open_with, trail }
 
 with test_tabs
@@ -102,4 +102,19 @@ test "a long list of pearls can be shown to its end" {
   expect tab.count(css(".pearl-list li")) == 20
   tab.click("Show more pearls")
   expect tab.count(css(".pearl-list li")) == 21 and not tab.is_visible("Show more pearls")
+}
+
+test "on thin chambers, the white bead doesn't hide the black one" {
+  set_time_limit(120s)
+  tab = open_with(record([("a", 500, 500), ("b x", 8, 0), ("b y", 0, 8)]))
+  for width in [1280, 360] {
+    tab.resize(width, 740)
+    wait(1s)
+    (white, black) =
+      (tab.bounding_box(css(".pearl .white")), tab.bounding_box(css(".pearl circle:not(.white)")))
+    across = white.x + white.width / 2.0 - black.x - black.width / 2.0
+    down = white.y + white.height / 2.0 - black.y - black.height / 2.0
+    expect across.hypot(down) >= (white.width + black.width) / 2.0
+    expect black.overlaps(tab.bounding_box("b, y: 8 games, 0%"))
+  }
 }

@@ -73,8 +73,10 @@ pub fn Cell.outline(self) -> Text {
 }
 
 // A line round the spiral, as an SVG path.
-pub fn arc(from: F64, to: F64, height: F64) -> Text {
-  "M{place(from, height)}" + side(from, height, to, height)
+pub fn arc(from: F64, to: F64, height: F64) -> Text { line_between(from, height, to, height) }
+
+pub fn line_between(turn: F64, height: F64, end_turn: F64, end_height: F64) -> Text {
+  "M{place(turn, height)}" + side(turn, height, end_turn, end_height)
 }
 
 fn side(turn: F64, height: F64, end_turn: F64, end_height: F64) -> Text {

@@ -1,6 +1,6 @@
 // Pearls on the drawing. Each is a white bead on the better move, strung to a black one on the
 // worse.
-import ../drawing/spiral { Cell, arc, mix, point_at }
+import ../drawing/beads { Bead }
 import ../journey
 import ../motion
 import ../pearl_finder
@@ -34,31 +34,21 @@ pub view PearlMarks() {
       on.pointerenter={spotlight.shine_on(:pearl(pearl))}
       on.pointerleave={spotlight.clear()}
     >
-      (white, black) = (turn_toward(better, worse), turn_toward(worse, better))
-      thread = arc(white, black, better.inner)
-      <path class="thread-shadow" d={thread}/>
-      <path class="thread" d={thread}/>
-      <Bead cell={worse} turn={black} is_white={false}/>
-      <Bead cell={better} turn={white} is_white={true}/>
+      strand = beads.strand(better, worse, screen.smallest_name)
+      <path class="thread-shadow" d={strand.thread}/>
+      <path class="thread" d={strand.thread}/>
+      <BeadShape bead={strand.white} is_white={true}/>
+      <BeadShape bead={strand.black} is_white={false}/>
     </g>
   }
 }
 
-// A bead sits toward the move that it's compared with, which keeps it clear of the name.
-fn turn_toward(cell: Cell, other: Cell) -> F64 {
-  mix(cell.from, cell.to, if other.from < cell.from { 0.22 } else { 0.78 })
-}
-
-view Bead(cell: Cell, turn: F64, is_white: Bool) {
-  at = point_at(turn, mix(cell.inner, cell.outer, 0.12))
-  radius = (cell.thickness() * 0.27).clamp(0.85 * screen.smallest_name, 1.4 * screen.smallest_name)
-    * if is_white { 1.0 } else { 0.72 }
-
+view BeadShape(bead: Bead, is_white: Bool) {
   <circle
     class.white={is_white}
-    cx={at.x.round_to(1)}
-    cy={at.y.round_to(1)}
-    r={radius.round_to(1)}
+    cx={bead.at.x.round_to(1)}
+    cy={bead.at.y.round_to(1)}
+    r={bead.radius.round_to(1)}
     fill={if is_white { "url(#white-pearl)" } else { "url(#black-pearl)" }}
   />
 }
