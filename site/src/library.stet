@@ -89,4 +89,7 @@ pub fn take_side(side: Side) {
 
 pub fn narrow(next: Narrowing) { @viewpoint.set(Viewpoint { ..@wanted, narrowing: next }) }
 pub fn compare_at(day: Date?) { @viewpoint.set(Viewpoint { ..@wanted, compared_at: day }) }
-pub fn clear() { @viewpoint.set(Viewpoint { collection: @collection, side: @wanted.side }) }
+
+pub fn clear() {
+  @viewpoint.set(Viewpoint { collection: @collection, side: @wanted.side })
+}

@@ -135,11 +135,7 @@ fn Branch.divide(self) -> List<Branch> {
   groups = @plays.group_by(play => next_move(play, @sequence.size))
   var children = List<Branch>()
   for next, plays in groups {
-    invariant children.sum(child => child.tally.games()) == @plays.count(play => {
-      key = next_move(play, @sequence.size)
-      key is not none and not _rest.has(key)
-    })
-
+    invariant every child in children { has_its_games(child, @plays, @sequence.size) }
     invariant every child in children {
       is_child_of(child, self) and not _rest.has(some(child.last_move()))
     }
@@ -163,7 +159,54 @@ fn Branch.divide(self) -> List<Branch> {
     one_move_further(@all.value, @sequence, move)
   }
 
+  proof children_add_up(children, @plays, @sequence.size)
+  prove every play in @plays {
+    goes_on_to(children, play, @sequence.size) == (next_move(play, @sequence.size) is not none)
+  }
+
   children
+}
+
+spec fn has_its_games(child: Branch, plays: [Play], depth: Size) -> Bool {
+  child.tally.games() == plays.count(play => next_move(play, depth) == child.last_move())
+}
+
+spec fn goes_on_to(children: [Branch], play: Play, depth: Size) -> Bool {
+  any child in children { next_move(play, depth) == child.last_move() }
+}
+
+// A game has one next move, so children with different moves share no game.
+proof fn children_add_up(children: [Branch], plays: [Play], depth: Size) {
+  require every child in children { has_its_games(child, plays, depth) }
+  require every i, one in children {
+    every j, other in children { i == j or one.last_move() != other.last_move() }
+  }
+
+  claim children.sum(child => child.tally.games())
+    == plays.count(play => goes_on_to(children, play, depth))
+
+  if children.last() is some(last) {
+    earlier = children[..children.size - 1]
+    children_add_up(earlier, plays, depth)
+    counts_add_up(
+      plays,
+      play => goes_on_to(earlier, play, depth),
+      play => next_move(play, depth) == last.last_move(),
+      play => goes_on_to(children, play, depth),
+    )
+  }
+}
+
+proof fn counts_add_up(
+  plays: [Play],
+  one: fn(Play) -> Bool,
+  other: fn(Play) -> Bool,
+  either: fn(Play) -> Bool,
+) {
+  require every play in plays { Int(one(play)) + Int(other(play)) == Int(either(play)) }
+  claim plays.count(one) + plays.count(other) == plays.count(either)
+
+  if plays.size > 0 { counts_add_up(plays[..plays.size - 1], one, other, either) }
 }
 
 // The trunk has no last move, and gives "".

@@ -1,4 +1,3 @@
-import unicode
 import ../notation/reading { read_games }
 import ./narrowing { Narrowing }
 

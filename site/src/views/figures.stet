@@ -9,7 +9,8 @@ pub fn score_text(tally: Tally) -> Text {
 }
 
 pub fn results_text(tally: Tally) -> Text {
-  (wins, draws, losses) = (tally.wins.with_commas(), tally.draws.with_commas(), tally.losses.with_commas())
+  (wins, draws, losses) =
+    (tally.wins.with_commas(), tally.draws.with_commas(), tally.losses.with_commas())
   "{wins} won, {draws} drawn, {losses} lost"
 }
 

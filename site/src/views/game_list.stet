@@ -55,11 +55,19 @@ pub view GameList() {
     on.query: @pages.show(value),
   )
 
-  <data_table.Table table={@table} class="games-here" label="Games here" cards={false} empty="There are no games.">
+  <data_table.Table
+    table={@table}
+    class="games-here"
+    label="Games here"
+    cards={false}
+    empty="There are no games."
+  >
     view cell(row, field) {
       match field {
         "line" => <span class="muted">{row.line.with_commas()}</span>
-        "date" => <span class="date">if row.date is some(date) { "{date}" } else { "–" }</span>
+        "date" => <span class="date">
+          if row.date is some(date) { "{date}" } else { "–" }
+        </span>
         "opponent" => <span class="wraps">{row.opponent}</span>
         "sequel" => <span class="wraps">{row.sequel}</span>
         else => <b class="outcome-{row.outcome.name}">{outcome_text(row.outcome)}</b>

@@ -71,7 +71,9 @@ view Verdict() {
     <div role="status">
       <p>
         <strong>"{editor.reading.games.size.with_noun("game", "games")} read"</strong>
-        if not problems.is_empty() { <span class="danger">", and {problems.size.with_commas()} left out"</span> }
+        if not problems.is_empty() {
+          <span class="danger">", and {problems.size.with_commas()} left out"</span>
+        }
       </p>
       <Remarks/>
     </div>
@@ -96,7 +98,8 @@ view Remarks() {
   if lookalikes > 0 {
     (games, verb) =
       (lookalikes.with_noun("game", "games"), if lookalikes == 1 { "is" } else { "are" })
-    has_dated_lines = editor.reading.games.any(game => game.date is not none and game.occasion is none)
+    has_dated_lines =
+      editor.reading.games.any(game => game.date is not none and game.occasion is none)
     which = if has_dated_lines { "" } else { " with no full date" }
     <p class="remark">"{games}{which} {verb} like an earlier game, and {verb} counted."</p>
   }

@@ -93,7 +93,9 @@ view Showing() {
   }
 
   <div class="showing" class.is-set={library.can_clear}>
-    <div role="status">if library.can_clear { <Counts/> }</div>
+    <div role="status">
+      if library.can_clear { <Counts/> }
+    </div>
     if library.can_clear { <button class="small" on.click={clear()}>"Clear"</button> }
   </div>
 }

@@ -10,7 +10,11 @@ pub helper paging() {
   pub fn show(next: Query) { @query = next }
 
   task return_to_first_page {
-    restart on journey.branch.sequence, library.side, library.narrowed, library.collection, library.reading.games
+    restart on journey.branch.sequence,
+      library.side,
+      library.narrowed,
+      library.collection,
+      library.reading.games
 
     @query.page = 1
   }

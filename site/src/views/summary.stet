@@ -27,7 +27,9 @@ pub view Results(chamber: Chamber) {
   <ResultsBar tally={chamber.tally}/>
   <p class="results">
     {results_text(chamber.tally)}
-    if chamber.ended > 0 { <span class="ended">" · {chamber.ended.with_commas()} ended here"</span> }
+    if chamber.ended > 0 {
+      <span class="ended">" · {chamber.ended.with_commas()} ended here"</span>
+    }
   </p>
 }
 
