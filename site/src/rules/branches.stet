@@ -188,25 +188,7 @@ proof fn children_add_up(children: [Branch], plays: [Play], depth: Size) {
   if children.last() is some(last) {
     earlier = children[..children.size - 1]
     children_add_up(earlier, plays, depth)
-    counts_add_up(
-      plays,
-      play => goes_on_to(earlier, play, depth),
-      play => next_move(play, depth) == last.last_move(),
-      play => goes_on_to(children, play, depth),
-    )
   }
-}
-
-proof fn counts_add_up(
-  plays: [Play],
-  one: fn(Play) -> Bool,
-  other: fn(Play) -> Bool,
-  either: fn(Play) -> Bool,
-) {
-  require every play in plays { Int(one(play)) + Int(other(play)) == Int(either(play)) }
-  claim plays.count(one) + plays.count(other) == plays.count(either)
-
-  if plays.size > 0 { counts_add_up(plays[..plays.size - 1], one, other, either) }
 }
 
 // The trunk has no last move, and gives "".
