@@ -1,6 +1,8 @@
 // Narrows the games, and reads back the figures against answers that were worked out by hand.
-import test_tabs { BrowserTab, css }
+import json
+import test_tabs { BrowserTab, css, open_tab }
 import ./helpers { chambers, open_with, season, showing, trail }
+import ./samples/samples
 
 with test_tabs
 
@@ -159,4 +161,38 @@ test "a side that was saved before there was narrowing still opens" {
   tab.store(:local, "viewpoint", `{"collection":"own","side":{"player":["Ben",null]}}`)
   tab.reload()
   expect headline(tab) == "40% of the points in 5 games" and showing(tab) == []
+}
+
+// All that the page makes of its games, apart from their lines.
+fn figures(tab: BrowserTab) -> List<Text> {
+  next_moves = tab.texts(css("tbody td"))
+  tab.click(css("[role=tab]:nth-of-type(2)"))
+  chambers(tab) + next_moves + tab.texts(css(".summary, .pearl-list li"))
+}
+
+test "narrowed games give the figures that they would if no others had been pasted" {
+  set_time_limit(180s)
+  all = samples.chess()
+  tab = open_narrower(all)
+  tab.type("From", "2025-04-12")
+  tab.type("To", "2026-10-18")
+  narrowed = figures(tab)
+  expect tab.count(css(".pearl-list li")) > 0
+  tab.click("Clear")
+
+  // The sample's dates sort as text does.
+  kept = all.lines().filter(line => "2025-04-12" <= line[..10] and line[..10] <= "2026-10-18")
+  tab.store(:local, "games", json.encode(kept.join("\n")))
+  tab.reload()
+  expect kept.size < all.lines().size and figures(tab) == narrowed
+}
+
+test "a second tab follows the narrowing, and adds to it" {
+  set_time_limit(120s)
+  tab = open_narrower(season)
+  other = open_tab("/")
+  other.click("Narrow or compare")
+  tab.type("Opponent", "Ben (5 games)")
+  other.type("From", "2026-03-01")
+  expect showing(tab)[0] == "Showing 2 of 8 games" and showing(other) == showing(tab)
 }

@@ -6,19 +6,19 @@ import ./helpers { open_with }
 
 const game_count = 3000
 
-// Two games in three begin with m0, and the first player wins just those.
+// Two games in three begin with m0, and the first player wins just those. Half are from each year.
 fn long_record() -> Text {
   var rng = random.new(7), lines = List<Text>()
   for number in 0..game_count {
     moves = List.filled_by(70, _ => "m{min(rng.below(6), rng.below(4))}").join(" ")
     (opening, result) = if number % 3 == 0 { ("m1", "0-1") } else { ("m0", "1-0") }
-    lines.push("Ada vs Rival {number % 500}: {opening} {moves} {result}")
+    lines.push("{2025 + number % 2}-06-15 Ada vs Rival {number % 500}: {opening} {moves} {result}")
   }
 
   lines.join("\n")
 }
 
-test "thousands of long games can be explored and edited" with test_tabs {
+test "thousands of long games can be explored, narrowed and edited" with test_tabs {
   set_time_limit(180s)
   tab = open_with(long_record())
   expect tab.texts(css(".headline")) == ["67% of the points in 3,000 games"]
@@ -29,6 +29,13 @@ test "thousands of long games can be explored and edited" with test_tabs {
   expect tab.is_visible("Pearls (0)")
   tab.hover(css(".habit"))
   expect tab.count(css(".chamber.dim")) > 0
+  tab.click("Narrow or compare")
+  tab.type("Compare at", "2026-01-01")
+  expect tab.texts(css(".summary .periods dd")) == ["1,000 games 100%", "1,000 games 100%"]
+  tab.type("From", "2026-01-01")
+  expect tab.texts(css(".showing p"))[0] == "Showing 1,500 of 3,000 games"
+  tab.type("Opponent", "Rival 1 (6 games)")
+  expect tab.texts(css(".headline")) == ["100% of the points in 4 games"]
   tab.click("Edit my games")
   expect tab.texts(css(".verdict p")) == ["3,000 games read"]
   tab.press("x")
