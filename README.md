@@ -44,6 +44,7 @@ Write one game to a line, or paste PGN or a spreadsheet's rows, or add a file of
 Open **Narrow or compare** to set From and To, which include their days, or to choose an opponent, a variant or a time control. A game has to meet all that are set.
 
 - The shell, the summary, habit, the pearls and both tables use only the games that match. The players' counts, the choice of seats and the dialog stay about all the games.
+- A date that's half typed or half deleted changes nothing until it's whole or empty.
 - While anything is set, the page says how many of the side's games it's showing, beside **Clear**. If none match, it says so, gives no score, and keeps the side.
 - Either date leaves out the undated games, and the page then says how many the side has, whatever else is set.
 - Each choice lists the values in the side's games, with their counts before narrowing, most first and then by name. "Not given" is last, for games with none, and a game on a line has no variant or time control. Case doesn't matter to an opponent or a variant, even in that order. A time control is PGN's TimeControl as it's written, and a blank or `?` is none.
@@ -133,6 +134,8 @@ The claims are in site/src/rules, and a few are in site/src/notation. They hold 
 | The shell and the lists beside it are about the same games. | The heart is the longest beginning of the moves in the address that the side has played, and the trail has each step to it. The lists stop at the same move, with the same results. | Keeping the moves in the address, and that the page gives both the same games and moves. |
 | Results are shown from the selected player's side. | Each game that they played, from the chosen seat if there is one, is counted once, and no other is. It's a win just if they won, and a draw just if nobody did. The side that's asked for is shown if it has games, and a player who has any is never swapped for another, even if the case of their name changes. | Which side is chosen at first, and that the page still asks for it after a reload, a change of games or Undo. |
 | A PGN game with a full Date counts once. | No two counted games are the same game. The step that skips copies keeps just the first of each, in order, so it gives the same games after you add ones that you have. It only skips a game for one with the same players, moves, result, date and other four tags. | Reading those tags, what makes a date full, that every game that's read reaches that step, and the dialog's numbers of copies, like games and variants. |
+| Narrowing shows what you'd have with only the games that match. | The games that are kept are just the side's that meet all that's set, in order, with From and To including their days. With nothing set, all of the side's are kept. The other rules then hold for those games, as for any. | Reading dates and time controls, that the page grows everything from the games that are kept, the lists of choices, the numbers beside Clear, and keeping and clearing the choices. |
+| Before, since and undated add up to the whole. | For any sequence, each part's wins, draws and losses are those of its games, with the day itself under since. The three add up to the sequence's wins, draws and losses. | That the summary and each row show the parts for their own moves. |
 | A name means one player. | No game has one name on both sides, and each player has one spelling, whatever the case. The count beside a name is that player's games. | That a game with one name on both sides is reported, and that the first spelling is the one kept. |
 | A pearl appears only where both compared moves have enough recorded games. | Its two moves follow the same beginning, each has at least the number of games that you asked for, and their results are exact. The move that's called better scored more, by at least the gap that you asked for. | The two settings, and where the beads are drawn. |
 | No pearl is missed. | From the heart onward, each fork with such a pair has just one pearl. It's for the highest and the lowest scores among the moves with enough games. The pearls are in order, and ties go as [Ties](#ties) says. | That the list shows them all. |
@@ -141,7 +144,7 @@ The claims are in site/src/rules, and a few are in site/src/notation. They hold 
 
 The proofs stop in these places:
 
-- **Reading.** Besides the rule about names, it's proved that no two games come from the same line, and that a report points at a line of the text. Which moves, players and winner a record has, and that no record is dropped in silence, are only tested. Generated games are tested to read the same with commas or tabs, with or without annotations or quoted cells, as PGN, and after a PGN game that's cut short. They're also broken in two, to test that the end isn't counted.
+- **Reading.** Besides the rule about names, it's proved that no two games come from the same line, and that a report points at a line of the text. Which date, moves, players and winner a record has, and that no record is dropped in silence, are only tested. Generated games are tested to read the same with commas or tabs, with or without a date, annotations or quoted cells, as PGN, and after a PGN game that's cut short. They're also broken in two, to test that the end isn't counted.
 - **The page.** No claim covers what it draws or saves, or what it passes to the rules. The page tests read back its figures against answers that were worked out by hand, and one uses 3,000 full-length games.
 - **Calls that don't finish.** No claim says that a call ends or never panics. Sums and indexes that the compiler can't prove safe are checked as the page runs, and so are the ranges of the pearls' two settings.
 
@@ -153,6 +156,7 @@ The build refuses any Stet code that makes a request or loads from an address, b
 - "Enough" starts at 8 games for each move, and "sharply different" at 25 percentage points, before rounding. Both can be changed. A pearl is a hint, and not a test of significance. A fork has one at most.
 - The page doesn't assume that turns alternate, so a pearl may compare your moves or your opponent's. Its results are yours either way.
 - A shell shows six rings, or four on a phone, and leaves out a chamber that has under 1 in 400 of its games. Those games are still counted, and the lists have every next move and every pearl.
+- Where two chambers are too thin for their beads to sit side by side, the black one moves outward along its own chamber, and may cover that move's name.
 - Habit follows the most played move for as long as it was played more than once, and more than any other.
 
 ### Ties
@@ -167,9 +171,9 @@ Names go by their characters' codes, so `Nf3` is before `a10`, which is before `
 
 | In site/src | What it has |
 |-|-|
-| rules/ | Games, copies, variants, sides, tallies, branches, pearls and chambers, with their claims. standing.stet is only for proofs |
-| notation/ | Reading lines, their annotations and quoted cells, and PGN |
-| drawing/ | The spiral's geometry, the camera that unfurls it, names and colors |
+| rules/ | Games, copies, variants, sides, narrowing and its choices, periods, tallies, branches, pearls and chambers, with their claims. standing.stet is only for proofs |
+| notation/ | Reading lines, their dates, annotations and quoted cells, and PGN |
+| drawing/ | The spiral's geometry, the camera that unfurls it, names, beads and colors |
 | samples/ | The two made-up collections |
 | views/ | The markup, each file with its styles |
 | the rest | The page's state, and the page tests |
@@ -179,5 +183,6 @@ It uses Stet's look, data table, code field, uploads, dialogs, toasts, tabs and 
 - **zoomable**, since unfurling is this page's zoom, and a drag or a double click would compete with it.
 - **tooltips**, which stand beside an element. A chamber can wrap right round the shell, so its card follows the pointer.
 - **tree_view**, since the shell is the tree, and the table of next moves walks it by keyboard.
-- **combobox**, since the player you want is nearly always at the top of a plain select.
+- **combobox**, since the player or the opponent that you want is nearly always near the top of a plain select, and only one is chosen.
+- **The data table's filters,** since narrowing has to reach the shell too, and not just a table's rows.
 - **panes** and **shortcuts**, since the layout has nothing to resize, and there are few commands.
