@@ -59,8 +59,8 @@ test "the day is kept and cleared with the narrowing" {
   expect summary(tab) == "Before 3 games 33% Since 3 games 83% Undated 2 games 50%"
   for clearing in Clearing.all {
     tab.type("Compare at", "2026-03-01")
-    expect showing(tab)
-      == ["Showing {if clearing == :collection { "1 of 1 game" } else { "8 of 8 games" }}"]
+    shown = if clearing == :collection { "1 of 1 game" } else { "8 of 8 games" }
+    expect showing(tab) == ["Showing {shown}", "Compared at 2026-03-01."]
     match clearing {
       :button => tab.click("Clear")
       :player => tab.type("Results for", "Ben (5 games)")

@@ -115,4 +115,5 @@ view Counts() {
       }
     </p>
   }
+  if library.compared_at is some(day) { <p class="muted">"Compared at {day}."</p> }
 }
