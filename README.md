@@ -16,7 +16,7 @@ Each of these can give a figure that misleads, with no warning.
 - **White is taken to move first,** which is wrong for Go or Othello.
 - **Unquoted, `chop wood,loss` is two moves,** even among rows where `chop wood` is one.
 - **A wrapped game with no numbers can't be recognized,** so its last line counts as a game. So does one that has a move numbered 1, such as `1... e5 1-0`, or ends in a word such as `win`, or follows a middle line with no number.
-- **Stray tags join the next PGN game,** if it has none of their names. A stray Site or Round can then make a copy count as another game. Those that share a name with it take its tags before that one, unless a blank line comes between.
+- **Stray tags join the next PGN game,** if it has none of their names. A stray Site or Round can then make a copy count as another game. Those that share a name with it take its tags before that one, such as its Date, unless a blank line comes between. If that may have cost it a player, it's [left out](#pgn). But it can still lose one if it has a blank line among its own tags, or begins on the line where the game above was cut.
 - **Other forms of date aren't recognized,** such as `1/11/2026`, `26-11-01` or `1 Nov 2026`, and nor is a date that isn't first on its line. On a line, those are read as moves or as part of a name, and a dotted one such as `1.11.2026` as a numbered move. In a Date tag, they leave the game undated.
 - **The page doesn't guess at words that aren't moves.** `+-` and the numbers in `1 e4 e5 2 Nf3` all become moves. And if a line's first move with a number and a dot is like `1.5k`, it's taken for move 1, `5k`.
 
@@ -32,12 +32,25 @@ Write one game to a line, or paste PGN or a spreadsheet's rows, or add a file of
     e4 c5 1/2-1/2
     chop wood, fish, build hut, loss
     chop wood,fish,plow,win,,
+    Same player: Ada = ada_lovelace = AdaL1815
 
 - The player who's named first moved first, and `1-0` means that they won. A result can also name a player, as in `Ada won`, `Ben lost` or `Ada drew`.
 - With no names, `win`, `loss` and `draw` are the results of a player called You, who may have moved first or second. A game with a score and no names is under Anyone.
 - Moves are compared exactly, so `bxc4` isn't `Bxc4`, but players' names are the same in any case.
 - A record that's unclear, unfinished or from a set-up position is left out, and the page says which and why. So are two numbered games on one line. With no numbers or tags, a line is one game, and only its last word is a result.
 - Your games stay in this browser, which has room for about 5 MB. The page tells you if they don't fit, and you can download them. The browser asks before you leave with games that aren't saved.
+
+### One player under several names
+
+A line that begins with `Same player:`, in any case, makes the names after it one player, in the games above it and below. Two or more names follow, divided by `=`. The page shows the first as it's written there, even if no game uses it. Your text stays as you wrote it, so deleting the line parts the names again.
+
+- A name's case and the spaces around it don't matter, and a run of spaces inside it is one. A comma is part of it. You is a name like any other, and one that no game has does no harm.
+- Lines that share a name join up, under the first name of the earliest.
+- A line with an empty name, or only one, joins nobody, and is reported. `Ada = ADA` has two, and just sets the spelling.
+- The line is no game, and may stand wherever a note may, even inside a PGN game. But between the `{` and `}` of a PGN comment it's only more of the comment, and after a date it isn't such a line.
+- A result such as `Ada won` has to use a name from its own line.
+- A game between two names of one player is left out with a reason. [Copies and like games](#games-that-are-there-twice) are looked for after the names are joined.
+- The player or the opponent that you've chosen stays chosen when their name is joined to another. If an edit leaves the chosen player's name with no games, the page goes to the busiest of the names that were joined to it.
 
 ### Narrowing
 
@@ -108,6 +121,7 @@ A line with a comment or a variation that isn't closed is left out, and that doe
 - A game's moves run to its result, which has to agree with its Result tag. A remark after that on the same line is skipped, unless it has a score, a move number, a tag or "vs", when it's reported as a second game.
 - Games of every Variant are counted together. If the counted PGN games have more than one, the dialog names each with its number of games, most first and then by name. Case doesn't matter, even to that order. A game whose Variant is missing, blank or `?` is Standard.
 - A game with no result is reported. It stops at a blank line after its moves have begun, at the next tags, or at a line that has a date or names or begins again from `1.`. Any other line before then is taken for more of it. Tags with no moves stop at a blank line if the tags after it repeat any of them.
+- Otherwise such stray tags stop where one of them is repeated, and some of them may be the next game's. So that game is left out with a reason if they have a White or a Black tag that it lacks, even one that says `?`.
 
 ### The end of a broken game
 
