@@ -12,6 +12,7 @@ import ./words {
 const usual_chess_position = "rnbqkbnr/pppppppp/8/8/8/8/PPPPPPPP/RNBQKBNR w KQkq - 0 1"
 const usual_variant = "Standard"
 const comment_openers = ascii_set("\{;")
+const player_tags: List<Text> = ["White", "Black"]
 const braces = ascii_set("\{}")
 
 pub type Record {
@@ -26,6 +27,7 @@ pub type Record {
   is_over: Bool = false,
   after_result: List<Text> = [],
   has_stray_tag: Bool = false,
+  has_blank_line_since_tag: Bool = false,
 }
 
 pub fn Record.new(line: Int) -> Record { Record { line } }
@@ -109,9 +111,11 @@ fn Record.takes_tag(self, name: Str) -> Bool {
 
 pub fn Record.add_line(edit self, text: Str) {
   if @is_aside(text) { return }
+  if text.is_empty() { @has_blank_line_since_tag = true }
   var rest = text
   while cut_tag(rest) is some((name, value, after)) and @takes_tag(name) {
     @tags[name] = value.replace("\\\"", "\"")
+    @has_blank_line_since_tag = false
     rest = after
   }
 
@@ -156,6 +160,21 @@ fn Record.add_word(edit self, word: Str) {
 
 // Whether it has move numbers, and stops before any result or *.
 pub fn Record.breaks_off(self) -> Bool { @first_number is not none and not @is_over }
+
+// Tags with no moves that ran into a game, which goes on at this line. There's no telling where it
+// began, so their White or Black may be its own.
+pub data Strays { line: Int, players: List<Text> }
+
+// The record has stopped before `at`.
+pub fn Record.strays(self, lines: [Str], at: Int) -> Strays? {
+  if @has_movetext or @is_in_comment or @has_blank_line_since_tag { return none }
+  if not begins_with_tag(try lines.get(at)) { return none }
+  Strays { line: at + 1, players: player_tags.filter(tag => @tags.has(tag)) }
+}
+
+pub fn Strays.may_have_robbed(self, record: Record) -> Bool {
+  record.line == @line and @players.any(tag => not record.tags.has(tag))
+}
 
 pub fn Record.game(self) -> Game {
   if @runs_into_another() { fail Mistake.two_games }

@@ -1,6 +1,6 @@
 // Draws some games, writes them as one PGN file, and expects each back or reported at its line.
 import ./reading { Problem, Reading, read_games }
-import ../rules/games { Seat }
+import ../rules/games { Moves, Seat }
 
 table Move | text: Str {
   pawn     | "e4"
@@ -114,24 +114,13 @@ table Sequel | text: Str {
   pgn        | "[Black \"Di\"]\n[White \"Ed\"]\n1. d4 \{a} d5 0-1"
 }
 
-// The editor puts a blank line before what it adds, but someone who's typing may not.
-test "wherever a PGN game is cut short, the games after it are read as they would be alone" (
-  drawn: Drawn,
-  cut: u16,
-  sequels: List<Sequel>,
-  has_blank_line: Bool,
-) {
-  whole = drawn.text().trim()
-  beginning = whole.first_bytes(Int(cut) % whole.size) + if has_blank_line { "\n\n" } else { "\n" }
-  rest = sequels.map(sequel => Text(sequel.text)).join("\n")
-  stray = if sequels.first() == :pgn { stray_tags(beginning) } else { "" }
-  lines_above = beginning.count("\n") - stray.count("\n")
-  alone = read_games("\n".repeat(lines_above) + stray + rest).games
-  expect read_games(beginning + rest).games.filter(game => game.line > lines_above) == alone
+// What a game has from its own text, even if stray tags have moved its start.
+fn substance(games: [Game]) -> List<(Text?, Text?, Moves, Seat?)> {
+  games.map(game => (game.first, game.second, game.moves, game.winner))
 }
 
 // Tags that have a blank line above them, and the next game's tags straight below, look like the
-// start of that game. README.md has this among its limits.
+// start of that game.
 fn stray_tags(beginning: Str) -> Text {
   paragraphs = beginning.split_text("\n\n").map(paragraph => Text(paragraph))
   last = paragraphs[paragraphs.size - 1]
@@ -142,10 +131,53 @@ fn stray_tags(beginning: Str) -> Text {
   if paragraphs.size > 1 and has_only_tags { last } else { "" }
 }
 
-test "stray tags after a blank line take the next game's, up to the first that they repeat" {
-  reading = read_games("[Black \"Ada\"]\n\n[White \"?\"]\n{Sequel.pgn.text}")
-  expect reading.games.map(game => (game.line, game.first, game.second)) == [(5, some("Ed"), none)]
-  expect reading.problems.map(problem => problem.line) == [1, 3]
+// The editor puts a blank line before what it adds, but someone who's typing may not.
+fn expect_later_games(cut_game: Str, has_blank_line: Bool, sequels: [Sequel]) {
+  beginning = cut_game + if has_blank_line { "\n\n" } else { "\n" }
+  rest = sequels.map(sequel => Text(sequel.text)).join("\n")
+  stray = if sequels.first() == :pgn { stray_tags(beginning) } else { "" }
+  lines_above = beginning.count("\n")
+  alone = read_games("\n".repeat(lines_above) + rest).games
+  reading = read_games(beginning + rest)
+  later = reading.games.filter(game => game.line > lines_above - stray.count("\n"))
+  if stray.contains("White") {
+    expect later == alone[1..]
+    expect reading.problems.last() == Problem { line: lines_above + 2, mistake: :stray_tags }
+  } else if stray.contains("Event") {
+    expect substance(later) == substance(alone) and later[1..] == alone[1..]
+  } else {
+    expect later == alone
+  }
+}
+
+test "wherever a PGN game is cut short, each later game keeps its players or is reported" (
+  drawn: Drawn,
+  cut: u16,
+  sequels: List<Sequel>,
+  has_blank_line: Bool,
+) {
+  whole = drawn.text().trim()
+  expect_later_games(whole.first_bytes(Int(cut) % whole.size), has_blank_line, sequels)
+}
+
+// A drawn cut seldom falls just after a tag.
+test "that holds for every cut of the tags, whatever stands between them" {
+  set_time_limit(120s)
+  whole = Drawn {
+    tag_gaps: [each(TagGap.all), each(TagGap.all), :preface],
+    has_loose_tags: false,
+    white: :unknown,
+    black: :plain,
+    moves: [],
+    ending: :drawn,
+    is_roomy: true,
+  }.text()
+
+  for cut in 0..whole.size {
+    for has_blank_line in [false, true] {
+      expect_later_games(whole[..cut], has_blank_line, [:pgn, :named, :pgn])
+    }
+  }
 }
 
 test "a comment after the result changes nothing" (drawn: Drawn, sequels: List<Sequel>) {

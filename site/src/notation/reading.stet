@@ -10,6 +10,12 @@ import ./words { Mistake, is_note, is_padding }
 pub data Problem { key line: Int, mistake: Mistake }
 pub data Reading { games: List<Game> = [], problems: List<Problem> = [], copies: Int = 0 }
 
+// What the records so far mean for the lines around them.
+type Context {
+  sequel: Int? = none,  // The line where a record that broke off would have gone on.
+  strays: pgn.Strays? = none,
+}
+
 pub fn read_games(text: Str) -> Reading {
   claim has_one_spelling_each(result.games)
   claim has_no_copies(result.games)
@@ -19,10 +25,10 @@ pub fn read_games(text: Str) -> Reading {
   claim every problem in result.problems { 1 <= problem.line <= text.lines().size }
 
   lines = text.lines().map(line => unicode.trim_where(line, is_padding))
-  var reading = Reading {}, at = 0, sequel: Int? = none
+  var reading = Reading {}, at = 0, context = Context {}
   while at < lines.size {
     number = at + 1
-    game = read_record(lines, edit at, edit sequel) catch mistake {
+    game = read_record(lines, edit at, edit context) catch mistake {
       reading.problems.push(Problem { line: number, mistake })
       continue
     }
@@ -36,12 +42,11 @@ pub fn read_games(text: Str) -> Reading {
 }
 
 // Moves past the record that starts here, even if it's wrong. A blank line or a note has no game.
-// The sequel is the line where a record that broke off would have gone on.
-fn read_record(lines: [Str], edit at: Int, edit sequel: Int?) -> Game? {
+fn read_record(lines: [Str], edit at: Int, edit context: Context) -> Game? {
   claim at > old at
   claim if succeeds and result is some(game) { game.line == old at + 1 }
 
-  (text, is_sequel) = (lines[at], sequel == at)
+  (text, is_sequel) = (lines[at], context.sequel == at)
   at += 1
   if text.is_empty() or is_note(text) { return none }
   dated = cut_date(text) else {
@@ -49,23 +54,23 @@ fn read_record(lines: [Str], edit at: Int, edit sequel: Int?) -> Game? {
       fail Mistake.loose_end
     }
 
-    return read_game(text, lines, edit at, edit sequel)
+    return read_game(text, lines, edit at, edit context)
   }
 
   if dated.is_alone() { fail Mistake.lone_date }
-  var game = read_game(dated.rest, lines, edit at, edit sequel)
+  var game = read_game(dated.rest, lines, edit at, edit context)
   game.date_if_undated(dated.date else fail Mistake.impossible_date)
   game
 }
 
 // Reads the game that begins with this text, which is from the line before `at`.
-fn read_game(text: Str, lines: [Str], edit at: Int, edit sequel: Int?) -> Game {
+fn read_game(text: Str, lines: [Str], edit at: Int, edit context: Context) -> Game {
   claim at >= old at
   claim if succeeds { result.line == old at }
 
   if not pgn.begins_with_tag(text) {
     return read_line(text, at) catch mistake {
-      if breaks_off(text) { sequel = next_line(lines, at, is_note) }
+      if breaks_off(text) { context.sequel = next_line(lines, at, is_note) }
       fail mistake
     }
   }
@@ -77,8 +82,11 @@ fn read_game(text: Str, lines: [Str], edit at: Int, edit sequel: Int?) -> Game {
     at += 1
   }
 
-  if record.breaks_off() { sequel = next_line(lines, at, pgn.is_any_note) }
-  record.game()
+  if record.breaks_off() { context.sequel = next_line(lines, at, pgn.is_any_note) }
+  strays = replace(edit context.strays, record.strays(lines, at))
+  game = record.game()
+  if strays is some(above) and above.may_have_robbed(record) { fail Mistake.stray_tags }
+  game
 }
 
 fn next_line(lines: [Str], from: Int, is_skipped: fn(Str) -> Bool) -> Int? {

@@ -484,3 +484,21 @@ test "tags with no game don't take the date of a copy that's added after them" {
   expect summary(lines([game, `[White "Cy"]`, "", game]))
     == ["Ada/?: e4 > first", "line 4: no_result"]
 }
+
+test "a game that may have lost a player to stray tags is left out" {
+  rest = lines([`[White "?"]`, `[Black "Di"]`, `[White "Ed"]`, "1. d4 d5 0-1"])
+  expect summary("[Black \"Ada\"]\n\n{rest}")
+    == ["line 1: no_result", "line 3: no_result", "line 5: stray_tags"]
+  expect summary("[Black \"Ada\"]\n{rest}") == ["Ed/Di: d4|d5 > second", "line 1: no_result"]
+}
+
+test "stray tags only count against the game that they run into, for a tag that it lacks" {
+  (strays, game) = (lines([`[White "Ada"]`, `[Black "Ben"]`]), `[Black "Cy"] 1. e4 1-0`)
+  expect summary(lines([strays, each("# A note", `{A comment}`), game, game]))
+    == ["?/Cy: e4 > first", "line 1: no_result", "line 4: stray_tags"]
+  gap = each("", "\n# A note", "# A note\n", "1. d4", `{cut short`)
+  expect summary(lines([strays, gap, game])) == ["?/Cy: e4 > first", "line 1: no_result"]
+  expect summary(lines([strays, `[White "?"]`, game])) == ["?/Cy: e4 > first", "line 1: no_result"]
+  expect summary(lines([`[Site "Club"]`, `[Black "Ben"]`, game]))
+    == ["?/Cy: e4 > first", "line 1: no_result"]
+}

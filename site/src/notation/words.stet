@@ -18,6 +18,7 @@ pub table Mistake | advice: Str {
   unclosed_cell   | "Close each quoted cell on the line where it opens."
   impossible_date | "There's no such day as its date. Write the year, the month and then the day."
   lone_date       | "It's a date with no game. Put the date at the start of its game's line."
+  stray_tags      | "Stray tags above may have taken a player. Put a blank line after them."
   set_up          | "It starts from a position of its own, so it shares no beginning."
 }
 
