@@ -28,6 +28,8 @@ pub type Record {
   after_result: List<Text> = [],
   has_stray_tag: Bool = false,
   has_blank_line_since_tag: Bool = false,
+  // The tags from one that's repeated in the middle of a line, so long as no move has followed.
+  tags_from_repeat: List<Text> = [],
 }
 
 pub fn Record.new(line: Int) -> Record { Record { line } }
@@ -119,9 +121,26 @@ pub fn Record.add_line(edit self, text: Str) {
     rest = after
   }
 
+  @track_repeat(rest)
   played = @main_line(rest)
   if has_tag(played) { @has_stray_tag = true }
   for word in unicode.words(played) { @add_word(word) }
+}
+
+// The text is what's left of a line once its tags have been taken.
+fn Record.track_repeat(edit self, text: Str) {
+  var rest = text
+  while not @has_movetext and not @is_in_comment and cut_tag(rest) is some((name, _, after)) {
+    @tags_from_repeat.push(name)
+    rest = after
+  }
+
+  if not @tags_from_repeat.is_empty() and has_words(rest) { @tags_from_repeat.clear() }
+}
+
+fn has_words(text: Str) -> Bool {
+  var blank = Record(0)
+  not blank.main_line(text).is_blank()
 }
 
 // Leaves out the comments, and the variations that weren't played.
@@ -167,9 +186,18 @@ pub data Strays { line: Int, players: List<Text> }
 
 // The record has stopped before `at`.
 pub fn Record.strays(self, lines: [Str], at: Int) -> Strays? {
-  if @has_movetext or @is_in_comment or @has_blank_line_since_tag { return none }
-  if not begins_with_tag(try lines.get(at)) { return none }
-  Strays { line: at + 1, players: player_tags.filter(tag => @tags.has(tag)) }
+  has_repeat = not @tags_from_repeat.is_empty()
+  if not has_repeat and (@has_movetext or @is_in_comment) { return none }
+  next = at + (try lines[at..].find_where(text => not is_any_note(text) and has_words(text)))
+  runs_on = if begins_with_tag(lines[next]) {
+    not @has_blank_line_since_tag and not lines[at..next].has("")
+  } else {
+    // All the game's tags were among the strays, so only its moves are left.
+    has_repeat and cut_date(lines[next]) is none
+  }
+
+  players = player_tags.filter(tag => @tags.has(tag) or @tags_from_repeat.has(tag))
+  if runs_on and not players.is_empty() { Strays { line: next + 1, players } } else { none }
 }
 
 pub fn Strays.may_have_robbed(self, record: Record) -> Bool {

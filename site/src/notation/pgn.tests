@@ -180,6 +180,39 @@ test "that holds for every cut of the tags, whatever stands between them" {
   }
 }
 
+table Tag | text: Str {
+  white   | `[White "Ed"]`
+  black   | `[Black "Di"]`
+  event   | `[Event "Open"]`
+  site    | `[Site "Club"]`
+}
+
+// These are some different tags in any order, each with whether the next shares its line.
+type Tags = List<(Tag, Bool)> where it.size <= 4
+
+fn tag_lines(tags: [(Tag, Bool)]) -> Text {
+  gaps = Map.of(tags, ((tag, is_joined)) => (tag, if is_joined { " " } else { "\n" }))
+  gaps.map((tag, gap) => "{tag.text}{gap}").join("").trim()
+}
+
+test "a game after stray tags keeps its players or is reported, however their lines fall" (
+  strays: Tags,
+  tags: Tags,
+  is_roomy: Bool,
+) {
+  has = Set.of(tags.map(((tag, _)) => tag))
+  game = "{tag_lines(tags)}{if is_roomy { "\n\n" } else { "\n" }}1. d4 d5 0-1"
+  above = tag_lines(strays).replace("Ed", "Ada").replace("Di", "Ben")
+  reading = read_games("{above}\n{game}\n1. c4 1-0")
+  expect reading.games.last()?.moves == Frozen.of(["c4"])
+  if reading.games is [read, _] {
+    expect not has.has(:white) or read.first == "Ed"
+    expect not has.has(:black) or read.second == "Di"
+  } else {
+    expect reading.games.size == 1 and not reading.problems.is_empty()
+  }
+}
+
 test "a comment after the result changes nothing" (drawn: Drawn, sequels: List<Sequel>) {
   comment = ["\{a", "", "Di vs Ed: d4 0-1", "an easy win", "1. c4 0-1}"].join("\n")
   (game, rest) = (drawn.text().trim(), sequels.map(sequel => Text(sequel.text)).join("\n"))

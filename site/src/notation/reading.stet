@@ -69,10 +69,13 @@ fn read_game(text: Str, lines: [Str], edit at: Int, edit context: Context) -> Ga
   claim if succeeds { result.line == old at }
 
   if not pgn.begins_with_tag(text) {
-    return read_line(text, at) catch mistake {
+    game = read_line(text, at) catch mistake {
       if breaks_off(text) { context.sequel = next_line(lines, at, is_note) }
       fail mistake
     }
+
+    if context.strays?.line == at and game.first is none { fail Mistake.stray_tags }
+    return game
   }
 
   var record = pgn.Record(at)

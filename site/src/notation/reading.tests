@@ -502,3 +502,28 @@ test "stray tags only count against the game that they run into, for a tag that 
   expect summary(lines([`[Site "Club"]`, `[Black "Ben"]`, game]))
     == ["?/Cy: e4 > first", "line 1: no_result"]
 }
+
+test "stray tags may stop at a repeat in the middle of a line" {
+  strays = lines([`[White "Ada"]`, `[Black "Di"] [White "Ed"]`])
+  rest = each("1. d4 0-1", `[Event "x"] 1. d4 0-1`, `[White "Ed"] 1. d4 0-1`)
+  expect summary(lines([strays, rest])) == ["line 1: two_games", "line 3: stray_tags"]
+  expect summary(lines([strays, "", `{A comment}`, "1. d4 0-1"])).last() == "line 5: stray_tags"
+}
+
+test "what can't be more of the game in such a line is still read" {
+  strays = lines([`[White "Ada"]`, `[Black "Di"] [White "Ed"]`])
+  for rest in [
+    "\n\nd4 win",
+    "\nCy vs Di: d4 0-1",
+    "\n2026-01-01 1. d4 0-1",
+    "\n\n[White \"Cy\"] 1. d4 0-1",
+    "\n[White \"Cy\"] [Black \"Ben\"] 1. d4 0-1",
+    " 1. e4 1-0\n1. d4 0-1",
+    "\ne4 1-0\n1. d4 0-1",
+  ] {
+    expect read_games(strays + rest).games.map(game => game.moves.value) == [["d4"]]
+  }
+
+  expect summary(lines([`[Site "a"] [Site "b"]`, "1. d4 0-1"]))
+    == ["?/?: d4 > second", "line 1: two_games"]
+}
