@@ -4,6 +4,7 @@ import unicode
 import ../rules/games { Game, Occasion }
 import ./annotations { bare_move }
 import ./dates { cut_date, read_date }
+import ./joinings { is_joining }
 import ./words {
   Mistake, Score, cut_move_number, date_dividers, has_tag, is_note, is_same_name, is_versus,
   opens_first_move, score_of, tidy,
@@ -60,7 +61,7 @@ fn cut_tag(text: Str) -> (Str, Str, Str)? {
 pub fn Record.goes_on_with(self, lines: [Str]) -> Bool {
   text = lines.first() else return false
   if cut_tag(text) is some((name, _, _)) { return @takes_tag(name) }
-  if @is_aside(text) { return not @is_over }
+  if @is_aside(text) or @meets_joining(lines) { return not @is_over }
   has_begun = @has_movetext or @is_in_comment
   is_break = @is_over
     or (text.is_empty() and (has_begun or @repeats_a_tag(lines[1..])))
@@ -71,6 +72,8 @@ pub fn Record.goes_on_with(self, lines: [Str]) -> Bool {
 // A blank line may stand among a game's tags, but not if those after it repeat any before it.
 fn Record.repeats_a_tag(self, lines: [Str]) -> Bool {
   for text in lines {
+    // Adding such a line mustn't change where any game begins.
+    if is_joining(text) { continue }
     var rest = text
     while cut_tag(rest) is some((name, _, after)) {
       if @tags.has(name) { return true }
@@ -102,10 +105,15 @@ fn closes_comment(lines: [Str]) -> Bool {
   false
 }
 
+// Whether the first of these lines joins names. In a comment, it only does if that was cut short.
+pub fn Record.meets_joining(self, lines: [Str]) -> Bool {
+  is_joining(lines[0]) and not (@is_in_comment and closes_comment(lines))
+}
+
 fn Record.is_aside(self, text: Str) -> Bool { not @is_in_comment and is_any_note(text) }
 
 // A note may stand among the moves, and so may one of PGN's own, which begins with %.
-pub fn is_any_note(text: Str) -> Bool { is_note(text) or text.starts_with("%") }
+pub fn is_any_note(text: Str) -> Bool { is_note(text) or is_joining(text) or text.starts_with("%") }
 
 fn Record.takes_tag(self, name: Str) -> Bool {
   not @has_movetext and not @is_in_comment and not @tags.has(name)

@@ -1,19 +1,28 @@
 // Reads all the games in a pasted text, and reports each record that it has to leave out.
 import unicode
+import ../rules/aliases { Aliases, Joining }
 import ../rules/copies { has_no_copies, without_copies }
 import ../rules/games { Game, are_one_player, key_of }
 import ./dates { cut_date }
+import ./joinings { is_joining, read_joining }
 import ./line { breaks_off, is_only_an_end, read_line }
 import ./pgn
 import ./words { Mistake, is_note, is_padding }
 
 pub data Problem { key line: Int, mistake: Mistake }
-pub data Reading { games: List<Game> = [], problems: List<Problem> = [], copies: Int = 0 }
+
+pub data Reading {
+  games: List<Game> = [],
+  problems: List<Problem> = [],
+  copies: Int = 0,
+  aliases: Aliases = Aliases([]),
+}
 
 // What the records so far mean for the lines around them.
 type Context {
   sequel: Int? = none,  // The line where a record that broke off would have gone on.
   strays: pgn.Strays? = none,
+  commented_out: Set<Int> = Set(),  // Lines that would join names, but are in a PGN comment.
 }
 
 pub fn read_games(text: Str) -> Reading {
@@ -36,10 +45,48 @@ pub fn read_games(text: Str) -> Reading {
     if game is some(found) { reading.games.push(found) }
   }
 
-  var games = without_copies(reading.games)
+  // Names are joined first, since a copy may have another of a player's names.
+  aliases = Aliases(joinings_in(lines, context.commented_out, edit reading.problems))
+  joined = join_names(reading.games, aliases, edit reading.problems)
+  var games = without_copies(joined)
   unify_names(edit games)
-  Reading { ..reading, games, copies: reading.games.size - games.size }
+  problems = reading.problems.sorted_by(problem => problem.line)
+  Reading { games, problems, copies: joined.size - games.size, aliases }
 }
+
+fn joinings_in(
+  lines: [Str],
+  commented_out: Set<Int>,
+  edit problems: List<Problem>,
+) -> List<Joining> {
+  var joinings = List<Joining>()
+  for at, text in lines {
+    if not is_joining(text) or commented_out.has(at) { continue }
+    names = read_joining(text) catch mistake {
+      problems.push(Problem { line: at + 1, mistake })
+      continue
+    }
+
+    joinings.push(names)
+  }
+
+  joinings
+}
+
+fn join_names(games: [Game], aliases: Aliases, edit problems: List<Problem>) -> List<Game> {
+  var joined = List<Game>()
+  for game in games {
+    match aliases.applied_to(game) {
+      some(renamed) => joined.push(renamed)
+      none => problems.push(Problem { line: game.line, mistake: :joined_players })
+    }
+  }
+
+  joined
+}
+
+// While the games are being read, a line that joins names is only a note.
+fn is_aside(text: Str) -> Bool { is_note(text) or is_joining(text) }
 
 // Moves past the record that starts here, even if it's wrong. A blank line or a note has no game.
 fn read_record(lines: [Str], edit at: Int, edit context: Context) -> Game? {
@@ -48,7 +95,7 @@ fn read_record(lines: [Str], edit at: Int, edit context: Context) -> Game? {
 
   (text, is_sequel) = (lines[at], context.sequel == at)
   at += 1
-  if text.is_empty() or is_note(text) { return none }
+  if text.is_empty() or is_aside(text) { return none }
   dated = cut_date(text) else {
     if is_sequel and not pgn.begins_with_tag(text) and is_only_an_end(text) {
       fail Mistake.loose_end
@@ -70,7 +117,7 @@ fn read_game(text: Str, lines: [Str], edit at: Int, edit context: Context) -> Ga
 
   if not pgn.begins_with_tag(text) {
     game = read_line(text, at) catch mistake {
-      if breaks_off(text) { context.sequel = next_line(lines, at, is_note) }
+      if breaks_off(text) { context.sequel = next_line(lines, at, is_aside) }
       fail mistake
     }
 
@@ -81,7 +128,11 @@ fn read_game(text: Str, lines: [Str], edit at: Int, edit context: Context) -> Ga
   var record = pgn.Record(at)
   record.add_line(text)
   while record.goes_on_with(lines[at..]) {
-    record.add_line(lines[at])
+    if not record.meets_joining(lines[at..]) {
+      if is_joining(lines[at]) { _ = context.commented_out.add(at) }
+      record.add_line(lines[at])
+    }
+
     at += 1
   }
 

@@ -19,6 +19,9 @@ pub table Mistake | advice: Str {
   impossible_date | "There's no such day as its date. Write the year, the month and then the day."
   lone_date       | "It's a date with no game. Put the date at the start of its game's line."
   stray_tags      | "Stray tags above may have taken a player. Put a blank line after them."
+  empty_name      | "One of its names is empty. Write them as in “Same player: Ada = AdaL”."
+  one_name        | "It has only one name. Give two or more, as in “Same player: Ada = AdaL”."
+  joined_players  | "A “Same player” line makes its two players one."
   set_up          | "It starts from a position of its own, so it shares no beginning."
 }
 

@@ -1,5 +1,6 @@
 // Which names are one player's, and the name that each such player goes by.
 import unicode
+import ./games { Game }
 
 // Some names that are said to be one player's.
 pub type Joining = List<Text> where it.size >= 2
@@ -15,6 +16,19 @@ pub fn Aliases.new(joinings: [Joining]) -> Aliases {
 }
 
 pub fn Aliases.shown_as(self, name: Str) -> Text { @shown.get(unicode.name_key(name)) else name }
+
+// Returns none if that would put one player on both sides.
+pub fn Aliases.applied_to(self, take game: Game) -> Game? {
+  first = game.first.map(name => @shown_as(name))
+  second = game.second.map(name => @shown_as(name))
+  if first is some(one) and second is some(other)
+      and unicode.name_key(one) == unicode.name_key(other) {
+    return none
+  }
+
+  game.rename(first, second)
+  game
+}
 
 // From a name's key to the keys of those that it's joined to.
 type Links = Map<Text, List<Text>>
