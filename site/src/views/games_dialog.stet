@@ -61,6 +61,8 @@ view Formats() {
     <dd>"Ada moved first, and won. Or end with 0-1, draw or “Ben won”."</dd>
     <dt><code>"chop wood, fish, plow, loss"</code></dt>
     <dd>"With no names, win, loss or draw is how you did. A date is optional."</dd>
+    <dt><code>"Same player: Ada = ada_l = AdaL"</code></dt>
+    <dd>"These names are one player, shown by the first."</dd>
   </dl>
 }
 

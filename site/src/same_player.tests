@@ -1,0 +1,132 @@
+// Joins players' names, and reads back the figures against answers that were worked out by hand.
+import test_tabs { BrowserTab, css, open_tab }
+import ./helpers { chambers, open_with, showing }
+
+with test_tabs
+
+const games = """
+  2026-01-10 AdaL1815 vs Ben: e4 e5 1-0
+  2026-02-01 Ben vs adal1815: d4 d5 1-0
+  2026-06-01 ada_lovelace vs Ben: e4 c5 draw
+  2026-06-02 ada_lovelace vs benny: e4 e5 1-0
+  2026-06-03 Cy vs ada_lovelace: c4 0-1
+  """
+const ada = "Same player: Ada = ada_lovelace = AdaL1815"
+const ben = "same PLAYER:Ben=BENNY"
+
+const apart: List<Text> = [
+  "Ben (3 games)",
+  "ada_lovelace (3 games)",
+  "AdaL1815 (2 games)",
+  "benny (1 game)",
+  "Cy (1 game)",
+]
+
+fn headline(tab: BrowserTab) -> Text { tab.texts(css(".headline")).join("") }
+fn roster(tab: BrowserTab) -> List<Text> { tab.texts(css(`.side-picker option:not([value=""])`)) }
+fn verdict(tab: BrowserTab) -> List<Text> { tab.texts(css(".verdict :is(p, li)")) }
+
+fn opponents(tab: BrowserTab) -> List<Text> {
+  tab.texts(css(".fields > :nth-child(1 of :has(select)) option:not(:first-child)"))
+}
+
+fn change_games(tab: BrowserTab, text: Str) {
+  tab.click("Edit my games")
+  tab.type("Games", text)
+  tab.click("Grow the shell")
+}
+
+test "a player's handles are joined by a first line or a last, which stays in the text" {
+  set_time_limit(180s)
+  text = each("{ada}\n{games}", "{games}\n{ada}")
+  tab = open_tab("/")
+  tab.paste(css(".nautilus"), text)
+  expect verdict(tab) == ["5 games read"]
+  expect tab.is_visible("Same player: Ada = ada_l = AdaL")
+  tab.click("Grow the shell")
+  tab.click("Narrow or compare")
+  tab.type("Compare at", "2026-06-01")
+  for _ in 0..2 {
+    expect roster(tab) == ["Ada (5 games)", "Ben (3 games)", "benny (1 game)", "Cy (1 game)"]
+    expect headline(tab) == "70% of the points in 5 games"
+      and chambers(tab)[0] == "e4: 3 games, 83%"
+    expect tab.texts(css(".summary .periods dd")) == ["2 games 50%", "3 games 83%"]
+    tab.reload()
+  }
+
+  tab.click("Edit my games")
+  tab.click("Download")
+  expect tab.downloads()[0].text() == text
+}
+
+test "an opponent's handles are joined too" {
+  set_time_limit(120s)
+  tab = open_with("{ada}\n{games}\n{ben}")
+  tab.click("Narrow or compare")
+  expect opponents(tab) == ["Ben (4 games)", "Cy (1 game)"]
+  tab.type("Opponent", "Ben (4 games)")
+  expect showing(tab) == ["Showing 4 of 5 games"]
+    and headline(tab) == "63% of the points in 4 games"
+  tab.type("Results for", "Ben (4 games)")
+  expect headline(tab) == "38% of the points in 4 games"
+  tab.click("Games here")
+  expect tab.texts(css("tbody td:nth-child(3)")) == ["Ada", "Ada", "Ada", "Ada"]
+}
+
+test "lines that share a name join up, and deleting them parts the names" {
+  set_time_limit(120s)
+  lines = "Same player: Lovelace, Ada = AdaL1815\nSame player: ada_lovelace = adal1815 = Countess"
+  tab = open_with("{games}\n{lines}")
+  expect roster(tab)
+    == ["Lovelace, Ada (5 games)", "Ben (3 games)", "benny (1 game)", "Cy (1 game)"]
+  change_games(tab, games)
+  expect roster(tab) == apart
+}
+
+test "a line with one name or an empty one is reported, and joins nobody" {
+  set_time_limit(120s)
+  tab = open_with("{games}\nSame player: Ada\nSame player: AdaL1815 = = ada_lovelace")
+  expect roster(tab) == apart
+  tab.click("See why")
+  expect verdict(tab) == [
+    "5 games read, and 2 left out",
+    "Line 6: It has only one name. Give two or more, as in “Same player: Ada = AdaL”.",
+    "Line 7: One of its names is empty. Write them as in “Same player: Ada = AdaL”.",
+  ]
+}
+
+test "You is a name like any other" {
+  tab = open_with("Same player: Ada = You\ne4 win\nAda vs Ben: e4 0-1")
+  expect roster(tab) == ["Ada (2 games)", "Ben (1 game)"]
+  expect headline(tab) == "50% of the points in 2 games"
+}
+
+test "two handles can have enough games for a pearl between them" {
+  set_time_limit(120s)
+  text = ["AdaL1815", "ada_lovelace"]
+    .map(handle => "{handle} vs Ben: e4 1-0\n{handle} vs Ben: d4 0-1\n".repeat(4))
+    .join("")
+  tab = open_with(text)
+  for handle in ["AdaL1815", "ada_lovelace"] {
+    tab.type("Results for", "{handle} (8 games)")
+    expect tab.is_visible("Pearls (0)")
+  }
+
+  change_games(tab, text + ada)
+  tab.type("Results for", "Ada (16 games)")
+  expect tab.is_visible("Pearls (1)") and chambers(tab) == ["d4: 8 games, 0%", "e4: 8 games, 100%"]
+}
+
+test "the dialog says why a game is left out for its players" {
+  set_time_limit(120s)
+  tab = open_with(
+    "{ada}\nAda vs AdaL1815: e4 1-0\n[White \"?\"] [Black \"Di\"]\n[White \"Ed\"] 0-1"
+  )
+  tab.click("See why")
+  expect verdict(tab) == [
+    "0 games read, and 3 left out",
+    "Line 2: A “Same player” line makes its two players one.",
+    "Line 3: End it with a result: 1-0, 0-1, draw, win or loss.",
+    "Line 4: Stray tags above may have taken a player. Put a blank line after them.",
+  ]
+}
