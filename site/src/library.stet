@@ -6,7 +6,7 @@ import ./notation/reading { read_games }
 import ./rules/branches
 import ./rules/games { Seat, Side, players, plays_for }
 import ./rules/narrowing { Narrowing }
-import ./rules/sides { settle, side_of }
+import ./rules/sides { as_shown, settle, side_of, successor }
 import ./samples/samples
 
 pub table Collection | title: Str {
@@ -52,8 +52,8 @@ live wanted = if @viewpoint.value.collection == @collection {
   Viewpoint { collection: @collection, side: none }
 }
 
-pub live side = settle(@wanted.side, @reading.games)
-pub live narrowed = @wanted.narrowing
+pub live side = settle(@wanted.side.map(asked => as_shown(asked, @reading.aliases)), @reading.games)
+pub live narrowed = @wanted.narrowing.as_shown(@reading.aliases)
 pub live compared_at = @wanted.compared_at
 pub live can_clear = @narrowed != Narrowing {} or @compared_at is not none
 pub live matches = @narrowed.matches(@reading.games, @side)
@@ -72,10 +72,16 @@ pub fn keep(text: Str) {
   restore(text)
 }
 
-// The side that was asked for stays as it is, so it comes back with its games.
+// The side that was asked for stays as it is, so it comes back with its games. But if those are now
+// under another of the player's names, it follows them.
 pub fn restore(text: Str) {
+  before = copy @reading.aliases
   if @viewpoint.value.collection != :own { open(:own) }
   @saved.set(text)
+  asked = @wanted.side else return
+  if successor(asked, before, @reading.aliases, @reading.games) is some(side) {
+    @viewpoint.set(Viewpoint { ..@wanted, side })
+  }
 }
 
 // The narrowing and the day to compare at outlast a change of seat, but not of player.

@@ -130,3 +130,50 @@ test "the dialog says why a game is left out for its players" {
     "Line 4: Stray tags above may have taken a player. Put a blank line after them.",
   ]
 }
+
+// Ben is the busiest here, so the page would go to him if it lost track of Ada.
+const busy_ben = games + "\nBen vs Di: e4 1-0".repeat(3)
+
+test "the chosen player and opponent stay chosen when their names are joined, and through Undo" {
+  set_time_limit(120s)
+  tab = open_with(busy_ben)
+  other = open_tab("/")
+  tab.type("Results for", "ada_lovelace (3 games)")
+  tab.click("Moving first")
+  tab.click("Narrow or compare")
+  tab.type("Opponent", "benny (1 game)")
+  change_games(tab, "{ada}\n{ben}\n{busy_ben}")
+  expect tab.texts(css(".panel option:checked")).first_items(2)
+    == ["Ada (5 games)", "Ben (3 games)"]
+  expect headline(tab) == "83% of the points in 3 games" and headline(other) == headline(tab)
+  tab.click("Undo")
+  expect tab.value("Results for") == "ada_lovelace" and showing(tab) == ["Showing 1 of 2 games"]
+}
+
+test "the chosen player is followed when their line is changed or deleted, and through Undo" {
+  set_time_limit(240s)
+  (text, shown) = each(
+    ("{busy_ben}\nSame player: Countess = AdaL1815 = ada_lovelace", "Countess"),
+    ("{busy_ben}\nSame player: Ada = AdaL1815", "Ada"),
+    ("{busy_ben}\nSame player: Di = ada_lovelace", "Di"),
+    (busy_ben, "ada_lovelace"),
+    ("Ben vs Di: e4 1-0", "Ben"),
+  )
+  tab = open_with("{busy_ben}\n{ada}")
+  tab.type("Results for", "Ada (5 games)")
+  tab.click("Moving second")
+  change_games(tab, text)
+  expect tab.value("Results for") == shown
+  tab.click("Undo")
+  expect tab.value("Results for") == "Ada" and headline(tab) == "50% of the points in 2 games"
+}
+
+test "Undo follows a player who was chosen by a name that only the line had" {
+  set_time_limit(120s)
+  tab = open_with(busy_ben)
+  change_games(tab, "{ada}\n{busy_ben}")
+  tab.type("Results for", "Ada (5 games)")
+  tab.click("Undo")
+  tab.reload()
+  expect tab.value("Results for") == "ada_lovelace"
+}

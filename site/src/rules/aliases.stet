@@ -17,6 +17,12 @@ pub fn Aliases.new(joinings: [Joining]) -> Aliases {
 
 pub fn Aliases.shown_as(self, name: Str) -> Text { @shown.get(unicode.name_key(name)) else name }
 
+// The keys of all the names that are joined to this one, including its own.
+pub fn Aliases.joined_to(self, name: Str) -> List<Text> {
+  player = @shown_as(name)
+  @shown.keys().filter(key => @shown.get(key) == player)
+}
+
 // Returns none if that would put one player on both sides.
 pub fn Aliases.applied_to(self, take game: Game) -> Game? {
   first = game.first.map(name => @shown_as(name))

@@ -2,6 +2,7 @@
 import json { Json }
 import time { Date }
 import unicode
+import ./aliases { Aliases }
 import ./games { Game, Seat, Side, key_of, played_in, sat_in }
 
 pub table Facet | title: Str {
@@ -39,6 +40,12 @@ pub fn Narrowing.choose(edit self, facet: Facet, take value: Value?) {
     :variant => @variant = value
     :time_control => @time_control = value
   }
+}
+
+// An opponent who was chosen by one of their names is still chosen once it's joined to others.
+pub fn Narrowing.as_shown(self, aliases: Aliases) -> Narrowing {
+  some(:named(name)) = @opponent else return self
+  Narrowing { ..self, opponent: :named(aliases.shown_as(name)) }
 }
 
 pub fn Narrowing.has_dates(self) -> Bool { @from is not none or @to is not none }

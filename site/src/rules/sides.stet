@@ -1,5 +1,6 @@
 // Choosing whose side to take.
 import unicode
+import ./aliases { Aliases }
 import ./games { Game, Seat, Side, are_one_player, played_in, players }
 
 // With no name, a side has to have a seat, or each game would be both won and lost.
@@ -40,6 +41,23 @@ pub fn settle(wanted: Side?, games: [Game]) -> Side {
     some((name, count)) if count >= nameless => :player(name, none)
     else => :anyone(:first)
   }
+}
+
+// A player who was chosen by one of their names is still chosen once it's joined to others.
+pub fn as_shown(side: Side, aliases: Aliases) -> Side {
+  if side is :player(name, seat) { :player(aliases.shown_as(name), seat) } else { side }
+}
+
+// If an edit has left the side's name with no games, this is the side under the busiest of the names
+// that were joined to it before.
+pub fn successor(side: Side, before: Aliases, after: Aliases, games: [Game]) -> Side? {
+  name = try side.player_name()
+  former = before.joined_to(name)
+  if former.is_empty() { return none }
+  counts = Map.of(players(games), ((player, count)) => (unicode.name_key(player), count))
+  if counts.has(unicode.name_key(after.shown_as(name))) { return none }
+  playing = former.filter_map(one => (one, try counts.get(unicode.name_key(after.shown_as(one)))))
+  :player((try playing.max_by(((_, count)) => count)).0, side.seat())
 }
 
 // Editing the games can change which spelling of a name comes first, and so which one they use.
