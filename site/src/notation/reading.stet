@@ -2,7 +2,7 @@
 import unicode
 import ../rules/aliases { Aliases, Joining }
 import ../rules/copies { has_no_copies, without_copies }
-import ../rules/games { Game, are_one_player, key_of }
+import ../rules/games { Game, are_in_order, are_one_player, differs_only_in_names, key_of }
 import ./dates { cut_date }
 import ./joinings { is_joining, read_joining }
 import ./line { breaks_off, is_only_an_end, read_line }
@@ -36,6 +36,9 @@ pub fn read_games(text: Str) -> Reading {
   lines = text.lines().map(line => unicode.trim_where(line, is_padding))
   var reading = Reading {}, at = 0, context = Context {}
   while at < lines.size {
+    invariant are_in_order(reading.games) and point_into(lines, reading.problems)
+    invariant every game in reading.games { 1 <= game.line <= min(at, lines.size) }
+
     number = at + 1
     game = read_record(lines, edit at, edit context) catch mistake {
       reading.problems.push(Problem { line: number, mistake })
@@ -54,11 +57,17 @@ pub fn read_games(text: Str) -> Reading {
   Reading { games, problems, copies: joined.size - games.size, aliases }
 }
 
+spec fn point_into(lines: [Str], problems: [Problem]) -> Bool {
+  every problem in problems { 1 <= problem.line <= lines.size }
+}
+
 fn joinings_in(
   lines: [Str],
   commented_out: Set<Int>,
   edit problems: List<Problem>,
 ) -> List<Joining> {
+  claim if point_into(lines, old problems) { point_into(lines, problems) }
+
   var joinings = List<Joining>()
   for at, text in lines {
     if not is_joining(text) or commented_out.has(at) { continue }
@@ -74,6 +83,18 @@ fn joinings_in(
 }
 
 fn join_names(games: [Game], aliases: Aliases, edit problems: List<Problem>) -> List<Game> {
+  claim result == games.filter_map(game => aliases.applied_to(game))
+
+  claim if are_in_order(games) { are_in_order(result) }
+  claim every problem in problems {
+    (old problems).has(problem) or any game in games { game.line == problem.line }
+  }
+
+  // No game is lost in silence.
+  claim every game in games {
+    aliases.applied_to(game) is not none or any problem in problems { problem.line == game.line }
+  }
+
   var joined = List<Game>()
   for game in games {
     match aliases.applied_to(game) {
@@ -166,14 +187,7 @@ spec fn are_spelled_alike(one: Text?, other: Text?) -> Bool {
 spec fn is_respelled(game: Game, written: Game) -> Bool {
   (game.first == written.first or are_one_player(game.first, written.first))
     and (game.second == written.second or are_one_player(game.second, written.second))
-    and game.line == written.line
-    and game.moves == written.moves
-    and game.winner == written.winner
-    and game.is_order_known == written.is_order_known
-    and game.date == written.date
-    and game.occasion == written.occasion
-    and game.variant == written.variant
-    and game.time_control == written.time_control
+    and differs_only_in_names(game, written)
 }
 
 spec fn is_listed(name: Text?, spellings: Map<Text, Text>) -> Bool {

@@ -1,7 +1,7 @@
 // When two records are one game, as they are where two exports overlap.
 import time { Date }
 import unicode
-import ./games { Game, Moves, Occasion, Seat, key_of }
+import ./games { Game, Moves, Occasion, Seat, are_in_order, key_of }
 
 // Two short games can really be alike, so it takes a full date to tell that they're the same.
 spec fn is_same_game(one: Game, other: Game) -> Bool {
@@ -52,6 +52,7 @@ fn likeness(game: Game) -> Likeness {
 pub fn without_copies(games: [Game]) -> List<Game> {
   claim result == first_copies(games)
   claim has_no_copies(result)
+  claim if are_in_order(games) { are_in_order(result) }
 
   // No game is lost: one is only skipped for a game with its players, moves and result.
   claim every game in games {

@@ -43,6 +43,23 @@ pub spec fn key_of(name: Text?) -> Text? {
   }
 }
 
+pub spec fn differs_only_in_names(game: Game, written: Game) -> Bool {
+  game.line == written.line
+    and game.moves == written.moves
+    and game.winner == written.winner
+    and game.is_order_known == written.is_order_known
+    and game.date == written.date
+    and game.occasion == written.occasion
+    and game.variant == written.variant
+    and game.time_control == written.time_control
+}
+
+pub spec fn are_in_order(games: [Game]) -> Bool {
+  every later in 0..games.size {
+    every earlier in 0..later { games[earlier].line < games[later].line }
+  }
+}
+
 // Whose games to look at. A player with no seat is followed whichever seat they took.
 pub type Side = player(name: Text, seat: Seat?) | anyone(Seat)
 

@@ -48,8 +48,8 @@ pub fn as_shown(side: Side, aliases: Aliases) -> Side {
   if side is :player(name, seat) { :player(aliases.shown_as(name), seat) } else { side }
 }
 
-// If an edit has left the side's name with no games, this is the side under the busiest of the names
-// that were joined to it before.
+// If an edit has left the side's name with no games, this is the side under the busiest of the
+// names that were joined to it before.
 pub fn successor(side: Side, before: Aliases, after: Aliases, games: [Game]) -> Side? {
   name = try side.player_name()
   former = before.joined_to(name)
