@@ -113,6 +113,7 @@ spec fn are_linked(one: Text, other: Text, links: Links) -> Bool {
   links.get(one) is some(linked) and linked.has(other)
 }
 
+// Names that are linked are shown alike, or else neither has been come to yet.
 spec fn is_settled(shown: Map<Text, Text>, links: Links) -> Bool {
   every one: Text {
     every other: Text {
@@ -121,15 +122,18 @@ spec fn is_settled(shown: Map<Text, Text>, links: Links) -> Bool {
   }
 }
 
+spec fn has_no_way_out(keys: Set<Text>, links: Links) -> Bool {
+  every one: Text {
+    every other: Text {
+      if are_linked(one, other, links) { keys.has(one) == keys.has(other) }
+    }
+  }
+}
+
+// A chain of links leads from the name to the key, so nothing can fence one off from the other.
 spec fn is_reached(key: Text, name: Text, links: Links) -> Bool {
   every keys: Set<Text> {
-    if every one: Text {
-      every other: Text {
-        if are_linked(one, other, links) { keys.has(one) == keys.has(other) }
-      }
-    } {
-      keys.has(key) == keys.has(key_for(name))
-    }
+    if has_no_way_out(keys, links) { keys.has(key) == keys.has(key_for(name)) }
   }
 }
 
@@ -150,13 +154,7 @@ fn links_in(joinings: [Joining]) -> Links {
 
   claim every key, _ in result { is_on_a_line(key, joinings) }
   claim every keys: Set<Text> {
-    if stands_apart(keys, joinings) {
-      every one: Text {
-        every other: Text {
-          if are_linked(one, other, result) { keys.has(one) == keys.has(other) }
-        }
-      }
-    }
+    if stands_apart(keys, joinings) { has_no_way_out(keys, result) }
   }
 
   var links = Links()
