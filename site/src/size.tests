@@ -42,6 +42,15 @@ test "thousands of long games can be explored, narrowed and edited" with test_ta
   expect tab.is_visible("Grow the shell")
 }
 
+test "thousands of long games can have all their names joined" with test_tabs {
+  set_time_limit(180s)
+  rivals = List.filled_by(498, at => "Same player: Rival {at + 2} = Rival {at}\n").reversed()
+  tab = open_with("{rivals.join("")}{long_record()}\nSame player: Countess = Ada")
+  expect tab.texts(css(".side-picker option"))
+    == ["Countess (3,000 games)", "Rival 498 (1,500 games)", "Rival 499 (1,500 games)", "Anyone"]
+  expect tab.texts(css(".headline")) == ["67% of the points in 3,000 games"]
+}
+
 fn bare_thousands(text: Str) -> List<Str> {
   unicode.split_where(text, c => not c.is_digit()).filter(digits => digits.size > 3)
 }
