@@ -121,7 +121,7 @@ A line with a comment or a variation that isn't closed is left out, and that doe
 - A game's moves run to its result, which has to agree with its Result tag. A remark after that on the same line is skipped, unless it has a score, a move number, a tag or "vs", when it's reported as a second game.
 - Games of every Variant are counted together. If the counted PGN games have more than one, the dialog names each with its number of games, most first and then by name. Case doesn't matter, even to that order. A game whose Variant is missing, blank or `?` is Standard.
 - A game with no result is reported. It stops at a blank line after its moves have begun, at the next tags, or at a line that has a date or names or begins again from `1.`. Any other line before then is taken for more of it. Tags with no moves stop at a blank line if the tags after it repeat any of them.
-- Otherwise such stray tags stop where one of them is repeated, and some of them may be the next game's. So that game is left out with a reason if they have a White or a Black tag that it lacks, even one that says `?`.
+- Otherwise such stray tags stop where one of them is repeated, and some of them may be the next game's. So that game is left out with a reason if they have a White or a Black tag that it lacks, even one that says `?`. That includes a repeat in the middle of a line, even if only the game's moves are left below it.
 
 ### The end of a broken game
 
@@ -151,6 +151,7 @@ The claims are in site/src/rules, and a few are in site/src/notation. They hold 
 | Narrowing shows what you'd have with only the games that match. | The games that are kept are just the side's that meet all that's set, in order, with From and To including their days. With nothing set, all of the side's are kept. The other rules then hold for those games, as for any. | Reading dates and time controls, that the page grows everything from the games that are kept, the lists of choices, the numbers beside Clear, and keeping and clearing the choices. |
 | Before, since and undated add up to the whole. | For any sequence, each part's wins, draws and losses are those of its games, with the day itself under since. The three add up to the sequence's wins, draws and losses. | That the summary and each row show the parts for their own moves. |
 | A name means one player. | No game has one name on both sides, and each player has one spelling, whatever the case. The count beside a name is that player's games. | That a game with one name on both sides is reported, and that the first spelling is the one kept. |
+| Names that are joined are one player, and nobody else is touched. | A line's names are all shown as the first name of the earliest line that they're joined to, and no names are joined unless a chain of lines links them. A name that's on no line stays as it is. The step that joins them changes nothing in a game but its names, and keeps every game, apart from reporting one that would have one player on both sides. | Reading the lines, and that they don't change how the games around them are read. That every game goes through that step, before copies are skipped. Following the chosen player and opponent. |
 | A pearl appears only where both compared moves have enough recorded games. | Its two moves follow the same beginning, each has at least the number of games that you asked for, and their results are exact. The move that's called better scored more, by at least the gap that you asked for. | The two settings, and where the beads are drawn. |
 | No pearl is missed. | From the heart onward, each fork with such a pair has just one pearl. It's for the highest and the lowest scores among the moves with enough games. The pearls are in order, and ties go as [Ties](#ties) says. | That the list shows them all. |
 | Habit is what you play most. | Each of its moves was played more than once, and more than any other, and it goes on until there's no such move. | |
@@ -158,7 +159,7 @@ The claims are in site/src/rules, and a few are in site/src/notation. They hold 
 
 The proofs stop in these places:
 
-- **Reading.** Besides the rule about names, it's proved that no two games come from the same line, and that a report points at a line of the text. Which date, moves, players and winner a record has, and that no record is dropped in silence, are only tested. Generated games are tested to read the same with commas or tabs, with or without a date, annotations or quoted cells, as PGN, and after a PGN game that's cut short. They're also broken in two, to test that the end isn't counted.
+- **Reading.** Besides the rule about names, it's proved that no two games come from the same line, and that a report points at a line of the text. Which date, moves, players and winner a record has, and that no record is dropped in silence, are only tested. Generated games are tested to read the same with commas or tabs, with or without a date, annotations or quoted cells, and as PGN. After a PGN game that's cut short anywhere, with a line break at the cut, each later game is tested to keep its players or be reported. Games are also broken in two, to test that the end isn't counted.
 - **The page.** No claim covers what it draws or saves, or what it passes to the rules. The page tests read back its figures against answers that were worked out by hand, and one uses 3,000 full-length games.
 - **Calls that don't finish.** No claim says that a call ends or never panics. Sums and indexes that the compiler can't prove safe are checked as the page runs, and so are the ranges of the pearls' two settings.
 
@@ -185,8 +186,8 @@ Names go by their characters' codes, so `Nf3` is before `a10`, which is before `
 
 | In site/src | What it has |
 |-|-|
-| rules/ | Games, copies, variants, sides, narrowing and its choices, periods, tallies, branches, pearls and chambers, with their claims. standing.stet is only for proofs |
-| notation/ | Reading lines, their dates, annotations and quoted cells, and PGN |
+| rules/ | Games, joined names, copies, variants, sides, narrowing and its choices, periods, tallies, branches, pearls and chambers, with their claims. standing.stet is only for proofs |
+| notation/ | Reading lines, their dates, annotations and quoted cells, lines that join names, and PGN |
 | drawing/ | The spiral's geometry, the camera that unfurls it, names, beads and colors |
 | samples/ | The two made-up collections |
 | views/ | The markup, each file with its styles |
