@@ -139,27 +139,27 @@ Every other game counts, even a dated line, since two short games can really be 
 
 ## The rules that it keeps
 
-The claims are in site/src/rules, and a few are in site/src/notation. They hold for any games, once those have been read.
+The claims are in site/src/rules, and a few are in site/src/notation. They're about the games as they were read from your text, so a record that's misread can still give a wrong figure. The gaps that all the rules share are [below the table](#where-the-proofs-stop).
 
 | Rule | Proved | Only tested |
 |-|-|-|
-| Each chamber counts exactly the games that begin with its sequence, including those that end there. | Every chamber's wins, draws, losses and number of ended games are those of the chosen side's games that begin that way. Where the moves divide, each next move is listed once, and those and the games that end add up to the whole. | The list of games behind a count. |
-| The shell leaves nothing out, and shows nothing twice. | A played sequence has just one chamber if it's within the rings and has at least 1 in 400 of the heart's games, and no other has one. Laid out along a row of the games, each chamber is within the one that it flares from, and clear of its neighbors and of the games that end. | The number of rings, and turning that row into a spiral with true areas. |
+| Each chamber counts exactly the games that begin with its sequence, including those that end there. | Every chamber's wins, draws, losses and number of ended games are those of the chosen side's games that begin that way. Each next move is listed once. The next moves' games and the games that end add up to the chamber's. | The list of games behind a count. |
+| The shell shows each sequence that there's room for, once. | A played sequence has just one chamber if it's within the rings and has at least 1 in 400 of the heart's games, and no other has one. Each chamber's share of a ring lies within the chamber that it flares from, and doesn't overlap its neighbors or the games that end. | The number of rings, and drawing those shares as a spiral with true areas. |
 | The shell and the lists beside it are about the same games. | The heart is the longest beginning of the moves in the address that the side has played, and the trail has each step to it. The lists stop at the same move, with the same results. | Keeping the moves in the address, and that the page gives both the same games and moves. |
-| Results are shown from the selected player's side. | Each game that they played, from the chosen seat if there is one, is counted once, and no other is. It's a win just if they won, and a draw just if nobody did. The side that's asked for is shown if it has games, and a player who has any is never swapped for another, even if the case of their name changes. | Which side is chosen at first, and that the page still asks for it after a reload, a change of games or Undo. |
-| A PGN game with a full Date counts once. | No two counted games are the same game. The step that skips copies keeps just the first of each, in order, so it gives the same games after you add ones that you have. It only skips a game for one with the same players, moves, result, date and other four tags. | Reading those tags, what makes a date full, that every game that's read reaches that step, and the dialog's numbers of copies, like games and variants. |
+| Results are shown from the selected player's side. | Each game that they played is counted once, and no other is. Choosing a seat keeps just the games from that seat, and so leaves out one such as `e4 win` that doesn't say who moved first. A game is a win just if they won, and a draw just if nobody did. If the page asks for a side that has games, that side is shown. If just the player has any, it's still that player, even under a name whose case has changed. | Which side the page asks for: at first, and after a reload, an edit or Undo. Joining or parting names [can change it](#one-player-under-several-names). |
+| A PGN game with a full Date counts once, if its copies' tags agree. | No two such games are both counted if they agree in players, moves, result, Date, Site, Round, UTCTime and EndTime. The step that skips copies keeps the first of each, in order, and skips nothing else, so adding a copy changes nothing. Two exports of one game both count if they differ in any of those. | Reading those tags, what makes a date full, that every game that's read reaches that step, and the dialog's numbers of copies, like games and variants. |
 | Narrowing shows what you'd have with only the games that match. | The games that are kept are just the side's that meet all that's set, in order, with From and To including their days. With nothing set, all of the side's are kept. The other rules then hold for those games, as for any. | Reading dates and time controls, that the page grows everything from the games that are kept, the lists of choices, the numbers beside Clear, and keeping and clearing the choices. |
 | Before, since and undated add up to the whole. | For any sequence, each part's wins, draws and losses are those of its games, with the day itself under since. The three add up to the sequence's wins, draws and losses. | That the summary and each row show the parts for their own moves. |
-| A name means one player. | No game has one name on both sides, and each player has one spelling, whatever the case. The count beside a name is that player's games. | That a game with one name on both sides is reported, and that the first spelling is the one kept. |
-| Names that are joined are one player, and nobody else is touched. | A line's names are all shown as the first name of the earliest line that they're joined to, and no names are joined unless a chain of lines links them. A name that's on no line stays as it is. The step that joins them changes nothing in a game but its names, and keeps every game, apart from reporting one that would have one player on both sides. | Reading the lines, and that they don't change how the games around them are read. That every game goes through that step, before copies are skipped. Following the chosen player and opponent. |
+| A name means one player. | No game has one name on both sides, and each player has one spelling, whatever the case. Under "Results for", the count beside a name is that player's games. | That a game with one name on both sides is reported, and that the first spelling is the one kept. |
+| Names that are joined are one player, and nobody else is touched. | A line's names are all shown as the first name of the earliest line that they're joined to, and no names are joined unless a chain of lines links them. A name that's on no line stays as it is. The step that joins them changes nothing in a game but its names, and keeps every game, apart from reporting one that would have one player on both sides. | Reading the lines, and that they don't change how the games around them are read. That every game goes through that step, before copies are skipped. Which opponent stays chosen. |
 | A pearl appears only where both compared moves have enough recorded games. | Its two moves follow the same beginning, each has at least the number of games that you asked for, and their results are exact. The move that's called better scored more, by at least the gap that you asked for. | The two settings, and where the beads are drawn. |
 | No pearl is missed. | From the heart onward, each fork with such a pair has just one pearl. It's for the highest and the lowest scores among the moves with enough games. The pearls are in order, and ties go as [Ties](#ties) says. | That the list shows them all. |
-| Habit is what you play most. | Each of its moves was played more than once, and more than any other, and it goes on until there's no such move. | |
+| Habit follows the most played moves, whether yours or your opponents'. | Each of its moves was played at that point more than once, and more than any other. It goes on until there's no such move. | |
 | Rounding doesn't flatter. | A score is 100% only if every game was won, and 0% only if every one was lost. Otherwise it's the nearest percent from 1 to 99, and a half rounds up. | The colors and the bars. |
 
-The proofs stop in these places:
+### Where the proofs stop
 
-- **Reading.** Besides the rule about names, it's proved that no two games come from the same line, and that a report points at a line of the text. Which date, moves, players and winner a record has, and that no record is dropped in silence, are only tested. Generated games are tested to read the same with commas or tabs, with or without a date, annotations or quoted cells, and as PGN. After a PGN game that's cut short anywhere, with a line break at the cut, each later game is tested to keep its players or be reported. Games are also broken in two, to test that the end isn't counted.
+- **Reading.** It's only tested that a record gets the right date, moves, players and winner, that none is dropped in silence or run into another, and that a note isn't taken for a game. It's proved that no two counted games begin on the same line, and that each report names a line that's in your text. Generated games are tested to read the same with commas or tabs, with or without a date, annotations or quoted cells, and as PGN. After a PGN game that's cut short anywhere, with a line break at the cut, each later game is tested to keep its players or be reported. Games are also broken in two, to test that the end isn't counted.
 - **The page.** No claim covers what it draws or saves, or what it passes to the rules. The page tests read back its figures against answers that were worked out by hand, and one uses 3,000 full-length games.
 - **Calls that don't finish.** No claim says that a call ends or never panics. Sums and indexes that the compiler can't prove safe are checked as the page runs, and so are the ranges of the pearls' two settings.
 
