@@ -1,6 +1,8 @@
 // Saves games while storage fills up, and while another tab saves too.
+import json
+import random
 import test_tabs { BrowserTab, css, open_tab, wait }
-import ./helpers { chambers, paste_games }
+import ./helpers { chambers, open_with, paste_games }
 
 with test_tabs
 
@@ -39,4 +41,100 @@ test "a save that didn't fit isn't taken for another tab's" {
   expect not tab.is_visible(question)
   tab.reload()
   expect chambers(tab) == ["c4: 1 game, 100%"]
+}
+
+type Step =
+  | save
+  | remove
+  | undo
+  | leave_a_draft
+  | fill_or_make_room
+  | other_tab_saves
+  | other_tab_saves_unheard
+
+// A tab, and what its user knows without looking at its code.
+data Visit {
+  tab: BrowserTab,
+  is_full: Bool = false,
+  is_theirs: Bool = false,  // The other tab was the last to store games.
+  is_unseen: Bool = false,  // And this tab's dialog hasn't begun from those.
+}
+
+fn Visit.stored(self) -> Text {
+  json.try_decode<Text>(@tab.stored(:local, "games") else panic("no games")) else panic("not JSON")
+}
+
+fn Visit.type(edit self, text: Str) {
+  @tab.click(css(".masthead .primary"))
+  if @tab.value("Games") == @stored() { @is_unseen = false }
+  @tab.type("Games", text)
+}
+
+// Returns whether there was a question.
+fn Visit.answer(self, is_accepted: Bool) -> Bool {
+  if not @tab.is_visible(question) { return false }
+  @tab.press_in("Replace them", if is_accepted { "enter" } else { "escape" })
+  true
+}
+
+fn Visit.save(edit self, text: Str, is_accepted: Bool) {
+  before = @stored()
+  @type(text)
+  if @tab.is_disabled(css("#save")) { return @tab.click("Cancel") }
+  @tab.click(css("#save"))
+  expect @answer(is_accepted) == @is_unseen
+  if @is_unseen and not is_accepted {
+    expect @stored() == before and @tab.value("Games") == text
+    return @tab.click("Cancel")
+  }
+
+  expect @stored() == if @is_full { before } else { text }
+  if not @is_full { (@is_theirs, @is_unseen) = (false, false) }
+}
+
+fn Visit.undo(edit self, is_accepted: Bool) {
+  if not @tab.is_visible("Undo") { return }
+  before = @stored()
+  @tab.click("Undo")
+  was_asked = @answer(is_accepted)
+  expect @is_theirs or not was_asked
+  if @stored() == before { return }
+  expect not @is_theirs or (was_asked and is_accepted)
+  (@is_theirs, @is_unseen) = (false, false)
+}
+
+fn Visit.take_step(edit self, step: Step, text: Str, is_accepted: Bool) {
+  match step {
+    :save | :remove => {
+      wait(11s)  // Any earlier Undo goes.
+      @save(if step == :save { text } else { "" }, is_accepted)
+    }
+    :undo => @undo(is_accepted)
+    :leave_a_draft => {
+      @type(text)
+      @tab.press_in("Cancel", "escape")
+    }
+    :fill_or_make_room => {
+      @is_full = not @is_full
+      @tab.set_storage_full(@is_full)
+    }
+    :other_tab_saves | :other_tab_saves_unheard => {
+      @tab.set_storage_full(false)
+      @tab.store(:local, "games", json.encode(Text(text)), is_heard: step == :other_tab_saves)
+      @tab.set_storage_full(@is_full)
+      (@is_theirs, @is_unseen) = (true, true)
+    }
+  }
+}
+
+// Saves and Undo are drawn more often than the rest, since they're what is checked.
+test "in any order of saves, a tab asks just when it would replace another tab's games" {
+  set_time_limit(240s)
+  var rng = random.new(each(1, 2, 3))
+  var visit = Visit { tab: open_with("e4 win") }
+  visit.tab.set_frame_rate(4)
+  steps = Step.all[..] + [Step.save, :save, :undo, :undo]
+  for number in 0..60 {
+    visit.take_step(steps[rng.below(steps.size)], "m{number} win", rng.below(2) == 0)
+  }
 }
