@@ -38,7 +38,14 @@ Write one game to a line, or paste PGN or a spreadsheet's rows, or add a file of
 - With no names, `win`, `loss` and `draw` are the results of a player called You, who may have moved first or second. A game with a score and no names is under Anyone.
 - Moves are compared exactly, so `bxc4` isn't `Bxc4`, but players' names are the same in any case.
 - A record that's unclear, unfinished or from a set-up position is left out, and the page says which and why. So are two numbered games on one line. With no numbers or tags, a line is one game, and only its last word is a result.
-- Your games stay in this browser, which has room for about 5 MB. The page tells you if they don't fit, and you can download them. The browser asks before you leave with games that aren't saved.
+
+### Saving
+
+Your games stay in this browser, which has room for about 5 MB. The page tells you if they don't fit, and you can download them. The browser asks before you leave with games that aren't saved.
+
+- A tab asks before it replaces or removes stored games that another tab has changed, unless your edit began from those. If you decline, they stay, and so does what you typed. Undo asks too, or refuses.
+- After a save that didn't fit, a tab goes on showing its own games, and not another tab's, until one fits or it's reloaded. If you agreed to replace the other tab's and yours didn't fit, theirs are still stored, so you're asked again.
+- A browser has no lock on its storage, so if two tabs save within a few milliseconds of each other, neither is asked.
 
 ### One player under several names
 

@@ -15,6 +15,9 @@ pub var is_open = false
 pub var text = ""
 var began_as = ""
 
+// The stored games that this tab last saved, or began an edit from. Any others are another tab's.
+var last_seen = ""
+
 pub live reading = read_games(@text)
 pub live lookalikes = count_lookalikes(@reading.games)
 pub live variants = variants_of(@reading.games)
@@ -54,6 +57,11 @@ pub fn discard() {
 fn start_over() {
   @began_as = library.own_text
   @text = library.own_text
+  note_stored_games()
+}
+
+fn note_stored_games() {
+  if not library.is_unsaved { @last_seen = library.own_text }
 }
 
 // The blank line keeps an unfinished PGN game from running into what's added.
@@ -75,16 +83,18 @@ pub action add_file(file: File) {
 pub action save() {
   skip if running
 
-  if library.own_text != @began_as and not await may_replace_other_tab() { return }
+  if not await may_replace_stored_games() { return }
   (before, after) = (copy library.own_text, copy @text)
   library.keep(after)
+  note_stored_games()
   journey.go_to([])
   @began_as = after
   close()
   if not after.starts_with(before.trim()) { offer_undo(before, after) }
 }
 
-fn may_replace_other_tab() -> Bool {
+fn may_replace_stored_games() -> Bool {
+  if library.stored_text() == @last_seen { return true }
   await dialog.confirm(
     "Replace the games from another tab?",
     detail: "Your games were changed there after you began this.",
@@ -98,10 +108,11 @@ action offer_undo(before: Text, after: Text) {
 
   news = if after.is_blank() { "Your games were removed." } else { "Your games were changed." }
   if not await toasts.show_with_button(news, "Undo") { return }
-  if library.own_text == after {
-    library.restore(before)
-  } else {
+  if library.own_text != after {
     toasts.show("That can't be undone, since your games have changed again.", kind: :warning)
+  } else if await may_replace_stored_games() {
+    library.restore(before)
+    note_stored_games()
   }
 }
 

@@ -63,6 +63,11 @@ pub live trunk = branches.trunk(plays_for(@matches, @side))
 pub live mixes_seats = @side.seat() is none
   and Seat.all.all(seat => side_of(@side.player_name(), seat).has_games(@matches))
 
+// This isn't own_text after a save that didn't fit, or in a tab that slept through another's save.
+pub fn stored_text() -> Text {
+  json.try_decode<Text>(Storage.get(:local, "games") else "") else ""
+}
+
 pub fn open(collection: Collection) { @viewpoint.set(Viewpoint { collection, side: none }) }
 
 // Someone who changes their games keeps the side that they were looking from, even if it was chosen

@@ -138,3 +138,26 @@ test "in any order of saves, a tab asks just when it would replace another tab's
     visit.take_step(steps[rng.below(steps.size)], "m{number} win", rng.below(2) == 0)
   }
 }
+
+test "Undo after a save that didn't fit asks before it replaces another tab's games" {
+  set_time_limit(120s)
+  tab = open_with("e4 win")
+  tab.set_storage_full(true)
+  paste_games(tab, "c4 win")
+  tab.set_storage_full(false)
+  tab.store(:local, "games", `"d4 win"`)
+  tab.click("Undo")
+  tab.press_in("Replace them", "escape")
+  expect tab.stored(:local, "games") == `"d4 win"`
+}
+
+test "an Undo under the open dialog isn't taken for another tab's change" {
+  set_time_limit(120s)
+  tab = open_with("e4 win")
+  paste_games(tab, "c4 win")
+  tab.click("Edit my games")
+  tab.type("Games", "d4 win")
+  tab.click("Undo")
+  tab.click("Grow the shell")
+  expect tab.stored(:local, "games") == `"d4 win"`
+}
