@@ -7,6 +7,7 @@ import ./helpers { chambers, open_with, paste_games }
 with test_tabs
 
 const question = "Replace the games from another tab?"
+const notice = "Your changes couldn't be saved on this device."
 
 test "a save that didn't fit doesn't let the next one replace another tab's games unasked" {
   set_time_limit(240s)
@@ -160,4 +161,20 @@ test "an Undo under the open dialog isn't taken for another tab's change" {
   tab.click("Undo")
   tab.click("Grow the shell")
   expect tab.stored(:local, "games") == `"d4 win"`
+}
+
+test "a save that doesn't fit is reported after the last notice was dismissed, until one fits" {
+  set_time_limit(120s)
+  tab = open_tab("/")
+  tab.set_storage_full(true)
+  paste_games(tab, "e4 win")
+  tab.click("Dismiss")
+  expect not tab.is_visible(notice)
+  paste_games(tab, "e4 win\nd4 loss")
+  expect chambers(tab).size == 2 and tab.is_visible(notice)
+  tab.set_storage_full(false)
+  paste_games(tab, "e4 win\nd4 loss\nc4 draw")
+  expect not tab.is_visible(notice)
+  tab.reload()
+  expect chambers(tab) == ["c4: 1 game, 50%", "d4: 1 game, 0%", "e4: 1 game, 100%"]
 }
