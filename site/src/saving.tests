@@ -50,6 +50,7 @@ type Step =
   | undo
   | leave_a_draft
   | fill_or_make_room
+  | dismiss_and_save
   | other_tab_saves
   | other_tab_saves_unheard
 
@@ -90,25 +91,41 @@ fn Visit.save(edit self, text: Str, is_accepted: Bool) {
   }
 
   expect @stored() == if @is_full { before } else { text }
-  if not @is_full { (@is_theirs, @is_unseen) = (false, false) }
+  @expect_outcome()
+}
+
+// Follows each try at storing games. Even when it's full, there's room for those that are there.
+fn Visit.expect_outcome(edit self) {
+  wait(1s)
+  shown = if @tab.value("Collection") == "own" {
+    "{chambers(@tab)[0].cut(':').0} win"
+  } else {
+    Text("")
+  }
+
+  is_stored = shown == @stored()
+  expect is_stored or @is_full
+  expect @tab.screen().count(notice) == if is_stored { 0 } else { 1 }
+  if is_stored { (@is_theirs, @is_unseen) = (false, false) }
 }
 
 fn Visit.undo(edit self, is_accepted: Bool) {
   if not @tab.is_visible("Undo") { return }
-  before = @stored()
+  (before, shown) = (@stored(), chambers(@tab))
   @tab.click("Undo")
   was_asked = @answer(is_accepted)
   expect @is_theirs or not was_asked
-  if @stored() == before { return }
+  if @stored() == before and chambers(@tab) == shown { return }
   expect not @is_theirs or (was_asked and is_accepted)
-  (@is_theirs, @is_unseen) = (false, false)
+  @expect_outcome()
 }
 
 fn Visit.take_step(edit self, step: Step, text: Str, is_accepted: Bool) {
   match step {
-    :save | :remove => {
+    :save | :dismiss_and_save | :remove => {
       wait(11s)  // Any earlier Undo goes.
-      @save(if step == :save { text } else { "" }, is_accepted)
+      if step != :save and @tab.is_visible(notice) { @tab.click("Dismiss") }
+      @save(if step == :remove { "" } else { text }, is_accepted)
     }
     :undo => @undo(is_accepted)
     :leave_a_draft => {
@@ -128,13 +145,12 @@ fn Visit.take_step(edit self, step: Step, text: Str, is_accepted: Bool) {
   }
 }
 
-// Saves and Undo are drawn more often than the rest, since they're what is checked.
-test "in any order of saves, a tab asks just when it would replace another tab's games" {
+test "in any order of saves, a tab asks before replacing another's games, and tells of each failure" {
   set_time_limit(240s)
   var rng = random.new(each(1, 2, 3))
   var visit = Visit { tab: open_with("e4 win") }
   visit.tab.set_frame_rate(4)
-  steps = Step.all[..] + [Step.save, :save, :undo, :undo]
+  steps = Step.all[..] + [Step.dismiss_and_save, :fill_or_make_room, :undo, :undo]
   for number in 0..60 {
     visit.take_step(steps[rng.below(steps.size)], "m{number} win", rng.below(2) == 0)
   }
