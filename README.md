@@ -41,7 +41,7 @@ Write one game to a line, or paste PGN or a spreadsheet's rows, or add a file of
 
 ### Saving
 
-Your games stay in this browser, which has room for about 5 MB. The page tells you if they don't fit, and you can download them. The browser asks before you leave with games that aren't saved.
+Your games stay in this browser, which has room for about 5 MB. The page tells you after every save or Undo that doesn't fit, and you can download them. That notice stays until you dismiss it or a save fits. The browser asks before you leave with games that aren't saved.
 
 - A tab asks before it replaces or removes stored games that another tab has changed, unless your edit began from those. If you decline, they stay, and so does what you typed. Undo asks too, or refuses.
 - After a save that didn't fit, a tab goes on showing its own games, and not another tab's, until one fits or it's reloaded. If you agreed to replace the other tab's and yours didn't fit, theirs are still stored, so you're asked again.

@@ -2,6 +2,7 @@
 import json { Json }
 import storage
 import time { Date }
+import widgets/toasts
 import ./notation/reading { read_games }
 import ./rules/branches
 import ./rules/games { Seat, Side, players, plays_for }
@@ -25,8 +26,18 @@ data Viewpoint {
 Collection is Json
 Viewpoint is Json
 
-live viewpoint = storage.slot("viewpoint", Viewpoint {})
-live saved = storage.slot("games", "")
+live viewpoint = storage.slot("viewpoint", Viewpoint {}, shows_notice: false)
+live saved = storage.slot("games", "", shows_notice: false)
+var saves_tried = 0
+
+// Once a slot's own notice has been dismissed, it doesn't come back for the next failure.
+task report_failed_saves {
+  run while @saved.has_failed or @viewpoint.has_failed
+  restart on @saves_tried
+
+  news = "Your changes couldn't be saved on this device."
+  _ = await toasts.show_with_button(news, "OK", kind: :error, duration: 0s)
+}
 
 pub live own_text = @saved.value
 pub live is_unsaved = @saved.has_failed
@@ -83,6 +94,10 @@ pub fn restore(text: Str) {
   before = copy @reading.aliases
   if @viewpoint.value.collection != :own { open(:own) }
   @saved.set(text)
+  @saves_tried += 1
+
+  // There may be room for it now, and until it's stored the notice would stay.
+  if @viewpoint.has_failed { @viewpoint.set(copy @viewpoint.value) }
   asked = @wanted.side else return
   if successor(asked, before, @reading.aliases, @reading.games) is some(side) {
     @viewpoint.set(Viewpoint { ..@wanted, side })

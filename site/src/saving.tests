@@ -158,14 +158,15 @@ test "in any order of saves, a tab asks before replacing another's games, and te
 
 test "Undo after a save that didn't fit asks before it replaces another tab's games" {
   set_time_limit(120s)
+  (answer, stored) = each(("escape", `"d4 win"`), ("enter", `"e4 win"`))
   tab = open_with("e4 win")
   tab.set_storage_full(true)
   paste_games(tab, "c4 win")
   tab.set_storage_full(false)
   tab.store(:local, "games", `"d4 win"`)
   tab.click("Undo")
-  tab.press_in("Replace them", "escape")
-  expect tab.stored(:local, "games") == `"d4 win"`
+  tab.press_in("Replace them", answer)
+  expect tab.stored(:local, "games") == stored
 }
 
 test "an Undo under the open dialog isn't taken for another tab's change" {
@@ -193,4 +194,19 @@ test "a save that doesn't fit is reported after the last notice was dismissed, u
   expect not tab.is_visible(notice)
   tab.reload()
   expect chambers(tab) == ["c4: 1 game, 50%", "d4: 1 game, 0%", "e4: 1 game, 100%"]
+}
+
+test "a choice that doesn't fit is reported too, and the notice goes once games are saved" {
+  set_time_limit(120s)
+  tab = open_with("Ada vs Ben: e4 1-0")
+  paste_games(tab, "Ada vs Ben: d4 1-0")
+  tab.set_storage_full(true)
+  tab.type("Results for", "Ben (1 game)")
+  expect tab.is_visible(notice)
+  tab.set_storage_full(false)
+  tab.click("Undo")
+  wait(1s)
+  expect not tab.is_visible(notice)
+  tab.reload()
+  expect chambers(tab) == ["e4: 1 game, 0%"]
 }
