@@ -527,3 +527,34 @@ test "what can't be more of the game in such a line is still read" {
   expect summary(lines([`[Site "a"] [Site "b"]`, "1. d4 0-1"]))
     == ["?/?: d4 > second", "line 1: two_games"]
 }
+
+test "two games on one line are left out, and the lines around them are read" {
+  line = each(
+    "Ada vs Ben: 1. e4 e5 1-0Ben vs Ada: 1. d4 d5 0-1",
+    "Ada vs Ben: e4 e5 1-0Ben vs Ada: d4 d5 0-1",
+    "Ada vs Ben: 1. e4 e5 Ben vs Ada: 1. d4 d5 0-1",
+    "Ada vs Ben: 1. e4 e5 1-0; Ada vs Cy: 1. d4 d5 0-1",
+    "1. e4 e5 win1. d4 d5 loss",
+    "1. e4 e5 1-01. d4 d5 0-1",
+    "1. e4 e5 2. Nf3 1. d4 d5 0-1",
+  )
+  expect summary(line) == ["line 1: two_games"]
+  expect summary("a win\n{line}\nb loss")
+    == ["You/?: a > first", "You/?: b > second", "line 2: two_games"]
+}
+
+test "names and numbers that begin no other game are still read" {
+  (line, moves) = each(
+    (`1. e4 {as in Di vs Ed: 1. e4 c5 0-1} e5 1-0`, "e4|e5"),
+    ("1. e4 1. e5 2. Nf3 2. Nc6 1-0", "e4|e5|Nf3|Nc6"),
+    ("1. e4 e5 2. Nf3 (1. d4) Nc6 1-0", "e4|e5|Nf3|Nc6"),
+    ("1. draw! 1. play 1-0", "draw|play"),
+    ("1. chop wood, 2. fish, pay 1.5k, 1-0", "chop wood|fish|pay 1.5k"),
+    ("pay 1.5k, pay 2.5k, pay 1.5k, 1-0", "pay 1.5k|pay 2.5k|pay 1.5k"),
+    ("knight vs troll, fish, 1-0", "knight vs troll|fish"),
+    ("c3:e5, knight vs troll, 1-0", "c3:e5|knight vs troll"),
+  )
+  expect summary("Ada vs Ben: {line}") == ["Ada/Ben: {moves} > first"]
+  name = each("1. FC", "2. Team", "1. FC Winterthur")
+  expect summary("{name} vs 2. FC: {line}") == ["{name}/2. FC: {moves} > first"]
+}
