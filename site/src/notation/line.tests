@@ -299,3 +299,42 @@ test "a date changes nothing else in a spreadsheet's row, in its own cell or the
     expect read_games(exported(cells, divider, is_quoted)) == expected
   }
 }
+
+table Seam  | text: Str {
+  joined    | ""
+  space     | " "
+  tab       | "\t"
+  comma     | ", "
+  semicolon | "; "
+  full_stop | "."
+  comment   | `{a}`
+}
+
+// A numbered line has a second turn or a result by which to tell that it's over.
+fn Drawn.line(self, divider: Str, has_numbers: Bool, is_short: Bool) -> Text {
+  moves = if is_short { @moves()[..1] } else { @moves() + [Text("fish")] }
+  "{@heading()} {(if has_numbers { numbered(moves) } else { moves }).join(divider)}{divider}".trim_start()
+}
+
+test "a game that's pasted onto the end of another is never counted as part of it" (
+  first: Drawn,
+  second: Drawn,
+  seam: Seam,
+  are_numbered: (Bool, Bool),
+  are_short: (Bool, Bool),
+  is_finished: Bool,
+  is_dated: Bool,
+) {
+  // With neither names nor numbers to begin again, nothing shows where the second game starts.
+  are_named = first.players is not none and second.players is not none
+  has_numbers = if are_named { are_numbered } else { (true, true) }
+  for divider in [" ", ", ", ",", "\t"] {
+    one = first.line(divider, has_numbers.0, are_short.0 and is_finished)
+    other = second.line(divider, has_numbers.1, are_short.1) + second.result()
+    ending = if is_finished { first.result() + seam.text } else { "" }
+    line = "{one}{ending}{if is_dated { "2026-01-01 " } else { "" }}{other}"
+    reading = read_games("a win\n{line}\nb 0-1")
+    expect reading.games.map(game => game.line) == [1, 3]
+    expect reading.problems == [Problem { line: 2, mistake: :two_games }]
+  }
+}
