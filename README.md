@@ -37,7 +37,7 @@ Write one game to a line, or paste PGN or a spreadsheet's rows, or add a file of
 - The player who's named first moved first, and `1-0` means that they won. A result can also name a player, as in `Ada won`, `Ben lost` or `Ada drew`.
 - With no names, `win`, `loss` and `draw` are the results of a player called You, who may have moved first or second. A game with a score and no names is under Anyone.
 - Moves are compared exactly, so `bxc4` isn't `Bxc4`, but players' names are the same in any case.
-- A record that's unclear, unfinished or from a set-up position is left out, and the page says which and why. So are two numbered games on one line. With no numbers or tags, a line is one game, and only its last word is a result.
+- A record that's unclear, unfinished or from a set-up position is left out, and the page says which and why. So are [two games on one line](#two-games-on-one-line). With no numbers or tags, only a line's last word is a result.
 
 ### Saving
 
@@ -121,6 +121,18 @@ On a line whose moves are numbered from 1, these are skipped, as they are under 
 - **A mark** is a `$` and a number, such as `$2`, or any `!` or `?` at the end of a move. The dots in `1. ... e5` are skipped too.
 
 A line with a comment or a variation that isn't closed is left out, and that doesn't run on into the next. Annotations may also stand among the names or after the result. They're skipped before the line is divided, so one in a cell of its own leaves that cell empty. In `a,{note} b`, the comma counts as having a space after it, unless another comma on the line has none.
+
+### Two games on one line
+
+A line without tags is left out, as running into another game, if any of these holds outside its annotations.
+
+- It has names, and then "vs" among its moves with a colon anywhere later. So `knight vs troll` can be a move, but not before `c3:e5`.
+- Its move numbers begin again from `1.` after a higher number, or after a result with or without a space, as in `1-01. d4`. Both moves of a turn may have its number, as in `1. e4 1. e5`, but not if the first is named like a result, as in `1. draw 1. play`.
+- Its first name begins with `1.` and has a result or a higher number, since that's a game with no names.
+
+`1... e5` doesn't begin again, and nor does `pay 1.5k`, unless it follows a result or the game's first number is written like `1.11-15`.
+
+Other games that share a line still count as one, with the second's result. That's when the second has no names and either game has no numbers, as in `e4 wind4 loss`, or when the first has neither, and so becomes part of a name. It's also when the first is unfinished, they don't both have names, and it stops in its first turn or with no space, as in `2. Nf31. d4`.
 
 ### PGN
 

@@ -2,10 +2,11 @@
 import unicode
 import ../rules/games { Game, Moves, Outcome, Seat, are_one_player }
 import ./annotations { bare_move, cut_annotations }
+import ./endings { has_names, is_result, numbers_begin_again }
 import ./quotes { Row, split_cells, unquote, unshielded }
 import ./words {
-  Mistake, cut_move_number, dividers, has_tag, is_same_name, is_versus, opens_first_move, score_of,
-  tidy,
+  Mistake, cut_move_number, dividers, has_tag, is_same_name, is_versus, opens_first_move,
+  outcome_of, score_of, tidy,
 }
 
 // Whose game it is, if it has no names and ends with a word such as "win".
@@ -19,19 +20,35 @@ data Names { first: Text, second: Text }
 type Entry { first: Text?, second: Text?, moves: Text, winner: Seat?, is_order_known: Bool = true }
   claim not are_one_player(@first, @second)
 
-table outcome_of(word: Str) -> Outcome? {
-  "win" or "won" or "wins"              => :win
-  "draw" or "drawn" or "drew" or "tie"  => :draw
-  "loss" or "lost" or "lose" or "loses" => :loss
-  else                                  => none
-}
-
 pub fn read_line(text: Str, line: Int) -> Game {
   row = row_in(tidy_keeping_tabs(text))
   if row.has_unclosed_cell { fail Mistake.unclosed_cell }
-  Entry { first, second, moves, winner, is_order_known } = entry_in(main_line(row))
+  played = only_game(main_line(row), row.quoted_cells)
+  Entry { first, second, moves, winner, is_order_known } = entry_in(played)
   Game(line, first, second, moves_in(moves, row.quoted_cells), winner, is_order_known)
 }
+
+// The result is taken from the line's end, so this fails if that end belongs to something else.
+fn only_game(line: Str, quoted: [Text]) -> Text {
+  text = line.trim_chars(dividers)
+  (names, body) = cut_names(text) catch mistake {
+    // What looks like a heading may come after a game.
+    if not opens_first_move(text) { fail mistake }
+    (none, Text(text))
+  }
+
+  number = first_move_number(split_moves(entry_in(line).moves catch _ { body }, quoted))
+  moves = if number is none { body } else { cut_annotations(body).0 }
+  if names is some(players) and (has_names(moves) or is_whole_game(players.first)) {
+    fail Mistake.two_games
+  }
+
+  if number is not none and numbers_begin_again(moves) { fail Mistake.two_games }
+  line
+}
+
+// A game with no names runs into the first name of the one that's pasted after it.
+fn is_whole_game(name: Str) -> Bool { opens_first_move(name) and numbers_begin_again("{name} 1.") }
 
 // Whether the line has move numbers, and stops before any result or *.
 pub fn breaks_off(text: Str) -> Bool {
@@ -232,7 +249,7 @@ fn moves_in(text: Str, quoted: [Text]) -> Moves {
   parts = split_moves(text, quoted)
   number = first_move_number(parts)
   if number is not none and number != 1 { fail Mistake.starts_midway }
-  if number is not none and runs_into_another(text) { fail Mistake.two_games }
+  if number is not none and has_tag(text) { fail Mistake.two_games }
   var moves = List<Text>()
   for part in parts {
     move = if number is none { part } else { bare_move(part) }
@@ -240,27 +257,6 @@ fn moves_in(text: Str, quoted: [Text]) -> Moves {
   }
 
   Frozen.of(moves)
-}
-
-// Any word can be a move, so a result only ends a game here if the numbers then begin again.
-fn runs_into_another(numbered_moves: Str) -> Bool {
-  var has_begun = false, has_ended = false
-  for word in numbered_moves.split_in(dividers) {
-    if cut_move_number(word).0 is not none {
-      if has_ended and opens_first_move(word) { return true }
-      (has_begun, has_ended) = (true, false)
-    } else if has_begun and is_result(word) {
-      has_ended = true
-    }
-  }
-
-  has_tag(numbered_moves)
-}
-
-fn is_result(word: Str) -> Bool {
-  word == "*"
-    or score_of(word) is not none
-    or outcome_of(word.lower_ascii().trim_suffix(".")) is not none
 }
 
 fn first_move_number(parts: [Text]) -> Int? {

@@ -309,8 +309,9 @@ test "a record with two games or two results is reported" {
   expect read_games(text).games == [] and read_games(text).problems.size == 1
 }
 
-test "a numbered line can have a move that's named like a result, and can number each round" {
-  expect summary("1. draw 1... draw 2. fish 1. plow win") == ["You/?: draw|draw|fish|plow > first"]
+test "a numbered line can have a move that's named like a result, but can't begin again from 1" {
+  expect summary("1. draw 1... draw 2. fish win") == ["You/?: draw|draw|fish > first"]
+  expect summary("1. draw 1... draw 2. fish 1. plow win") == ["line 1: two_games"]
   expect summary("1. chop wood, fish, win 1. plow, loss") == ["line 1: two_games"]
 }
 

@@ -1,6 +1,6 @@
 // What both notations share: scores, move numbers, names, and the ways that a record can be wrong.
 import unicode
-import ../rules/games { Seat }
+import ../rules/games { Outcome, Seat }
 
 pub const dividers = ascii_set(" ,\t")
 pub const date_dividers = ascii_set(".-/")
@@ -36,6 +36,13 @@ pub table score_of(word: Str) -> Score? {
   "0-1" or "0–1" => :second_won
   "1/2-1/2" or "½-½" or "½–½" or "0.5-0.5" or "1/2–1/2" => :drawn
   else           => none
+}
+
+pub table outcome_of(word: Str) -> Outcome? {
+  "win" or "won" or "wins"              => :win
+  "draw" or "drawn" or "drew" or "tie"  => :draw
+  "loss" or "lost" or "lose" or "loses" => :loss
+  else                                  => none
 }
 
 // Splits "12.Nf3" or "12..." into the number and what follows it. A move such as "3.4" is left

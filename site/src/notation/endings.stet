@@ -1,0 +1,82 @@
+// Finds signs that the game on a line ends before the line does. Each function takes the line's
+// words as they're written, since with a second game there's no telling what divides the moves.
+import unicode
+import ./annotations { bare_move }
+import ./dates { read_date }
+import ./words { cut_move_number, dividers, is_versus, opens_first_move, outcome_of, score_of }
+
+const longest_score = "1/2–1/2"
+
+pub fn has_names(moves: Str) -> Bool {
+  (heading, some(_)) = moves.cut_last(':') else return false
+  heading.split_in(dividers).any(word => is_versus(word))
+}
+
+// Both moves of the first turn may be numbered 1, so it takes a higher number or a result between.
+pub fn numbers_begin_again(moves: Str) -> Bool {
+  words = moves.split_in(dividers)
+  opening = words.first_where(word => cut_move_number(word).0 is not none) else return false
+  var has_begun = false, has_ended = false, is_past_first = false
+  for at, word in words {
+    if has_begun and after_result(word) is some(more) {
+      rest = unicode.split_prefix_where(more, unicode.is_punctuation_or_symbol).1
+      if opens_first_move(rest) { return true }
+      if is_result(word) or not (goes_on_as_move(more) or follows_number(words[..at])) {
+        has_ended = true
+      }
+    } else if cut_move_number(word).0 is some(number) {
+      // In "pay 1.5k", that's no move number, unless the game's are written as in "1.11-15".
+      is_amount = has_digit_after_number(word) and not has_digit_after_number(opening)
+      if opens_first_move(word) and (has_ended or (is_past_first and not is_amount)) { return true }
+      (has_begun, has_ended) = (true, false)
+      if number > 1 and not is_amount { is_past_first = true }
+    }
+  }
+
+  false
+}
+
+fn has_digit_after_number(word: Str) -> Bool { begins_with_digit(cut_move_number(word).1) }
+
+fn begins_with_digit(text: Str) -> Bool { text.get(0) is some(byte) and byte.is_digit() }
+
+// Whether the last of these words is a move number that has no move yet.
+fn follows_number(words: [Str]) -> Bool {
+  for word in reverse words {
+    if not bare_move(word).is_empty() { return false }
+    if cut_move_number(word).0 is not none { return true }
+  }
+
+  false
+}
+
+pub fn is_result(word: Str) -> Bool {
+  word == "*"
+    or score_of(word) is not none
+    or outcome_of(word.lower_ascii().trim_suffix(".")) is not none
+}
+
+// These give the rest of a word that begins with a result, such as "1-0Ben" or "win1.".
+fn after_result(word: Str) -> Str? {
+  if after_score(word) is some(rest) { return rest }
+  (letters, rest) = unicode.split_prefix_where(word, unicode.is_letter)
+  if outcome_of(letters.lower_ascii()) is not none { return rest }
+  (small_letters, name) = unicode.split_prefix_where(word, unicode.is_lower)
+  if outcome_of(small_letters) is not none { name } else { none }
+}
+
+fn after_score(word: Str) -> Str? {
+  if word.starts_with("*") { return word[1..] }
+  for size in 1..=min(word.size, longest_score.size) {
+    score = word.first_bytes(size)
+    if score_of(score) is not none { return word[score.size..] }
+  }
+
+  none
+}
+
+// "0-10" and "1-0-3" only begin like a score. But the next game's date may follow one.
+fn goes_on_as_move(after_result: Str) -> Bool {
+  rest = unicode.split_prefix_where(after_result, unicode.is_punctuation_or_symbol).1
+  begins_with_digit(rest) and read_date(rest) is none
+}
