@@ -559,3 +559,30 @@ test "names and numbers that begin no other game are still read" {
   name = each("1. FC", "2. Team", "1. FC Winterthur")
   expect summary("{name} vs 2. FC: {line}") == ["{name}/2. FC: {moves} > first"]
 }
+
+test "a remark after a numbered line's score never overrules it" {
+  ending = each(
+    "1-0 Ben refused a draw",
+    "1-0, Ben refused a draw",
+    "0-1 # should have been a draw",
+    "* Ben offered a draw",
+    "1-0 Ben won",
+    "1-0 Ada won",
+  )
+  expect summary("Ada vs Ben: 1. e4 e5 {ending}") == ["line 1: remark"]
+}
+
+test "a remark may be in braces or under tags, and a move may be named like a result" {
+  (line, moves) = each(
+    (`1. e4 e5 1-0 {Ben refused a draw}`, "e4|e5"),
+    ("1. 1-1 2. 0-1 3. 0-4 Ada won", "1-1|0-1|0-4"),
+    (`1.0-1 1... 1-0 2. {a} * 2. ... 0-1 1-0`, "0-1|1-0|*|0-1"),
+    ("1. a 0-10 1-0-3 *e4 13/7* 1-0", "a|0-10|1-0-3|*e4|13/7*"),
+    ("6-1 1-0 0-4 Ada won", "6-1|1-0|0-4"),
+    ("pay 1.5k, 0-1, fish, Ada won", "pay 1.5k|0-1|fish"),
+    ("1. draw play 2. draw discard 1-0", "draw|play|draw|discard"),
+  )
+  expect summary("Ada vs Ben: {line}") == ["Ada/Ben: {moves} > first"]
+  expect summary(`[White "Ada"] [Black "Ben"] 1. e4 e5 1-0 Ben refused a draw`)
+    == ["Ada/Ben: e4|e5 > first"]
+}
