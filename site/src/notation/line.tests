@@ -338,3 +338,56 @@ test "a game that's pasted onto the end of another is never counted as part of i
     expect reading.problems == [Problem { line: 2, mistake: :two_games }]
   }
 }
+
+table Score  | text: Str | winner: Seat? {
+  first_won  | "1-0"     | :first
+  second_won | "0–1"     | :second
+  halves     | "1/2-1/2" | none
+  decimals   | "0.5-0.5" | none
+  unfinished | "*"       | none
+}
+
+table Word | text: Str {
+  plain    | "time"
+  draw     | "draw"
+  win      | "win"
+  verdict  | "Ben won"
+  score    | "0-1"
+  note     | "# x"
+  colon    | "note: x"
+  versus   | "as vs Cy"
+  bracket  | "(x)"
+}
+
+table Trailer | text: Str {
+  nothing     | ""
+  full_stop   | "."
+  late_stop   | ` {a draw} .`
+  padding     | ",,"
+  mark        | "$1"
+  variation   | " (1... c5 draw)"
+}
+
+test "a numbered game has the result of its score, or is left out for what follows that" (
+  drawn: Drawn,
+  score: Score,
+  trailer: Trailer,
+  seam: Seam,
+  remark: List<Word>,
+) {
+  for divider in [" ", ", ", ",", "\t"] {
+    game = "{drawn.heading()} 1. e4{divider}e5{divider}{score.text}"
+    words = remark.map(word => Text(word.text)).join(divider)
+    if remark.is_empty() {
+      reading = read_games(game + trailer.text)
+      expect reading.games.map(read => (read.moves.join(" "), read.winner))
+        == if score == :unfinished { [] } else { [(Text("e4 e5"), score.winner)] }
+    } else if not (words.contains(" vs ") and words.has(':')) {
+      reading = read_games("a win\n{game}{seam.text} {words}\nb 0-1")
+      expect reading.games.map(read => read.line) == [1, 3]
+      expect reading.problems.map(
+        problem => (problem.line, problem.mistake.advice.contains("braces"))
+      ) == [(2, true)]
+    }
+  }
+}
