@@ -134,6 +134,13 @@ A line without tags is left out, as running into another game, if any of these h
 
 Other games that share a line still count as one, with the second's result. That's when the second has no names and either game has no numbers, as in `e4 wind4 loss`, or when the first has neither, and so becomes part of a name. It's also when the first is unfinished, they don't both have names, and it stops in its first turn or with no space, as in `2. Nf31. d4`.
 
+### A remark after the score
+
+On a line without tags whose moves are numbered from 1, a score or `*` is a move only straight after a move number, as the domino is in `2. 0-1` or `2... 0-1`. Anywhere else it ends the game, even with punctuation or a word joined to it. Only annotations, empty cells and one full stop may follow. With anything else the line is left out, so put a remark in braces: `1-0 {Ben refused a draw}`.
+
+- A move may still begin like one, as `0-10`, `1-0-3` and `*e4` do.
+- A word such as `draw` or `win` is a result only at the line's end, and so is a score on a line with no numbers, or straight after one. A remark after those is still read as moves, and its last word as the result, as in `e4 e5 1-0 Ben refused a draw`.
+
 ### PGN
 
 - Tags may share a line with each other, or with the moves. A line that begins with `%` is a note there too.

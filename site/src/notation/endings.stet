@@ -6,6 +6,7 @@ import ./dates { read_date }
 import ./words { cut_move_number, dividers, is_versus, opens_first_move, outcome_of, score_of }
 
 const longest_score = "1/2–1/2"
+const number_joiners = ascii_set("-./:")
 
 pub fn has_names(moves: Str) -> Bool {
   (heading, some(_)) = moves.cut_last(':') else return false
@@ -19,8 +20,7 @@ pub fn numbers_begin_again(moves: Str) -> Bool {
   var has_begun = false, has_ended = false, is_past_first = false
   for at, word in words {
     if has_begun and after_result(word) is some(more) {
-      rest = unicode.split_prefix_where(more, unicode.is_punctuation_or_symbol).1
-      if opens_first_move(rest) { return true }
+      if opens_first_move(without_punctuation(more)) { return true }
       if is_result(word) or not (goes_on_as_move(more) or follows_number(words[..at])) {
         has_ended = true
       }
@@ -34,6 +34,22 @@ pub fn numbers_begin_again(moves: Str) -> Bool {
   }
 
   false
+}
+
+// What follows the first score or * that isn't a move, as the domino is in "2. 0-1".
+pub fn after_ending(numbered_moves: Str) -> Str? {
+  words = numbered_moves.split_in(dividers)
+  var end = -1
+  for at, word in words {
+    end += 1 + word.size
+    rest = after_score(word) else continue
+    is_starred_move = word.starts_with("*") and rest != "" and rest == without_punctuation(rest)
+    if not (is_starred_move or goes_on_as_move(rest) or follows_number(words[..at])) {
+      return numbered_moves[end - rest.size..]
+    }
+  }
+
+  none
 }
 
 fn has_digit_after_number(word: Str) -> Bool { begins_with_digit(cut_move_number(word).1) }
@@ -77,6 +93,10 @@ fn after_score(word: Str) -> Str? {
 
 // "0-10" and "1-0-3" only begin like a score. But the next game's date may follow one.
 fn goes_on_as_move(after_result: Str) -> Bool {
-  rest = unicode.split_prefix_where(after_result, unicode.is_punctuation_or_symbol).1
+  rest = after_result.trim_start_chars(number_joiners)
   begins_with_digit(rest) and read_date(rest) is none
+}
+
+fn without_punctuation(text: Str) -> Str {
+  unicode.split_prefix_where(text, unicode.is_punctuation_or_symbol).1
 }

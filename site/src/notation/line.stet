@@ -2,7 +2,7 @@
 import unicode
 import ../rules/games { Game, Moves, Outcome, Seat, are_one_player }
 import ./annotations { bare_move, cut_annotations }
-import ./endings { has_names, is_result, numbers_begin_again }
+import ./endings { after_ending, has_names, is_result, numbers_begin_again }
 import ./quotes { Row, split_cells, unquote, unshielded }
 import ./words {
   Mistake, cut_move_number, dividers, has_tag, is_same_name, is_versus, opens_first_move,
@@ -28,23 +28,23 @@ pub fn read_line(text: Str, line: Int) -> Game {
   Game(line, first, second, moves_in(moves, row.quoted_cells), winner, is_order_known)
 }
 
-// The result is taken from the line's end, so this fails if that end belongs to something else.
+// The result is taken from the line's end, so this fails if that end is another game or a remark.
 fn only_game(line: Str, quoted: [Text]) -> Text {
-  text = line.trim_chars(dividers)
-  (names, body) = cut_names(text) catch mistake {
-    // What looks like a heading may come after a game.
-    if not opens_first_move(text) { fail mistake }
-    (none, Text(text))
-  }
-
-  number = first_move_number(split_moves(entry_in(line).moves catch _ { body }, quoted))
+  (names, body) = cut_first_names(line.trim_chars(dividers))
+  number = opening_number(line, quoted)
   moves = if number is none { body } else { cut_annotations(body).0 }
   if names is some(players) and (has_names(moves) or is_whole_game(players.first)) {
     fail Mistake.two_games
   }
 
-  if number is not none and numbers_begin_again(moves) { fail Mistake.two_games }
-  line
+  if number is none { return line }
+  if numbers_begin_again(moves) { fail Mistake.two_games }
+
+  // If any annotations are left by now, the line's only move numbers were inside them.
+  if number != 1 or moves != body or has_tag(body) { return line }
+  after = after_ending(body) else return line
+  if cut_annotations(after).0.trim_chars(dividers) is not "" | "." { fail Mistake.remark }
+  line.trim_end_chars(dividers).trim_suffix(after)
 }
 
 // A game with no names runs into the first name of the one that's pasted after it.
@@ -135,10 +135,23 @@ fn main_line(row: Row) -> Text {
   if played != text and is_numbered(played, quoted) { played } else { text }
 }
 
-fn is_numbered(text: Str, quoted: [Text]) -> Bool {
-  // A line with some other mistake still has to be judged without its comments.
-  moves = entry_in(text).moves catch _ { Text(text.cut_text(": ").1 else text) }
-  first_move_number(split_moves(moves, quoted)) == 1
+fn is_numbered(text: Str, quoted: [Text]) -> Bool { opening_number(text, quoted) == 1 }
+
+// A line with some other mistake still has to be judged without its comments.
+fn opening_number(text: Str, quoted: [Text]) -> Int? {
+  moves = entry_in(text).moves catch _ {
+    cut_first_names(text).1 catch _ { Text(text.cut_text(": ").1 else text) }
+  }
+
+  first_move_number(split_moves(moves, quoted))
+}
+
+// What looks like a bad heading may be a game with no names, and then a remark or another game.
+fn cut_first_names(text: Str) -> (Names?, Text) {
+  cut_names(text) catch mistake {
+    if not opens_first_move(text) { fail mistake }
+    (none, Text(text))
+  }
 }
 
 // A spreadsheet pads a row with empty cells. On any other line, those commas are part of the text.

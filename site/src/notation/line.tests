@@ -74,9 +74,12 @@ fn Drawn.reading(self, moves: List<Text>) -> Reading {
   Reading { games: [game] }
 }
 
+// A move that's named like a score needs a number of its own.
 fn numbered(moves: [Text]) -> List<Text> {
   List.filled_by(moves.size, at => if at % 2 == 0 {
     "{at / 2 + 1}. {moves[at]}"
+  } else if moves[at].starts_with(Move.score.text) {
+    "{at / 2 + 1}... {moves[at]}"
   } else {
     moves[at]
   })

@@ -138,7 +138,7 @@ fn read_game(text: Str, lines: [Str], edit at: Int, edit context: Context) -> Ga
 
   if not pgn.begins_with_tag(text) {
     game = read_line(text, at) catch mistake {
-      if breaks_off(text) { context.sequel = next_line(lines, at, is_aside) }
+      if mistake != :remark and breaks_off(text) { context.sequel = next_line(lines, at, is_aside) }
       fail mistake
     }
 

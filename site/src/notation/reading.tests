@@ -586,3 +586,12 @@ test "a remark may be in braces or under tags, and a move may be named like a re
   expect summary(`[White "Ada"] [Black "Ben"] 1. e4 e5 1-0 Ben refused a draw`)
     == ["Ada/Ben: e4|e5 > first"]
 }
+
+test "a score that's a move doesn't end an unfinished line, and one with a remark isn't broken" {
+  expect summary("1. 1-1, 2. 0-1,") == ["line 1: no_result"]
+  expect summary("1. e4 0-1 2. d4 1-0") == ["line 1: remark"]
+  expect summary("1. e4 e5 1-0; on time\nd4 0-1") == ["?/?: d4 > second", "line 1: remark"]
+  expect summary(`"Ada vs Ben:","1. e4","1-0","on time"`) == ["line 1: remark"]
+}
+
+expect summary(`1. e4 e5 1-0 {a} note: a draw`) == ["line 1: remark"]

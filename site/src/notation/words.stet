@@ -13,6 +13,7 @@ pub table Mistake | advice: Str {
   starts_midway   | "Its moves aren't numbered from 1. Without tags, keep each game on one line."
   loose_end       | "It looks like the end of the game above. Join them, or number its moves from 1."
   two_games       | "It runs into another game. Begin each game on a new line."
+  remark          | "Something follows its score. Put a remark in braces, as in “1-0 \{on time}”."
   two_results     | "Its Result tag isn't the result that its moves end with."
   unclosed        | "Close each comment and variation on the line where it opens."
   unclosed_cell   | "Close each quoted cell on the line where it opens."
