@@ -134,3 +134,9 @@ test "a row with a quoted date is never the end of the game above" {
   expect summary("{each("1. e4", `[White "Ada"] 1. e4`)}\n\"2026-11-01\",d4,d5,0-1")
     == ["2026-11-01 ?: d4|d5 > second", "line 1: no_result"]
 }
+
+test "a quoted date is kept on a row whose later cells all begin with a comment" {
+  games = read_games(`"2026.11.01",1. plow field,{a} fish,{b} draw`).games
+  expect games.map(game => (game.date, game.moves.join("|")))
+    == [(some(Date { year: 2026, month: 11, day: 1 }), Text("plow field|fish"))]
+}
