@@ -76,7 +76,10 @@ pub fn is_only_an_end(text: Str) -> Bool {
 // Whether these can be the later cells of a row. With a mistake or no moves, there's no telling.
 pub fn could_be_row(text: Str, divider: Str) -> Bool {
   entry = readable_entry(row_in(tidy_keeping_tabs(text))) else return true
-  entry.moves.is_empty() or row_divider(entry.moves) == divider
+  entry.moves.is_empty()
+    or row_divider(entry.moves) == divider
+    // The space in "a,{note} win" may be the note's, as in without_quotes.
+    or (divider == "," and readable_entry(row_in(tidy_keeping_tabs("{text},"))) is not none)
 }
 
 fn tidy_keeping_tabs(text: Str) -> Text {
