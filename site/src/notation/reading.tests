@@ -595,3 +595,39 @@ test "a score that's a move doesn't end an unfinished line, and one with a remar
 }
 
 expect summary(`1. e4 e5 1-0 {a} note: a draw`) == ["line 1: remark"]
+
+test "a PGN game with a bad tag is left out whole, and the games around it count" {
+  bad = each("[Round 1]", `[Round "1"`, "[Round “1”]", "[Event \"Club\nnight\"]")
+  var tags: List<Text> = [`[White "Ada"]`, `[Black "Ben"]`]
+  tags.insert(each(0..=2), bad)
+  above = lines([`[White "Cy"]`, `[Black "Di"]`, "", "1. c4 1-0", ""])
+  below = lines(["", `[White "Di"]`, `[Black "Ed"]`, "", "1. d4 d5 1-0"])
+  expect summary(lines([above, lines(tags), "", "1. e4 e5 1-0", below]))
+    == ["Cy/Di: c4 > first", "Di/Ed: d4|d5 > first", "line 6: bad_tag"]
+}
+
+test "a bad tag lets in no game from a set-up position, or without its players" {
+  position = `[FEN "4k3/8/8/8/8/8/8/R3K3 w Q - 0 1"]`
+  text = each(
+    lines([position, "[Round 1]", `[White "Ada"]`, `[Black "Ben"]`, "", "1. Ra7 Kd8 1-0"]),
+    lines(["[White “Ada”]", "[Black “Ben”]", "", "1. e4 e5 1-0"]),
+  )
+  expect summary(text) == ["line 1: bad_tag"]
+}
+
+test "square brackets that aren't a bad tag are read as they're written" {
+  (text, game) = each(
+    ("[3,4] [5,5] win", "You/?: [3,4]|[5,5] > first"),
+    ("[chop wood], [fish], win", "You/?: [chop wood]|[fish] > first"),
+    ("[White pawn], [Black pawn], 1-0", "?/?: [White pawn]|[Black pawn] > first"),
+    ("[White e4] [Black e5] win", "You/?: [White|e4]|[Black|e5] > first"),
+    ("[Chop wood] [Fish] 1-0", "?/?: [Chop|wood]|[Fish] > first"),
+    ("[chop wood, fish, win", "You/?: [chop wood|fish > first"),
+    ("[Round 1] Ada vs Ben: e4 1-0", "[Round 1] Ada/Ben: e4 > first"),
+    (`[Event "The "Big" Open"] [White "Ada"] 1. e4 1-0`, "Ada/?: e4 > first"),
+    (`[Event "The [Big "B" side] Open"] [White "Ada"] 1. e4 1-0`, "Ada/?: e4 > first"),
+    ("[White \"Ada\"]\n[3,4] [a1]\n1-0", "Ada/?: [3,4]|[a1] > first"),
+    ("[White \"Ada\"]\n1. e4 \{see\n[Round 1]\n} 1-0 [Black resigns]", "Ada/?: e4 > first"),
+  )
+  expect summary("{text}\n[White \"Cy\"] 1. d4 0-1") == [game, "Cy/?: d4 > second"]
+}
