@@ -333,3 +333,72 @@ test "wherever a numbered game is broken in two, its end is never a game of its 
     expect reading.problems.size == if is_whole { 0 } else { 2 }
   }
 }
+
+// Each has # for the tag's name, and @ for its value.
+table Flaw     | form: Str {
+  unquoted     | "[# @]"
+  no_opening   | `[# @"]`
+  no_closing   | `[# "@]`
+  no_bracket   | `[# "@"`
+  neither      | "[# @"
+  curly        | "[# “@”]"
+  half_curly   | `[# "@”]`
+  single_curly | "[# ‘@’]"
+  wrapped      | "[# \"The\n@\"]"
+  after_name   | "[#\n\"@\"]"
+  before_end   | "[# \"@\"\n]"
+  curly_wrap   | "[# “The\n@”]"
+}
+
+table Spoiled | tag: Str      | value: Str {
+  round       | "Round"       | "1"
+  result      | "Result"      | "1-0"
+  date        | "Date"        | "2026.01.01"
+  position    | "FEN"         | "4k3/8/8/8/8/8/8/R3K3 w Q - 0 1"
+  names       | "Event"       | "Cy vs Di: 1. round (open"
+  ending      | "Termination" | "Game drawn"
+  unusual     | "WhiteTeam"   | "Old Rooks"
+}
+
+table Neighbor | text: Str {
+  nothing      | ""
+  writers      | "e4 win"
+  named        | "Cy vs Di: 1. c4 1-0"
+  pgn          | "[Site \"Home\"]\n[White \"Cy\"]\n\n1. c4 1-0"
+  unfinished   | "[White \"Cy\"]\n\n1. c4"
+  in_a_comment | "[White \"Cy\"]\n\n1. c4 \{cut"
+}
+
+table Spacing | text: Str {
+  new_line    | "\n"
+  space       | " "
+  blank_line  | "\n\n"
+}
+
+test "wherever a bad tag stands, its game is reported and every other is read as without it" (
+  flaw: Flaw,
+  spoiled: Spoiled,
+  tags: Tags,
+  place: u8,
+  neighbors: (Neighbor, Neighbor),
+  before_moves: Spacing,
+  is_roomy: Bool,
+) {
+  var parts = tag_lines(tags).replace("Event", "Opening").lines().map(line => Text(line))
+
+  // An unusual name alone may be a heading.
+  if spoiled == :unusual and parts.is_empty() { return }
+  bad = flaw.form.replace("#", spoiled.tag).replace("@", spoiled.value)
+  parts.insert(Int(place) % (parts.size + 1), bad)
+  gap = if is_roomy { "\n\n" } else { "\n" }
+  (above, below) = ("{neighbors.0.text}{gap}", "{gap}{neighbors.1.text}")
+  for between in ["\n", " ", "\n# A note\n"] {
+    game = "{parts.join(between)}{before_moves.text}1. d4 d5 0-1"
+    expected = read_games("{above}[Site \"x\"]{"\n".repeat(game.count("\n"))} *{below}")
+    reading = read_games(above + game + below)
+    expect reading.games == expected.games
+    expect reading.problems.map(problem => problem.line)
+      == expected.problems.map(problem => problem.line)
+    expect reading.problems.count(problem => problem.mistake.advice.contains("can't be read")) == 1
+  }
+}
