@@ -37,7 +37,7 @@ Write one game to a line, or paste PGN or a spreadsheet's rows, or add a file of
 - The player who's named first moved first, and `1-0` means that they won. A result can also name a player, as in `Ada won`, `Ben lost` or `Ada drew`.
 - With no names, `win`, `loss` and `draw` are the results of a player called You, who may have moved first or second. A game with a score and no names is under Anyone.
 - Moves are compared exactly, so `bxc4` isn't `Bxc4`, but players' names are the same in any case.
-- A record that's unclear, unfinished or from a set-up position is left out, and the page says which and why. So are [two games on one line](#two-games-on-one-line). With no numbers or tags, only a line's last word is a result.
+- A record that's unclear, unfinished or from a set-up position is left out, as is one with [a bad tag](#a-tag-that-cant-be-read), and the page says which and why. So are [two games on one line](#two-games-on-one-line). With no numbers or tags, only a line's last word is a result.
 
 ### Saving
 
@@ -148,6 +148,16 @@ On a line without tags whose moves are numbered from 1, a score or `*` is a move
 - Games of every Variant are counted together. If the counted PGN games have more than one, the dialog names each with its number of games, most first and then by name. Case doesn't matter, even to that order. A game whose Variant is missing, blank or `?` is Standard.
 - A game with no result is reported. It stops at a blank line after its moves have begun, at the next tags, or at a line that has a date or names or begins again from `1.`. Any other line before then is taken for more of it. Tags with no moves stop at a blank line if the tags after it repeat any of them.
 - Otherwise such stray tags stop where one of them is repeated, and some of them may be the next game's. So that game is left out with a reason if they have a White or a Black tag that it lacks, even one that says `?`. That includes a repeat in the middle of a line, even if only the game's moves are left below it.
+
+### A tag that can't be read
+
+A tag may lack its quotation marks or its `]`, have curly marks, or wrap onto another line. Wherever it stands among a game's tags, that whole game is left out with a reason. `[Event "The "Big" Open"]` is a good tag. Since a move may have square brackets too, the page goes by these signs.
+
+- **It's a bad tag anywhere** if its name has a capital and then a quotation mark of any shape, if a good tag follows it on its line, or if it has a value and one of these names: Event, Site, Date, Round, White, Black, Result, FEN, SetUp, Variant, TimeControl, Termination, UTCDate, UTCTime, EndTime, WhiteElo, BlackElo and ECO. So `[Round 1]` as a heading takes a game such as `1. e4 1-0` below it, and `[White pawn] [Black pawn] 1-0` is left out.
+- **Another, such as `[Board 1]`,** is one below a game's first tag, or straight above a good tag or one of those. It isn't if unnumbered moves or a result follow on its line. `[Blitz]`, `[chop wood]` and `Round "1"]` are bad tags only below the first.
+- **It's part of a game on a line** if names follow it, or unnumbered moves with a comma or a word such as `win`. So `[chop wood], [fish], win` has two moves, as `[3,4] [5,5] win` has. A bad tag doesn't take such a game from the line below either.
+- **A game that's cut short in a tag** looks the same, so the PGN game straight below it is left out too. A blank line between them saves that game, if it repeats one of the tags above.
+- **These aren't noticed,** so the game counts without that tag: one that's on the line of the result above, where it's a remark, and `[White Cy "Rook"]`, which is a good tag named `White Cy`.
 
 ### The end of a broken game
 

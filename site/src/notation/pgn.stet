@@ -5,6 +5,9 @@ import ../rules/games { Game, Occasion }
 import ./annotations { bare_move }
 import ./dates { cut_date, read_date }
 import ./joinings { is_joining }
+import ./tags {
+  after_tag_end, begins_with_tag, cant_be_pgn, cut_bad_tags, cut_tag, is_name_and_mark,
+}
 import ./words {
   Mistake, Score, cut_move_number, date_dividers, has_tag, is_note, is_same_name, is_versus,
   opens_first_move, score_of, tidy,
@@ -28,32 +31,28 @@ pub type Record {
   is_over: Bool = false,
   after_result: List<Text> = [],
   has_stray_tag: Bool = false,
+  has_bad_tag: Bool = false,
   has_blank_line_since_tag: Bool = false,
   // The tags from one that's repeated in the middle of a line, so long as no move has followed.
   tags_from_repeat: List<Text> = [],
 }
 
-pub fn Record.new(line: Int) -> Record { Record { line } }
+// A bad tag among the strays that run into a game may be that game's own.
+pub fn Record.new(line: Int, above: Strays? = none) -> Record {
+  Record { line, has_bad_tag: above is some(strays) and strays.line == line and strays.has_bad_tag }
+}
 
-pub fn begins_with_tag(text: Str) -> Bool { cut_tag(text) is not none }
-
-// Gives the name and the value of the tag that the text begins with, and what follows it.
-fn cut_tag(text: Str) -> (Str, Str, Str)? {
-  (name, some(quoted)) = (try text.strip_prefix("[")).cut('"') else return none
-
-  // A command such as [%clk …] belongs to a comment.
-  if name.is_blank() or name.has(']') or name.starts_with("%") { return none }
-  var is_escaped = false
-  for at, byte in quoted.bytes {
-    if byte == '"' and quoted[at + 1..].trim_start().strip_prefix("]") is some(rest) {
-      // Not every program escapes a backslash, so one can't keep a line's last tag open.
-      if not is_escaped or rest.is_empty() { return (name.trim(), quoted[..at], rest.trim_start()) }
-    }
-
-    is_escaped = byte == '\\' and not is_escaped
-  }
-
-  none
+// Whether a game in PGN begins with this text, even if its first tag can't be read.
+pub fn begins_record(text: Str, below: [Str]) -> Bool {
+  if begins_with_tag(text) { return true }
+  bad = cut_bad_tags(text) else return false
+  if bad.is_sure { return true }
+  next = below.first_where(line => not is_any_note(line)) else return false
+  bad.is_likely
+    and bad.rest.is_empty()
+    and (begins_with_tag(next)
+      or cut_bad_tags(next)?.is_sure == true
+      or after_tag_end(next) is not none)
 }
 
 // Whether the first of these lines is more of the record. A game that has no result stops at a
@@ -62,10 +61,16 @@ pub fn Record.goes_on_with(self, lines: [Str]) -> Bool {
   text = lines.first() else return false
   if cut_tag(text) is some((name, _, _)) { return @takes_tag(name) }
   if @is_aside(text) or @meets_joining(lines) { return not @is_over }
-  has_begun = @has_movetext or @is_in_comment
+  has_begun = not @is_among_tags()
+  if not has_begun and (cut_bad_tags(text) is not none or @after_bad_tag(text) is not none) {
+    return true
+  }
+
   is_break = @is_over
     or (text.is_empty() and (has_begun or @repeats_a_tag(lines[1..])))
     or @is_followed_by_game(text)
+    or begins_record(text, lines[1..])
+    or (@has_bad_tag and not has_begun and cant_be_pgn(text))
   not is_break or (@is_in_comment and closes_comment(lines))
 }
 
@@ -78,6 +83,11 @@ fn Record.repeats_a_tag(self, lines: [Str]) -> Bool {
     while cut_tag(rest) is some((name, _, after)) {
       if @tags.has(name) { return true }
       rest = after
+    }
+
+    if cut_bad_tags(rest) is some(bad) {
+      if bad.names.any(name => @tags.has(name)) { return true }
+      rest = bad.rest
     }
 
     if text.is_empty() or not rest.is_empty() { break }
@@ -115,24 +125,62 @@ fn Record.is_aside(self, text: Str) -> Bool { not @is_in_comment and is_any_note
 // A note may stand among the moves, and so may one of PGN's own, which begins with %.
 pub fn is_any_note(text: Str) -> Bool { is_note(text) or is_joining(text) or text.starts_with("%") }
 
-fn Record.takes_tag(self, name: Str) -> Bool {
-  not @has_movetext and not @is_in_comment and not @tags.has(name)
+fn Record.is_among_tags(self) -> Bool { not @has_movetext and not @is_in_comment }
+
+fn Record.takes_tag(self, name: Str) -> Bool { @is_among_tags() and not @tags.has(name) }
+
+// What's left of a line that has the end of a wrapped tag, or a tag with no [.
+fn Record.after_bad_tag(self, text: Str) -> Str? {
+  from text
+
+  if @is_among_tags() and (@has_bad_tag or is_name_and_mark(text)) {
+    after_tag_end(text)
+  } else {
+    none
+  }
 }
 
 pub fn Record.add_line(edit self, text: Str) {
   if @is_aside(text) { return }
   if text.is_empty() { @has_blank_line_since_tag = true }
   var rest = text
+  if @after_bad_tag(text) is some(after) {
+    @add_bad_tags([])
+    rest = after
+  }
+
   while cut_tag(rest) is some((name, value, after)) and @takes_tag(name) {
     @tags[name] = value.replace("\\\"", "\"")
     @has_blank_line_since_tag = false
     rest = after
   }
 
+  if @is_among_tags() and cut_bad_tags(rest) is some(bad) {
+    @add_bad_tags(bad.names)
+    rest = bad.rest
+  }
+
   @track_repeat(rest)
   played = @main_line(rest)
+  if @may_be_in_bad_tag(played) { return }
   if has_tag(played) { @has_stray_tag = true }
   for word in unicode.words(played) { @add_word(word) }
+}
+
+// Their names are kept, since a repeat shows where the next game's tags begin.
+fn Record.add_bad_tags(edit self, names: [Text]) {
+  (@has_bad_tag, @has_blank_line_since_tag) = (true, false)
+  for name in names { @tags[name] = "" }
+}
+
+// If a bad tag's words were taken for moves, the tags after them would begin another game.
+fn Record.may_be_in_bad_tag(self, text: Str) -> Bool {
+  @has_bad_tag
+    and not @has_movetext
+    and not @has_blank_line_since_tag
+    and unicode.words(text).all(word => {
+      word != "*" and score_of(word) is none and cut_move_number(word).0 is none
+    })
 }
 
 // The text is what's left of a line once its tags have been taken.
@@ -190,7 +238,7 @@ pub fn Record.breaks_off(self) -> Bool { @first_number is not none and not @is_o
 
 // Tags with no moves that ran into a game, which goes on at this line. There's no telling where it
 // began, so their White or Black may be its own.
-pub data Strays { line: Int, players: List<Text> }
+pub data Strays { line: Int, players: List<Text>, has_bad_tag: Bool }
 
 // The record has stopped before `at`.
 pub fn Record.strays(self, lines: [Str], at: Int) -> Strays? {
@@ -205,7 +253,8 @@ pub fn Record.strays(self, lines: [Str], at: Int) -> Strays? {
   }
 
   players = player_tags.filter(tag => @tags.has(tag) or @tags_from_repeat.has(tag))
-  if runs_on and not players.is_empty() { Strays { line: next + 1, players } } else { none }
+  if not runs_on or (players.is_empty() and not @has_bad_tag) { return none }
+  Strays { line: next + 1, players, has_bad_tag: @has_bad_tag }
 }
 
 pub fn Strays.may_have_robbed(self, record: Record) -> Bool {
@@ -213,6 +262,7 @@ pub fn Strays.may_have_robbed(self, record: Record) -> Bool {
 }
 
 pub fn Record.game(self) -> Game {
+  if @has_bad_tag { fail Mistake.bad_tag }
   if @runs_into_another() { fail Mistake.two_games }
   score = @score else fail Mistake.no_result
   if score_of(@tags.get("Result") else "") is some(tagged) and tagged != score {

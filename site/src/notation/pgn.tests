@@ -131,6 +131,14 @@ fn stray_tags(beginning: Str) -> Text {
   if paragraphs.size > 1 and has_only_tags { last } else { "" }
 }
 
+// Whether the game stops between the brackets of a tag. At a line's end, \"] closes one too.
+fn stops_in_a_tag(cut_game: Str) -> Bool {
+  last_line = cut_game.cut_last('\n').1 else cut_game
+  tags = last_line.cut_text(" ; ").0
+  is_open = tags.count("[") > tags.count("]") and not tags.trim().ends_with(`\"]`)
+  tags.starts_with("[") and not tags.starts_with("[%") and is_open
+}
+
 // The editor puts a blank line before what it adds, but someone who's typing may not.
 fn expect_later_games(cut_game: Str, has_blank_line: Bool, sequels: [Sequel]) {
   beginning = cut_game + if has_blank_line { "\n\n" } else { "\n" }
@@ -140,7 +148,10 @@ fn expect_later_games(cut_game: Str, has_blank_line: Bool, sequels: [Sequel]) {
   alone = read_games("\n".repeat(lines_above) + rest).games
   reading = read_games(beginning + rest)
   later = reading.games.filter(game => game.line > lines_above - stray.count("\n"))
-  if stray.contains("White") {
+  if stops_in_a_tag(cut_game) and not has_blank_line and sequels.first() == :pgn {
+    // That tag may be a bad one of the next game's.
+    expect later == alone[1..] and reading.problems.last()?.mistake == :bad_tag
+  } else if stray.contains("White") {
     expect later == alone[1..]
     expect reading.problems.last() == Problem { line: lines_above + 2, mistake: :stray_tags }
   } else if stray.contains("Event") {

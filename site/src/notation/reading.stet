@@ -118,7 +118,7 @@ fn read_record(lines: [Str], edit at: Int, edit context: Context) -> Game? {
   at += 1
   if text.is_empty() or is_aside(text) { return none }
   dated = cut_date(text) else {
-    if is_sequel and not pgn.begins_with_tag(text) and is_only_an_end(text) {
+    if is_sequel and not pgn.begins_record(text, lines[at..]) and is_only_an_end(text) {
       fail Mistake.loose_end
     }
 
@@ -136,7 +136,7 @@ fn read_game(text: Str, lines: [Str], edit at: Int, edit context: Context) -> Ga
   claim at >= old at
   claim if succeeds { result.line == old at }
 
-  if not pgn.begins_with_tag(text) {
+  if not pgn.begins_record(text, lines[at..]) {
     game = read_line(text, at) catch mistake {
       if mistake != :remark and breaks_off(text) { context.sequel = next_line(lines, at, is_aside) }
       fail mistake
@@ -146,7 +146,7 @@ fn read_game(text: Str, lines: [Str], edit at: Int, edit context: Context) -> Ga
     return game
   }
 
-  var record = pgn.Record(at)
+  var record = pgn.Record(at, above: context.strays)
   record.add_line(text)
   while record.goes_on_with(lines[at..]) {
     if not record.meets_joining(lines[at..]) {

@@ -621,6 +621,8 @@ test "square brackets that aren't a bad tag are read as they're written" {
     ("[chop wood], [fish], win", "You/?: [chop wood]|[fish] > first"),
     ("[White pawn], [Black pawn], 1-0", "?/?: [White pawn]|[Black pawn] > first"),
     ("[White e4] [Black e5] win", "You/?: [White|e4]|[Black|e5] > first"),
+    ("[White pawn] up, fish, 1-0", "?/?: [White pawn] up|fish > first"),
+    ("[King's pawn] e5 1-0", "?/?: [King's|pawn]|e5 > first"),
     ("[Chop wood] [Fish] 1-0", "?/?: [Chop|wood]|[Fish] > first"),
     ("[chop wood, fish, win", "You/?: [chop wood|fish > first"),
     ("[Round 1] Ada vs Ben: e4 1-0", "[Round 1] Ada/Ben: e4 > first"),
@@ -630,4 +632,39 @@ test "square brackets that aren't a bad tag are read as they're written" {
     ("[White \"Ada\"]\n1. e4 \{see\n[Round 1]\n} 1-0 [Black resigns]", "Ada/?: e4 > first"),
   )
   expect summary("{text}\n[White \"Cy\"] 1. d4 0-1") == [game, "Cy/?: d4 > second"]
+}
+
+test "a line that only looks a little like a tag takes no game with it" {
+  heading = each("[Blitz]", "[White]", "[chop wood]", "[Club games]\n")
+  expect summary("{heading}\n[White \"Ada\"] 1. e4 1-0")
+    == ["Ada/?: e4 > first", "line 1: no_result"]
+  expect summary("[Round 1]\ne4 win\n[Round 2]\nd4,d5,0-1")
+    == ["You/?: e4 > first", "?/?: d4|d5 > second", "line 1: bad_tag", "line 3: bad_tag"]
+}
+
+test "no part of a game is counted, however its tag is broken or repeated" {
+  bad = each(
+    `Round "1"]`,
+    "[round 1]",
+    "[Event \"Club\nnight\"",
+    "[Event \"Club\nlate\nnight\"]",
+    "[Event \"Club\n1. round [A]\"]",
+    "[Round 1]\n[Round \"1\"]",
+    "[Round 1]\n[White \"Cy\"]",
+  )
+  reading = read_games(lines([`[White "Ada"]`, bad, `[Black "Ben"]`, "", "1. e4 1-0", "a win"]))
+  expect reading.games.map(game => game.first) == [some("You")]
+  expect reading.problems.size >= 1 and reading.problems.all(problem => problem.mistake == :bad_tag)
+}
+
+test "a blank line keeps stray tags, or one that's cut short, from a game that repeats them" {
+  expect summary(lines([`[White "Ad`, "", `[White "Cy"]`, "1. d4 1-0"]))
+    == ["Cy/?: d4 > first", "line 1: bad_tag"]
+  expect summary(lines([`[White "Ada"]`, "", "[Round 1]", `[White "Cy"]`, "1. d4 1-0"]))
+    == ["line 1: no_result", "line 3: bad_tag"]
+}
+
+test "a bad tag that ends in a score isn't taken for the end of a broken game" {
+  expect summary(lines(["1. e4 e5", "[Result 1-0", `[White "Ada"]`, "1. d4 1-0"]))
+    == ["line 1: no_result", "line 2: bad_tag"]
 }
