@@ -23,28 +23,40 @@ type Entry { first: Text?, second: Text?, moves: Text, winner: Seat?, is_order_k
 pub fn read_line(text: Str, line: Int) -> Game {
   row = row_in(tidy_keeping_tabs(text))
   if row.has_unclosed_cell { fail Mistake.unclosed_cell }
-  played = only_game(main_line(row), row.quoted_cells)
-  Entry { first, second, moves, winner, is_order_known } = entry_in(played)
-  Game(line, first, second, moves_in(moves, row.quoted_cells), winner, is_order_known)
+  played = main_line(row)
+  Entry { first, second, moves, winner, is_order_known } = entry_in(played) catch mistake {
+    entry_in(up_to_score(played, row.quoted_cells) else fail mistake)
+  }
+
+  parts = split_moves(moves, row.quoted_cells)
+  number = first_move_number(parts)
+  heading = if second is none { none } else { copy first }
+  if after_game(heading, moves, number) is not none { fail Mistake.remark }
+  if number is not none and number != 1 { fail Mistake.starts_midway }
+  if number is not none and has_tag(moves) { fail Mistake.two_games }
+  Game(line, first, second, moves_in(parts, number), winner, is_order_known)
 }
 
-// The result is taken from the line's end, so this fails if that end is another game or a remark.
-fn only_game(line: Str, quoted: [Text]) -> Text {
+// A line that doesn't end in a result may have one further back, with only padding after it.
+fn up_to_score(line: Str, quoted: [Text]) -> Text? {
   (names, body) = cut_first_names(line.trim_chars(dividers))
-  number = opening_number(line, quoted)
-  moves = if number is none { body } else { cut_annotations(body).0 }
-  if names is some(players) and (has_names(moves) or is_whole_game(players.first)) {
+  after = try after_game(names?.first, body, first_move_number(split_moves(body, quoted)))
+  if cut_annotations(after).0.trim_chars(dividers) is not "" | "." { fail Mistake.remark }
+  line.trim_end_chars(dividers).trim_suffix(after)
+}
+
+// What follows, if a score among these moves ends their game. It fails if another game begins.
+fn after_game(first_name: Text?, written: Str, first_number: Int?) -> Text? {
+  moves = if first_number is none { Text(written) } else { cut_annotations(written).0 }
+  if first_name is some(name) and (has_names(moves) or is_whole_game(name)) {
     fail Mistake.two_games
   }
 
-  if number is none { return line }
-  if numbers_begin_again(moves) { fail Mistake.two_games }
+  if first_number is not none and numbers_begin_again(moves) { fail Mistake.two_games }
 
-  // If any annotations are left by now, the line's only move numbers were inside them.
-  if number != 1 or moves != body or has_tag(body) { return line }
-  after = after_ending(body) else return line
-  if cut_annotations(after).0.trim_chars(dividers) is not "" | "." { fail Mistake.remark }
-  line.trim_end_chars(dividers).trim_suffix(after)
+  // If any annotations were left, the line's only move numbers were inside them.
+  if first_number != 1 or moves != written.trim() or has_tag(moves) { return none }
+  try after_ending(moves)
 }
 
 // A game with no names runs into the first name of the one that's pasted after it.
@@ -261,11 +273,7 @@ fn size_before_name(text: Str, name: Str) -> Int? {
 
 fn ends_a_cell(text: Str) -> Bool { text.is_empty() or text.ends_with("\t") }
 
-fn moves_in(text: Str, quoted: [Text]) -> Moves {
-  parts = split_moves(text, quoted)
-  number = first_move_number(parts)
-  if number is not none and number != 1 { fail Mistake.starts_midway }
-  if number is not none and has_tag(text) { fail Mistake.two_games }
+fn moves_in(parts: [Text], number: Int?) -> Moves {
   var moves = List<Text>()
   for part in parts {
     move = if number is none { part } else { bare_move(part) }
