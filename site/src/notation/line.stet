@@ -42,7 +42,9 @@ fn up_to_score(line: Str, quoted: [Text]) -> Text? {
   (names, body) = cut_first_names(line.trim_chars(dividers))
   after = try after_game(names?.first, body, first_move_number(split_moves(body, quoted)))
   if cut_annotations(after).0.trim_chars(dividers) is not "" | "." { fail Mistake.remark }
-  line.trim_end_chars(dividers).trim_suffix(after)
+
+  // What's left may not be a row, and then its quotation marks shouldn't have been taken off.
+  if quoted.is_empty() { line.trim_end_chars(dividers).trim_suffix(after) } else { none }
 }
 
 // What follows, if a score among these moves ends their game. It fails if another game begins.

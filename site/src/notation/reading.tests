@@ -672,3 +672,5 @@ test "a bad tag that ends in a score isn't taken for the end of a broken game" {
 test "a winner whose name begins with 1. doesn't begin another game" {
   expect summary("Ada vs 1. FC: 1. e4 e5 2. Nf3 1. FC won") == ["Ada/1. FC: e4|e5|Nf3 > second"]
 }
+
+expect summary(`1. a, "b, c", 1-0, ,`) == ["line 1: no_result"]
