@@ -16,6 +16,7 @@ Each of these can give a figure that misleads, with no warning.
 - **White is taken to move first,** which is wrong for Go or Othello.
 - **Unquoted, `chop wood,loss` is two moves,** even among rows where `chop wood` is one.
 - **A wrapped game with no numbers can't be recognized,** so its last line counts as a game. So does one that has a move numbered 1, such as `1... e5 1-0`, or ends in a word such as `win`, or follows a middle line with no number.
+- **A second game or a remark on a line can still give the wrong result,** mostly where the moves have no numbers. See [Two games on one line](#two-games-on-one-line) and [A remark after the score](#a-remark-after-the-score).
 - **Stray tags join the next PGN game,** if it has none of their names. A stray Site or Round can then make a copy count as another game. Those that share a name with it take its tags before that one, such as its Date, unless a blank line comes between. If that may have cost it a player, it's [left out](#pgn). But it can still lose one if it has a blank line among its own tags, or begins on the line where the game above was cut.
 - **Other forms of date aren't recognized,** such as `1/11/2026`, `26-11-01` or `1 Nov 2026`, and nor is a date that isn't first on its line. On a line, those are read as moves or as part of a name, and a dotted one such as `1.11.2026` as a numbered move. In a Date tag, they leave the game undated.
 - **The page doesn't guess at words that aren't moves.** `+-` and the numbers in `1 e4 e5 2 Nf3` all become moves. And if a line's first move with a number and a dot is like `1.5k`, it's taken for move 1, `5k`.
@@ -195,8 +196,8 @@ The claims are in site/src/rules, and a few are in site/src/notation. They're ab
 
 ### Where the proofs stop
 
-- **Reading.** It's only tested that a record gets the right date, moves, players and winner, that none is dropped in silence or run into another, and that a note isn't taken for a game. It's proved that no two counted games begin on the same line, and that each report names a line that's in your text. Generated games are tested to read the same with commas or tabs, with or without a date, annotations or quoted cells, and as PGN. After a PGN game that's cut short anywhere, with a line break at the cut, each later game is tested to keep its players or be reported. Games are also broken in two, to test that the end isn't counted.
-- **The page.** No claim covers what it draws or saves, or what it passes to the rules. The page tests read back its figures against answers that were worked out by hand, and one uses 3,000 full-length games.
+- **Reading.** It's only tested that a record gets the right date, moves, players and winner, that none is dropped in silence or run into another, and that a note isn't taken for a game. It's proved that no two counted games begin on the same line, and that each report names a line that's in your text. Generated games are tested to read the same with commas or tabs, with or without a date, annotations or quoted cells, and as PGN. After a PGN game that's cut short anywhere, with a line break at the cut, each later game is tested to keep its players or be reported. Games are also broken in two, to test that the end isn't counted. They're pasted onto each other, followed by remarks, and given each kind of bad tag, to test that just that record is left out.
+- **The page.** No claim covers what it draws or saves, or what it passes to the rules. The page tests read back its figures against answers that were worked out by hand, and one uses 3,000 full-length games. Drawn runs of saves, full storage, Undo and another tab's saves are tested for the question and the notice.
 - **Calls that don't finish.** No claim says that a call ends or never panics. Sums and indexes that the compiler can't prove safe are checked as the page runs, and so are the ranges of the pearls' two settings.
 
 The build refuses any Stet code that makes a request or loads from an address, by a limit in package.stet. The address keeps the moves that lead to the heart after its `#`, so the site that serves the page isn't sent them. That's only tested, and anyone that you give the link to can read them.
@@ -223,7 +224,7 @@ Names go by their characters' codes, so `Nf3` is before `a10`, which is before `
 | In site/src | What it has |
 |-|-|
 | rules/ | Games, joined names, copies, variants, sides, narrowing and its choices, periods, tallies, branches, pearls and chambers, with their claims. standing.stet is only for proofs |
-| notation/ | Reading lines, their dates, annotations and quoted cells, lines that join names, and PGN |
+| notation/ | Reading lines, their dates, annotations and quoted cells, where their games end, lines that join names, and PGN with its tags |
 | drawing/ | The spiral's geometry, the camera that unfurls it, names, beads and colors |
 | samples/ | The two made-up collections |
 | views/ | The markup, each file with its styles |

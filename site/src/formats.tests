@@ -92,3 +92,27 @@ test "a file's rows are separate games, whichever way its lines end" {
   wait(1s)
   expect tab.texts(css(".verdict p, .verdict li b")) == ["2 games read, and 1 left out", "Line 2:"]
 }
+
+test "two games on a line, a remark and a bad tag are each pointed out, and count for nobody" {
+  tab = open_with("""
+    Ada vs Ben: 1. e4 e5 1-0Ben vs Ada: 1. d4 d5 0-1
+    Ada vs Ben: 1. e4 e5 1-0 Ben refused a draw
+    Cy vs Di: 1. c4 1-0
+    [White "Ada"]
+    [Round 1]
+    [Black "Ben"]
+
+    1. e4 e5 1-0
+
+    Di vs Ed: 1. d4 d5 1-0
+    """)
+  expect tab.texts(css(".side-picker option"))
+    == ["Di (2 games)", "Cy (1 game)", "Ed (1 game)", "Anyone"]
+  tab.click("See why")
+  expect tab.texts(css(".verdict :is(p, li)")) == [
+    "2 games read, and 3 left out",
+    "Line 1: It runs into another game. Begin each game on a new line.",
+    `Line 2: Something follows its score. Put a remark in braces, as in “1-0 {on time}”.`,
+    `Line 4: A tag can't be read, here or just above. Write each on one line, as in [Round "1"].`,
+  ]
+}
