@@ -113,6 +113,6 @@ test "two games on a line, a remark and a bad tag are each pointed out, and coun
     "2 games read, and 3 left out",
     "Line 1: It runs into another game. Begin each game on a new line.",
     `Line 2: Something follows its score. Put a remark in braces, as in “1-0 {on time}”.`,
-    `Line 4: A tag can't be read, here or just above. Write each on one line, as in [Round "1"].`,
+    `Line 4: A tag can't be read, in this game or just above. Write each on one line, like [Round "1"].`,
   ]
 }

@@ -30,8 +30,8 @@ pub fn read_line(text: Str, line: Int) -> Game {
 
   parts = split_moves(moves, row.quoted_cells)
   number = first_move_number(parts)
-  heading = if second is none { none } else { copy first }
-  if after_game(heading, moves, number) is not none { fail Mistake.remark }
+  first_name = if second is none { none } else { copy first }
+  if after_game(first_name, moves, number) is not none { fail Mistake.remark }
   if number is not none and number != 1 { fail Mistake.starts_midway }
   if number is not none and has_tag(moves) { fail Mistake.two_games }
   Game(line, first, second, moves_in(parts, number), winner, is_order_known)
@@ -47,7 +47,7 @@ fn up_to_score(line: Str, quoted: [Text]) -> Text? {
   if quoted.is_empty() { line.trim_end_chars(dividers).trim_suffix(after) } else { none }
 }
 
-// What follows, if a score among these moves ends their game. It fails if another game begins.
+// Gives what follows a score that ends the game among these moves, and fails if another begins.
 fn after_game(first_name: Text?, written: Str, first_number: Int?) -> Text? {
   moves = if first_number is none { Text(written) } else { cut_annotations(written).0 }
   if first_name is some(name) and (has_names(moves) or is_whole_game(name)) {
@@ -152,15 +152,13 @@ fn main_line(row: Row) -> Text {
   if played != text and is_numbered(played, quoted) { played } else { text }
 }
 
-fn is_numbered(text: Str, quoted: [Text]) -> Bool { opening_number(text, quoted) == 1 }
-
-// A line with some other mistake still has to be judged without its comments.
-fn opening_number(text: Str, quoted: [Text]) -> Int? {
+fn is_numbered(text: Str, quoted: [Text]) -> Bool {
+  // A line with some other mistake still has to be judged without its comments.
   moves = entry_in(text).moves catch _ {
     cut_first_names(text).1 catch _ { Text(text.cut_text(": ").1 else text) }
   }
 
-  first_move_number(split_moves(moves, quoted))
+  first_move_number(split_moves(moves, quoted)) == 1
 }
 
 // What looks like a bad heading may be a game with no names, and then a remark or another game.

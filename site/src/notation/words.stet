@@ -19,7 +19,7 @@ pub table Mistake | advice: Str {
   unclosed_cell   | "Close each quoted cell on the line where it opens."
   impossible_date | "There's no such day as its date. Write the year, the month and then the day."
   lone_date       | "It's a date with no game. Put the date at the start of its game's line."
-  bad_tag         | "A tag can't be read, here or just above. Write each on one line, as in [Round \"1\"]."
+  bad_tag         | "A tag can't be read, in this game or just above. Write each on one line, like [Round \"1\"]."
   stray_tags      | "Stray tags above may have taken a player. Put a blank line after them."
   empty_name      | "One of its names is empty. Write them as in “Same player: Ada = AdaL”."
   one_name        | "It has only one name. Give two or more, as in “Same player: Ada = AdaL”."
