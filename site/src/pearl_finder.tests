@@ -118,3 +118,16 @@ test "on thin chambers, the white bead doesn't hide the black one" {
     expect black.overlaps(tab.bounding_box("b, y: 8 games, 0%"))
   }
 }
+
+test "asking for fewer games can change a fork's pearl, and lasts into another collection" {
+  set_time_limit(120s)
+  tab = open_with("a win\n".repeat(8) + "b draw\n".repeat(8) + "c loss\n".repeat(7))
+  expect tab.texts(css(".headline")) == ["52% of the points in 23 games"]
+  expect tab.count(css(".habit")) == 0
+  tab.click("Pearls (1)")
+  expect listed(tab) == ["On the first move", "a 8 games 100%", "b 8 games 50%"]
+  tab.type("Games for each move", "7")
+  expect listed(tab) == ["On the first move", "a 8 games 100%", "c 7 games 0%"]
+  tab.type("Collection", "Sample: chess club")
+  expect tab.value("Games for each move") == "7"
+}

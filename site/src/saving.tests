@@ -210,3 +210,51 @@ test "a choice that doesn't fit is reported too, and the notice goes once games 
   tab.reload()
   expect chambers(tab) == ["e4: 1 game, 0%"]
 }
+
+test "names that are joined by a save that didn't fit are shown until a reload" {
+  set_time_limit(120s)
+  games = """
+    2026-01-01 AdaL vs Ben: e4 1-0
+    2026-06-01 Ada vs Ben: e4 0-1
+    2026-06-01 Ada vs Cy: d4 1-0
+    """
+  joined = "{games}\nSame player: Ada = AdaL"
+  tab = open_with(games)
+  tab.type("Results for", "Ada (2 games)")
+  tab.click("Narrow or compare")
+  tab.type("Opponent", "Ben (1 game)")
+  tab.set_storage_full(true)
+  paste_games(tab, joined)
+  expect tab.is_visible(notice) and helpers.showing(tab) == ["Showing 2 of 3 games"]
+  expect tab.texts(css(".headline")) == ["50% of the points in 2 games"]
+  tab.click("Edit my games")
+  tab.click("Download")
+  expect tab.downloads()[0].text() == joined
+  tab.reload()
+  expect tab.browser_messages() == ["Leave site?"]
+  expect not tab.is_visible(notice) and helpers.showing(tab) == ["Showing 1 of 2 games"]
+  expect tab.texts(css(".headline")) == ["0% of the points in 1 game"]
+}
+
+test "after saves that didn't fit, a tab asks before it removes another tab's games" {
+  set_time_limit(120s)
+  (tab, other) = (open_tab("/"), open_tab("/"))
+  game = "Ada vs Ben: e4 1-0"
+  paste_games(tab, game)
+  tab.set_storage_full(true)
+  paste_games(tab, "{game}\nAda vs Ben: f4 1-0")
+  tab.click("OK")
+  expect not tab.is_visible(notice)
+  paste_games(tab, "{game}\nAda vs Ben: f4 1-0\nAda vs Ben: g4 1-0")
+  expect tab.is_visible(notice)
+  tab.set_storage_full(false)
+  theirs = "{game}\nAda vs Cy: d4 0-1"
+  paste_games(other, theirs)
+  tab.click("Edit my games")
+  tab.type("Games", "")
+  tab.click("Remove my games")
+  expect tab.is_visible(question) and tab.stored(:local, "games") == json.encode(theirs)
+  tab.click("Replace them")
+  wait(1s)
+  expect tab.stored(:local, "games") == `""` and not tab.is_visible(notice)
+}

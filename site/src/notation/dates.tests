@@ -140,3 +140,9 @@ test "a quoted date is kept on a row whose later cells all begin with a comment"
   expect games.map(game => (game.date, game.moves.join("|")))
     == [(some(Date { year: 2026, month: 11, day: 1 }), Text("plow field|fish"))]
 }
+
+test "a dated line's score may have padding after it, but not a remark" {
+  game = "2026-03-01 Ada vs Ben: 1. e4 e5 1-0"
+  expect summary("{game} on time\nd4 d5 0-1") == ["undated ?: d4|d5 > second", "line 1: remark"]
+  expect summary("{game},,") == ["2026-03-01 Ada: e4|e5 > first"]
+}

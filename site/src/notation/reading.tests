@@ -674,3 +674,22 @@ test "a winner whose name begins with 1. doesn't begin another game" {
 }
 
 expect summary(`1. a, "b, c", 1-0, ,`) == ["line 1: no_result"]
+
+test "a joining line counts from inside a game that's left out for a bad tag" {
+  game = lines([`[White "AdaL"]`, "[Round 1]", "Same player: Ada = AdaL", `[Black "Ben"]`])
+  expect summary(lines([game, "", "1. e4 1-0", "", "AdaL vs Cy: d4 1-0"]))
+    == ["Ada/Cy: d4 > first", "line 1: bad_tag"]
+}
+
+test "a game that's left out for a bad tag doesn't make a copy of a later one" {
+  tags = lines([`[Date "2026.03.01"]`, `[White "Ada"]`, `[Black "Ben"]`])
+  reading = read_games(lines([tags, "[Event Club]", "", "1. e4 1-0", "", tags, "", "1. e4 1-0"]))
+  expect reading.games.map(game => game.line) == [8] and reading.copies == 0
+  expect reading.problems == [Problem { line: 1, mistake: :bad_tag }]
+}
+
+test "any round bracket is a variation under tags, but only a numbered one is on a line" {
+  moves = "1. e4 (d4 is safer) e5 1-0"
+  expect summary("[White \"Ada\"] {moves}") == ["Ada/?: e4|e5 > first"]
+  expect summary(moves) == ["?/?: e4|(d4|is|safer)|e5 > first"]
+}

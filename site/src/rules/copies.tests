@@ -146,3 +146,11 @@ test "dated lines all count, and are only like an earlier game of the same day" 
   expect reading.games.size == records.size + 1 and reading.copies == 0
   expect count_lookalikes(reading.games) == alike
 }
+
+test "a copy goes by its Date as it's written, and not by its day" {
+  game = `[Date "#"] [White "Ada"] 1. e4 1-0`
+  no_such_day = read_games("{game}\n{game}".replace("#", "2026.02.30"))
+  expect no_such_day.games.map(read => read.date) == [none] and no_such_day.copies == 1
+  one_day = read_games("{game.replace("#", "2026.11.01")}\n{game.replace("#", "2026-11-01")}")
+  expect one_day.games.filter_map(read => "{try read.date}") == ["2026-11-01", "2026-11-01"]
+}
