@@ -1,6 +1,7 @@
 // Takes the comments, variations and marks out of a game that's written on one line. PGN has looser
 // rules of its own, since no move there has a bracket, and its commas and tabs mean nothing.
-import ./words { cut_move_number, dividers, without_ellipsis }
+import ./numbers { cut_move_number, has_move_number, without_ellipsis }
+import ./words { dividers }
 
 const digits = ascii_set("0123456789")
 const openers = ascii_set("\{($")
@@ -54,7 +55,7 @@ fn without_marks(move: Str) -> Str {
 fn opens_with_move_number(inside: Str) -> Bool {
   var rest = inside.trim_start()
   while (comment_size(rest) else mark_size(rest)) is some(size) { rest = rest[size..].trim_start() }
-  cut_move_number(rest.cut_in(word_ends).0).0 is not none
+  has_move_number(rest.cut_in(word_ends).0)
 }
 
 // These measure what the text begins with. They return none if it's something else, or isn't

@@ -2,8 +2,9 @@
 import time { Date }
 import unicode
 import ./line { could_be_row }
+import ./notes { is_note }
 import ./quotes { cut_at_closing_mark }
-import ./words { date_dividers, is_note, is_padding }
+import ./words { date_dividers, is_padding }
 
 // A line that begins with a date. The date is none if there's no such day.
 pub data Dated { date: Date?, rest: Text }

@@ -3,20 +3,17 @@
 import unicode
 import ./annotations { bare_move }
 import ./dates { read_date }
-import ./words { cut_move_number, dividers, is_versus, opens_first_move, outcome_of, score_of }
+import ./numbers { cut_move_number, has_move_number, opens_first_move }
+import ./results { is_result, outcome_of, score_of }
+import ./words { dividers }
 
 const longest_score = "1/2–1/2"
 const number_joiners = ascii_set("-./:")
 
-pub fn has_names(moves: Str) -> Bool {
-  (heading, some(_)) = moves.cut_last(':') else return false
-  heading.split_in(dividers).any(word => is_versus(word))
-}
-
 // Both moves of the first turn may be numbered 1, so it takes a higher number or a result between.
 pub fn numbers_begin_again(moves: Str) -> Bool {
   words = moves.split_in(dividers)
-  opening = words.first_where(word => cut_move_number(word).0 is not none) else return false
+  opening = words.first_where(word => has_move_number(word)) else return false
   var has_begun = false, has_ended = false, is_past_first = false
   for at, word in words {
     if has_begun and after_result(word) is some(more) {
@@ -60,16 +57,10 @@ fn begins_with_digit(text: Str) -> Bool { text.get(0) is some(byte) and byte.is_
 fn follows_number(words: [Str]) -> Bool {
   for word in reverse words {
     if not bare_move(word).is_empty() { return false }
-    if cut_move_number(word).0 is not none { return true }
+    if has_move_number(word) { return true }
   }
 
   false
-}
-
-pub fn is_result(word: Str) -> Bool {
-  word == "*"
-    or score_of(word) is not none
-    or outcome_of(word.lower_ascii().trim_suffix(".")) is not none
 }
 
 // These give the rest of a word that begins with a result, such as "1-0Ben" or "win1.".

@@ -1,6 +1,7 @@
 // Reads a line such as "Same player: Ada = ada_lovelace", which joins names.
 import ../rules/aliases { Joining }
-import ./words { Mistake, tidy }
+import ./mistakes { Mistake }
+import ./words { tidy }
 
 const opening = "Same player:"
 

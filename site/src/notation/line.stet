@@ -2,12 +2,14 @@
 import unicode
 import ../rules/games { Game, Moves, Outcome, Seat, are_one_player }
 import ./annotations { bare_move, cut_annotations }
-import ./endings { after_ending, has_names, is_result, numbers_begin_again }
+import ./endings { after_ending, numbers_begin_again }
+import ./mistakes { Mistake }
+import ./names { has_heading_among_moves, is_same_name, is_versus }
+import ./numbers { cut_move_number, has_move_number, opens_first_move }
 import ./quotes { Row, split_cells, unquote, unshielded }
-import ./words {
-  Mistake, cut_move_number, dividers, has_tag, is_same_name, is_versus, opens_first_move,
-  outcome_of, score_of, tidy,
-}
+import ./results { ends_in_result, outcome_of, score_of }
+import ./tags { has_tag_end }
+import ./words { cut_last_word, dividers, is_divider, tidy, tidy_ascii, tidy_between_tabs }
 
 // Whose game it is, if it has no names and ends with a word such as "win".
 const writer = "You"
@@ -21,7 +23,7 @@ type Entry { first: Text?, second: Text?, moves: Text, winner: Seat?, is_order_k
   claim not are_one_player(@first, @second)
 
 pub fn read_line(text: Str, line: Int) -> Game {
-  row = row_in(tidy_keeping_tabs(text))
+  row = row_in(tidy_between_tabs(text, tidy))
   if row.has_unclosed_cell { fail Mistake.unclosed_cell }
   played = main_line(row)
   Entry { first, second, moves, winner, is_order_known } = entry_in(played) catch mistake {
@@ -33,7 +35,7 @@ pub fn read_line(text: Str, line: Int) -> Game {
   first_name = if second is none { none } else { copy first }
   if after_game(first_name, moves, number) is not none { fail Mistake.remark }
   if number is not none and number != 1 { fail Mistake.starts_midway }
-  if number is not none and has_tag(moves) { fail Mistake.two_games }
+  if number is not none and has_tag_end(moves) { fail Mistake.two_games }
   Game(line, first, second, moves_in(parts, number), winner, is_order_known)
 }
 
@@ -50,14 +52,14 @@ fn up_to_score(line: Str, quoted: [Text]) -> Text? {
 // Gives what follows a score that ends the game among these moves, and fails if another begins.
 fn after_game(first_name: Text?, written: Str, first_number: Int?) -> Text? {
   moves = if first_number is none { Text(written) } else { cut_annotations(written).0 }
-  if first_name is some(name) and (has_names(moves) or is_whole_game(name)) {
+  if first_name is some(name) and (has_heading_among_moves(moves) or is_whole_game(name)) {
     fail Mistake.two_games
   }
 
   if first_number is not none and numbers_begin_again(moves) { fail Mistake.two_games }
 
   // If any annotations were left, the line's only move numbers were inside them.
-  if first_number != 1 or moves != written.trim() or has_tag(moves) { return none }
+  if first_number != 1 or moves != written.trim() or has_tag_end(moves) { return none }
   try after_ending(moves)
 }
 
@@ -66,38 +68,36 @@ fn is_whole_game(name: Str) -> Bool { opens_first_move(name) and numbers_begin_a
 
 // Whether the line has move numbers, and stops before any result or *.
 pub fn breaks_off(text: Str) -> Bool {
-  (played, unclosed) = cut_annotations(row_in(tidy_keeping_tabs(text)).text)
+  (played, unclosed) = cut_annotations(row_in(tidy_between_tabs(text, tidy)).text)
   body = cut_names(played).1 catch _ { played }
-  has_ended = is_result(cut_last_word(body.trim_chars(dividers)).1)
+  has_ended = ends_in_result(body)
     or body.split_in(dividers)
       .any(word => word == "*" or score_of(word.trim_suffix(".")) is not none)
-    or score_of(cut_last_word(unclosed else "").1) is not none
+    or score_of(cut_last_word(unclosed else "", is_divider).1) is not none
 
   // With no result, there's no telling whether it's a row.
   not has_ended and split_moves(body, []).any(part => {
-    part.split_in(cell_starts).any(cell => cut_move_number(cell.trim()).0 is not none)
+    part.split_in(cell_starts).any(cell => has_move_number(cell.trim()))
   })
 }
 
 // Whether the line ends in a score, and has nothing that begins a game: names, tags or a move 1.
 pub fn is_only_an_end(text: Str) -> Bool {
-  row = row_in(tidy_keeping_tabs(text))
+  row = row_in(tidy_between_tabs(text, tidy))
   played = cut_annotations(row.text).0
   entry = entry_in(played) catch _ { return false }
-  entry.first is none and not has_tag(played) and not is_numbered(played, row.quoted_cells)
+  entry.first is none
+    and not has_tag_end(played)
+    and not is_numbered_from_one(played, row.quoted_cells)
 }
 
 // Whether these can be the later cells of a row. With a mistake or no moves, there's no telling.
 pub fn could_be_row(text: Str, divider: Str) -> Bool {
-  entry = readable_entry(row_in(tidy_keeping_tabs(text))) else return true
+  entry = readable_entry(row_in(tidy_between_tabs(text, tidy))) else return true
   entry.moves.is_empty()
     or row_divider(entry.moves) == divider
     // The space in "a,{note} win" may be the note's, as in without_quotes.
-    or (divider == "," and readable_entry(row_in(tidy_keeping_tabs("{text},"))) is not none)
-}
-
-fn tidy_keeping_tabs(text: Str) -> Text {
-  text.split('\t').map(cell => tidy(cell)).filter(cell => not cell.is_empty()).join("\t")
+    or (divider == "," and readable_entry(row_in(tidy_between_tabs("{text},", tidy))) is not none)
 }
 
 // A mark in a comment opens no cell. But a spreadsheet quotes a comment's cells like any others.
@@ -108,7 +108,7 @@ fn row_in(text: Str) -> Row {
   is_from_spreadsheet = played.has('"') and not row.has_loose_mark
   if is_from_spreadsheet or unclosed is not none { return row }
   plain = without_quotes(played)
-  if is_numbered(plain.text, plain.quoted_cells) { plain } else { row }
+  if is_numbered_from_one(plain.text, plain.quoted_cells) { plain } else { row }
 }
 
 // Marks only count on a row, and it takes the result to say what divides one. So each way is tried.
@@ -145,14 +145,15 @@ fn main_line(row: Row) -> Text {
   (text, quoted) = (row.text, row.quoted_cells)
   (played, unclosed) = cut_annotations(text)
   if unclosed is some(rest)
-      and (is_numbered(played, quoted) or is_numbered("{played} {rest}", quoted)) {
+      and (is_numbered_from_one(played, quoted)
+        or is_numbered_from_one("{played} {rest}", quoted)) {
     fail Mistake.unclosed
   }
 
-  if played != text and is_numbered(played, quoted) { played } else { text }
+  if played != text and is_numbered_from_one(played, quoted) { played } else { text }
 }
 
-fn is_numbered(text: Str, quoted: [Text]) -> Bool {
+fn is_numbered_from_one(text: Str, quoted: [Text]) -> Bool {
   // A line with some other mistake still has to be judged without its comments.
   moves = entry_in(text).moves catch _ {
     cut_first_names(text).1 catch _ { Text(text.cut_text(": ").1 else text) }
@@ -178,7 +179,7 @@ fn entry_in(text: Str) -> Entry {
 
 fn cut_result(text: Str) -> Entry {
   (names, body) = cut_names(text)
-  (before, last) = cut_last_word(body.strip_suffix(".") else body)
+  (before, last) = cut_last_word(body.strip_suffix(".") else body, is_divider)
   word = unicode.lower(last)
   (first, second) = (names?.first, names?.second)
   if score_of(word) is some(score) {
@@ -235,7 +236,7 @@ fn cut_names(text: Str) -> (Names?, Text) {
 
 // A row's first cell may be a heading, such as "Game 7:", but a later one is a move, such as "ed:".
 fn ends_later_cell(before_colon: Str, after_colon: Str) -> Bool {
-  divider = row_divider(cut_last_word(after_colon).0) else return false
+  divider = row_divider(cut_last_word(after_colon, is_divider).0) else return false
   before_colon.contains(divider) and after_colon.trim_prefix(" ").starts_with(divider)
 }
 
@@ -244,10 +245,6 @@ fn names_in(heading: Str) -> Names? {
   at = try parts.find_where(word => is_versus(word))
   if at == 0 or at == parts.size - 1 { fail Mistake.unclear_names }
   Names { first: parts[..at].join(" "), second: parts[at + 1..].join(" ") }
-}
-
-fn cut_last_word(text: Str) -> (Str, Str) {
-  unicode.split_suffix_where(text, c => c is not ' ' | ',' | '\t')
 }
 
 // Takes a player's name off the end. If both fit, as "Ann" and "Mary Ann" may, it's the one that
@@ -263,7 +260,8 @@ fn size_before_name(text: Str, name: Str) -> Int? {
   var before = text
   for word in name.split_in(dividers) {
     if word.is_empty() { continue }
-    before = cut_last_word(unicode.split_suffix_where(before, c => c == ',' or c.is_space()).0).0
+    unpadded = unicode.split_suffix_where(before, c => c == ',' or c.is_space()).0
+    before = cut_last_word(unpadded, is_divider).0
   }
 
   // The name is in the result's cell or fills its own, since "rob Ben" is a move.
@@ -326,5 +324,5 @@ fn was_quoted(move: Str, quoted: [Text]) -> Bool {
 }
 
 fn without_tabs(text: Str) -> Text {
-  if text.has('\t') { text.words().list().join(" ") } else { text }
+  if text.has('\t') { tidy_ascii(text) } else { text }
 }

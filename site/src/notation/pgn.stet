@@ -5,13 +5,15 @@ import ../rules/games { Game, Occasion }
 import ./annotations { bare_move }
 import ./dates { cut_date, read_date }
 import ./joinings { is_joining }
+import ./mistakes { Mistake }
+import ./names { has_heading_among_pgn, is_same_name, is_versus }
+import ./notes { Place, is_skipped }
+import ./numbers { cut_move_number, has_move_number, opens_first_move }
+import ./results { Score, is_score_or_star, score_of }
 import ./tags {
-  after_tag_end, begins_with_tag, cant_be_pgn, cut_bad_tags, cut_tag, is_name_and_mark,
+  after_tag_end, begins_with_tag, cant_be_pgn, cut_bad_tags, cut_tag, has_tag_end, is_name_and_mark,
 }
-import ./words {
-  Mistake, Score, cut_move_number, date_dividers, has_tag, is_note, is_same_name, is_versus,
-  opens_first_move, score_of, tidy,
-}
+import ./words { date_dividers, tidy }
 
 const usual_chess_position = "rnbqkbnr/pppppppp/8/8/8/8/PPPPPPPP/RNBQKBNR w KQkq - 0 1"
 const usual_variant = "Standard"
@@ -47,7 +49,7 @@ pub fn begins_record(text: Str, below: [Str]) -> Bool {
   if begins_with_tag(text) { return true }
   bad = cut_bad_tags(text) else return false
   if bad.is_sure { return true }
-  next = below.first_where(line => not is_any_note(line)) else return false
+  next = below.first_where(line => not is_skipped(line, :in_pgn)) else return false
   bad.is_likely
     and bad.rest.is_empty()
     and (begins_with_tag(next)
@@ -60,7 +62,7 @@ pub fn begins_record(text: Str, below: [Str]) -> Bool {
 pub fn Record.goes_on_with(self, lines: [Str]) -> Bool {
   text = lines.first() else return false
   if cut_tag(text) is some((name, _, _)) { return @takes_tag(name) }
-  if @is_aside(text) or @meets_joining(lines) { return not @is_over }
+  if is_skipped(text, @place()) or @meets_joining(lines) { return not @is_over }
   has_begun = not @is_among_tags()
   if not has_begun and (cut_bad_tags(text) is not none or @after_bad_tag(text) is not none) {
     return true
@@ -101,8 +103,8 @@ fn Record.repeats_a_tag(self, lines: [Str]) -> Bool {
 fn Record.is_followed_by_game(self, text: Str) -> Bool {
   if cut_date(text) is not none { return true }
   played = text.cut_in(comment_openers).0.replace(`"`, "")
-  has_names = played.has(':') and unicode.words(played).any(word => is_versus(word))
-  has_names or (opens_first_move(played) and not @moves.is_empty() and @variation_depth == 0)
+  has_heading_among_pgn(played)
+    or (opens_first_move(played) and not @moves.is_empty() and @variation_depth == 0)
 }
 
 // A comment was cut short if another comment, or another game's tags, come before its end.
@@ -120,10 +122,9 @@ pub fn Record.meets_joining(self, lines: [Str]) -> Bool {
   is_joining(lines[0]) and not (@is_in_comment and closes_comment(lines))
 }
 
-fn Record.is_aside(self, text: Str) -> Bool { not @is_in_comment and is_any_note(text) }
-
-// A note may stand among the moves, and so may one of PGN's own, which begins with %.
-pub fn is_any_note(text: Str) -> Bool { is_note(text) or is_joining(text) or text.starts_with("%") }
+fn Record.place(self) -> Place {
+  if @is_in_comment { :in_pgn_comment } else { :in_pgn }
+}
 
 fn Record.is_among_tags(self) -> Bool { not @has_movetext and not @is_in_comment }
 
@@ -141,7 +142,7 @@ fn Record.after_bad_tag(self, text: Str) -> Str? {
 }
 
 pub fn Record.add_line(edit self, text: Str) {
-  if @is_aside(text) { return }
+  if is_skipped(text, @place()) { return }
   if text.is_empty() { @has_blank_line_since_tag = true }
   var rest = text
   if @after_bad_tag(text) is some(after) {
@@ -163,7 +164,7 @@ pub fn Record.add_line(edit self, text: Str) {
   @track_repeat(rest)
   played = @main_line(rest)
   if @may_be_in_bad_tag(played) { return }
-  if has_tag(played) { @has_stray_tag = true }
+  if has_tag_end(played) { @has_stray_tag = true }
   for word in unicode.words(played) { @add_word(word) }
 }
 
@@ -178,9 +179,8 @@ fn Record.may_be_in_bad_tag(self, text: Str) -> Bool {
   @has_bad_tag
     and not @has_movetext
     and not @has_blank_line_since_tag
-    and unicode.words(text).all(word => {
-      word != "*" and score_of(word) is none and cut_move_number(word).0 is none
-    })
+    and unicode.words(text)
+      .all(word => { not is_score_or_star(word) and not has_move_number(word) })
 }
 
 // The text is what's left of a line once its tags have been taken.
@@ -244,7 +244,8 @@ pub data Strays { line: Int, players: List<Text>, has_bad_tag: Bool }
 pub fn Record.strays(self, lines: [Str], at: Int) -> Strays? {
   has_repeat = not @tags_from_repeat.is_empty()
   if not has_repeat and (@has_movetext or @is_in_comment) { return none }
-  next = at + (try lines[at..].find_where(text => not is_any_note(text) and has_words(text)))
+  next =
+    at + (try lines[at..].find_where(text => not is_skipped(text, :in_pgn) and has_words(text)))
   runs_on = if begins_with_tag(lines[next]) {
     not @has_blank_line_since_tag and not lines[at..next].has("")
   } else {
@@ -317,10 +318,7 @@ fn Record.runs_into_another(self) -> Bool {
   is_repeat = @after_result.all(word => score_of(word) is some(score) and score == @score)
   @has_stray_tag
     or (not is_repeat and @after_result.any(word => {
-      word == "*"
-        or score_of(word) is not none
-        or cut_move_number(word).0 is not none
-        or is_versus(word)
+      is_score_or_star(word) or has_move_number(word) or is_versus(word)
     }))
 }
 

@@ -1,6 +1,7 @@
 // Takes a spreadsheet's quotation marks off a row, so that it's read by the same rules as any
 // other. The csv library doesn't fit, since a row may have marks that aren't a cell's.
-import ./words { is_versus }
+import ./names { has_versus }
+import ./words { tidy_ascii, tidy_between_tabs }
 
 // This follows a comma that was quoted, and so divides nothing. It's a kind of space, so a line
 // that has been tidied has none of its own.
@@ -33,20 +34,20 @@ pub fn unquote(line: Str, divider: Str, trims_cells: Bool) -> Row {
       if after is none or inside.contains(divider) { row.has_unclosed_cell = true }
     }
 
-    has_names = 0 < rest.size - after_names < cell.size
-    size = if has_names { rest.size - after_names } else { min(cell.size + 1, rest.size) }
+    ends_heading = 0 < rest.size - after_names < cell.size
+    size = if ends_heading { rest.size - after_names } else { min(cell.size + 1, rest.size) }
     if rest[..size].has('"') { row.has_loose_mark = true }
     row.text.add(rest[..size])
     rest = rest[size..]
   }
 
-  Row { ..row, text: close_gaps(row.text) }
+  Row { ..row, text: tidy_between_tabs(row.text, tidy_ascii) }
 }
 
 // The first move may be quoted by itself, after the names and their colon.
 fn size_after_names(line: Str) -> Int {
   (heading, some(body)) = line.cut(':') else return line.size
-  if heading.words().any(word => is_versus(word)) { body.size } else { line.size }
+  if has_versus(heading.words().list()) { body.size } else { line.size }
 }
 
 pub fn cut_at_closing_mark(text: Str) -> (Str, Str?) {
@@ -64,14 +65,6 @@ fn Row.add_quoted(edit self, inside: Str, divider: Str) {
   cell = inside.replace(`""`, `"`).replace("\t", " ")
   @text.add(if divider == "," and cell.has(',') { cell.replace(",", ",{shield}") } else { cell })
   @quoted_cells.push(cell.trim())
-}
-
-// Tidies the text again, but by ASCII's spaces alone, which leaves the shields.
-fn close_gaps(text: Str) -> Text {
-  text.split('\t')
-    .map(cell => cell.words().list().join(" "))
-    .filter(cell => not cell.is_empty())
-    .join("\t")
 }
 
 // Splits at each divider that wasn't quoted, and skips the empty cells.

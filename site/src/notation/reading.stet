@@ -6,8 +6,10 @@ import ../rules/games { Game, are_in_order, are_one_player, differs_only_in_name
 import ./dates { cut_date }
 import ./joinings { is_joining, read_joining }
 import ./line { breaks_off, is_only_an_end, read_line }
+import ./mistakes { Mistake }
+import ./notes { Place, is_skipped }
 import ./pgn
-import ./words { Mistake, is_note, is_padding }
+import ./words { is_padding }
 
 pub data Problem { key line: Int, mistake: Mistake }
 
@@ -106,9 +108,6 @@ fn join_names(games: [Game], aliases: Aliases, edit problems: List<Problem>) -> 
   joined
 }
 
-// While the games are being read, a line that joins names is only a note.
-fn is_aside(text: Str) -> Bool { is_note(text) or is_joining(text) }
-
 // Moves past the record that starts here, even if it's wrong. A blank line or a note has no game.
 fn read_record(lines: [Str], edit at: Int, edit context: Context) -> Game? {
   claim at > old at
@@ -116,7 +115,7 @@ fn read_record(lines: [Str], edit at: Int, edit context: Context) -> Game? {
 
   (text, is_sequel) = (lines[at], context.sequel == at)
   at += 1
-  if text.is_empty() or is_aside(text) { return none }
+  if text.is_empty() or is_skipped(text, :between_games) { return none }
   dated = cut_date(text) else {
     if is_sequel and not pgn.begins_record(text, lines[at..]) and is_only_an_end(text) {
       fail Mistake.loose_end
@@ -138,7 +137,10 @@ fn read_game(text: Str, lines: [Str], edit at: Int, edit context: Context) -> Ga
 
   if not pgn.begins_record(text, lines[at..]) {
     game = read_line(text, at) catch mistake {
-      if mistake != :remark and breaks_off(text) { context.sequel = next_line(lines, at, is_aside) }
+      if mistake != :remark and breaks_off(text) {
+        context.sequel = next_line(lines, at, :between_games)
+      }
+
       fail mistake
     }
 
@@ -157,15 +159,15 @@ fn read_game(text: Str, lines: [Str], edit at: Int, edit context: Context) -> Ga
     at += 1
   }
 
-  if record.breaks_off() { context.sequel = next_line(lines, at, pgn.is_any_note) }
+  if record.breaks_off() { context.sequel = next_line(lines, at, :in_pgn) }
   strays = replace(edit context.strays, record.strays(lines, at))
   game = record.game()
   if strays is some(above) and above.may_have_robbed(record) { fail Mistake.stray_tags }
   game
 }
 
-fn next_line(lines: [Str], from: Int, is_skipped: fn(Str) -> Bool) -> Int? {
-  from + (try lines[from..].find_where(text => not text.is_empty() and not is_skipped(text)))
+fn next_line(lines: [Str], from: Int, place: Place) -> Int? {
+  from + (try lines[from..].find_where(text => not text.is_empty() and not is_skipped(text, place)))
 }
 
 // A side is chosen by its exact name, so a second spelling would hide some of a player's games.

@@ -1,7 +1,9 @@
 // Reads PGN's tags, and tells one that can't be read from a move in square brackets.
 import unicode
-import ./endings { has_names, is_result }
-import ./words { cut_move_number, dividers, score_of }
+import ./names { has_heading_among_moves }
+import ./numbers { begins_with_move_number }
+import ./results { ends_in_result, is_score_or_star }
+import ./words { cut_last_word, dividers }
 
 const brackets = ascii_set("[]")
 
@@ -46,11 +48,11 @@ fn opens_a_tag(value: Str) -> Bool {
 
 // Whether the text begins as a tag does after its [, with a name and a quotation mark.
 pub fn is_name_and_mark(text: Str) -> Bool {
-  (name, rest) = cut_name(text)
+  (name, rest) = cut_tag_name(text)
   not name.is_empty() and rest.trim_start().starts_with(`"`)
 }
 
-fn cut_name(text: Str) -> (Str, Str) {
+fn cut_tag_name(text: Str) -> (Str, Str) {
   (name, rest) = unicode.split_prefix_where(text.trim_start(), unicode.is_word_char)
   if name.get(0) is some(first) and first.is_digit() { ("", text) } else { (name, rest) }
 }
@@ -87,7 +89,7 @@ pub fn cut_bad_tags(text: Str) -> BadTags? {
 
 // Gives the name, the rest of the tag with any ], and what follows it.
 fn cut_bad_tag(text: Str) -> (Str, Str, Str)? {
-  (name, more) = cut_name(try text.strip_prefix("["))
+  (name, more) = cut_tag_name(try text.strip_prefix("["))
 
   // These are moves: [3,4], [a1] and [e2-e4]. But a tag may wrap straight after its [.
   is_named = is_capitalized(name) or (not name.is_empty() and more.starts_with(" "))
@@ -96,7 +98,7 @@ fn cut_bad_tag(text: Str) -> (Str, Str, Str)? {
   // With no ], it runs to the next tag, or to the moves of a game that ends on this line.
   size = match more.bytes.find_in(brackets) {
     some(at) => if more[at] == ']' { at + 1 } else { at }
-    none => if ends_in_score(more) { more.cut_last_text(" 1.").0.size } else { more.size }
+    none => if ends_as_pgn_does(more) { more.cut_last_text(" 1.").0.size } else { more.size }
   }
 
   (name, more[..size], more[size..].trim_start())
@@ -112,27 +114,24 @@ fn is_quoted(value: Str) -> Bool {
 // Whether the line reads better as a game whose first moves, or first name, have brackets.
 fn BadTags.are_moves_in(self, line: Str) -> Bool {
   if @rest.trim_chars(dividers).is_empty() or @rest.starts_with(";") or @rest.ends_with("]") {
-    return not @is_sure and is_result(last_word(line))
+    return not @is_sure and ends_in_result(line)
   }
 
-  if @rest.starts_with("\{") or is_numbered(@rest) { return not (@is_sure or @is_likely) }
-  not @is_sure or @rest.cut('{').0.has(',') or has_names(@rest) or cant_be_pgn(@rest)
+  if @rest.starts_with("\{") or begins_with_move_number(@rest) {
+    return not (@is_sure or @is_likely)
+  }
+
+  not @is_sure or @rest.cut('{').0.has(',') or has_heading_among_moves(@rest) or cant_be_pgn(@rest)
 }
 
 // Whether the text has no first move number, and ends in a result as no PGN game does.
 pub fn cant_be_pgn(text: Str) -> Bool {
-  not is_numbered(text) and is_result(last_word(text)) and not ends_in_score(text)
+  not begins_with_move_number(text) and ends_in_result(text) and not ends_as_pgn_does(text)
 }
 
-fn is_numbered(text: Str) -> Bool { cut_move_number(text.cut(' ').0).0 is not none }
-
-fn last_word(text: Str) -> Str {
-  text.split_in(dividers).last_where(word => not word.is_empty()) else ""
-}
-
-fn ends_in_score(text: Str) -> Bool {
-  word = unicode.split_suffix_where(text, c => not c.is_space()).1
-  word == "*" or score_of(word) is not none
+// A score after a comma ends a row, so here only spaces divide the words.
+fn ends_as_pgn_does(text: Str) -> Bool {
+  is_score_or_star(cut_last_word(text, c => c.is_space()).1)
 }
 
 // What follows a ] that has no [ on this line.
@@ -146,3 +145,6 @@ pub fn after_tag_end(text: Str) -> Str? {
 
   none
 }
+
+// Among moves, the end of a tag means that another game has begun.
+pub fn has_tag_end(text: Str) -> Bool { text.contains("\"]") }
