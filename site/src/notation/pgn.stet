@@ -2,18 +2,18 @@
 // moves, over as many lines as it likes.
 import unicode
 import ../rules/games { Game, Occasion }
-import ./annotations { bare_move }
-import ./dates { cut_date, read_date }
+import ./dates { is_full_date, read_date }
 import ./joinings { is_joining }
+import ./line/dated { cut_date }
 import ./mistakes { Mistake }
 import ./names { has_heading_among_pgn, is_same_name, is_versus }
 import ./notes { Place, is_skipped }
-import ./numbers { cut_move_number, has_move_number, opens_first_move }
+import ./numbers { bare_move, cut_move_number, has_move_number, opens_first_move }
 import ./results { Score, is_score_or_star, score_of }
 import ./tags {
   after_tag_end, begins_with_tag, cant_be_pgn, cut_bad_tags, cut_tag, has_tag_end, is_name_and_mark,
 }
-import ./words { date_dividers, tidy }
+import ./words { tidy }
 
 const usual_chess_position = "rnbqkbnr/pppppppp/8/8/8/8/PPPPPPPP/RNBQKBNR w KQkq - 0 1"
 const usual_variant = "Standard"
@@ -305,12 +305,6 @@ fn Record.occasion(self) -> Occasion? {
     utc_time: @tags.get("UTCTime"),
     end_time: @tags.get("EndTime"),
   }
-}
-
-// PGN has ?? for a part that isn't known, but some programs write 00, or leave it out.
-fn is_full_date(date: Str) -> Bool {
-  parts = date.trim().split_in(date_dividers).list()
-  parts.size == 3 and parts.all(part => part.parse_digits(10) is some(number) and number > 0)
 }
 
 // A remark may follow the result, as in "0-1 on time", and some programs write the result twice.

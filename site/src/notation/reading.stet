@@ -3,9 +3,10 @@ import unicode
 import ../rules/aliases { Aliases, Joining }
 import ../rules/copies { has_no_copies, without_copies }
 import ../rules/games { Game, are_in_order, are_one_player, differs_only_in_names, key_of }
-import ./dates { cut_date }
 import ./joinings { is_joining, read_joining }
-import ./line { breaks_off, is_only_an_end, read_line }
+import ./line { read_line }
+import ./line/broken { breaks_off, is_only_an_end }
+import ./line/dated { cut_date }
 import ./mistakes { Mistake }
 import ./notes { Place, is_skipped }
 import ./pgn

@@ -3,7 +3,8 @@ import unicode
 
 // What may stand between two words on a line. In PGN, only spaces do.
 pub const dividers = ascii_set(" ,\t")
-pub const date_dividers = ascii_set(".-/")
+
+pub const digits = ascii_set("0123456789")
 
 pub fn is_divider(c: Char) -> Bool { c is ' ' | ',' | '\t' }
 

@@ -1,7 +1,7 @@
 // Takes a spreadsheet's quotation marks off a row, so that it's read by the same rules as any
 // other. The csv library doesn't fit, since a row may have marks that aren't a cell's.
-import ./names { has_versus }
-import ./words { tidy_ascii, tidy_between_tabs }
+import ../names { has_versus }
+import ../words { tidy_ascii, tidy_between_tabs }
 
 // This follows a comma that was quoted, and so divides nothing. It's a kind of space, so a line
 // that has been tidied has none of its own.

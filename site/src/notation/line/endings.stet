@@ -1,17 +1,20 @@
 // Finds signs that the game on a line ends before the line does. Each function takes the line's
 // words as they're written, since with a second game there's no telling what divides the moves.
 import unicode
-import ./annotations { bare_move }
-import ./dates { read_date }
-import ./numbers { cut_move_number, has_move_number, opens_first_move }
-import ./results { is_result, outcome_of, score_of }
-import ./words { dividers }
+import ../dates { read_date }
+import ../mistakes { Mistake }
+import ../names { has_heading_among_moves }
+import ../numbers { bare_move, cut_move_number, has_move_number, opens_first_move }
+import ../results { is_result, outcome_of, score_of }
+import ../tags { has_tag_end }
+import ../words { dividers }
+import ./annotations { cut_annotations }
 
 const longest_score = "1/2–1/2"
 const number_joiners = ascii_set("-./:")
 
 // Both moves of the first turn may be numbered 1, so it takes a higher number or a result between.
-pub fn numbers_begin_again(moves: Str) -> Bool {
+fn numbers_begin_again(moves: Str) -> Bool {
   words = moves.split_in(dividers)
   opening = words.first_where(word => has_move_number(word)) else return false
   var has_begun = false, has_ended = false, is_past_first = false
@@ -34,7 +37,7 @@ pub fn numbers_begin_again(moves: Str) -> Bool {
 }
 
 // What follows the first score or * that isn't a move, as the domino is in "2. 0-1".
-pub fn after_ending(numbered_moves: Str) -> Str? {
+fn after_ending(numbered_moves: Str) -> Str? {
   words = numbered_moves.split_in(dividers)
   var end = -1
   for at, word in words {
@@ -91,3 +94,20 @@ fn goes_on_as_move(after_result: Str) -> Bool {
 fn without_punctuation(text: Str) -> Str {
   unicode.split_prefix_where(text, unicode.is_punctuation_or_symbol).1
 }
+
+// Gives what follows a score that ends the game among these moves, and fails if another begins.
+pub fn after_game(first_name: Text?, written: Str, first_number: Int?) -> Text? {
+  moves = if first_number is none { Text(written) } else { cut_annotations(written).0 }
+  if first_name is some(name) and (has_heading_among_moves(moves) or is_whole_game(name)) {
+    fail Mistake.two_games
+  }
+
+  if first_number is not none and numbers_begin_again(moves) { fail Mistake.two_games }
+
+  // If any annotations were left, the line's only move numbers were inside them.
+  if first_number != 1 or moves != written.trim() or has_tag_end(moves) { return none }
+  try after_ending(moves)
+}
+
+// A game with no names runs into the first name of the one that's pasted after it.
+fn is_whole_game(name: Str) -> Bool { opens_first_move(name) and numbers_begin_again("{name} 1.") }

@@ -1,12 +1,10 @@
 // Takes the comments, variations and marks out of a game that's written on one line. PGN has looser
 // rules of its own, since no move there has a bracket, and its commas and tabs mean nothing.
-import ./numbers { cut_move_number, has_move_number, without_ellipsis }
-import ./words { dividers }
+import ../numbers { has_move_number }
+import ../words { digits, dividers }
 
-const digits = ascii_set("0123456789")
 const openers = ascii_set("\{($")
 const word_ends = ascii_set(" ,\t\{()")
-const opinions = ascii_set("!? ")
 
 // Returns the line without its annotations, and the last of them if it's never closed. A mark
 // that's joined to a word is left, since that word may be a name. The text has no double spaces.
@@ -33,22 +31,6 @@ pub fn cut_annotations(text: Str) -> (Text, Text?) {
 
   pieces.push(text[start..])
   (rejoin(pieces), none)
-}
-
-// What's left of a move without its number and its marks. That's nothing, for "12." or "$2".
-pub fn bare_move(written: Str) -> Str {
-  without_ellipsis(cut_move_number(without_marks(written)).1.trim()).trim()
-}
-
-// "e4!", "e4?!" and "e4$1" are all e4.
-fn without_marks(move: Str) -> Str {
-  var rest = move
-  loop {
-    rest = rest.trim_end_chars(opinions)
-    unnumbered = rest.trim_end_chars(digits)
-    if unnumbered == rest { return rest }
-    rest = unnumbered.strip_suffix("$") else return rest
-  }
 }
 
 // A comment or a mark may come before the number, as in "({Or} 1... c5)".

@@ -1,0 +1,37 @@
+// Recognizes the two halves of a game that has wrapped onto a second line.
+import ../numbers { has_move_number }
+import ../results { ends_in_result, score_of }
+import ../tags { has_tag_end }
+import ../words { cut_last_word, dividers, is_divider, tidy, tidy_between_tabs }
+import ./annotations { cut_annotations }
+import ./entry { entry_in }
+import ./heading { cut_names }
+import ./lookahead { is_numbered_from_one, row_in }
+import ./moves { split_moves }
+
+const cell_starts = ascii_set(",:")
+
+// Whether the line has move numbers, and stops before any result or *.
+pub fn breaks_off(text: Str) -> Bool {
+  (played, unclosed) = cut_annotations(row_in(tidy_between_tabs(text, tidy)).text)
+  body = cut_names(played).1 catch _ { played }
+  has_ended = ends_in_result(body)
+    or body.split_in(dividers)
+      .any(word => word == "*" or score_of(word.trim_suffix(".")) is not none)
+    or score_of(cut_last_word(unclosed else "", is_divider).1) is not none
+
+  // With no result, there's no telling whether it's a row.
+  not has_ended and split_moves(body, []).any(part => {
+    part.split_in(cell_starts).any(cell => has_move_number(cell.trim()))
+  })
+}
+
+// Whether the line ends in a score, and has nothing that begins a game: names, tags or a move 1.
+pub fn is_only_an_end(text: Str) -> Bool {
+  row = row_in(tidy_between_tabs(text, tidy))
+  played = cut_annotations(row.text).0
+  entry = entry_in(played) catch _ { return false }
+  entry.first is none
+    and not has_tag_end(played)
+    and not is_numbered_from_one(played, row.quoted_cells)
+}
