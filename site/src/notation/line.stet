@@ -1,39 +1,42 @@
-// Reads a game that's written on one line, such as "Ada vs Ben: e4 e5 Nf3 1-0".
+// Reads a game that's written on one line, such as "Ada vs Ben: e4 e5 Nf3 1-0". Its date has
+// already been taken off. The steps are in order here, and line/ has a file for each.
 import ../rules/games { Game }
-import ./line/annotations { cut_annotations }
-import ./line/endings { after_game }
+import ./line/endings { after_final_score, find_ending, has_second_game }
 import ./line/entry { entry_in }
-import ./line/heading { cut_first_names }
-import ./line/lookahead { main_line, row_in }
-import ./line/moves { first_move_number, moves_in, split_moves }
+import ./line/lookahead { main_line, unquote_line }
+import ./line/moves { divide_moves }
 import ./mistakes { Mistake }
 import ./tags { has_tag_end }
-import ./words { dividers, tidy, tidy_between_tabs }
 
 pub fn read_line(text: Str, line: Int) -> Game {
-  row = row_in(tidy_between_tabs(text, tidy))
-  if row.has_unclosed_cell { fail Mistake.unclosed_cell }
-  played = main_line(row)
+  // 1. Take the quotation marks off a row's cells.
+  unquoted = unquote_line(text)
+  if unquoted.has_unclosed_cell { fail Mistake.unclosed_cell }
+
+  // 2. Skip a numbered line's annotations.
+  played = main_line(unquoted)
+
+  // 3. Take the names off the front, and the result off the end.
   entry = entry_in(played) catch mistake {
-    entry_in(up_to_score(played, row.quoted_cells) else fail mistake)
+    // The game may have stopped before the line's last word, which then isn't what's wrong.
+    match find_ending(played, unquoted.quoted_cells) {
+      :second_game => fail Mistake.two_games
+      :remark => fail Mistake.remark
+      :padded_score(game) => entry_in(game)
+      :last_word => fail mistake
+    }
   }
 
-  (first, second, moves) = (entry.first, entry.second, entry.moves)
-  parts = split_moves(moves, row.quoted_cells)
-  number = first_move_number(parts)
-  first_name = if second is none { none } else { copy first }
-  if after_game(first_name, moves, number) is not none { fail Mistake.remark }
-  if number is not none and number != 1 { fail Mistake.starts_midway }
-  if number is not none and has_tag_end(moves) { fail Mistake.two_games }
-  Game(line, first, second, moves_in(parts, number), entry.winner, entry.is_order_known)
-}
+  // 4. Divide what's left into moves.
+  moves = divide_moves(entry.moves, unquoted.quoted_cells)
 
-// A line that doesn't end in a result may have one further back, with only padding after it.
-fn up_to_score(line: Str, quoted: [Text]) -> Text? {
-  (names, body) = cut_first_names(line.trim_chars(dividers))
-  after = try after_game(names?.first, body, first_move_number(split_moves(body, quoted)))
-  if cut_annotations(after).0.trim_chars(dividers) is not "" | "." { fail Mistake.remark }
+  // 5. Check that they're one whole game.
+  if has_second_game(entry.first_name_written(), moves) { fail Mistake.two_games }
+  if after_final_score(moves) is not none { fail Mistake.remark }
+  if moves.first_number is some(number) {
+    if number != 1 { fail Mistake.starts_midway }
+    if has_tag_end(moves.written) { fail Mistake.two_games }
+  }
 
-  // What's left may not be a row, and then its quotation marks shouldn't have been taken off.
-  if quoted.is_empty() { line.trim_end_chars(dividers).trim_suffix(after) } else { none }
+  Game(line, entry.first, entry.second, moves.bare(), entry.winner, entry.is_order_known)
 }

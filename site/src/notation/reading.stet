@@ -138,9 +138,7 @@ fn read_game(text: Str, lines: [Str], edit at: Int, edit context: Context) -> Ga
 
   if not pgn.begins_record(text, lines[at..]) {
     game = read_line(text, at) catch mistake {
-      if mistake != :remark and breaks_off(text) {
-        context.sequel = next_line(lines, at, :between_games)
-      }
+      if breaks_off(text, mistake) { context.sequel = next_line(lines, at, :between_games) }
 
       fail mistake
     }

@@ -29,6 +29,7 @@ pub fn cut_annotations(text: Str) -> (Text, Text?) {
     start = at
   }
 
+  if pieces.is_empty() { return (text.trim(), none) }
   pieces.push(text[start..])
   (rejoin(pieces), none)
 }

@@ -21,6 +21,11 @@ pub type Entry {
 }
   claim not are_one_player(@first, @second)
 
+// The writer of a game with no heading isn't named on its line.
+pub fn Entry.first_name_written(self) -> Text? {
+  if @second is none { none } else { @first }
+}
+
 // A spreadsheet pads a row with empty cells. On any other line, those commas are part of the text.
 pub fn entry_in(text: Str) -> Entry {
   unpadded = text.trim_chars(dividers)

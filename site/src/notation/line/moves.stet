@@ -5,9 +5,35 @@ import ../words { dividers, tidy_ascii }
 import ./annotations { cut_annotations }
 import ./quotes { split_cells }
 
+pub data Divided { written: Str, parts: List<Text>, first_number: Int? }
+
+pub fn divide_moves(written: Str, quoted: [Text]) -> Divided {
+  parts = split_moves(written, quoted)
+  Divided { written, first_number: first_move_number(parts), parts }
+}
+
+// Numbers and marks are only taken off the moves of a numbered line.
+pub fn Divided.bare(self) -> Moves {
+  var moves = List<Text>()
+  for part in @parts {
+    move = if @first_number is none { part } else { bare_move(part) }
+    if not move.is_empty() { moves.push(move) }
+  }
+
+  Frozen.of(moves)
+}
+
+fn first_move_number(parts: [Text]) -> Int? {
+  for part in parts {
+    if cut_move_number(part).0 is some(number) { return number }
+  }
+
+  none
+}
+
 // Outside a row, commas let a move have several words, as in "take wood, build hut". One that has
 // no space after it is part of a move, as in "3,4 5,5", unless the moves have no spaces at all.
-pub fn split_moves(text: Str, quoted: [Text]) -> List<Text> {
+fn split_moves(text: Str, quoted: [Text]) -> List<Text> {
   if cells_in(text, quoted) is some(cells) { return cells }
   moves = without_tabs(text).trim_chars(dividers)
   divider = if moves.contains(", ") { ", " } else if moves.has(' ') { " " } else { "," }
@@ -41,22 +67,4 @@ fn was_quoted(move: Str, quoted: [Text]) -> Bool {
 
 fn without_tabs(text: Str) -> Text {
   if text.has('\t') { tidy_ascii(text) } else { text }
-}
-
-pub fn first_move_number(parts: [Text]) -> Int? {
-  for part in parts {
-    if cut_move_number(part).0 is some(number) { return number }
-  }
-
-  none
-}
-
-pub fn moves_in(parts: [Text], number: Int?) -> Moves {
-  var moves = List<Text>()
-  for part in parts {
-    move = if number is none { part } else { bare_move(part) }
-    if not move.is_empty() { moves.push(move) }
-  }
-
-  Frozen.of(moves)
 }

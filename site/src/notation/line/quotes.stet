@@ -7,7 +7,8 @@ import ../words { tidy_ascii, tidy_between_tabs }
 // that has been tidied has none of its own.
 const shield = "\u{2001}"
 
-pub data Row {
+// A line, without the marks around any cells that had them.
+pub data Unquoted {
   text: Text = "",
   quoted_cells: List<Text> = [],
   has_loose_mark: Bool = false,  // A mark that's outside any quoted cell.
@@ -15,8 +16,8 @@ pub data Row {
 }
 
 // The line has been tidied, and the divider is a comma or a tab.
-pub fn unquote(line: Str, divider: Str, trims_cells: Bool) -> Row {
-  var row = Row {}, rest = line
+pub fn unquote(line: Str, divider: Str, trims_cells: Bool) -> Unquoted {
+  var unquoted = Unquoted {}, rest = line
   after_names = size_after_names(line)
   while not rest.is_empty() {
     cell = rest.cut_text(divider).0
@@ -24,24 +25,24 @@ pub fn unquote(line: Str, divider: Str, trims_cells: Bool) -> Row {
       indent = cell.cut('"').0
       (inside, after) = cut_at_closing_mark(rest[indent.size + 1..])
       if after is some(more) and more.cut_text(divider).0.is_blank() {
-        row.text.add(indent)
-        row.add_quoted(if trims_cells { inside.trim() } else { inside }, divider)
+        unquoted.text.add(indent)
+        unquoted.add_quoted(if trims_cells { inside.trim() } else { inside }, divider)
         rest = more
         continue
       }
 
       // A cell such as `"go" now` isn't in marks, but it leaves nothing open.
-      if after is none or inside.contains(divider) { row.has_unclosed_cell = true }
+      if after is none or inside.contains(divider) { unquoted.has_unclosed_cell = true }
     }
 
     ends_heading = 0 < rest.size - after_names < cell.size
     size = if ends_heading { rest.size - after_names } else { min(cell.size + 1, rest.size) }
-    if rest[..size].has('"') { row.has_loose_mark = true }
-    row.text.add(rest[..size])
+    if rest[..size].has('"') { unquoted.has_loose_mark = true }
+    unquoted.text.add(rest[..size])
     rest = rest[size..]
   }
 
-  Row { ..row, text: tidy_between_tabs(row.text, tidy_ascii) }
+  Unquoted { ..unquoted, text: tidy_between_tabs(unquoted.text, tidy_ascii) }
 }
 
 // The first move may be quoted by itself, after the names and their colon.
@@ -61,7 +62,7 @@ pub fn cut_at_closing_mark(text: Str) -> (Str, Str?) {
   (text, none)
 }
 
-fn Row.add_quoted(edit self, inside: Str, divider: Str) {
+fn Unquoted.add_quoted(edit self, inside: Str, divider: Str) {
   cell = inside.replace(`""`, `"`).replace("\t", " ")
   @text.add(if divider == "," and cell.has(',') { cell.replace(",", ",{shield}") } else { cell })
   @quoted_cells.push(cell.trim())
