@@ -7,7 +7,7 @@ import ../words { cut_last_word, dividers, is_divider }
 import ./annotations { cut_annotations }
 import ./entry { entry_in }
 import ./heading { cut_names }
-import ./lookahead { is_numbered_from_one, unquote_line }
+import ./lookahead { unquote_line }
 import ./moves { divide_moves }
 
 const cell_starts = ascii_set(",:")
@@ -36,5 +36,5 @@ pub fn is_only_an_end(text: Str) -> Bool {
   entry = entry_in(played) catch _ { return false }
   entry.first is none
     and not has_tag_end(played)
-    and not is_numbered_from_one(played, unquoted.quoted_cells)
+    and divide_moves(entry.moves, unquoted.quoted_cells).first_number != 1
 }

@@ -11,7 +11,7 @@ import ./quotes { cut_at_closing_mark }
 pub data Dated { date: Date?, rest: Text }
 
 // Whether no game follows the date, but at most a note or empty cells.
-pub fn Dated.is_alone(self) -> Bool { is_note(@rest) or without_empty_cells("{@rest},").is_empty() }
+pub fn Dated.is_alone(self) -> Bool { is_note(@rest) or without_empty_cells(@rest) is "" | `""` }
 
 pub fn cut_date(line: Str) -> Dated? {
   text = without_empty_cells(line)

@@ -1,44 +1,40 @@
 // Quotation marks only count on a row, and annotations only on a numbered line. But it takes the
 // result to show a row, and the moves to show their numbers. So the first two steps of reading a
-// line have to look ahead to the later ones, and this is the only file that does.
+// line have to look ahead to the later ones, by shape_of and is_numbered_from_one.
 import ../mistakes { Mistake }
 import ../words { tidy, tidy_between_tabs }
 import ./annotations { cut_annotations }
-import ./entry { Entry, entry_in }
+import ./entry { entry_in }
 import ./heading { cut_first_names }
 import ./moves { divide_moves, row_divider }
 import ./quotes { Unquoted, unquote }
 
-// A mark in a comment opens no cell. But a spreadsheet quotes a comment's cells like any others.
+// Step 1. A mark in a comment opens no cell. But a spreadsheet quotes a comment's cells like any
+// others.
 pub fn unquote_line(line: Str) -> Unquoted {
   text = tidy_between_tabs(line, tidy)
   if not text.has('"') { return Unquoted { text } }
-  row = without_quotes(text)
+  whole = unquote_if_row(text)
   (played, unclosed) = cut_annotations(text)
-  is_from_spreadsheet = played.has('"') and not row.has_loose_mark
-  if is_from_spreadsheet or unclosed is not none { return row }
-  plain = without_quotes(played)
-  if is_numbered_from_one(plain.text, plain.quoted_cells) { plain } else { row }
+  is_from_spreadsheet = played.has('"') and not whole.has_loose_mark
+  if is_from_spreadsheet or unclosed is not none { return whole }
+  plain = unquote_if_row(played)
+  if is_numbered_from_one(plain.text, plain.quoted_cells) { plain } else { whole }
 }
 
-// Marks only count on a row, and it takes the result to say what divides one. So each way is tried.
 // A space in a cell is kept if it can be, since it may be from a name such as "Lovelace, Ada".
-fn without_quotes(text: Str) -> Unquoted {
+fn unquote_if_row(text: Str) -> Unquoted {
   var unreadable = List<Unquoted>()
   for (divider, trims_cells) in [("\t", true), (",", false), (",", true)] {
     if not text.contains(divider) { continue }
     row = unquote(text, divider, trims_cells)
-    entry = readable_entry(row) else {
-      unreadable.push(row)
-      continue
-    }
-
-    if entry.moves.is_empty() or row_divider(entry.moves) == divider { return row }
-
-    // The space in `"a",{note} win` is the note's, as a bare comma after the result makes clear.
-    padded = Unquoted { ..row, text: "{row.text}," }
-    if divider == "," and not row.quoted_cells.is_empty() and readable_entry(padded) is not none {
-      return padded
+    match shape_of(row, divider) {
+      :row => return row
+      :unreadable => unreadable.push(row)
+      :not_a_row => if divider == "," and not row.quoted_cells.is_empty() {
+        padded = Unquoted { ..row, text: with_empty_cell(row.text) }
+        if shape_of(padded, divider) == :row { return padded }
+      }
     }
   }
 
@@ -46,37 +42,44 @@ fn without_quotes(text: Str) -> Unquoted {
   unreadable.max_by(row => row.quoted_cells.size) else Unquoted { text }
 }
 
-// Whether these can be the later cells of a row. With a mistake or no moves, there's no telling.
+// Whether these can be the later cells of a row. With a mistake, there's no telling.
 pub fn could_be_row(text: Str, divider: Str) -> Bool {
-  entry = readable_entry(unquote_line(text)) else return true
-  entry.moves.is_empty()
-    or row_divider(entry.moves) == divider
-    // The space in "a,{note} win" may be the note's, as in without_quotes.
-    or (divider == "," and readable_entry(unquote_line("{text},")) is not none)
+  shape_of(unquote_line(text), divider) != :not_a_row
+    or (divider == "," and shape_of(unquote_line(with_empty_cell(text)), divider) == :row)
 }
 
-// Only a numbered line has annotations. They go first, since a comment may hold a colon or a comma.
-pub fn main_line(row: Unquoted) -> Text {
-  (text, quoted) = (row.text, row.quoted_cells)
+// In `"a",{note} win` the space may be the comma's, or the note's, and then the line is a row. With
+// quoted cells it likely is one, so it's given the empty last cell that only a row may have. Every
+// later step then reads it as a row: the note takes its space, and if the result still doesn't come
+// straight after a comma, the line can't be read.
+fn with_empty_cell(line: Str) -> Text { "{line}," }
+
+type Shape = row | not_a_row | unreadable
+
+// A line with no moves passes for a row with any divider.
+fn shape_of(line: Unquoted, divider: Str) -> Shape {
+  moves = entry_in(main_line(line)).moves catch _ { return :unreadable }
+  if moves.is_empty() or row_divider(moves) == divider { :row } else { :not_a_row }
+}
+
+// Step 2. Annotations go before the names are read, since a comment may hold a colon or a comma.
+pub fn main_line(line: Unquoted) -> Text {
+  (text, quoted) = (line.text, line.quoted_cells)
   (played, unclosed) = cut_annotations(text)
-  if unclosed is some(rest)
-      and (is_numbered_from_one(played, quoted)
-        or is_numbered_from_one("{played} {rest}", quoted)) {
-    fail Mistake.unclosed
+  if unclosed is some(rest) {
+    if is_numbered_from_one(played, quoted) or is_numbered_from_one("{played} {rest}", quoted) {
+      fail Mistake.unclosed
+    }
   }
 
   if played != text and is_numbered_from_one(played, quoted) { played } else { text }
 }
 
-pub fn is_numbered_from_one(text: Str, quoted: [Text]) -> Bool {
+fn is_numbered_from_one(text: Str, quoted: [Text]) -> Bool {
   // A line with some other mistake still has to be judged without its comments.
   moves = entry_in(text).moves catch _ {
     cut_first_names(text).1 catch _ { Text(text.cut_text(": ").1 else text) }
   }
 
   divide_moves(moves, quoted).first_number == 1
-}
-
-fn readable_entry(row: Unquoted) -> Entry? {
-  some(entry_in(main_line(row))) catch _ { none }
 }
