@@ -6,7 +6,7 @@ import ./line/entry { entry_in }
 import ./line/lookahead { main_line, unquote_line }
 import ./line/moves { divide_moves }
 import ./mistakes { Mistake }
-import ./tags { has_tag_end }
+import ./pgn/tags { has_tag_end }
 
 pub fn read_line(text: Str, line: Int) -> Game {
   // 1. Take the quotation marks off a row's cells.

@@ -6,13 +6,14 @@ import ./dates { is_full_date, read_date }
 import ./joinings { is_joining }
 import ./line/dated { cut_date }
 import ./mistakes { Mistake }
-import ./names { has_heading_among_pgn, is_same_name, is_versus }
+import ./names { has_heading_among_pgn, is_same_name }
 import ./notes { Place, is_skipped }
-import ./numbers { bare_move, cut_move_number, has_move_number, opens_first_move }
-import ./results { Score, is_score_or_star, score_of }
-import ./tags {
-  after_tag_end, begins_with_tag, cant_be_pgn, cut_bad_tags, cut_tag, has_tag_end, is_name_and_mark,
+import ./numbers { has_move_number, opens_first_move }
+import ./pgn/movetext { Movetext, has_main_line }
+import ./pgn/tags {
+  after_tag_end, begins_with_tag, cant_be_pgn, cut_bad_tags, cut_tag, is_name_and_mark,
 }
+import ./results { is_score_or_star, score_of }
 import ./words { tidy }
 
 const usual_chess_position = "rnbqkbnr/pppppppp/8/8/8/8/PPPPPPPP/RNBQKBNR w KQkq - 0 1"
@@ -24,15 +25,7 @@ const braces = ascii_set("\{}")
 pub type Record {
   pub readonly line: Int,
   tags: Map<Text, Text> = Map(),
-  moves: List<Text> = [],
-  has_movetext: Bool = false,
-  first_number: Int? = none,
-  is_in_comment: Bool = false,
-  variation_depth: Int = 0,
-  score: Score? = none,
-  is_over: Bool = false,
-  after_result: List<Text> = [],
-  has_stray_tag: Bool = false,
+  pub readonly movetext: Movetext = Movetext(),
   has_bad_tag: Bool = false,
   has_blank_line_since_tag: Bool = false,
   // The tags from one that's repeated in the middle of a line, so long as no move has followed.
@@ -62,18 +55,18 @@ pub fn begins_record(text: Str, below: [Str]) -> Bool {
 pub fn Record.goes_on_with(self, lines: [Str]) -> Bool {
   text = lines.first() else return false
   if cut_tag(text) is some((name, _, _)) { return @takes_tag(name) }
-  if is_skipped(text, @place()) or @meets_joining(lines) { return not @is_over }
+  if is_skipped(text, @place()) or @meets_joining(lines) { return not @movetext.is_over() }
   has_begun = not @is_among_tags()
   if not has_begun and (cut_bad_tags(text) is not none or @after_bad_tag(text) is not none) {
     return true
   }
 
-  is_break = @is_over
+  is_break = @movetext.is_over()
     or (text.is_empty() and (has_begun or @repeats_a_tag(lines[1..])))
     or @is_followed_by_game(text)
     or begins_record(text, lines[1..])
     or (@has_bad_tag and not has_begun and cant_be_pgn(text))
-  not is_break or (@is_in_comment and closes_comment(lines))
+  not is_break or (@movetext.nesting.is_in_comment and closes_comment(lines))
 }
 
 // A blank line may stand among a game's tags, but not if those after it repeat any before it.
@@ -104,7 +97,9 @@ fn Record.is_followed_by_game(self, text: Str) -> Bool {
   if cut_date(text) is not none { return true }
   played = text.cut_in(comment_openers).0.replace(`"`, "")
   has_heading_among_pgn(played)
-    or (opens_first_move(played) and not @moves.is_empty() and @variation_depth == 0)
+    or (opens_first_move(played)
+      and not @movetext.moves.is_empty()
+      and @movetext.nesting.variation_depth == 0)
 }
 
 // A comment was cut short if another comment, or another game's tags, come before its end.
@@ -119,14 +114,16 @@ fn closes_comment(lines: [Str]) -> Bool {
 
 // Whether the first of these lines joins names. In a comment, it only does if that was cut short.
 pub fn Record.meets_joining(self, lines: [Str]) -> Bool {
-  is_joining(lines[0]) and not (@is_in_comment and closes_comment(lines))
+  is_joining(lines[0]) and not (@movetext.nesting.is_in_comment and closes_comment(lines))
 }
 
 fn Record.place(self) -> Place {
-  if @is_in_comment { :in_pgn_comment } else { :in_pgn }
+  if @movetext.nesting.is_in_comment { :in_pgn_comment } else { :in_pgn }
 }
 
-fn Record.is_among_tags(self) -> Bool { not @has_movetext and not @is_in_comment }
+fn Record.is_among_tags(self) -> Bool {
+  not @movetext.has_begun() and not @movetext.nesting.is_in_comment
+}
 
 fn Record.takes_tag(self, name: Str) -> Bool { @is_among_tags() and not @tags.has(name) }
 
@@ -162,10 +159,8 @@ pub fn Record.add_line(edit self, text: Str) {
   }
 
   @track_repeat(rest)
-  played = @main_line(rest)
-  if @may_be_in_bad_tag(played) { return }
-  if has_tag_end(played) { @has_stray_tag = true }
-  for word in unicode.words(played) { @add_word(word) }
+  played = @movetext.main_line(rest)
+  if not @may_be_in_bad_tag(played) { @movetext.add(played) }
 }
 
 // Their names are kept, since a repeat shows where the next game's tags begin.
@@ -177,7 +172,7 @@ fn Record.add_bad_tags(edit self, names: [Text]) {
 // If a bad tag's words were taken for moves, the tags after them would begin another game.
 fn Record.may_be_in_bad_tag(self, text: Str) -> Bool {
   @has_bad_tag
-    and not @has_movetext
+    and not @movetext.has_begun()
     and not @has_blank_line_since_tag
     and unicode.words(text)
       .all(word => { not is_score_or_star(word) and not has_move_number(word) })
@@ -186,55 +181,15 @@ fn Record.may_be_in_bad_tag(self, text: Str) -> Bool {
 // The text is what's left of a line once its tags have been taken.
 fn Record.track_repeat(edit self, text: Str) {
   var rest = text
-  while not @has_movetext and not @is_in_comment and cut_tag(rest) is some((name, _, after)) {
+  while not @movetext.has_begun()
+      and not @movetext.nesting.is_in_comment
+      and cut_tag(rest) is some((name, _, after)) {
     @tags_from_repeat.push(name)
     rest = after
   }
 
-  if not @tags_from_repeat.is_empty() and has_words(rest) { @tags_from_repeat.clear() }
+  if not @tags_from_repeat.is_empty() and has_main_line(rest) { @tags_from_repeat.clear() }
 }
-
-fn has_words(text: Str) -> Bool {
-  var blank = Record(0)
-  not blank.main_line(text).is_blank()
-}
-
-// Leaves out the comments, and the variations that weren't played.
-fn Record.main_line(edit self, text: Str) -> Text {
-  var kept = ""
-  for c in text.chars {
-    if @is_in_comment {
-      @is_in_comment = c != '}'
-      continue
-    }
-
-    match c {
-      ';' => break
-      '{' => @is_in_comment = true
-      '(' => @variation_depth += 1
-      ')' => @variation_depth = max(@variation_depth - 1, 0)
-      else => if @variation_depth == 0 { kept.push_char(c) }
-    }
-
-    if c is '{' | '(' { kept.add(" ") }
-  }
-
-  kept
-}
-
-fn Record.add_word(edit self, word: Str) {
-  if @is_over { return @after_result.push(word) }
-  @has_movetext = true
-  @score = score_of(word)
-  @is_over = @score is not none or word == "*"
-
-  if @first_number is none { @first_number = cut_move_number(word).0 }
-  move = bare_move(word)
-  if not @is_over and not move.is_empty() and not move.starts_with("$") { @moves.push(move) }
-}
-
-// Whether it has move numbers, and stops before any result or *.
-pub fn Record.breaks_off(self) -> Bool { @first_number is not none and not @is_over }
 
 // Tags with no moves that ran into a game, which goes on at this line. There's no telling where it
 // began, so their White or Black may be its own.
@@ -243,9 +198,9 @@ pub data Strays { line: Int, players: List<Text>, has_bad_tag: Bool }
 // The record has stopped before `at`.
 pub fn Record.strays(self, lines: [Str], at: Int) -> Strays? {
   has_repeat = not @tags_from_repeat.is_empty()
-  if not has_repeat and (@has_movetext or @is_in_comment) { return none }
+  if not has_repeat and (@movetext.has_begun() or @movetext.nesting.is_in_comment) { return none }
   next =
-    at + (try lines[at..].find_where(text => not is_skipped(text, :in_pgn) and has_words(text)))
+    at + (try lines[at..].find_where(text => not is_skipped(text, :in_pgn) and has_main_line(text)))
   runs_on = if begins_with_tag(lines[next]) {
     not @has_blank_line_since_tag and not lines[at..next].has("")
   } else {
@@ -264,14 +219,14 @@ pub fn Strays.may_have_robbed(self, record: Record) -> Bool {
 
 pub fn Record.game(self) -> Game {
   if @has_bad_tag { fail Mistake.bad_tag }
-  if @runs_into_another() { fail Mistake.two_games }
-  score = @score else fail Mistake.no_result
+  if @movetext.has_second_game() { fail Mistake.two_games }
+  score = @movetext.score() else fail Mistake.no_result
   if score_of(@tags.get("Result") else "") is some(tagged) and tagged != score {
     fail Mistake.two_results
   }
 
   if @tags.has("FEN") and @tags.get("FEN") != usual_chess_position { fail Mistake.set_up }
-  if (@first_number else 1) != 1 { fail Mistake.starts_midway }
+  if (@movetext.first_number else 1) != 1 { fail Mistake.starts_midway }
   (first, second) = (@name_in("White"), @name_in("Black"))
   if first is some(one) and second is some(other) and is_same_name(one, other) {
     fail Mistake.same_names
@@ -281,7 +236,7 @@ pub fn Record.game(self) -> Game {
     @line,
     first,
     second,
-    Frozen.of(@moves),
+    Frozen.of(@movetext.moves),
     score.winner,
     date: read_date(@tags.get("Date")?.trim() else ""),
     occasion: @occasion(),
@@ -305,15 +260,6 @@ fn Record.occasion(self) -> Occasion? {
     utc_time: @tags.get("UTCTime"),
     end_time: @tags.get("EndTime"),
   }
-}
-
-// A remark may follow the result, as in "0-1 on time", and some programs write the result twice.
-fn Record.runs_into_another(self) -> Bool {
-  is_repeat = @after_result.all(word => score_of(word) is some(score) and score == @score)
-  @has_stray_tag
-    or (not is_repeat and @after_result.any(word => {
-      is_score_or_star(word) or has_move_number(word) or is_versus(word)
-    }))
 }
 
 fn Record.name_in(self, tag: Str) -> Text? {

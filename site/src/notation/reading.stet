@@ -158,7 +158,7 @@ fn read_game(text: Str, lines: [Str], edit at: Int, edit context: Context) -> Ga
     at += 1
   }
 
-  if record.breaks_off() { context.sequel = next_line(lines, at, :in_pgn) }
+  if record.movetext.breaks_off() { context.sequel = next_line(lines, at, :in_pgn) }
   strays = replace(edit context.strays, record.strays(lines, at))
   game = record.game()
   if strays is some(above) and above.may_have_robbed(record) { fail Mistake.stray_tags }

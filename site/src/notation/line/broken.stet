@@ -1,8 +1,8 @@
 // Recognizes the two halves of a game that has wrapped onto a second line.
 import ../mistakes { Mistake }
 import ../numbers { has_move_number }
+import ../pgn/tags { has_tag_end }
 import ../results { ends_in_result, score_of }
-import ../tags { has_tag_end }
 import ../words { cut_last_word, dividers, is_divider }
 import ./annotations { cut_annotations }
 import ./entry { entry_in }

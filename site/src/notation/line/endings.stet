@@ -4,8 +4,8 @@ import unicode
 import ../dates { read_date }
 import ../names { has_heading_among_moves }
 import ../numbers { bare_move, cut_move_number, has_move_number, opens_first_move }
+import ../pgn/tags { has_tag_end }
 import ../results { is_result, outcome_of, score_of }
-import ../tags { has_tag_end }
 import ../words { dividers }
 import ./annotations { cut_annotations }
 import ./heading { cut_first_names }

@@ -1,9 +1,9 @@
 // Reads PGN's tags, and tells one that can't be read from a move in square brackets.
 import unicode
-import ./names { has_heading_among_moves }
-import ./numbers { begins_with_move_number }
-import ./results { ends_in_result, is_score_or_star }
-import ./words { cut_last_word, dividers }
+import ../names { has_heading_among_moves }
+import ../numbers { begins_with_move_number }
+import ../results { ends_in_result, is_score_or_star }
+import ../words { cut_last_word, dividers }
 
 const brackets = ascii_set("[]")
 
