@@ -9,7 +9,9 @@ import ./line/broken { breaks_off, is_only_an_end }
 import ./line/dated { cut_date }
 import ./mistakes { Mistake }
 import ./notes { Place, is_skipped }
-import ./pgn
+import ./pgn { game_in, read_pgn }
+import ./pgn/bounds { begins_pgn }
+import ./pgn/strays { Strays, strays_of }
 import ./words { is_padding }
 
 pub data Problem { key line: Int, mistake: Mistake }
@@ -24,7 +26,7 @@ pub data Reading {
 // What the records so far mean for the lines around them.
 type Context {
   sequel: Int? = none,  // The line where a record that broke off would have gone on.
-  strays: pgn.Strays? = none,
+  strays: Strays? = none,
   commented_out: Set<Int> = Set(),  // Lines that would join names, but are in a PGN comment.
 }
 
@@ -118,7 +120,7 @@ fn read_record(lines: [Str], edit at: Int, edit context: Context) -> Game? {
   at += 1
   if text.is_empty() or is_skipped(text, :between_games) { return none }
   dated = cut_date(text) else {
-    if is_sequel and not pgn.begins_record(text, lines[at..]) and is_only_an_end(text) {
+    if is_sequel and not begins_pgn(text, lines[at..]) and is_only_an_end(text) {
       fail Mistake.loose_end
     }
 
@@ -136,32 +138,21 @@ fn read_game(text: Str, lines: [Str], edit at: Int, edit context: Context) -> Ga
   claim at >= old at
   claim if succeeds { result.line == old at }
 
-  if not pgn.begins_record(text, lines[at..]) {
-    game = read_line(text, at) catch mistake {
-      if breaks_off(text, mistake) { context.sequel = next_line(lines, at, :between_games) }
-
-      fail mistake
-    }
-
-    if context.strays?.line == at and game.first is none { fail Mistake.stray_tags }
-    return game
+  line = at
+  strays = if context.strays?.line == line { context.strays.take() } else { none }
+  if begins_pgn(text, lines[at..]) {
+    record = read_pgn(text, lines, edit at, strays, edit context.commented_out)
+    if record.movetext.breaks_off() { context.sequel = next_line(lines, at, :in_pgn) }
+    context.strays = strays_of(record, lines, at)
+    return game_in(record, line, strays)
   }
 
-  var record = pgn.Record(at, above: context.strays)
-  record.add_line(text)
-  while record.goes_on_with(lines[at..]) {
-    if not record.meets_joining(lines[at..]) {
-      if is_joining(lines[at]) { _ = context.commented_out.add(at) }
-      record.add_line(lines[at])
-    }
-
-    at += 1
+  game = read_line(text, line) catch mistake {
+    if breaks_off(text, mistake) { context.sequel = next_line(lines, at, :between_games) }
+    fail mistake
   }
 
-  if record.movetext.breaks_off() { context.sequel = next_line(lines, at, :in_pgn) }
-  strays = replace(edit context.strays, record.strays(lines, at))
-  game = record.game()
-  if strays is some(above) and above.may_have_robbed(record) { fail Mistake.stray_tags }
+  if strays is not none and game.first is none { fail Mistake.stray_tags }
   game
 }
 
