@@ -1,13 +1,13 @@
 // Your games while you're changing them. What's typed outlasts a dialog that's closed by accident.
 import router
 import extra/code_view { CodeField, Mark }
-import widgets/dialog
 import widgets/toasts
 import ./journey
 import ./library
 import ./notation/reading { Problem, read_games }
 import ./rules/copies { count_lookalikes }
 import ./rules/variants { variants_of }
+import ./saving
 
 const example = "Ada vs Ben: e4 e5 Nf3 Nc6 1-0\nBen vs Ada: d4 d5 c4 draw"
 
@@ -15,22 +15,19 @@ pub var is_open = false
 pub var text = ""
 var began_as = ""
 
-// The stored games that this tab last saved, or began an edit from. Any others are another tab's.
-var last_seen = ""
-
 pub live reading = read_games(@text)
 pub live lookalikes = count_lookalikes(@reading.games)
 pub live variants = variants_of(@reading.games)
 
 // An empty text can be saved too, which is how you remove your games.
 pub live can_save = if @text.is_blank() {
-  not library.own_text.is_blank()
+  library.has_own_games
 } else {
   not @reading.games.is_empty()
 }
 
 task ask_before_losing_games {
-  run while @text != @began_as or library.is_unsaved
+  run while @text != @began_as or saving.has_unsaved_games
 
   await router.ask_before_leaving("Leave, and lose the games that aren't saved?")
 }
@@ -55,13 +52,8 @@ pub fn discard() {
 }
 
 fn start_over() {
-  @began_as = library.own_text
-  @text = library.own_text
-  note_stored_games()
-}
-
-fn note_stored_games() {
-  if not library.is_unsaved { @last_seen = library.own_text }
+  @began_as = saving.begin_edit()
+  @text = @began_as
 }
 
 // The blank line keeps an unfinished PGN game from running into what's added.
@@ -83,24 +75,14 @@ pub action add_file(file: File) {
 pub action save() {
   skip if running
 
-  if not await may_replace_stored_games() { return }
-  (before, after) = (copy library.own_text, copy @text)
-  library.keep(after)
-  note_stored_games()
+  if not await saving.may_replace_games() { return }
+  (before, after) = (copy saving.own_text, copy @text)
+  library.hold_side()
+  library.replace_own_games(after)
   journey.go_to([])
   @began_as = after
   close()
   if not after.starts_with(before.trim()) { offer_undo(before, after) }
-}
-
-fn may_replace_stored_games() -> Bool {
-  if library.stored_text() == @last_seen { return true }
-  await dialog.confirm(
-    "Replace the games from another tab?",
-    detail: "Your games were changed there after you began this.",
-    accept: "Replace them",
-    is_destructive: true,
-  )
 }
 
 action offer_undo(before: Text, after: Text) {
@@ -108,11 +90,10 @@ action offer_undo(before: Text, after: Text) {
 
   news = if after.is_blank() { "Your games were removed." } else { "Your games were changed." }
   if not await toasts.show_with_button(news, "Undo") { return }
-  if library.own_text != after {
+  if saving.own_text != after {
     toasts.show("That can't be undone, since your games have changed again.", kind: :warning)
-  } else if await may_replace_stored_games() {
-    library.restore(before)
-    note_stored_games()
+  } else if await saving.may_replace_games() {
+    library.replace_own_games(before)
   }
 }
 

@@ -1,64 +1,35 @@
-// The games that are open, whose side they're seen from, and how they're narrowed.
-import json { Json }
-import storage
+// The games that are open, whose side they're seen from, and how they're narrowed. Each change
+// is saved as it's made, through saving.stet.
 import time { Date }
-import widgets/toasts
 import ./notation/reading { read_games }
+import ./rules/aliases { Aliases }
 import ./rules/branches
 import ./rules/games { Seat, Side, players, plays_for }
 import ./rules/narrowing { Narrowing }
 import ./rules/sides { as_shown, settle, side_of, successor }
 import ./samples/samples
+import ./saving { save_viewpoint }
+import ./viewpoint { Collection, Viewpoint }
 
-pub table Collection | title: Str {
-  chess              | "Sample: chess club"
-  village            | "Sample: village game"
-  own                | "My games"
-}
+pub live has_own_games = not saving.own_text.is_blank()
 
-data Viewpoint {
-  collection: Collection = :chess,
-  side: Side? = some(:player("Ada", :first)),
-  narrowing: Narrowing = Narrowing {},
-  compared_at: Date? = none,
-}
-
-Collection is Json
-Viewpoint is Json
-
-live viewpoint = storage.slot("viewpoint", Viewpoint {}, shows_notice: false)
-live saved = storage.slot("games", "", shows_notice: false)
-var saves_tried = 0
-
-// Once a slot's own notice has been dismissed, it doesn't come back for the next failure.
-task report_failed_saves {
-  run while @saved.has_failed or @viewpoint.has_failed
-  restart on @saves_tried
-
-  news = "Your changes couldn't be saved on this device."
-  _ = await toasts.show_with_button(news, "OK", kind: :error, duration: 0s)
-}
-
-pub live own_text = @saved.value
-pub live is_unsaved = @saved.has_failed
-
-pub live collection = if @viewpoint.value.collection == :own and @own_text.is_blank() {
+pub live collection = if saving.viewpoint.collection == :own and not @has_own_games {
   Collection.chess
 } else {
-  @viewpoint.value.collection
+  saving.viewpoint.collection
 }
 
 pub live reading = match @collection {
   :chess => read_games(samples.chess())
   :village => read_games(samples.village())
-  :own => read_games(@own_text)
+  :own => read_games(saving.own_text)
 }
 
 pub live roster = players(@reading.games)
 
 // The sample that stands in for removed games has a regular of its own, and isn't narrowed.
-live wanted = if @viewpoint.value.collection == @collection {
-  @viewpoint.value
+live wanted = if saving.viewpoint.collection == @collection {
+  saving.viewpoint
 } else {
   Viewpoint { collection: @collection, side: none }
 }
@@ -74,48 +45,42 @@ pub live trunk = branches.trunk(plays_for(@matches, @side))
 pub live mixes_seats = @side.seat() is none
   and Seat.all.all(seat => side_of(@side.player_name(), seat).has_games(@matches))
 
-// This isn't own_text after a save that didn't fit, or in a tab that slept through another's save.
-pub fn stored_text() -> Text {
-  json.try_decode<Text>(Storage.get(:local, "games") else "") else ""
-}
+pub fn open(collection: Collection) { save_viewpoint(Viewpoint { collection, side: none }) }
 
-pub fn open(collection: Collection) { @viewpoint.set(Viewpoint { collection, side: none }) }
-
-// Someone who changes their games keeps the side that they were looking from, even if it was chosen
-// for them.
-pub fn keep(text: Str) {
+// Someone who edits their games keeps the side that they were looking from, even if it was chosen
+// for them. Undo doesn't call this, so the side that was asked for comes back with its games.
+pub fn hold_side() {
   if @collection == :own { take_side(copy @side) }
-  restore(text)
 }
 
-// The side that was asked for stays as it is, so it comes back with its games. But if those are now
-// under another of the player's names, it follows them.
-pub fn restore(text: Str) {
+// Saves these as your games, and shows them.
+pub fn replace_own_games(text: Str) {
   before = copy @reading.aliases
-  if @viewpoint.value.collection != :own { open(:own) }
-  @saved.set(text)
-  @saves_tried += 1
+  if saving.viewpoint.collection != :own { open(:own) }
+  saving.save_games(text)
+  follow_player(before)
+}
 
-  // There may be room for it now, and until it's stored the notice would stay.
-  if @viewpoint.has_failed { @viewpoint.set(copy @viewpoint.value) }
+// If the chosen player's games are now under another of the names that they had, the side follows.
+fn follow_player(before: Aliases) {
   asked = @wanted.side else return
   if successor(asked, before, @reading.aliases, @reading.games) is some(side) {
-    @viewpoint.set(Viewpoint { ..@wanted, side })
+    save_viewpoint(Viewpoint { ..@wanted, side })
   }
 }
 
 // The narrowing and the day to compare at outlast a change of seat, but not of player.
 pub fn take_side(side: Side) {
   if side.player_name() == @side.player_name() {
-    @viewpoint.set(Viewpoint { ..@wanted, side })
+    save_viewpoint(Viewpoint { ..@wanted, side })
   } else {
-    @viewpoint.set(Viewpoint { collection: @collection, side })
+    save_viewpoint(Viewpoint { collection: @collection, side })
   }
 }
 
-pub fn narrow(next: Narrowing) { @viewpoint.set(Viewpoint { ..@wanted, narrowing: next }) }
-pub fn compare_at(day: Date?) { @viewpoint.set(Viewpoint { ..@wanted, compared_at: day }) }
+pub fn narrow(next: Narrowing) { save_viewpoint(Viewpoint { ..@wanted, narrowing: next }) }
+pub fn compare_at(day: Date?) { save_viewpoint(Viewpoint { ..@wanted, compared_at: day }) }
 
 pub fn clear() {
-  @viewpoint.set(Viewpoint { collection: @collection, side: @wanted.side })
+  save_viewpoint(Viewpoint { collection: @collection, side: @wanted.side })
 }

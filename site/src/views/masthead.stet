@@ -2,7 +2,8 @@
 import icons { Icon }
 import ../editor
 import ../journey
-import ../library { Collection }
+import ../library
+import ../viewpoint { Collection }
 
 fn open(collection: Collection) {
   library.open(collection)
@@ -16,13 +17,13 @@ pub view Masthead() {
       <p>"Where your habits lead, and where your fortunes divide"</p>
     </hgroup>
     <select aria-label="Collection" value={library.collection} on.change={open(value)}>
-      for collection in Collection.all if collection != :own or not library.own_text.is_blank() {
+      for collection in Collection.all if collection != :own or library.has_own_games {
         <option value={collection.name}>{collection.title}</option>
       }
     </select>
     <button class="primary" on.click={editor.open()}>
       <Icon name={icons.clipboard_paste}/>
-      if library.own_text.is_blank() { "Paste your games" } else { "Edit my games" }
+      if library.has_own_games { "Edit my games" } else { "Paste your games" }
     </button>
   </header>
 }
