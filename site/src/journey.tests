@@ -1,5 +1,5 @@
 // The site that serves the page is sent all of its address up to the #.
-import test_tabs { BrowserTab, css, open_tab, wait }
+import test_tabs { BrowserTab, css, open_tab }
 import ./helpers { open_with, trail }
 
 with test_tabs

@@ -4,7 +4,7 @@ import ../library
 import ../pearl_finder
 import ../rules/pearls { Choice, Pearl }
 import ../spotlight
-import ./figures { ResultsBar, Score, games_text, moves_text }
+import ./figures { Score, games_text, moves_text }
 
 const page_size = 20
 
