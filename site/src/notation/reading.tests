@@ -1,13 +1,5 @@
 import ../rules/games { Seat }
-
-// Gives each game as "first/second: move|move > winner", and then each problem.
-fn summary(text: Str) -> List<Text> {
-  reading = read_games(text)
-  reading.games.map(game => {
-    names = "{game.first else "?"}/{game.second else "?"}"
-    "{names}: {game.moves.join("|")} > {game.winner?.name else "draw"}"
-  }) + reading.problems.map(problem => "line {problem.line}: {problem.mistake.name}")
-}
+import ./helpers { lines, summary }
 
 expect summary("Ada vs Ben: e4 e5 1-0") == ["Ada/Ben: e4|e5 > first"]
 expect summary("e4 e5 0-1\r\n\n# A note\n  d4 ½-½") == ["?/?: e4|e5 > second", "?/?: d4 > draw"]
@@ -120,8 +112,6 @@ test "no move has a line break in it" (text: Text) {
     expect game.moves.join("\n").lines().map(line => Text(line)) == game.moves.value
   }
 }
-
-fn lines(each_line: [Text]) -> Text { each_line.join("\n") }
 
 test "PGN is read without its comments, variations and opinions" {
   text = lines([
@@ -483,7 +473,7 @@ test "a game may break off in a comment, or among quoted cells" {
 test "tags with no game don't take the date of a copy that's added after them" {
   game = `[Date "2026.11.01"] [White "Ada"] 1. e4 1-0`.replace("] ", "]\n")
   expect summary(lines([game, `[White "Cy"]`, "", game]))
-    == ["Ada/?: e4 > first", "line 4: no_result"]
+    == ["2026-11-01 Ada/?: e4 > first", "line 4: no_result"]
 }
 
 test "a game that may have lost a player to stray tags is left out" {
