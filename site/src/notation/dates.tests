@@ -1,4 +1,5 @@
 import ./helpers { summary }
+import ./line/drawn { Drawn, Note, annotated, exported, numbered }
 import ./reading { read_games }
 
 test "a line may begin with a date" {
@@ -135,8 +136,20 @@ test "a quoted date is kept on a row whose later cells all begin with a comment"
     == [(some(Date { year: 2026, month: 11, day: 1 }), Text("plow field|fish"))]
 }
 
-test "a dated line's score may have padding after it, but not a remark" {
-  game = "2026-03-01 Ada vs Ben: 1. e4 e5 1-0"
-  expect summary("{game} on time\nd4 d5 0-1") == ["?/?: d4|d5 > second", "line 1: remark"]
-  expect summary("{game},,") == ["2026-03-01 Ada/Ben: e4|e5 > first"]
+test "a date changes nothing else in a spreadsheet's row, in its own cell or the first" (
+  drawn: Drawn,
+  notes: List<Note>,
+  is_quoted: [Bool; 5],
+  has_own_cell: Bool,
+) {
+  parts = annotated([drawn.heading()] + numbered(drawn.moves()) + [drawn.result()], notes)
+  var expected = drawn.reading(drawn.moves())
+  expected.games[0].date_if_undated(Date { year: 2026, month: 11, day: 1 })
+  for divider in [",", "\t"] {
+    line =
+      "2026.11.01{if has_own_cell { divider } else { " " }}{parts[0]} {parts[1..].join(divider)}"
+    cells = line.split_text(divider).map(cell => Text(cell))
+    expect read_games(line) == expected
+    expect read_games(exported(cells, divider, is_quoted)) == expected
+  }
 }
