@@ -132,3 +132,9 @@ test "the line doesn't hide that a blank line ends stray tags" {
   expect summary(lines([`[White "Cy"]`, "", ada, `[Black "Di"]`, `[White "Ed"]`, "1. d4 0-1"]))
     == ["Ed/Di: d4 > second", "line 1: no_result"]
 }
+
+test "a joining line counts from inside a game that's left out for a bad tag" {
+  game = lines([`[White "AdaL"]`, "[Round 1]", "Same player: Ada = AdaL", `[Black "Ben"]`])
+  expect summary(lines([game, "", "1. e4 1-0", "", "AdaL vs Cy: d4 1-0"]))
+    == ["Ada/Cy: d4 > first", "line 1: bad_tag"]
+}
