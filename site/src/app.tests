@@ -1,5 +1,5 @@
 import test_tabs { css, open_tab, wait }
-import ./helpers { trail, unfurl }
+import ./helpers { choose_move, trail, unfurl }
 
 with test_tabs
 
@@ -80,7 +80,7 @@ test "an unfurling that's interrupted ends on the shell that was asked for last"
   tab.set_frame_rate(8)
   wait(1s)
   (whole, outline) = (tab.count(css(".chamber")), tab.attribute("e4, c5: 39 games, 41%", "d"))
-  tab.click(css("td button", text: "d4"))
+  choose_move(tab, "d4")
   wait(300ms)
   tab.click("Back one move")
   wait(1s)

@@ -1,5 +1,5 @@
 import test_tabs { css, open_tab, role, wait }
-import ./helpers { chambers, paste_games, trail }
+import ./helpers { chambers, choose_move, paste_games, paste_on_page, reasons, trail, verdict }
 
 with test_tabs
 
@@ -21,9 +21,8 @@ test "lines that can't be read are named, and are kept for mending" {
   tab.type("Games", "e4 e5")
   expect tab.is_disabled("Grow the shell")
   tab.type("Games", "d4 1-0\n\ne4 e5")
-  expect tab.texts(css(".verdict p")) == ["1 game read, and 1 left out"]
-  expect tab.texts(css(".verdict li"))
-    == ["Line 3: End it with a result: 1-0, 0-1, draw, win or loss."]
+  expect verdict(tab) == ["1 game read, and 1 left out"]
+  expect reasons(tab) == ["Line 3: End it with a result: 1-0, 0-1, draw, win or loss."]
   tab.click("Grow the shell")
   expect tab.texts(css(".left-out")) == ["1 record couldn't be read. See why"]
   tab.click("See why")
@@ -46,12 +45,12 @@ test "Escape keeps what was typed, and Cancel doesn't" {
 test "a paste on the page, or a file, adds to your games" {
   tab = open_tab("/")
   paste_games(tab, "e4 1-0")
-  tab.paste(css(".nautilus"), "d4 0-1")
+  paste_on_page(tab, "d4 0-1")
   tab.add_file("club.pgn", "text/plain", "[Event \"x\"]\n\n1. c4 1-0".bytes)
   tab.add_file("photo.jpg", "image/jpeg", [0xff, 0xd8])
   tab.drop_files("Games", ["club.pgn", "photo.jpg"])
   wait(1s)
-  expect tab.texts(css(".verdict p")) == ["3 games read"]
+  expect verdict(tab) == ["3 games read"]
   expect tab.is_visible("photo.jpg couldn't be read as UTF-8 text.")
   tab.click("Download")
   expect tab.downloads()[0].text() == tab.value("Games")
@@ -133,21 +132,21 @@ test "adding games keeps the side that was chosen" {
 test "what's added doesn't run into an unfinished PGN game" {
   tab = open_tab("/")
   paste_games(tab, "c4 1-0\n[Event \"x\"]\n1. e4")
-  tab.paste(css(".nautilus"), "d4 loss")
-  expect tab.texts(css(".verdict p")) == ["2 games read, and 1 left out"]
+  paste_on_page(tab, "d4 loss")
+  expect verdict(tab) == ["2 games read, and 1 left out"]
 }
 
 test "what's added is left out with a reason, if it looks like an unfinished game's end" {
   tab = helpers.open_with("c4 1-0\n[Event \"x\"]\n1. e4")
-  tab.paste(css(".nautilus"), "d4 0-1")
-  expect tab.texts(css(".verdict p")) == ["1 game read, and 2 left out"]
-  expect tab.texts(css(".verdict li")).last()
+  paste_on_page(tab, "d4 0-1")
+  expect verdict(tab) == ["1 game read, and 2 left out"]
+  expect reasons(tab).last()
     == "Line 5: It looks like the end of the game above. Join them, or number its moves from 1."
 }
 
 test "a paste is added once, and a blank one is ignored" {
   tab = open_tab("/")
-  tab.paste(css(".nautilus"), " \n")
+  paste_on_page(tab, " \n")
   expect not tab.is_visible(role(:dialog))
   tab.click("Paste your games")
   tab.paste("Games", "e4 1-0")
@@ -169,7 +168,7 @@ test "a reload asks first just if it would lose games" {
   set_time_limit(240s)
   ending = each(Ending.all)
   tab = helpers.open_with("e4 1-0")
-  tab.paste(css(".nautilus"), "d4 0-1")
+  paste_on_page(tab, "d4 0-1")
   tab.set_storage_full(ending == :didnt_fit)
   match ending {
     :left_open => {}
@@ -185,8 +184,8 @@ test "a reload asks first just if it would lose games" {
 
 test "Back doesn't ask while games are being typed, and keeps them" {
   tab = helpers.open_with("e4 1-0")
-  tab.click(css("td button", text: "e4"))
-  tab.paste(css(".nautilus"), "d4 0-1")
+  choose_move(tab, "e4")
+  paste_on_page(tab, "d4 0-1")
   tab.back()
   expect tab.browser_messages() == [] and tab.value("Games") == "e4 1-0\n\nd4 0-1"
 }
@@ -194,7 +193,7 @@ test "Back doesn't ask while games are being typed, and keeps them" {
 test "the fifth record that's left out is explained too" {
   tab = helpers.open_with("a\nb\nc\nd\nAda vs ada: e4 1-0")
   tab.click("See why")
-  expect tab.texts(css(".verdict li")).last() == "Line 5: Its two players have the same name."
+  expect reasons(tab).last() == "Line 5: Its two players have the same name."
 }
 
 test "each record that's left out is listed, and the list leaves room for the buttons" {

@@ -1,6 +1,8 @@
 // Reads back what the page says about a few games, against answers that were worked out by hand.
-import test_tabs { css, wait }
-import ./helpers { chambers, open_with, trail, unfurl }
+import test_tabs { BrowserTab, css, wait }
+import ./helpers {
+  cells, chambers, choose_move, habit, headline, next_moves, open_with, results, trail, unfurl,
+}
 
 with test_tabs
 
@@ -14,6 +16,8 @@ const club = """
   Cy vs Ada: d4 0-1
   Cy vs Ben: c4 1-0
   """
+
+fn lips(tab: BrowserTab) -> Int { tab.count(css(".ending")) }
 
 test "each chamber counts its games from the chosen player's side" {
   set_time_limit(120s)
@@ -31,22 +35,22 @@ test "each chamber counts its games from the chosen player's side" {
   expect chambers(tab)
     == ["e4: 3 games, 50%", "e4, e5: 2 games, 25%", "e4, e5, Nf3: 1 game, 0%", "c4: 1 game, 0%"]
   tab.type("Results for", "Anyone")
-  expect tab.texts(css(".summary .results")) == ["2 won, 1 drawn, 4 lost"]
+  expect results(tab) == "2 won, 1 drawn, 4 lost"
 }
 
 test "the summary and the table follow the heart" {
   set_time_limit(120s)
   tab = open_with(club)
-  expect tab.texts(css(".headline")) == ["58% of the points in 6 games"]
+  expect headline(tab) == "58% of the points in 6 games"
   expect tab.texts(css(".habit > *")) == ["Habit leads to", "e4 › e5 › Nf3", "2 games 100%"]
-  tab.click(css("td button", text: "e4"))
-  expect tab.texts(css(".summary .results")) == ["2 won, 1 drawn, 2 lost · 1 ended here"]
-  expect tab.texts(css("tbody td")) == ["e5", "3", "", "83%", "c5", "1", "", "0%"]
+  choose_move(tab, "e4")
+  expect results(tab) == "2 won, 1 drawn, 2 lost · 1 ended here"
+  expect cells(tab) == ["e5", "3", "", "83%", "c5", "1", "", "0%"]
   expect tab.attribute(css("tbody tr:first-of-type .results-bar"), "aria-label")
     == "2 won, 1 drawn, 0 lost"
   tab.click(css(".habit"))
   expect trail(tab) == "Start e4 e5 Nf3"
-  expect tab.is_visible("The record ends here") and tab.count(css(".ending")) == 1
+  expect tab.is_visible("The record ends here") and lips(tab) == 1
   expect tab.is_visible("Every game here ends with this move.") and tab.count(css(".habit")) == 0
 }
 
@@ -68,7 +72,7 @@ test "a heart that the new side never reached falls back to one that it did" {
   unfurl(tab, "e4, e5, Nf3: 2 games, 100%")
   tab.click("Moving second")
   expect trail(tab) == "Start e4"
-  expect tab.texts(css(".headline")) == ["0% of the points in 1 game"]
+  expect headline(tab) == "0% of the points in 1 game"
 }
 
 test "the shell and the lists stop at the same move of an address" {
@@ -79,25 +83,25 @@ test "the shell and the lists stop at the same move of an address" {
   expect trail(tab) == "Start e4"
   expect chambers(tab)
     == ["e4, e5: 3 games, 83%", "e4, e5, Nf3: 2 games, 100%", "e4, c5: 1 game, 0%"]
-  expect tab.texts(css(".headline")) == ["50% of the points in 5 games"]
-  expect tab.texts(css("tbody td")) == ["e5", "3", "", "83%", "c5", "1", "", "0%"]
-  expect tab.texts(css(".habit .moves")) == ["e5 › Nf3"]
+  expect headline(tab) == "50% of the points in 5 games"
+  expect cells(tab) == ["e5", "3", "", "83%", "c5", "1", "", "0%"]
+  expect habit(tab) == "e5 › Nf3"
 }
 
 test "a move that means something in an address can be unfurled" {
   set_time_limit(120s)
   moves = ["a+b", "a b", "Qh7#", "x&moves=y", "50%", "%0A", "é?/"]
   tab = open_with("{moves.join(", ")}, end, win")
-  for move in moves { tab.click(css("td button", text: move)) }
+  for move in moves { choose_move(tab, move) }
   tab.reload()
-  expect trail(tab) == "Start {moves.join(" ")}" and tab.texts(css("td button")) == ["end"]
+  expect trail(tab) == "Start {moves.join(" ")}" and next_moves(tab) == ["end"]
 }
 
 test "the games behind a chamber are listed" {
   tab = open_with("{club}\n2026/3/1 Ada vs Di: e4 a b c d draw")
   unfurl(tab, "e4: 6 games, 50%")
   tab.click("Games here")
-  expect tab.texts(css("tbody td")).chunks(5).list().map(cells => cells.join(" | ")) == [
+  expect cells(tab).chunks(5).list().map(cells => cells.join(" | ")) == [
     "1 | – | Ben | e5 › Nf3 | Won",
     "2 | – | Cy | e5 › Nf3 | Won",
     "3 | – | Ben | e5 | Drew",
@@ -111,13 +115,13 @@ test "the drawing has each move's name, its tint, and a lip where games end" {
   set_time_limit(120s)
   tab = open_with(club)
   expect tab.texts(css(".names text")) == ["e4", "e5", "Nf3", "c5", "d4"]
-  expect tab.count(css(".ending")) == 5
+  expect lips(tab) == 5
   (sea, coral) = ("oklab(0.69 -0.12 -0.035)", "oklab(0.66 0.16 0.085)")
   expect tab.attribute("d4: 1 game, 100%", "fill") == sea
   tab.type("Results for", "Cy (3 games)")
   expect tab.attribute("d4: 1 game, 0%", "fill") == coral
-  expect tab.count(css(".ending")) == 3
-  tab.click(css("td button", text: "e4"))
+  expect lips(tab) == 3
+  choose_move(tab, "e4")
   expect tab.texts(css(".heart text")) == ["e4", "Start"]
 }
 
@@ -129,18 +133,18 @@ test "a bar's parts are in proportion to the wins, draws and losses" {
 
 test "the next moves can be put in order of score" {
   tab = open_with("a win\na loss\na draw\nb win\nb win\nc loss")
-  expect tab.texts(css("td button")) == ["a", "b", "c"]
+  expect next_moves(tab) == ["a", "b", "c"]
   tab.click("Score")
-  expect tab.texts(css("td button")) == ["c", "a", "b"]
+  expect next_moves(tab) == ["c", "a", "b"]
 }
 
 test "next moves with equal scores are listed most played first, and then by name" {
   tab = open_with("d draw\nc draw\nb win\nb loss\na win\ne win\ne win\ne loss")
-  expect tab.texts(css("td button")) == ["e", "b", "a", "c", "d"]
+  expect next_moves(tab) == ["e", "b", "a", "c", "d"]
   tab.click("Score")
-  expect tab.texts(css("td button")) == ["b", "c", "d", "e", "a"]
+  expect next_moves(tab) == ["b", "c", "d", "e", "a"]
   tab.click("Score")
-  expect tab.texts(css("td button")) == ["a", "e", "b", "c", "d"]
+  expect next_moves(tab) == ["a", "e", "b", "c", "d"]
 }
 
 test "a shell has six rings, or four on a phone" {
@@ -155,12 +159,12 @@ test "a lip is only on the games that end, and the record only ends if they all 
   tab = open_with("a win\n{"a b win\n".repeat(9)}")
   (lip, chamber) = (tab.bounding_boxes(css(".ending"))[0], tab.bounding_box("a: 10 games, 100%"))
   expect lip.width * lip.height < 0.25 * chamber.width * chamber.height
-  tab.click(css("td button", text: "a"))
-  expect tab.count(css(".ending")) == 2 and not tab.is_visible("The record ends here")
+  choose_move(tab, "a")
+  expect lips(tab) == 2 and not tab.is_visible("The record ends here")
 }
 
 test "with no games, no score is shown" {
   tab = open_with("e4 e5")
-  expect tab.texts(css(".headline")) == ["– of the points in 0 games"]
+  expect headline(tab) == "– of the points in 0 games"
   expect chambers(tab).is_empty() and tab.is_visible("Pearls (0)")
 }

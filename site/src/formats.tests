@@ -1,6 +1,6 @@
 // Gives the page games in the forms that people keep them in, and reads back the shell.
 import test_tabs { css, open_tab, wait }
-import ./helpers { chambers, open_with, paste_games, unfurl }
+import ./helpers { chambers, open_with, paste_games, reasons, results, roster, unfurl, verdict }
 
 with test_tabs
 
@@ -12,7 +12,7 @@ test "a spreadsheet's file grows a chamber for each cell" {
   tab.add_file("games.csv", "text/csv", rows.bytes)
   tab.drop_files("Games", ["games.csv"])
   wait(1s)
-  expect tab.texts(css(".verdict p")) == ["3 games read"]
+  expect verdict(tab) == ["3 games read"]
   tab.click("Grow the shell")
   wait(1s)
   expect tab.value("Results for") == "You"
@@ -35,7 +35,7 @@ test "cells that are copied from a spreadsheet grow a chamber each" {
     "chop wood, fish, build hut: 1 game, 0%",
   ]
   unfurl(tab, "chop wood, fish: 2 games, 50%")
-  expect tab.texts(css(".summary .results")) == ["1 won, 0 drawn, 1 lost · 1 ended here"]
+  expect results(tab) == "1 won, 0 drawn, 1 lost · 1 ended here"
 }
 
 test "saved games share their chambers, however their moves are divided" {
@@ -49,7 +49,7 @@ test "saved games share their chambers, however their moves are divided" {
   expect tab.value("Results for") == "Ada"
   expect chambers(tab) == ["chop wood: 3 games, 50%", "chop wood, fish: 3 games, 50%"]
   unfurl(tab, "chop wood, fish: 3 games, 50%")
-  expect tab.texts(css(".summary .results")) == ["1 won, 1 drawn, 1 lost · 3 ended here"]
+  expect results(tab) == "1 won, 1 drawn, 1 lost · 3 ended here"
 }
 
 test "quoted rows share their chambers with plain ones" {
@@ -63,8 +63,7 @@ test "quoted rows share their chambers with plain ones" {
   )
   expect chambers(tab) == ["chop wood: 3 games, 67%", "chop wood, fish, twice: 2 games, 50%"]
   tab.click("See why")
-  expect tab.texts(css(".verdict li"))
-    == ["Line 4: Close each quoted cell on the line where it opens."]
+  expect reasons(tab) == ["Line 4: Close each quoted cell on the line where it opens."]
 }
 
 test "an annotated game shares its chambers with a plain one" {
@@ -77,9 +76,8 @@ test "a comment that's never closed is pointed out" {
   tab = open_with("1. e4 \{never closed e5 1-0\n1. d4 d5 0-1")
   expect chambers(tab) == ["d4: 1 game, 0%", "d4, d5: 1 game, 0%"]
   tab.click("See why")
-  expect tab.texts(css(".verdict p")) == ["1 game read, and 1 left out"]
-  expect tab.texts(css(".verdict li"))
-    == ["Line 1: Close each comment and variation on the line where it opens."]
+  expect verdict(tab) == ["1 game read, and 1 left out"]
+  expect reasons(tab) == ["Line 1: Close each comment and variation on the line where it opens."]
 }
 
 test "a file's rows are separate games, whichever way its lines end" {
@@ -106,10 +104,9 @@ test "two games on a line, a remark and a bad tag are each pointed out, and coun
 
     Di vs Ed: 1. d4 d5 1-0
     """)
-  expect tab.texts(css(".side-picker option"))
-    == ["Di (2 games)", "Cy (1 game)", "Ed (1 game)", "Anyone"]
+  expect roster(tab) == ["Di (2 games)", "Cy (1 game)", "Ed (1 game)", "Anyone"]
   tab.click("See why")
-  expect tab.texts(css(".verdict :is(p, li)")) == [
+  expect verdict(tab) + reasons(tab) == [
     "2 games read, and 3 left out",
     "Line 1: It runs into another game. Begin each game on a new line.",
     `Line 2: Something follows its score. Put a remark in braces, as in “1-0 {on time}”.`,

@@ -1,6 +1,6 @@
 // The site that serves the page is sent all of its address up to the #.
 import test_tabs { BrowserTab, css, open_tab }
-import ./helpers { open_with, trail }
+import ./helpers { choose_move, open_with, trail }
 
 with test_tabs
 
@@ -19,7 +19,7 @@ test "no way of getting about puts anything in what the site is sent" {
     () => sent_to_site(tab) == "/",
     () => {
       tab.click(css(".pearl .white"))
-      tab.click(css("td button", text: "x"))
+      choose_move(tab, "x")
       tab.click("Back one move")
       tab.click(css(".trail button", text: "Start"))
       tab.press_in("a: 16 games, 50%", "enter")

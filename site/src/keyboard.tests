@@ -1,6 +1,6 @@
 // Uses the page with no mouse.
 import test_tabs { BrowserTab, css, open_tab, wait }
-import ./helpers { chambers, open_with }
+import ./helpers { chambers, open_with, season, showing }
 
 with test_tabs
 
@@ -48,19 +48,19 @@ test "Tab and Shift+Tab reach every control, and change nothing" {
 
 test "the games can be narrowed and cleared by keyboard" {
   set_time_limit(120s)
-  tab = open_with(helpers.season)
+  tab = open_with(season)
   tab.press_in("Narrow or compare", "enter")
   tab.press("tab")
 
   // The month and the day are the same, whichever the browser asks for first.
   for digit in "03032026".chars { tab.press("{digit}") }
-  expect helpers.showing(tab)[0] == "Showing 2 of 8 games"
+  expect showing(tab)[0] == "Showing 2 of 8 games"
   controls = ["From", "To", "Opponent", "Variant", "Time control", "Compare at", "Clear"]
   tab.focus("Narrow or compare")
   reached = reached_by(tab, "tab")
   expect controls.filter(name => not reached.has(name)) == []
   tab.press_in("Opponent", "down")
-  expect helpers.showing(tab)[0] == "Showing 1 of 8 games"
+  expect showing(tab)[0] == "Showing 1 of 8 games"
   tab.press_in("Clear", "enter")
-  expect helpers.showing(tab) == [] and tab.is_focused("Narrow or compare")
+  expect showing(tab) == [] and tab.is_focused("Narrow or compare")
 }

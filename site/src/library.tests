@@ -1,7 +1,7 @@
 // Changes the games under a player who's being looked at.
 import test_tabs { BrowserTab, css, wait }
 import unicode
-import ./helpers { chambers, open_with, paste_games }
+import ./helpers { chambers, click_save, open_with, paste_games }
 
 with test_tabs
 
@@ -54,7 +54,7 @@ test "a side that still has games outlasts any change, and Undo brings it back" 
   before = side_shown(tab)
   tab.click("Edit my games")
   tab.type("Games", change.text)
-  tab.click(css(".games-dialog .primary"))
+  click_save(tab)
   if change is :busier | :respelled { expect side_shown(tab) == before }
   tab.click("Undo")
   expect side_shown(tab) == before

@@ -1,23 +1,12 @@
 // Narrows the games, and reads back the figures against answers that were worked out by hand.
-import json
 import test_tabs { BrowserTab, css, open_tab }
-import ./helpers { chambers, open_with, season, showing, trail }
+import ./helpers {
+  cells, chambers, click_save, column, eight_days, habit, headline, open_narrower, open_with,
+  options, pearls_drawn, pearls_listed, roster, season, showing, store_games, trail, verdict,
+}
 import ./samples/samples
 
 with test_tabs
-
-fn open_narrower(text: Str) -> BrowserTab {
-  tab = open_with(text)
-  tab.click("Narrow or compare")
-  tab
-}
-
-fn headline(tab: BrowserTab) -> Text { tab.texts(css(".headline")).join("") }
-
-// The options of the opponents, the variants or the time controls, after the one for all.
-fn options(tab: BrowserTab, position: Int) -> List<Text> {
-  tab.texts(css(".fields > :nth-child({position} of :has(select)) option:not(:first-child)"))
-}
 
 test "dates, an opponent and a seat narrow every figure, but not the players' counts" {
   set_time_limit(120s)
@@ -27,21 +16,21 @@ test "dates, an opponent and a seat narrow every figure, but not the players' co
   tab.type("To", "2026-03-31")
   expect showing(tab) == ["Showing 3 of 8 games", "2 are undated, and left out."]
   expect headline(tab) == "83% of the points in 3 games"
-  expect tab.texts(css("tbody td")) == ["e4", "2", "", "75%", "d4", "1", "", "100%"]
+  expect cells(tab) == ["e4", "2", "", "75%", "d4", "1", "", "100%"]
   expect chambers(tab)
     == ["e4: 2 games, 75%", "e4, e5: 2 games, 75%", "d4: 1 game, 100%", "d4, d5: 1 game, 100%"]
-  expect tab.texts(css(".habit .moves")) == ["e4 › e5"]
+  expect habit(tab) == "e4 › e5"
   tab.click("Games here")
-  expect tab.texts(css("tbody td:first-child")) == ["3", "4", "5"]
-  expect options(tab, 1) == ["Ben (5 games)", "Cy (3 games)"]
-  expect tab.texts(css(".side-picker option"))[0] == "Ada (8 games)"
+  expect column(tab, 1) == ["3", "4", "5"]
+  expect options(tab, :opponent) == ["Ben (5 games)", "Cy (3 games)"]
+  expect roster(tab)[0] == "Ada (8 games)"
   tab.type("Opponent", "Ben (5 games)")
   expect showing(tab)[0] == "Showing 2 of 8 games"
   expect headline(tab) == "100% of the points in 2 games"
   tab.click("Moving first")
   expect showing(tab)[0] == "Showing 1 of 7 games"
   tab.click("Edit my games")
-  expect tab.texts(css(".verdict p")) == ["8 games read"]
+  expect verdict(tab) == ["8 games read"]
 }
 
 test "the heart falls back without changing the address, and Clear brings it back" {
@@ -76,13 +65,13 @@ test "with no match the side is kept, and choosing another player clears the dat
 
 test "a pearl needs enough games among those that match" {
   set_time_limit(120s)
-  tab = open_narrower(helpers.eight_days())
-  expect tab.is_visible("Pearls (1)") and tab.count(css(".pearl")) == 1
+  tab = open_narrower(eight_days())
+  expect tab.is_visible("Pearls (1)") and pearls_drawn(tab) == 1
   tab.type("From", "2026-01-02")
   expect chambers(tab) == ["d4: 7 games, 0%", "e4: 7 games, 100%"]
   expect showing(tab) == ["Showing 14 of 16 games", "None are undated."]
   tab.click("Pearls (0)")
-  expect tab.count(css(".pearl, .pearl-list li")) == 0
+  expect pearls_drawn(tab) == 0 and pearls_listed(tab) == 0
 }
 
 test "pearls only come with their warning if the games that match mix seats" {
@@ -110,8 +99,9 @@ fn mixed_games(has_crazyhouse: Bool) -> Text {
 test "variants and time controls can be chosen, and a choice outlasts its games" {
   set_time_limit(120s)
   tab = open_narrower(mixed_games(true))
-  expect options(tab, 2) == ["Standard (2 games)", "Crazyhouse (1 game)", "Not given (1 game)"]
-  expect options(tab, 3) == ["180+2 (2 games)", "60+0 (1 game)", "Not given (1 game)"]
+  expect options(tab, :variant)
+    == ["Standard (2 games)", "Crazyhouse (1 game)", "Not given (1 game)"]
+  expect options(tab, :time_control) == ["180+2 (2 games)", "60+0 (1 game)", "Not given (1 game)"]
   tab.type("Time control", "60+0 (1 game)")
   expect showing(tab) == ["Showing 1 of 4 games"] and chambers(tab) == ["d4: 1 game, 50%"]
   tab.type("Variant", "Standard (2 games)")
@@ -138,7 +128,7 @@ test "an opponent stays chosen when their name's case is mended, and through Und
   tab.type("Opponent", "ben (1 game)")
   tab.click("Edit my games")
   tab.type("Games", each("Ada vs Ben: e4 1-0\nAda vs Cy: d4 1-0", ""))
-  tab.click(css(".games-dialog .primary"))
+  click_save(tab)
 
   // The sample that stands in for removed games isn't narrowed.
   is_removed = tab.value("Collection") == "chess"
@@ -165,9 +155,9 @@ test "a side that was saved before there was narrowing still opens" {
 
 // All that the page makes of its games, apart from their lines.
 fn figures(tab: BrowserTab) -> List<Text> {
-  next_moves = tab.texts(css("tbody td"))
+  table_cells = cells(tab)
   tab.click(css("[role=tab]:nth-of-type(2)"))
-  chambers(tab) + next_moves + tab.texts(css(".summary, .pearl-list li"))
+  chambers(tab) + table_cells + tab.texts(css(".summary, .pearl-list li"))
 }
 
 test "narrowed games give the figures that they would if no others had been pasted" {
@@ -177,12 +167,12 @@ test "narrowed games give the figures that they would if no others had been past
   tab.type("From", "2025-04-12")
   tab.type("To", "2026-10-18")
   narrowed = figures(tab)
-  expect tab.count(css(".pearl-list li")) > 0
+  expect pearls_listed(tab) > 0
   tab.click("Clear")
 
   // The sample's dates sort as text does.
   kept = all.lines().filter(line => "2025-04-12" <= line[..10] and line[..10] <= "2026-10-18")
-  tab.store(:local, "games", json.encode(kept.join("\n")))
+  store_games(tab, kept.join("\n"))
   tab.reload()
   expect kept.size < all.lines().size and figures(tab) == narrowed
 }

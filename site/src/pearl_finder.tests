@@ -1,5 +1,5 @@
 import test_tabs { BrowserTab, css, wait }
-import ./helpers { open_with, trail }
+import ./helpers { headline, open_with, pearls_drawn, pearls_listed, trail }
 
 with test_tabs
 
@@ -18,7 +18,7 @@ fn listed(tab: BrowserTab) -> List<Text> { tab.texts(css(".pearl-list :is(small,
 test "a pearl appears once both moves have enough games, and is seen from the chosen side" {
   tab = open_with(record([("e4 e5", 6, 2), ("e4 c5", 1, 6)]))
   tab.click("Pearls (0)")
-  expect tab.count(css(".pearl")) == 0
+  expect pearls_drawn(tab) == 0
   tab.type("Games for each move", "7")
   expect listed(tab) == ["After e4", "e5 8 games 75%", "c5 7 games 14%"]
   expect tab.attribute(css(".pearl"), "data-compares") == "e4 e5 / c5"
@@ -33,12 +33,12 @@ test "the gap can be widened, and a pearl that's too deep to draw is still liste
   deep = "a b c d e f g"
   tab = open_with(record([("{deep} x", 8, 0), ("{deep} y", 4, 4), ("z", 3, 5)]))
   tab.click("Pearls (2)")
-  expect tab.count(css(".pearl")) == 1
+  expect pearls_drawn(tab) == 1
   tab.type("Percentage points apart", "40")
   expect listed(tab) == ["After a › b › c › d › e › f › g", "x 8 games 100%", "y 8 games 50%"]
-  expect tab.count(css(".pearl")) == 0
+  expect pearls_drawn(tab) == 0
   tab.click(css(".pearl-list li button"))
-  expect trail(tab) == "Start {deep}" and tab.count(css(".pearl")) == 1
+  expect trail(tab) == "Start {deep}" and pearls_drawn(tab) == 1
 }
 
 test "the white bead is on the better move, and shows the comparison" {
@@ -75,7 +75,7 @@ test "pearls with equal gaps are listed by their games, and then by name" {
   // Every gap is 50 points, and they have 32, 20, 16 and 16 games.
   expect tab.texts(css(".pearl-list small"))
     == ["On the first move", "After b", "After a", "After c"]
-  expect tab.count(css(".pearl")) == 4
+  expect pearls_drawn(tab) == 4
 }
 
 test "only the pearls from the heart onward are shown, and a bead leads to its fork" {
@@ -92,16 +92,16 @@ test "a pearl whose worse move is too thin to draw is listed, but has no beads" 
   tab.click("Pearls (0)")
   tab.type("Games for each move", "2")
   expect listed(tab) == ["On the first move", "a 800 games 100%", "b 2 games 0%"]
-  expect tab.count(css(".pearl")) == 0
+  expect pearls_drawn(tab) == 0
 }
 
 test "a long list of pearls can be shown to its end" {
   forks = List.filled_by(21, at => record([("m{at} x", 8, 0), ("m{at} y", 0, 8)]))
   tab = open_with(forks.join(""))
   tab.click("Pearls (21)")
-  expect tab.count(css(".pearl-list li")) == 20
+  expect pearls_listed(tab) == 20
   tab.click("Show more pearls")
-  expect tab.count(css(".pearl-list li")) == 21 and not tab.is_visible("Show more pearls")
+  expect pearls_listed(tab) == 21 and not tab.is_visible("Show more pearls")
 }
 
 test "on thin chambers, the white bead doesn't hide the black one" {
@@ -122,7 +122,7 @@ test "on thin chambers, the white bead doesn't hide the black one" {
 test "asking for fewer games can change a fork's pearl, and lasts into another collection" {
   set_time_limit(120s)
   tab = open_with("a win\n".repeat(8) + "b draw\n".repeat(8) + "c loss\n".repeat(7))
-  expect tab.texts(css(".headline")) == ["52% of the points in 23 games"]
+  expect headline(tab) == "52% of the points in 23 games"
   expect tab.count(css(".habit")) == 0
   tab.click("Pearls (1)")
   expect listed(tab) == ["On the first move", "a 8 games 100%", "b 8 games 50%"]

@@ -1,6 +1,9 @@
 // Joins players' names, and reads back the figures against answers that were worked out by hand.
-import test_tabs { BrowserTab, css, open_tab }
-import ./helpers { chambers, open_with, showing }
+import test_tabs { css, open_tab }
+import ./helpers {
+  chambers, column, headline, open_narrower, open_with, options, paste_games, paste_on_page,
+  periods, reasons, roster, showing, verdict,
+}
 
 with test_tabs
 
@@ -20,37 +23,25 @@ const apart: List<Text> = [
   "AdaL1815 (2 games)",
   "benny (1 game)",
   "Cy (1 game)",
+  "Anyone",
 ]
-
-fn headline(tab: BrowserTab) -> Text { tab.texts(css(".headline")).join("") }
-fn roster(tab: BrowserTab) -> List<Text> { tab.texts(css(`.side-picker option:not([value=""])`)) }
-fn verdict(tab: BrowserTab) -> List<Text> { tab.texts(css(".verdict :is(p, li)")) }
-
-fn opponents(tab: BrowserTab) -> List<Text> {
-  tab.texts(css(".fields > :nth-child(1 of :has(select)) option:not(:first-child)"))
-}
-
-fn change_games(tab: BrowserTab, text: Str) {
-  tab.click("Edit my games")
-  tab.type("Games", text)
-  tab.click("Grow the shell")
-}
 
 test "a player's handles are joined by a first line or a last, which stays in the text" {
   set_time_limit(180s)
   text = each("{ada}\n{games}", "{games}\n{ada}")
   tab = open_tab("/")
-  tab.paste(css(".nautilus"), text)
-  expect verdict(tab) == ["5 games read"]
+  paste_on_page(tab, text)
+  expect verdict(tab) == ["5 games read"] and reasons(tab) == []
   expect tab.is_visible("Same player: Ada = ada_l = AdaL")
   tab.click("Grow the shell")
   tab.click("Narrow or compare")
   tab.type("Compare at", "2026-06-01")
   for _ in 0..2 {
-    expect roster(tab) == ["Ada (5 games)", "Ben (3 games)", "benny (1 game)", "Cy (1 game)"]
+    expect roster(tab)
+      == ["Ada (5 games)", "Ben (3 games)", "benny (1 game)", "Cy (1 game)", "Anyone"]
     expect headline(tab) == "70% of the points in 5 games"
       and chambers(tab)[0] == "e4: 3 games, 83%"
-    expect tab.texts(css(".summary .periods dd")) == ["2 games 50%", "3 games 83%"]
+    expect periods(tab) == "Before 2 games 50% Since 3 games 83%"
     tab.reload()
   }
 
@@ -61,16 +52,15 @@ test "a player's handles are joined by a first line or a last, which stays in th
 
 test "an opponent's handles are joined too" {
   set_time_limit(120s)
-  tab = open_with("{ada}\n{games}\n{ben}")
-  tab.click("Narrow or compare")
-  expect opponents(tab) == ["Ben (4 games)", "Cy (1 game)"]
+  tab = open_narrower("{ada}\n{games}\n{ben}")
+  expect options(tab, :opponent) == ["Ben (4 games)", "Cy (1 game)"]
   tab.type("Opponent", "Ben (4 games)")
   expect showing(tab) == ["Showing 4 of 5 games"]
     and headline(tab) == "63% of the points in 4 games"
   tab.type("Results for", "Ben (4 games)")
   expect headline(tab) == "38% of the points in 4 games"
   tab.click("Games here")
-  expect tab.texts(css("tbody td:nth-child(3)")) == ["Ada", "Ada", "Ada", "Ada"]
+  expect column(tab, 3) == ["Ada", "Ada", "Ada", "Ada"]
 }
 
 test "lines that share a name join up, and deleting them parts the names" {
@@ -78,8 +68,8 @@ test "lines that share a name join up, and deleting them parts the names" {
   lines = "Same player: Lovelace, Ada = AdaL1815\nSame player: ada_lovelace = adal1815 = Countess"
   tab = open_with("{games}\n{lines}")
   expect roster(tab)
-    == ["Lovelace, Ada (5 games)", "Ben (3 games)", "benny (1 game)", "Cy (1 game)"]
-  change_games(tab, games)
+    == ["Lovelace, Ada (5 games)", "Ben (3 games)", "benny (1 game)", "Cy (1 game)", "Anyone"]
+  paste_games(tab, games)
   expect roster(tab) == apart
 }
 
@@ -88,7 +78,7 @@ test "a line with one name or an empty one is reported, and joins nobody" {
   tab = open_with("{games}\nSame player: Ada\nSame player: AdaL1815 = = ada_lovelace")
   expect roster(tab) == apart
   tab.click("See why")
-  expect verdict(tab) == [
+  expect verdict(tab) + reasons(tab) == [
     "5 games read, and 2 left out",
     "Line 6: It has only one name. Give two or more, as in “Same player: Ada = AdaL”.",
     "Line 7: One of its names is empty. Write them as in “Same player: Ada = AdaL”.",
@@ -97,7 +87,7 @@ test "a line with one name or an empty one is reported, and joins nobody" {
 
 test "You is a name like any other" {
   tab = open_with("Same player: Ada = You\ne4 win\nAda vs Ben: e4 0-1")
-  expect roster(tab) == ["Ada (2 games)", "Ben (1 game)"]
+  expect roster(tab) == ["Ada (2 games)", "Ben (1 game)", "Anyone"]
   expect headline(tab) == "50% of the points in 2 games"
 }
 
@@ -112,7 +102,7 @@ test "two handles can have enough games for a pearl between them" {
     expect tab.is_visible("Pearls (0)")
   }
 
-  change_games(tab, text + ada)
+  paste_games(tab, text + ada)
   tab.type("Results for", "Ada (16 games)")
   expect tab.is_visible("Pearls (1)") and chambers(tab) == ["d4: 8 games, 0%", "e4: 8 games, 100%"]
 }
@@ -123,7 +113,7 @@ test "the dialog says why a game is left out for its players" {
     "{ada}\nAda vs AdaL1815: e4 1-0\n[White \"?\"] [Black \"Di\"]\n[White \"Ed\"] 0-1"
   )
   tab.click("See why")
-  expect verdict(tab) == [
+  expect verdict(tab) + reasons(tab) == [
     "0 games read, and 3 left out",
     "Line 2: A “Same player” line makes its two players one.",
     "Line 3: End it with a result: 1-0, 0-1, draw, win or loss.",
@@ -142,7 +132,7 @@ test "the chosen player and opponent stay chosen when their names are joined, an
   tab.click("Moving first")
   tab.click("Narrow or compare")
   tab.type("Opponent", "benny (1 game)")
-  change_games(tab, "{ada}\n{ben}\n{busy_ben}")
+  paste_games(tab, "{ada}\n{ben}\n{busy_ben}")
   expect tab.texts(css(".panel option:checked")).first_items(2)
     == ["Ada (5 games)", "Ben (3 games)"]
   expect headline(tab) == "83% of the points in 3 games" and headline(other) == headline(tab)
@@ -162,7 +152,7 @@ test "the chosen player is followed when their line is changed or deleted, and t
   tab = open_with("{busy_ben}\n{ada}")
   tab.type("Results for", "Ada (5 games)")
   tab.click("Moving second")
-  change_games(tab, text)
+  paste_games(tab, text)
   expect tab.value("Results for") == shown
   tab.click("Undo")
   expect tab.value("Results for") == "Ada" and headline(tab) == "50% of the points in 2 games"
@@ -171,7 +161,7 @@ test "the chosen player is followed when their line is changed or deleted, and t
 test "Undo follows a player who was chosen by a name that only the line had" {
   set_time_limit(120s)
   tab = open_with(busy_ben)
-  change_games(tab, "{ada}\n{busy_ben}")
+  paste_games(tab, "{ada}\n{busy_ben}")
   tab.type("Results for", "Ada (5 games)")
   tab.click("Undo")
   tab.reload()

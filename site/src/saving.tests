@@ -2,7 +2,9 @@
 import json
 import random
 import test_tabs { BrowserTab, css, open_tab, wait }
-import ./helpers { chambers, open_with, paste_games }
+import ./helpers {
+  chambers, click_save, headline, open_editor, open_with, paste_games, showing, store_games,
+}
 
 with test_tabs
 
@@ -67,7 +69,7 @@ fn Visit.stored(self) -> Text {
 }
 
 fn Visit.type(edit self, text: Str) {
-  @tab.click(css(".masthead .primary"))
+  open_editor(@tab)
   if @tab.value("Games") == @stored() { @is_unseen = false }
   @tab.type("Games", text)
 }
@@ -83,7 +85,7 @@ fn Visit.save(edit self, text: Str, is_accepted: Bool) {
   before = @stored()
   @type(text)
   if @tab.is_disabled(css("#save")) { return @tab.click("Cancel") }
-  @tab.click(css("#save"))
+  click_save(@tab)
   expect @answer(is_accepted) == @is_unseen
   if @is_unseen and not is_accepted {
     expect @stored() == before and @tab.value("Games") == text
@@ -138,7 +140,7 @@ fn Visit.take_step(edit self, step: Step, text: Str, is_accepted: Bool) {
     }
     :other_tab_saves | :other_tab_saves_unheard => {
       @tab.set_storage_full(false)
-      @tab.store(:local, "games", json.encode(Text(text)), is_heard: step == :other_tab_saves)
+      store_games(@tab, text, is_heard: step == :other_tab_saves)
       @tab.set_storage_full(@is_full)
       (@is_theirs, @is_unseen) = (true, true)
     }
@@ -163,7 +165,7 @@ test "Undo after a save that didn't fit asks before it replaces another tab's ga
   tab.set_storage_full(true)
   paste_games(tab, "c4 win")
   tab.set_storage_full(false)
-  tab.store(:local, "games", `"d4 win"`)
+  store_games(tab, "d4 win")
   tab.click("Undo")
   tab.press_in("Replace them", answer)
   expect tab.stored(:local, "games") == stored
@@ -225,15 +227,15 @@ test "names that are joined by a save that didn't fit are shown until a reload" 
   tab.type("Opponent", "Ben (1 game)")
   tab.set_storage_full(true)
   paste_games(tab, joined)
-  expect tab.is_visible(notice) and helpers.showing(tab) == ["Showing 2 of 3 games"]
-  expect tab.texts(css(".headline")) == ["50% of the points in 2 games"]
+  expect tab.is_visible(notice) and showing(tab) == ["Showing 2 of 3 games"]
+  expect headline(tab) == "50% of the points in 2 games"
   tab.click("Edit my games")
   tab.click("Download")
   expect tab.downloads()[0].text() == joined
   tab.reload()
   expect tab.browser_messages() == ["Leave site?"]
-  expect not tab.is_visible(notice) and helpers.showing(tab) == ["Showing 1 of 2 games"]
-  expect tab.texts(css(".headline")) == ["0% of the points in 1 game"]
+  expect not tab.is_visible(notice) and showing(tab) == ["Showing 1 of 2 games"]
+  expect headline(tab) == "0% of the points in 1 game"
 }
 
 test "after saves that didn't fit, a tab asks before it removes another tab's games" {

@@ -2,7 +2,9 @@
 import random
 import test_tabs { css, wait }
 import unicode
-import ./helpers { open_with }
+import ./helpers {
+  cells, choose_move, headline, open_with, periods, reasons, results, roster, showing, verdict,
+}
 
 const game_count = 3000
 
@@ -21,23 +23,23 @@ fn long_record() -> Text {
 test "thousands of long games can be explored, narrowed and edited" with test_tabs {
   set_time_limit(180s)
   tab = open_with(long_record())
-  expect tab.texts(css(".headline")) == ["67% of the points in 3,000 games"]
+  expect headline(tab) == "67% of the points in 3,000 games"
   tab.set_reduced_motion(false)
-  tab.click(css("td button", text: "m0"))
-  expect tab.texts(css(".headline")) == ["100% of the points in 2,000 games"]
+  choose_move(tab, "m0")
+  expect headline(tab) == "100% of the points in 2,000 games"
   wait(1s)
   expect tab.is_visible("Pearls (0)")
   tab.hover(css(".habit"))
   expect tab.count(css(".chamber.dim")) > 0
   tab.click("Narrow or compare")
   tab.type("Compare at", "2026-01-01")
-  expect tab.texts(css(".summary .periods dd")) == ["1,000 games 100%", "1,000 games 100%"]
+  expect periods(tab) == "Before 1,000 games 100% Since 1,000 games 100%"
   tab.type("From", "2026-01-01")
-  expect tab.texts(css(".showing p"))[0] == "Showing 1,500 of 3,000 games"
+  expect showing(tab)[0] == "Showing 1,500 of 3,000 games"
   tab.type("Opponent", "Rival 1 (6 games)")
-  expect tab.texts(css(".headline")) == ["100% of the points in 4 games"]
+  expect headline(tab) == "100% of the points in 4 games"
   tab.click("Edit my games")
-  expect tab.texts(css(".verdict p")) == ["3,000 games read"]
+  expect verdict(tab) == ["3,000 games read"]
   tab.press("x")
   expect tab.is_visible("Grow the shell")
 }
@@ -46,9 +48,9 @@ test "thousands of long games can have all their names joined" with test_tabs {
   set_time_limit(180s)
   rivals = List.filled_by(498, at => "Same player: Rival {at + 2} = Rival {at}\n").reversed()
   tab = open_with("{rivals.join("")}{long_record()}\nSame player: Countess = Ada")
-  expect tab.texts(css(".side-picker option"))
+  expect roster(tab)
     == ["Countess (3,000 games)", "Rival 498 (1,500 games)", "Rival 499 (1,500 games)", "Anyone"]
-  expect tab.texts(css(".headline")) == ["67% of the points in 3,000 games"]
+  expect headline(tab) == "67% of the points in 3,000 games"
 }
 
 fn bare_thousands(text: Str) -> List<Str> {
@@ -58,14 +60,13 @@ fn bare_thousands(text: Str) -> List<Str> {
 test "every thousand has its comma" with test_tabs {
   set_time_limit(180s)
   tab = open_with("e4 win\ne4 draw\ne4 loss\nunfinished\n".repeat(1001))
-  expect tab.texts(css("tbody td")) == ["e4", "3,003", "", "50%"]
-  tab.click(css("td button", text: "e4"))
-  expect tab.texts(css(".summary .results"))
-    == ["1,001 won, 1,001 drawn, 1,001 lost · 3,003 ended here"]
+  expect cells(tab) == ["e4", "3,003", "", "50%"]
+  choose_move(tab, "e4")
+  expect results(tab) == "1,001 won, 1,001 drawn, 1,001 lost · 3,003 ended here"
   for control in ["Narrow or compare", "Games here", "Line", "Line"] { tab.click(control) }
   tab.type("Opponent", "Not given (3,003 games)")
-  expect tab.texts(css("tbody td"))[0] == "4,003" and bare_thousands(tab.screen()) == []
+  expect cells(tab)[0] == "4,003" and bare_thousands(tab.screen()) == []
   tab.click("See why")
-  expect tab.texts(css(".verdict p"))[0] == "3,003 games read, and 1,001 left out"
-  expect bare_thousands(tab.texts(css(".verdict :is(p, li)")).join(" ")) == []
+  expect verdict(tab)[0] == "3,003 games read, and 1,001 left out"
+  expect bare_thousands((verdict(tab) + reasons(tab)).join(" ")) == []
 }

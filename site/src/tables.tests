@@ -1,22 +1,20 @@
 // Turns the tables' pages, and then changes what they're about.
-import test_tabs { BrowserTab, css }
-import ./helpers { open_with }
+import test_tabs { css }
+import ./helpers { choose_move, column, open_narrower, open_with, paste_on_page }
 
 with test_tabs
-
-fn first_cell(tab: BrowserTab) -> Text { tab.texts(css("tbody td:first-child"))[0] }
 
 test "a move that's chosen from page 2 shows the first page of its replies" {
   set_time_limit(120s)
   games = List.filled_by(900, at => "a{(at / 30 + 1).zero_pad(2)} b{(at % 30 + 1).zero_pad(2)} win")
   tab = open_with(games.join("\n"))
   tab.click("Page 2")
-  tab.click(css("td button", text: "a28"))
-  expect first_cell(tab) == "b01"
+  choose_move(tab, "a28")
+  expect column(tab, 1)[0] == "b01"
   tab.click("Page 2")
-  expect first_cell(tab) == "b26"
+  expect column(tab, 1)[0] == "b26"
   tab.back()
-  expect first_cell(tab) == "a01"
+  expect column(tab, 1)[0] == "a01"
 }
 
 type Change =
@@ -41,11 +39,10 @@ fn wide_record() -> Text {
 
 test "each table returns to its first page after any change, and keeps its sorting" {
   set_time_limit(240s)
-  (list, column) = each(("Next moves", "Move"), ("Games here", "Line"))
-  tab = open_with(wide_record())
-  tab.click("Narrow or compare")
+  (list, heading) = each(("Next moves", "Move"), ("Games here", "Line"))
+  tab = open_narrower(wide_record())
   tab.click(list)
-  for _ in 0..2 { tab.click(column) }
+  for _ in 0..2 { tab.click(heading) }
   for change in Change.all {
     tab.click("Page 2")
     expect tab.texts(css(".lists [aria-current=page]")) == ["2"]
@@ -59,7 +56,7 @@ test "each table returns to its first page after any change, and keeps its sorti
         tab.type("Collection", title)
       }
       :added_game => {
-        tab.paste(css(".nautilus"), "Ada vs Ben: m02 1-0")
+        paste_on_page(tab, "Ada vs Ben: m02 1-0")
         tab.click("Grow the shell")
       }
       :narrowed => tab.type("Opponent", "Ben (121 games)")
@@ -67,18 +64,17 @@ test "each table returns to its first page after any change, and keeps its sorti
     }
 
     expect (change, tab.texts(css(".lists [aria-current=page]")).join("")) == (change, "1")
-    expect tab.texts(css("th[aria-sort=descending]")) == [column]
+    expect tab.texts(css("th[aria-sort=descending]")) == [heading]
   }
 
-  expect first_cell(tab) == if column == "Move" { "m30" } else { "122" }
+  expect column(tab, 1)[0] == if heading == "Move" { "m30" } else { "122" }
 }
 
 test "the games can be sorted by date, with the undated last either way" {
   tab = open_with("a win\n2026-10-02 b win\n2025-12-31 c win\nd win\n2026-9-30 e win")
   tab.click("Games here")
   tab.click("Date")
-  expect tab.texts(css("tbody td:first-child")) == ["3", "5", "2", "1", "4"]
+  expect column(tab, 1) == ["3", "5", "2", "1", "4"]
   tab.click("Date")
-  expect tab.texts(css("tbody td:nth-child(2)"))
-    == ["2026-10-02", "2026-09-30", "2025-12-31", "–", "–"]
+  expect column(tab, 2) == ["2026-10-02", "2026-09-30", "2025-12-31", "–", "–"]
 }

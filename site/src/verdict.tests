@@ -1,10 +1,8 @@
 // Reads back what the dialog says of the games that it counts.
-import test_tabs { BrowserTab, css }
-import ./helpers { chambers, open_with }
+import test_tabs { css }
+import ./helpers { chambers, column, open_with, paste_on_page, reasons, verdict }
 
 with test_tabs
-
-fn verdict(tab: BrowserTab) -> List<Text> { tab.texts(css(".verdict p")) }
 
 // Ada wins four games with e4, and loses four with d4. A second export writes them differently.
 fn eight_rounds(date: Str, is_second_export: Bool = false) -> Text {
@@ -26,16 +24,16 @@ test "dated games that are added again count once, and stay in the text" {
   set_time_limit(120s)
   (first, again) = (eight_rounds("2026.11.01"), eight_rounds("2026.11.01", is_second_export: true))
   tab = open_with(first)
-  tab.paste(css(".nautilus"), again)
+  paste_on_page(tab, again)
   expect verdict(tab) == ["8 games read", "8 copies skipped, so that each game counts once."]
-  expect tab.count(css(".verdict li")) == 0
+  expect reasons(tab) == []
   tab.click("Grow the shell")
   for _ in 0..2 {
     expect tab.value("Results for") == "Ada"
     expect chambers(tab) == ["d4: 4 games, 0%", "e4: 4 games, 100%"]
     expect tab.is_visible("Pearls (0)") and tab.count(css(".left-out")) == 0
     tab.click("Games here")
-    expect tab.texts(css("tbody td:first-child")) == ["1", "3", "5", "7", "9", "11", "13", "15"]
+    expect column(tab, 1) == ["1", "3", "5", "7", "9", "11", "13", "15"]
     tab.reload()
   }
 
@@ -48,7 +46,7 @@ test "dated games that are added again count once, and stay in the text" {
 test "games with no full date all count, and the dialog says how many are alike" {
   set_time_limit(120s)
   tab = open_with(eight_rounds("2026.??.??"))
-  tab.paste(css(".nautilus"), eight_rounds("2026.??.??", is_second_export: true))
+  paste_on_page(tab, eight_rounds("2026.??.??", is_second_export: true))
   expect verdict(tab)
     == ["16 games read", "14 games with no full date are like an earlier game, and are counted."]
   tab.click("Grow the shell")
@@ -80,7 +78,7 @@ test "dated lines all count, and the dialog says how many are alike on one day" 
   tab.click("Edit my games")
   expect verdict(tab) == ["3 games read", "1 game is like an earlier game, and is counted."]
   tab.type("Games", "2026-02-29 e4 win\n2026.11.01\ne4 e5 1-0")
-  expect tab.texts(css(".verdict :is(p, li)")) == [
+  expect verdict(tab) + reasons(tab) == [
     "1 game read, and 2 left out",
     "Line 1: There's no such day as its date. Write the year, the month and then the day.",
     "Line 2: It's a date with no game. Put the date at the start of its game's line.",
