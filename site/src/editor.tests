@@ -1,3 +1,4 @@
+// Types, pastes and removes games in the dialog. Other tabs and full storage are in saving.tests.
 import test_tabs { css, open_tab, role, wait }
 import ./helpers { chambers, choose_move, paste_games, paste_on_page, reasons, trail, verdict }
 
@@ -77,39 +78,6 @@ test "Undo doesn't erase games that were added since" {
   expect chambers(tab) == ["d4: 2 games, 50%"]
 }
 
-test "saving over another tab's games asks first" {
-  set_time_limit(120s)
-  (tab, other) = (open_tab("/"), open_tab("/"))
-  tab.click("Paste your games")
-  tab.type("Games", "e4 1-0")
-  paste_games(other, "d4 1-0")
-  tab.click("Grow the shell")
-  expect chambers(other) == ["d4: 1 game, 100%"]
-  tab.click("Replace them")
-  wait(1s)
-  expect chambers(other) == ["e4: 1 game, 100%"]
-}
-
-test "games that don't fit in the browser's storage are still shown" {
-  tab = open_tab("/")
-  tab.set_storage_full(true)
-  paste_games(tab, "e4 1-0")
-  expect chambers(tab) == ["e4: 1 game, 100%"]
-  expect tab.is_visible("Your changes couldn't be saved on this device.")
-}
-
-test "declining to replace another tab's games keeps them, and keeps what was typed" {
-  set_time_limit(120s)
-  (tab, other) = (open_tab("/"), open_tab("/"))
-  tab.click("Paste your games")
-  tab.type("Games", "e4 1-0")
-  paste_games(other, "d4 1-0")
-  tab.click("Grow the shell")
-  tab.press_in("Replace them", "escape")
-  wait(1s)
-  expect chambers(other) == ["d4: 1 game, 100%"] and tab.value("Games") == "e4 1-0"
-}
-
 test "a change stays if its Undo isn't used" {
   tab = open_tab("/")
   paste_games(tab, "e4 1-0")
@@ -118,15 +86,6 @@ test "a change stays if its Undo isn't used" {
   tab.click(css(`[aria-label="Dismiss"]`))
   wait(1s)
   expect not tab.is_visible("Undo") and chambers(tab) == ["d4: 1 game, 100%"]
-}
-
-test "adding games keeps the side that was chosen" {
-  set_time_limit(120s)
-  tab = open_tab("/")
-  paste_games(tab, "Ada vs Ben: e4 1-0")
-  tab.type("Results for", "Ben (1 game)")
-  paste_games(tab, "Ada vs Ben: e4 1-0\nAda vs Cy: d4 1-0")
-  expect chambers(tab) == ["e4: 1 game, 0%"]
 }
 
 test "what's added doesn't run into an unfinished PGN game" {
@@ -188,20 +147,4 @@ test "Back doesn't ask while games are being typed, and keeps them" {
   paste_on_page(tab, "d4 0-1")
   tab.back()
   expect tab.browser_messages() == [] and tab.value("Games") == "e4 1-0\n\nd4 0-1"
-}
-
-test "the fifth record that's left out is explained too" {
-  tab = helpers.open_with("a\nb\nc\nd\nAda vs ada: e4 1-0")
-  tab.click("See why")
-  expect reasons(tab).last() == "Line 5: Its two players have the same name."
-}
-
-test "each record that's left out is listed, and the list leaves room for the buttons" {
-  set_time_limit(120s)
-  count = each(1, 300)
-  tab = helpers.open_with("e4 win\nunfinished\n".repeat(count))
-  tab.click("See why")
-  expect tab.texts(css(".verdict li b")) == List.filled_by(count, at => "Line {2 * at + 2}:")
-  button = tab.bounding_box("Grow the shell")
-  expect button.y + button.height < 800.0
 }

@@ -1,5 +1,5 @@
 // Changes the games under a player who's being looked at.
-import test_tabs { BrowserTab, css, wait }
+import test_tabs { BrowserTab, css, open_tab, wait }
 import unicode
 import ./helpers { chambers, click_save, open_with, paste_games }
 
@@ -58,4 +58,13 @@ test "a side that still has games outlasts any change, and Undo brings it back" 
   if change is :busier | :respelled { expect side_shown(tab) == before }
   tab.click("Undo")
   expect side_shown(tab) == before
+}
+
+test "adding games keeps the side that was chosen" {
+  set_time_limit(120s)
+  tab = open_tab("/")
+  paste_games(tab, "Ada vs Ben: e4 1-0")
+  tab.type("Results for", "Ben (1 game)")
+  paste_games(tab, "Ada vs Ben: e4 1-0\nAda vs Cy: d4 1-0")
+  expect chambers(tab) == ["e4: 1 game, 0%"]
 }

@@ -11,6 +11,112 @@ with test_tabs
 const question = "Replace the games from another tab?"
 const notice = "Your changes couldn't be saved on this device."
 
+// Another tab's games.
+
+test "saving over another tab's games asks first" {
+  set_time_limit(120s)
+  (tab, other) = (open_tab("/"), open_tab("/"))
+  tab.click("Paste your games")
+  tab.type("Games", "e4 1-0")
+  paste_games(other, "d4 1-0")
+  tab.click("Grow the shell")
+  expect chambers(other) == ["d4: 1 game, 100%"]
+  tab.click("Replace them")
+  wait(1s)
+  expect chambers(other) == ["e4: 1 game, 100%"]
+}
+
+test "declining to replace another tab's games keeps them, and keeps what was typed" {
+  set_time_limit(120s)
+  (tab, other) = (open_tab("/"), open_tab("/"))
+  tab.click("Paste your games")
+  tab.type("Games", "e4 1-0")
+  paste_games(other, "d4 1-0")
+  tab.click("Grow the shell")
+  tab.press_in("Replace them", "escape")
+  wait(1s)
+  expect chambers(other) == ["d4: 1 game, 100%"] and tab.value("Games") == "e4 1-0"
+}
+
+test "an Undo under the open dialog isn't taken for another tab's change" {
+  set_time_limit(120s)
+  tab = open_with("e4 win")
+  paste_games(tab, "c4 win")
+  tab.click("Edit my games")
+  tab.type("Games", "d4 win")
+  tab.click("Undo")
+  tab.click("Grow the shell")
+  expect tab.stored(:local, "games") == `"d4 win"`
+}
+
+// Storage that's full.
+
+test "games that don't fit in the browser's storage are still shown" {
+  tab = open_tab("/")
+  tab.set_storage_full(true)
+  paste_games(tab, "e4 1-0")
+  expect chambers(tab) == ["e4: 1 game, 100%"]
+  expect tab.is_visible("Your changes couldn't be saved on this device.")
+}
+
+test "a save that doesn't fit is reported after the last notice was dismissed, until one fits" {
+  set_time_limit(120s)
+  tab = open_tab("/")
+  tab.set_storage_full(true)
+  paste_games(tab, "e4 win")
+  tab.click("Dismiss")
+  expect not tab.is_visible(notice)
+  paste_games(tab, "e4 win\nd4 loss")
+  expect chambers(tab).size == 2 and tab.is_visible(notice)
+  tab.set_storage_full(false)
+  paste_games(tab, "e4 win\nd4 loss\nc4 draw")
+  expect not tab.is_visible(notice)
+  tab.reload()
+  expect chambers(tab) == ["c4: 1 game, 50%", "d4: 1 game, 0%", "e4: 1 game, 100%"]
+}
+
+test "a choice that doesn't fit is reported too, and the notice goes once games are saved" {
+  set_time_limit(120s)
+  tab = open_with("Ada vs Ben: e4 1-0")
+  paste_games(tab, "Ada vs Ben: d4 1-0")
+  tab.set_storage_full(true)
+  tab.type("Results for", "Ben (1 game)")
+  expect tab.is_visible(notice)
+  tab.set_storage_full(false)
+  tab.click("Undo")
+  wait(1s)
+  expect not tab.is_visible(notice)
+  tab.reload()
+  expect chambers(tab) == ["e4: 1 game, 0%"]
+}
+
+test "names that are joined by a save that didn't fit are shown until a reload" {
+  set_time_limit(120s)
+  games = """
+    2026-01-01 AdaL vs Ben: e4 1-0
+    2026-06-01 Ada vs Ben: e4 0-1
+    2026-06-01 Ada vs Cy: d4 1-0
+    """
+  joined = "{games}\nSame player: Ada = AdaL"
+  tab = open_with(games)
+  tab.type("Results for", "Ada (2 games)")
+  tab.click("Narrow or compare")
+  tab.type("Opponent", "Ben (1 game)")
+  tab.set_storage_full(true)
+  paste_games(tab, joined)
+  expect tab.is_visible(notice) and showing(tab) == ["Showing 2 of 3 games"]
+  expect headline(tab) == "50% of the points in 2 games"
+  tab.click("Edit my games")
+  tab.click("Download")
+  expect tab.downloads()[0].text() == joined
+  tab.reload()
+  expect tab.browser_messages() == ["Leave site?"]
+  expect not tab.is_visible(notice) and showing(tab) == ["Showing 1 of 2 games"]
+  expect headline(tab) == "0% of the points in 1 game"
+}
+
+// Both at once.
+
 test "a save that didn't fit doesn't let the next one replace another tab's games unasked" {
   set_time_limit(240s)
   is_accepted = each(false, true)
@@ -44,6 +150,42 @@ test "a save that didn't fit isn't taken for another tab's" {
   expect not tab.is_visible(question)
   tab.reload()
   expect chambers(tab) == ["c4: 1 game, 100%"]
+}
+
+test "Undo after a save that didn't fit asks before it replaces another tab's games" {
+  set_time_limit(120s)
+  (answer, stored) = each(("escape", `"d4 win"`), ("enter", `"e4 win"`))
+  tab = open_with("e4 win")
+  tab.set_storage_full(true)
+  paste_games(tab, "c4 win")
+  tab.set_storage_full(false)
+  store_games(tab, "d4 win")
+  tab.click("Undo")
+  tab.press_in("Replace them", answer)
+  expect tab.stored(:local, "games") == stored
+}
+
+test "after saves that didn't fit, a tab asks before it removes another tab's games" {
+  set_time_limit(120s)
+  (tab, other) = (open_tab("/"), open_tab("/"))
+  game = "Ada vs Ben: e4 1-0"
+  paste_games(tab, game)
+  tab.set_storage_full(true)
+  paste_games(tab, "{game}\nAda vs Ben: f4 1-0")
+  tab.click("OK")
+  expect not tab.is_visible(notice)
+  paste_games(tab, "{game}\nAda vs Ben: f4 1-0\nAda vs Ben: g4 1-0")
+  expect tab.is_visible(notice)
+  tab.set_storage_full(false)
+  theirs = "{game}\nAda vs Cy: d4 0-1"
+  paste_games(other, theirs)
+  tab.click("Edit my games")
+  tab.type("Games", "")
+  tab.click("Remove my games")
+  expect tab.is_visible(question) and tab.stored(:local, "games") == json.encode(theirs)
+  tab.click("Replace them")
+  wait(1s)
+  expect tab.stored(:local, "games") == `""` and not tab.is_visible(notice)
 }
 
 type Step =
@@ -156,107 +298,4 @@ test "in any order of saves, a tab asks before replacing another's games, and te
   for number in 0..60 {
     visit.take_step(steps[rng.below(steps.size)], "m{number} win", rng.below(2) == 0)
   }
-}
-
-test "Undo after a save that didn't fit asks before it replaces another tab's games" {
-  set_time_limit(120s)
-  (answer, stored) = each(("escape", `"d4 win"`), ("enter", `"e4 win"`))
-  tab = open_with("e4 win")
-  tab.set_storage_full(true)
-  paste_games(tab, "c4 win")
-  tab.set_storage_full(false)
-  store_games(tab, "d4 win")
-  tab.click("Undo")
-  tab.press_in("Replace them", answer)
-  expect tab.stored(:local, "games") == stored
-}
-
-test "an Undo under the open dialog isn't taken for another tab's change" {
-  set_time_limit(120s)
-  tab = open_with("e4 win")
-  paste_games(tab, "c4 win")
-  tab.click("Edit my games")
-  tab.type("Games", "d4 win")
-  tab.click("Undo")
-  tab.click("Grow the shell")
-  expect tab.stored(:local, "games") == `"d4 win"`
-}
-
-test "a save that doesn't fit is reported after the last notice was dismissed, until one fits" {
-  set_time_limit(120s)
-  tab = open_tab("/")
-  tab.set_storage_full(true)
-  paste_games(tab, "e4 win")
-  tab.click("Dismiss")
-  expect not tab.is_visible(notice)
-  paste_games(tab, "e4 win\nd4 loss")
-  expect chambers(tab).size == 2 and tab.is_visible(notice)
-  tab.set_storage_full(false)
-  paste_games(tab, "e4 win\nd4 loss\nc4 draw")
-  expect not tab.is_visible(notice)
-  tab.reload()
-  expect chambers(tab) == ["c4: 1 game, 50%", "d4: 1 game, 0%", "e4: 1 game, 100%"]
-}
-
-test "a choice that doesn't fit is reported too, and the notice goes once games are saved" {
-  set_time_limit(120s)
-  tab = open_with("Ada vs Ben: e4 1-0")
-  paste_games(tab, "Ada vs Ben: d4 1-0")
-  tab.set_storage_full(true)
-  tab.type("Results for", "Ben (1 game)")
-  expect tab.is_visible(notice)
-  tab.set_storage_full(false)
-  tab.click("Undo")
-  wait(1s)
-  expect not tab.is_visible(notice)
-  tab.reload()
-  expect chambers(tab) == ["e4: 1 game, 0%"]
-}
-
-test "names that are joined by a save that didn't fit are shown until a reload" {
-  set_time_limit(120s)
-  games = """
-    2026-01-01 AdaL vs Ben: e4 1-0
-    2026-06-01 Ada vs Ben: e4 0-1
-    2026-06-01 Ada vs Cy: d4 1-0
-    """
-  joined = "{games}\nSame player: Ada = AdaL"
-  tab = open_with(games)
-  tab.type("Results for", "Ada (2 games)")
-  tab.click("Narrow or compare")
-  tab.type("Opponent", "Ben (1 game)")
-  tab.set_storage_full(true)
-  paste_games(tab, joined)
-  expect tab.is_visible(notice) and showing(tab) == ["Showing 2 of 3 games"]
-  expect headline(tab) == "50% of the points in 2 games"
-  tab.click("Edit my games")
-  tab.click("Download")
-  expect tab.downloads()[0].text() == joined
-  tab.reload()
-  expect tab.browser_messages() == ["Leave site?"]
-  expect not tab.is_visible(notice) and showing(tab) == ["Showing 1 of 2 games"]
-  expect headline(tab) == "0% of the points in 1 game"
-}
-
-test "after saves that didn't fit, a tab asks before it removes another tab's games" {
-  set_time_limit(120s)
-  (tab, other) = (open_tab("/"), open_tab("/"))
-  game = "Ada vs Ben: e4 1-0"
-  paste_games(tab, game)
-  tab.set_storage_full(true)
-  paste_games(tab, "{game}\nAda vs Ben: f4 1-0")
-  tab.click("OK")
-  expect not tab.is_visible(notice)
-  paste_games(tab, "{game}\nAda vs Ben: f4 1-0\nAda vs Ben: g4 1-0")
-  expect tab.is_visible(notice)
-  tab.set_storage_full(false)
-  theirs = "{game}\nAda vs Cy: d4 0-1"
-  paste_games(other, theirs)
-  tab.click("Edit my games")
-  tab.type("Games", "")
-  tab.click("Remove my games")
-  expect tab.is_visible(question) and tab.stored(:local, "games") == json.encode(theirs)
-  tab.click("Replace them")
-  wait(1s)
-  expect tab.stored(:local, "games") == `""` and not tab.is_visible(notice)
 }

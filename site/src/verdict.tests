@@ -1,4 +1,4 @@
-// Reads back what the dialog says of the games that it counts.
+// Reads back what the dialog says of the games that it counts, and the records that it leaves out.
 import test_tabs { css }
 import ./helpers { chambers, column, open_with, paste_on_page, reasons, verdict }
 
@@ -100,4 +100,20 @@ test "on a phone, no remarks push the buttons out of sight" {
       expect button.y >= frame.y and button.y + button.height <= frame.y + frame.height
     }
   }
+}
+
+test "the fifth record that's left out is explained too" {
+  tab = open_with("a\nb\nc\nd\nAda vs ada: e4 1-0")
+  tab.click("See why")
+  expect reasons(tab).last() == "Line 5: Its two players have the same name."
+}
+
+test "each record that's left out is listed, and the list leaves room for the buttons" {
+  set_time_limit(120s)
+  count = each(1, 300)
+  tab = open_with("e4 win\nunfinished\n".repeat(count))
+  tab.click("See why")
+  expect tab.texts(css(".verdict li b")) == List.filled_by(count, at => "Line {2 * at + 2}:")
+  button = tab.bounding_box("Grow the shell")
+  expect button.y + button.height < 800.0
 }
