@@ -61,6 +61,11 @@ pub fn trail(tab: BrowserTab) -> Text { tab.texts(css(".trail li")).join(" ") }
 pub fn pearls_drawn(tab: BrowserTab) -> Int { tab.count(css(".pearl")) }
 pub fn pearls_listed(tab: BrowserTab) -> Int { tab.count(css(".pearl-list li")) }
 
+// Each listed pearl's fork, and then its two moves.
+pub fn pearl_choices(tab: BrowserTab) -> List<Text> {
+  tab.texts(css(".pearl-list :is(small, .choice)"))
+}
+
 // The parts of the summary.
 pub fn headline(tab: BrowserTab) -> Text { tab.texts(css(".headline")).join("\n") }
 pub fn results(tab: BrowserTab) -> Text { tab.texts(css(".summary .results")).join("\n") }

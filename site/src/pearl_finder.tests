@@ -1,5 +1,5 @@
-import test_tabs { BrowserTab, css, wait }
-import ./helpers { headline, open_with, pearls_drawn, pearls_listed, trail }
+import test_tabs { css, wait }
+import ./helpers { headline, open_with, pearl_choices, pearls_drawn, pearls_listed, trail }
 
 with test_tabs
 
@@ -13,17 +13,15 @@ fn record(rows: [(Str, Int, Int)]) -> Text {
     .join("")
 }
 
-fn listed(tab: BrowserTab) -> List<Text> { tab.texts(css(".pearl-list :is(small, .choice)")) }
-
 test "a pearl appears once both moves have enough games, and is seen from the chosen side" {
   tab = open_with(record([("e4 e5", 6, 2), ("e4 c5", 1, 6)]))
   tab.click("Pearls (0)")
   expect pearls_drawn(tab) == 0
   tab.type("Games for each move", "7")
-  expect listed(tab) == ["After e4", "e5 8 games 75%", "c5 7 games 14%"]
+  expect pearl_choices(tab) == ["After e4", "e5 8 games 75%", "c5 7 games 14%"]
   expect tab.attribute(css(".pearl"), "data-compares") == "e4 e5 / c5"
   tab.type("Results for", "Ben (15 games)")
-  expect listed(tab) == ["After e4", "c5 7 games 86%", "e5 8 games 25%"]
+  expect pearl_choices(tab) == ["After e4", "c5 7 games 86%", "e5 8 games 25%"]
   expect tab.attribute(css(".pearl"), "data-compares") == "e4 c5 / e5"
   tab.reload()
   expect tab.is_visible("Pearls (1)")
@@ -35,7 +33,8 @@ test "the gap can be widened, and a pearl that's too deep to draw is still liste
   tab.click("Pearls (2)")
   expect pearls_drawn(tab) == 1
   tab.type("Percentage points apart", "40")
-  expect listed(tab) == ["After a › b › c › d › e › f › g", "x 8 games 100%", "y 8 games 50%"]
+  expect pearl_choices(tab)
+    == ["After a › b › c › d › e › f › g", "x 8 games 100%", "y 8 games 50%"]
   expect pearls_drawn(tab) == 0
   tab.click(css(".pearl-list li button"))
   expect trail(tab) == "Start {deep}" and pearls_drawn(tab) == 1
@@ -62,7 +61,7 @@ test "a pearl starts at 8 games each and 25 points apart" {
   tab = open_with(record([("a", 6, 2), ("b", 4, 4), ("c x", 37, 13), ("c y", 10, 10)]))
   tab.click("Pearls (1)")
   expect tab.texts(css(".settings b")) == ["8 games", "25 points"]
-  expect listed(tab) == ["On the first move", "a 8 games 75%", "b 8 games 50%"]
+  expect pearl_choices(tab) == ["On the first move", "a 8 games 75%", "b 8 games 50%"]
   expect tab.texts(css(".pearl-list .choice:has(.black) > b:not(.score)")) == ["b"]
 }
 
@@ -84,14 +83,14 @@ test "only the pearls from the heart onward are shown, and a bead leads to its f
   tab.click(css(`[data-compares="b y / x"] .white`))
   expect trail(tab) == "Start b"
   tab.click("Pearls (1)")
-  expect listed(tab) == ["After b", "y 8 games 100%", "x 8 games 0%"]
+  expect pearl_choices(tab) == ["After b", "y 8 games 100%", "x 8 games 0%"]
 }
 
 test "a pearl whose worse move is too thin to draw is listed, but has no beads" {
   tab = open_with(record([("a", 800, 0), ("b", 0, 2)]))
   tab.click("Pearls (0)")
   tab.type("Games for each move", "2")
-  expect listed(tab) == ["On the first move", "a 800 games 100%", "b 2 games 0%"]
+  expect pearl_choices(tab) == ["On the first move", "a 800 games 100%", "b 2 games 0%"]
   expect pearls_drawn(tab) == 0
 }
 
@@ -125,9 +124,9 @@ test "asking for fewer games can change a fork's pearl, and lasts into another c
   expect headline(tab) == "52% of the points in 23 games"
   expect tab.count(css(".habit")) == 0
   tab.click("Pearls (1)")
-  expect listed(tab) == ["On the first move", "a 8 games 100%", "b 8 games 50%"]
+  expect pearl_choices(tab) == ["On the first move", "a 8 games 100%", "b 8 games 50%"]
   tab.type("Games for each move", "7")
-  expect listed(tab) == ["On the first move", "a 8 games 100%", "c 7 games 0%"]
+  expect pearl_choices(tab) == ["On the first move", "a 8 games 100%", "c 7 games 0%"]
   tab.type("Collection", "Sample: chess club")
   expect tab.value("Games for each move") == "7"
 }
