@@ -25,7 +25,7 @@ Each line has the players, the moves and the result. The player who's named firs
 
 1. The page takes Ada's side, since she played the most. It says "50% of the points in 5 games", because a draw is half a point.
 2. **Next moves** lists e4 with 3 games at 83%, and d4 with 2 games at 0%. Her habit leads to e4 › e5.
-3. Open **Pearls**, and set **Games for each move** to 2. A pearl appears, for e4 at 83% against d4 at 0%.
+3. Open **Pearls**, and slide "At least 8 games each" down to 2. A pearl appears, for e4 at 83% against d4 at 0%.
 4. Click the chamber for e4. It unfurls into a shell of its own, with "83% of the points in 3 games".
 5. Choose Ben under **Results for**. After e4, he has "25% of the points in 2 games".
 
